@@ -1,0 +1,3 @@
+// An address translating gateway, which lets many hosts share one public IPv4 address.
+
+pub module
