@@ -1,0 +1,113 @@
+// Finds what the gateway needs in the headers of an IPv4 packet. It never looks at a payload.
+
+must not panic
+
+import ./refusal { Refusal }
+
+pub data Endpoint { address: u32, port: u16 }
+
+pub type Protocol = tcp | udp | icmp
+
+pub type Message = tcp | udp | echo_request | echo_reply
+
+pub fn Message.protocol(self) -> Protocol {
+  match self {
+    :tcp => :tcp
+    :udp => :udp
+    :echo_request | :echo_reply => :icmp
+  }
+}
+
+pub type HeaderSize = Int where 20 <= it <= 60 and it % 4 == 0
+
+// Every header that follows an IP header has its ports in this many bytes, and an ICMP error has to
+// quote at least that much.
+pub const min_body_size = 8
+
+const min_tcp_header_size = 20
+
+// A ping's identifier counts as the port of the host that asks, and the other host's port is 0.
+pub data Headers { message: Message, source: Endpoint, destination: Endpoint, ip_size: HeaderSize }
+
+pub data Packet {
+  size: Size,  // This leaves out any padding that a link added after the packet.
+  headers: Headers,
+  tcp_flags: u8 = 0,
+} where headers.ip_size + min_body_size <= size
+
+pub inline fn parse(bytes: [u8]) -> Packet fails Refusal {
+  claim if succeeds { result.size <= bytes.size }
+
+  ip_size = ip_header_size(bytes)
+  size = Int(bytes.load_be16(2))
+  if size < ip_size or size > bytes.size { fail :malformed }
+  if bytes.load_be16(6) & (more_fragments | fragment_offset) != 0 { fail :fragment }
+  if ip_size > 20 { check_options(bytes[20..ip_size]) }
+
+  headers = read_headers(bytes[..size], ip_size)
+  if headers.message is not :tcp { return Packet { size, headers } }
+  if size < ip_size + min_tcp_header_size { fail :malformed }
+  Packet { size, headers, tcp_flags: bytes[ip_size + 13] }
+}
+
+const more_fragments: u16 = 0x2000
+const fragment_offset: u16 = 0x1fff
+
+inline fn ip_header_size(bytes: [u8]) -> HeaderSize fails Refusal {
+  claim if succeeds { result <= bytes.size }
+
+  if bytes.size < 20 { fail :malformed }
+  if bytes[0] >> 4 != 4 { fail :unsupported }
+  size = Int(bytes[0] % 16) * 4
+  if size < 20 or size > bytes.size { fail :malformed }
+  size
+}
+
+// A source route is refused because the host that owns the mapping would pass the packet on to
+// another, and because TCP's and UDP's checksums would then cover an address in the route.
+fn check_options(options: [u8]) fails Refusal {
+  var at: Size = 0
+  while at < options.size {
+    match options[at] {
+      0 => return   // The end of the list
+      1 => at += 1  // Padding
+      131 | 137 => fail :source_route
+      else => {
+        size = options.get(at + 1) else fail :malformed
+        if size < 2 or size > options.size - at { fail :malformed }
+        at += size
+      }
+    }
+  }
+}
+
+inline fn read_headers(bytes: [u8], ip_size: HeaderSize) -> Headers fails Refusal {
+  require ip_size <= bytes.size
+  claim if succeeds {
+    result.ip_size == ip_size and ip_size + min_body_size <= bytes.size
+  }
+
+  protocol: Protocol = match bytes[9] {
+    1 => :icmp
+    6 => :tcp
+    17 => :udp
+    else => fail :unsupported
+  }
+
+  body = bytes[ip_size..]
+  if body.size < min_body_size { fail :malformed }
+  (message, source_port, destination_port) = match protocol {
+    :tcp => (Message.tcp, body.load_be16(0), body.load_be16(2))
+    :udp => (Message.udp, body.load_be16(0), body.load_be16(2))
+    :icmp if body[0] == 8 => (Message.echo_request, body.load_be16(4), u16(0))
+    :icmp if body[0] == 0 => (Message.echo_reply, u16(0), body.load_be16(4))
+    :icmp => fail :unsupported
+  }
+
+  Headers {
+    message,
+    source: Endpoint { address: bytes.load_be32(12), port: source_port },
+    destination: Endpoint { address: bytes.load_be32(16), port: destination_port },
+    ip_size,
+  }
+}
