@@ -1,0 +1,105 @@
+// The two-way table between inside endpoints and public ports. A port's owner is kept in the port's
+// own slot, and a hash table that's chained through those slots leads from an owner to its port.
+
+import ./hashing { Dice, Hasher }
+import ./packet { Endpoint, Protocol }
+
+// Port 0 is reserved, and here it ends a chain.
+pub type Port = u16 where it >= 1
+
+const no_port: u16 = 0
+
+pub data Owner { protocol: Protocol, endpoint: Endpoint }
+
+// A port is held for as long as any conversation uses it, and its owner means nothing otherwise.
+type Slot { owner: Owner, users: u32, next_in_bucket: u16 }
+
+pub type Mappings {
+  slots: List<Slot>,  // Indexed by port
+  buckets: List<u16>,
+  hasher: Hasher,
+  free: List<Port>,  // Only the first free_count of these are free.
+  pub readonly free_count: Size,
+  dice: Dice,
+}
+
+pub fn Mappings.new(first: Port, last: Port, take dice: Dice) -> Mappings {
+  require first <= last
+
+  count = Int(last) - Int(first) + 1
+  hasher = Hasher.new(count, dice.roll())
+  nobody = Owner { protocol: :udp, endpoint: Endpoint { address: 0, port: 0 } }
+  Mappings {
+    slots: List.filled(Int(last) + 1, Slot { owner: nobody, users: 0, next_in_bucket: no_port }),
+    buckets: List.filled(hasher.bucket_count(), no_port),
+    hasher,
+    free: List.filled_by(count, i => Port(Int(first) + i)),
+    free_count: count,
+    dice,
+  }
+}
+
+pub inline fn Mappings.owner_of(self, port: u16) -> Owner? {
+  slot = try @slots.get(port)
+  if slot.users > 0 { slot.owner } else { none }
+}
+
+pub inline fn Mappings.port_of(self, owner: Owner) -> u16? {
+  var port = @buckets[@bucket_of(owner)]
+  while port != no_port {
+    if @slots[port].owner == owner { return port }
+    port = @slots[port].next_in_bucket
+  }
+
+  none
+}
+
+// Gives a free port to an owner that has none, for its first conversation. The port is picked at
+// random, which makes a reply harder to forge (RFC 6056).
+pub fn Mappings.open(edit self, owner: Owner) -> u16 {
+  require @free_count > 0
+
+  pick = Int(@dice.roll() % u64(@free_count))
+  port = @free[pick]
+  @free_count -= 1
+  @free[pick] = @free[@free_count]
+
+  bucket = @bucket_of(owner)
+  @slots[port] = Slot { owner, users: 1, next_in_bucket: @buckets[bucket] }
+  @buckets[bucket] = port
+  port
+}
+
+// Counts another conversation on a port that's held.
+pub fn Mappings.share(edit self, port: u16) {
+  require @owner_of(port) is not none
+
+  @slots[port].users += 1
+}
+
+// Counts one conversation fewer, and frees the port if that was its last.
+pub fn Mappings.release(edit self, port: u16) {
+  require @owner_of(port) is not none
+
+  slot = @slots[port]
+  @slots[port].users -= 1
+  if slot.users > 1 { return }
+
+  @free[@free_count] = port
+  @free_count += 1
+
+  bucket = @bucket_of(slot.owner)
+  var before = @buckets[bucket]
+  if before == port {
+    @buckets[bucket] = slot.next_in_bucket
+    return
+  }
+
+  while @slots[before].next_in_bucket != port { before = @slots[before].next_in_bucket }
+  @slots[before].next_in_bucket = slot.next_in_bucket
+}
+
+inline fn Mappings.bucket_of(self, owner: Owner) -> Size {
+  Owner { protocol, endpoint } = owner
+  @hasher.bucket((u64(Int(protocol)) << 48) | (u64(endpoint.port) << 32) | u64(endpoint.address))
+}
