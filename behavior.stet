@@ -1,0 +1,96 @@
+// Follows how a conversation has behaved, which decides how long it may stay quiet.
+
+must not panic
+
+import ./packet { Protocol }
+
+pub type Side = inside | outside
+
+pub type Phase = udp_unanswered | udp_answered | ping | tcp_opening | tcp_open | tcp_closed
+
+pub type Timeout = Duration where it > 0s
+
+// How long a conversation may be quiet before it expires. The defaults follow RFCs 4787 (UDP), 5382
+// (TCP) and 5508 (ICMP).
+pub data Timeouts {
+  udp_unanswered: Timeout = 2m,  // Only one side has sent anything.
+  udp_answered: Timeout = 5m,
+  ping: Timeout = 1m,
+  tcp_opening: Timeout = 4m,  // The handshake isn't complete.
+  tcp_open: Timeout = 124m,   // This includes a connection that only one side has finished with.
+  tcp_closed: Timeout = 4m,   // Both sides have sent a FIN, or one has sent a reset.
+}
+
+pub fn Timeouts.of_phase(self, phase: Phase) -> Timeout {
+  match phase {
+    :udp_unanswered => @udp_unanswered
+    :udp_answered => @udp_answered
+    :ping => @ping
+    :tcp_opening => @tcp_opening
+    :tcp_open => @tcp_open
+    :tcp_closed => @tcp_closed
+  }
+}
+
+// In TCP, a side is silent until it has acknowledged something.
+type Progress = silent | talking | finished
+
+// Sequence numbers aren't followed, so a reset may be forged. It therefore only shortens the
+// timeout, and is forgotten if the side that seemed to send it carries on (RFC 7857).
+type Reset = no_reset | by_inside | by_outside
+
+pub type History {
+  inside: Progress = :silent,
+  outside: Progress = :silent,
+  reset: Reset = :no_reset,
+}
+
+pub fn History.new() -> History { History {} }
+
+const fin: u8 = 0x01
+const syn: u8 = 0x02
+const rst: u8 = 0x04
+const ack: u8 = 0x10
+
+// Whether a TCP segment asks for a new connection.
+pub inline fn is_opening(flags: u8) -> Bool { flags & (fin | syn | rst | ack) == syn }
+
+// Takes note of a packet, and returns the phase that it leaves the conversation in.
+pub inline fn History.record(edit self, protocol: Protocol, from: Side, tcp_flags: u8) -> Phase {
+  match protocol {
+    :icmp => :ping
+    :udp => {
+      if from is :inside { @inside = :talking } else { @outside = :talking }
+      if @is_mutual() { :udp_answered } else { :udp_unanswered }
+    }
+    :tcp => {
+      @record_segment(from, tcp_flags)
+      if @is_closed() { :tcp_closed } else if @is_mutual() { :tcp_open } else { :tcp_opening }
+    }
+  }
+}
+
+inline fn History.record_segment(edit self, from: Side, flags: u8) {
+  own_reset: Reset = if from is :inside { :by_inside } else { :by_outside }
+  if flags & rst != 0 {
+    @reset = own_reset
+    return
+  }
+
+  // The same endpoints are being used for another connection.
+  if is_opening(flags) and @is_closed() { self = History {} }
+  if @reset == own_reset { @reset = :no_reset }
+
+  edit progress = if from is :inside { @inside } else { @outside }
+
+  // A FIN from before a side's SYN belonged to an earlier connection.
+  if flags & syn != 0 and progress is :finished { progress = :talking }
+  if flags & ack == 0 { return }
+  if flags & fin != 0 { progress = :finished } else if progress is :silent { progress = :talking }
+}
+
+inline fn History.is_mutual(self) -> Bool { @inside is not :silent and @outside is not :silent }
+
+inline fn History.is_closed(self) -> Bool {
+  @reset is not :no_reset or (@inside is :finished and @outside is :finished)
+}
