@@ -1,0 +1,44 @@
+type Small = Int where 0 <= it < 6
+type Step = packet(Small, Side) | wait(Small)
+
+const timeouts = Timeouts { udp_unanswered: 4s, udp_answered: 7s }
+
+fn numbered(n: Int) -> Key {
+  Key.new(u16(n % 2), Endpoint { address: u32(n / 2), port: 53 })
+}
+
+data Plain { senders: Set<Side> = Set(), deadline: Duration = 0s }
+
+// A small multiplier puts every key in one bucket.
+test "the table agrees with a map of deadlines" (steps: List<Step>, multiplier: u64) {
+  var table = Conversations.new(4, multiplier), model = Map<Key, Plain>()
+  var now = 0s, next_expiry = 0s
+  for step in steps {
+    match step {
+      :packet(n, from) => if model.has(numbered(n)) or model.size < 4 {
+        id = table.find(numbered(n)) else table.add(numbered(n))
+        table.record(id, :udp, from, 0, now)
+
+        edit plain = model.get_or_insert(numbered(n), Plain {})
+        plain.senders.add(from)
+        plain.deadline = now + if plain.senders.size == 2 { 7s } else { 4s }
+      }
+      :wait(seconds) => {
+        now += seconds * 1s
+        for phase in Phase.all {
+          while table.pop_expired(phase, timeouts.of_phase(phase), now) is some(key) {
+            expect model.swap_remove(key) is some(plain) and plain.deadline <= now
+          }
+        }
+
+        next_expiry = table.next_expiry(timeouts, now)
+      }
+    }
+
+    expect table.size == model.size
+    expect model.all((_, plain) => plain.deadline > now and plain.deadline >= next_expiry)
+    for n in 0..6 {
+      expect (table.find(numbered(n)) is not none) == model.has(numbered(n))
+    }
+  }
+}
