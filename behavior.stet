@@ -2,7 +2,7 @@
 
 must not panic
 
-import ./packet { Protocol }
+import ./packet { Packet, Protocol }
 
 pub type Side = inside | outside
 
@@ -21,7 +21,7 @@ pub data Timeouts {
   tcp_closed: Timeout = 4m,   // Both sides have sent a FIN, or one has sent a reset.
 }
 
-pub fn Timeouts.of_phase(self, phase: Phase) -> Timeout {
+internal fn Timeouts.of_phase(self, phase: Phase) -> Timeout {
   match phase {
     :udp_unanswered => @udp_unanswered
     :udp_answered => @udp_answered
@@ -52,8 +52,12 @@ const syn: u8 = 0x02
 const rst: u8 = 0x04
 const ack: u8 = 0x10
 
+pub fn can_start_conversation(packet: Packet) -> Bool {
+  packet.headers.message is not :tcp or is_opening(packet.tcp_flags)
+}
+
 // Whether a TCP segment asks for a new connection.
-pub inline fn is_opening(flags: u8) -> Bool { flags & (fin | syn | rst | ack) == syn }
+inline fn is_opening(flags: u8) -> Bool { flags & (fin | syn | rst | ack) == syn }
 
 // Takes note of a packet, and returns the phase that it leaves the conversation in.
 pub inline fn History.record(edit self, protocol: Protocol, from: Side, tcp_flags: u8) -> Phase {

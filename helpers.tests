@@ -1,8 +1,41 @@
 // What the tests of several modules share.
-import addr { Addr, Endpoint }
+import addr { Addr, Endpoint, Net }
+import ./nat { Config, Gateway }
 
 pub fn ip(text: Str) -> Addr { addr.parse(text) else panic("not an address") }
 
 pub fn at(text: Str) -> Endpoint { addr.parse_endpoint(text) else panic("not an endpoint") }
 
 pub fn endpoint(address: u32, port: u16) -> Endpoint { Endpoint { address: :v4(address), port } }
+
+pub fn net(text: Str) -> Net { addr.parse_net(text) else panic("not a network") }
+
+pub const public_address = ip("203.0.113.1")
+pub const ann = at("10.0.0.2:5000")
+pub const bob = at("10.0.0.3:5000")
+pub const server = at("198.51.100.7:53")
+pub const other_server = at("192.0.2.9:53")
+
+pub fn config() -> Config {
+  Config { public_address, inside: net("10.0.0.0/8"), seed: 1 }
+}
+
+pub fn public(port: u16) -> Endpoint { Endpoint { address: public_address, port } }
+
+// Sends a packet out, and returns the public endpoint that it then comes from.
+pub fn send(edit gateway: Gateway, take bytes: List<u8>) -> Endpoint {
+  expect gateway.from_inside(edit bytes) == :outside
+  endpoint(bytes.load_be32(12), bytes.load_be16(if bytes[9] == 1 { 24 } else { 20 }))
+}
+
+// These return the packet as it leaves the gateway.
+pub fn outgoing(edit gateway: Gateway, take bytes: List<u8>) -> List<u8> {
+  _ = gateway.from_inside(edit bytes)
+  bytes
+}
+
+pub fn incoming(edit gateway: Gateway, take bytes: List<u8>) -> List<u8> {
+  host = gateway.from_outside(edit bytes)
+  expect host == :v4(bytes.load_be32(16))
+  bytes
+}

@@ -1,3 +1,145 @@
 // An address translating gateway, which lets many hosts share one public IPv4 address.
+//
+// A *mapping* gives an inside endpoint a public port. A *conversation* is that endpoint's traffic
+// with one peer. A mapping lasts until the last of its conversations has expired.
+//
+// The gateway does no input or output, and has no clock. Give it each packet, and send the
+// rewritten packet where it says.
 
 pub module
+
+import addr { Addr, Net }
+import ./addresses { Addresses }
+import ./behavior { can_start_conversation }
+import ./conversations { Conversations, Id, Key }
+import ./hashing { Dice }
+import ./mappings { Mappings, Owner }
+import ./packet { Endpoint, Packet, parse }
+import ./refusal
+import ./rewrite { set_endpoint }
+
+pub type BadConfig = addresses.BadConfig
+pub type Capacity = conversations.Capacity
+pub type Port = mappings.Port
+pub type Refusal = refusal.Refusal
+pub type Timeout = behavior.Timeout
+pub type Timeouts = behavior.Timeouts
+
+pub data Config {
+  public_address: Addr,
+  inside: Net,
+  // Decides which ports are picked, and how the tables are hashed. The same seed and packets give
+  // the same results. If any host may be hostile, use a random seed and keep it secret.
+  seed: u64,
+  first_port: Port = 1024,
+  last_port: Port = 65_535,
+  capacity: Capacity = 65_536,  // The most conversations at once
+  timeouts: Timeouts = Timeouts {},
+}
+
+// Where to send a packet that came from the inside.
+pub type Route = outside
+
+pub type Gateway {
+  addresses: Addresses,
+  timeouts: Timeouts,
+  mappings: Mappings,
+  conversations: Conversations,
+  now: Duration = 0s,
+}
+
+// Allocates all the memory that the gateway will ever use.
+pub fn Gateway.new(config: Config) -> Gateway fails BadConfig {
+  if config.first_port > config.last_port { fail :no_ports }
+
+  var dice = Dice.new(config.seed)
+  Gateway {
+    addresses: Addresses.new(config.public_address, config.inside),
+    timeouts: config.timeouts,
+    conversations: Conversations.new(config.capacity, dice.roll()),
+    mappings: Mappings.new(config.first_port, config.last_port, dice),
+  }
+}
+
+// Rewrites a packet that an inside host sent, starting at its IP header, so that it comes from the
+// public address. A packet that's refused is left as it was.
+pub fn Gateway.from_inside(edit self, edit bytes: [u8]) -> Route fails Refusal {
+  @translate_outgoing(edit bytes, parse(bytes))
+}
+
+// Rewrites a packet that came to the public address, and returns the inside host to send it to. A
+// packet that's refused is left as it was.
+pub fn Gateway.from_outside(edit self, edit bytes: [u8]) -> Addr fails Refusal {
+  :v4(@translate_incoming(edit bytes, parse(bytes)))
+}
+
+pub fn Gateway.conversation_count(self) -> Size { @conversations.size }
+
+pub fn Gateway.free_port_count(self) -> Size { @mappings.free_count }
+
+inline fn Gateway.translate_outgoing(edit self, edit bytes: [u8], packet: Packet) -> Route
+    fails Refusal {
+  require packet.size <= bytes.size
+
+  headers = packet.headers
+  if @addresses.place_of(headers.source.address) is not :inside { fail :bad_source }
+  if @addresses.place_of(headers.destination.address) is not :outside { fail :bad_destination }
+
+  // A ping's identifier is only translated for the inside host that asks.
+  if headers.message is :echo_reply { fail :no_conversation }
+
+  sender = Owner { protocol: headers.message.protocol(), endpoint: headers.source }
+  (port, id) = @conversation_of(sender, headers.destination) else {
+    if not can_start_conversation(packet) { fail :no_conversation }
+    @start(sender, headers.destination)
+  }
+
+  @conversations.record(id, sender.protocol, :inside, packet.tcp_flags, @now)
+  set_endpoint(edit bytes, packet, :source, Endpoint { address: @addresses.public, port })
+  :outside
+}
+
+inline fn Gateway.translate_incoming(edit self, edit bytes: [u8], packet: Packet) -> u32
+    fails Refusal {
+  require packet.size <= bytes.size
+
+  headers = packet.headers
+  if @addresses.place_of(headers.source.address) is not :outside { fail :bad_source }
+  if headers.destination.address != @addresses.public { fail :bad_destination }
+
+  owner = @receiver_of(packet) else fail :no_conversation
+  id = @conversations.find(Key.new(headers.destination.port, headers.source))
+    else fail :no_conversation
+
+  @conversations.record(id, owner.protocol, :outside, packet.tcp_flags, @now)
+  set_endpoint(edit bytes, packet, :destination, owner.endpoint)
+  owner.endpoint.address
+}
+
+// Returns the owner of the public port that a packet is for, if it uses the packet's protocol. No
+// port is named by a ping's request, since its destination port counts as 0.
+inline fn Gateway.receiver_of(self, packet: Packet) -> Owner? {
+  owner = try @mappings.owner_of(packet.headers.destination.port)
+  if owner.protocol == packet.headers.message.protocol() { owner } else { none }
+}
+
+// Returns a conversation and its public port.
+inline fn Gateway.conversation_of(self, owner: Owner, peer: Endpoint) -> (u16, Id)? {
+  port = try @mappings.port_of(owner)
+  (port, try @conversations.find(Key.new(port, peer)))
+}
+
+// Starts a conversation, on the port that its owner already holds if there is one (RFC 4787).
+fn Gateway.start(edit self, owner: Owner, peer: Endpoint) -> (u16, Id) fails Refusal {
+  if @conversations.size == @conversations.capacity { fail :table_full }
+
+  port = if @mappings.port_of(owner) is some(held) {
+    @mappings.share(held)
+    held
+  } else {
+    if @mappings.free_count == 0 { fail :out_of_ports }
+    @mappings.open(owner)
+  }
+
+  (port, @conversations.add(Key.new(port, peer)))
+}

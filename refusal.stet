@@ -4,6 +4,11 @@ pub table Refusal | reason: Str {
   unsupported     | "the packet isn't TCP, UDP, a ping or an ICMP error over IPv4"
   fragment        | "the packet is a fragment"
   source_route    | "the packet has a source route"
+  bad_source      | "the packet's source isn't a host on the side that it came from"
+  bad_destination | "the packet's destination isn't reached through the gateway"
+  no_conversation | "the packet isn't part of a conversation, and can't start one"
+  table_full      | "the gateway already has as many conversations as its capacity allows"
+  out_of_ports    | "every public port from first_port to last_port is held"
 }
 
 Refusal is Shown {

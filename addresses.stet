@@ -1,0 +1,38 @@
+// Tells which side of the gateway an address belongs to.
+
+must not panic
+
+import addr { Addr, Net }
+
+pub type BadConfig = not_ipv4 | bad_public_address | no_ports
+
+BadConfig is Shown {
+  fn text(self) -> Text {
+    match self {
+      :not_ipv4 => "the public address and the inside network have to be IPv4"
+      :bad_public_address => "the public address has to be one host's, outside the inside network"
+      :no_ports => "first_port is after last_port"
+    }
+  }
+}
+
+// No single host elsewhere can have an address that's `nowhere`. Those are 0.x.x.x, loopback,
+// multicast, broadcast and the reserved ones.
+pub type Place = inside | gateway | outside | nowhere
+
+pub data Addresses { public: u32, network: u32, mask: u32 }
+
+pub fn Addresses.new(public_address: Addr, inside: Net) -> Addresses fails BadConfig {
+  (:v4(public), :v4(network), :v4(mask)) =
+    (public_address, inside.first, inside.mask()) else fail :not_ipv4
+
+  addresses = Addresses { public, network, mask }
+  if addresses.place_of(public) is not :gateway { fail :bad_public_address }
+  addresses
+}
+
+pub inline fn Addresses.place_of(self, address: u32) -> Place {
+  if address >> 24 is 0 | 127 | 224..=255 { return :nowhere }
+  if address & @mask == @network { return :inside }
+  if address == @public { :gateway } else { :outside }
+}
