@@ -23,19 +23,19 @@ pub fn config() -> Config {
 pub fn public(port: u16) -> Endpoint { Endpoint { address: public_address, port } }
 
 // Sends a packet out, and returns the public endpoint that it then comes from.
-pub fn send(edit gateway: Gateway, take bytes: List<u8>) -> Endpoint {
-  expect gateway.from_inside(edit bytes) == :outside
+pub fn send(edit gateway: Gateway, take bytes: List<u8>, now: Duration = 0s) -> Endpoint {
+  expect gateway.from_inside(edit bytes, now) == :outside
   endpoint(bytes.load_be32(12), bytes.load_be16(if bytes[9] == 1 { 24 } else { 20 }))
 }
 
 // These return the packet as it leaves the gateway.
-pub fn outgoing(edit gateway: Gateway, take bytes: List<u8>) -> List<u8> {
-  _ = gateway.from_inside(edit bytes)
+pub fn outgoing(edit gateway: Gateway, take bytes: List<u8>, now: Duration = 0s) -> List<u8> {
+  _ = gateway.from_inside(edit bytes, now)
   bytes
 }
 
-pub fn incoming(edit gateway: Gateway, take bytes: List<u8>) -> List<u8> {
-  host = gateway.from_outside(edit bytes)
+pub fn incoming(edit gateway: Gateway, take bytes: List<u8>, now: Duration = 0s) -> List<u8> {
+  host = gateway.from_outside(edit bytes, now)
   expect host == :v4(bytes.load_be32(16))
   bytes
 }

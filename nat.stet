@@ -3,14 +3,15 @@
 // A *mapping* gives an inside endpoint a public port. A *conversation* is that endpoint's traffic
 // with one peer. A mapping lasts until the last of its conversations has expired.
 //
-// The gateway does no input or output, and has no clock. Give it each packet, and send the
-// rewritten packet where it says.
+// The gateway does no input or output, and has no clock. Give it each packet and the time, and send
+// the rewritten packet where it says. Time is counted from any start that you like, and one that's
+// earlier than the gateway has already seen counts as no time passing.
 
 pub module
 
 import addr { Addr, Net }
 import ./addresses { Addresses }
-import ./behavior { can_start_conversation }
+import ./behavior { Phase, can_start_conversation }
 import ./conversations { Conversations, Id, Key }
 import ./hashing { Dice }
 import ./mappings { Mappings, Owner }
@@ -46,6 +47,7 @@ pub type Gateway {
   mappings: Mappings,
   conversations: Conversations,
   now: Duration = 0s,
+  next_expiry: Duration = 0s,  // Nothing expires before this.
 }
 
 // Allocates all the memory that the gateway will ever use.
@@ -63,19 +65,39 @@ pub fn Gateway.new(config: Config) -> Gateway fails BadConfig {
 
 // Rewrites a packet that an inside host sent, starting at its IP header, so that it comes from the
 // public address. A packet that's refused is left as it was.
-pub fn Gateway.from_inside(edit self, edit bytes: [u8]) -> Route fails Refusal {
+pub fn Gateway.from_inside(edit self, edit bytes: [u8], now: Duration) -> Route fails Refusal {
+  @advance_to(now)
   @translate_outgoing(edit bytes, parse(bytes))
 }
 
 // Rewrites a packet that came to the public address, and returns the inside host to send it to. A
 // packet that's refused is left as it was.
-pub fn Gateway.from_outside(edit self, edit bytes: [u8]) -> Addr fails Refusal {
+pub fn Gateway.from_outside(edit self, edit bytes: [u8], now: Duration) -> Addr fails Refusal {
+  @advance_to(now)
   :v4(@translate_incoming(edit bytes, parse(bytes)))
+}
+
+// Ends the conversations that have expired by now, and frees their ports. Each packet does this
+// too, so you only need it to bring the counts up to date, or to spare the first packet after a
+// lull.
+pub inline fn Gateway.advance_to(edit self, now: Duration) {
+  @now = max(@now, now)
+  if @now >= @next_expiry { @expire() }
 }
 
 pub fn Gateway.conversation_count(self) -> Size { @conversations.size }
 
 pub fn Gateway.free_port_count(self) -> Size { @mappings.free_count }
+
+fn Gateway.expire(edit self) {
+  for phase in Phase.all {
+    while @conversations.pop_expired(phase, @timeouts.of_phase(phase), @now) is some(key) {
+      @mappings.release(key.public_port)
+    }
+  }
+
+  @next_expiry = @conversations.next_expiry(@timeouts, @now)
+}
 
 inline fn Gateway.translate_outgoing(edit self, edit bytes: [u8], packet: Packet) -> Route
     fails Refusal {

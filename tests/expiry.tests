@@ -1,0 +1,80 @@
+import ../craft { ack, echo_reply, echo_request, fin, rst, syn, tcp, udp }
+import ../helpers { ann, bob, config, incoming, other_server, outgoing, public, send, server }
+import ../nat { Config, Gateway, Timeouts }
+
+// With one port, a test knows which it will get.
+fn one_port_gateway() -> Gateway {
+  Gateway.new(Config { ..config(), first_port: 9, last_port: 9 })
+}
+
+const seen = public(9)
+
+fn expect_to_end_at(take gateway: Gateway, end: Duration) {
+  gateway.advance_to(end - 1us)
+  expect gateway.conversation_count() == 1 and gateway.free_port_count() == 0
+  gateway.advance_to(end)
+  expect gateway.conversation_count() == 0 and gateway.free_port_count() == 1
+}
+
+test "UDP lasts longer once it has been answered, and each packet restarts the timer" {
+  var gateway = one_port_gateway()
+  _ = send(edit gateway, udp(ann, server), 1m)
+  expect_to_end_at(gateway, 3m)
+  _ = incoming(edit gateway, udp(server, seen), 2m)
+  expect_to_end_at(gateway, 7m)
+  _ = send(edit gateway, udp(ann, server), 6m)
+  expect_to_end_at(gateway, 11m)
+  expect incoming(edit gateway, udp(server, seen), 11m) fails :no_conversation
+}
+
+test "a ping lasts a minute" {
+  var gateway = one_port_gateway()
+  _ = send(edit gateway, echo_request(ann, server.address))
+  _ = incoming(edit gateway, echo_reply(server.address, seen))
+  expect_to_end_at(gateway, 1m)
+}
+
+test "TCP lasts for hours only while the connection is open" {
+  var gateway = one_port_gateway()
+  _ = send(edit gateway, tcp(ann, server, syn))
+  _ = incoming(edit gateway, tcp(server, seen, syn | ack))
+  expect_to_end_at(gateway, 4m)
+  _ = send(edit gateway, tcp(ann, server, ack))
+  expect_to_end_at(gateway, 124m)
+  _ = send(edit gateway, tcp(ann, server, fin | ack), 60m)
+  expect_to_end_at(gateway, 184m)
+  _ = incoming(edit gateway, tcp(server, seen, each(fin | ack, rst)), 70m)
+  expect_to_end_at(gateway, 74m)
+}
+
+test "a stranger's packets don't keep a conversation going" {
+  var gateway = one_port_gateway()
+  _ = send(edit gateway, udp(ann, server))
+  expect incoming(edit gateway, udp(other_server, seen), 1m) fails :no_conversation
+  expect_to_end_at(gateway, 2m)
+}
+
+test "a port is held until its last conversation ends, and its next owner gets no old replies" {
+  var gateway = one_port_gateway()
+  _ = send(edit gateway, udp(ann, server))
+  _ = send(edit gateway, udp(ann, other_server), 1m)
+  expect outgoing(edit gateway, udp(bob, server), 2m) fails :out_of_ports
+  expect incoming(edit gateway, udp(server, seen), 2m) fails :no_conversation
+  expect send(edit gateway, udp(bob, server), 3m) == seen
+  expect incoming(edit gateway, udp(other_server, seen), 3m) fails :no_conversation
+}
+
+test "an earlier time counts as no time passing" {
+  var gateway = one_port_gateway()
+  gateway.advance_to(10m)
+  _ = send(edit gateway, udp(ann, server), each(1m, -1m))
+  expect_to_end_at(gateway, 12m)
+}
+
+test "a timeout can be as long as there is, and the time as late" {
+  forever = Duration.from_seconds(Int.max_value())
+  var gateway = Gateway.new(Config { ..config(), timeouts: Timeouts { udp_unanswered: forever } })
+  as_ann = send(edit gateway, udp(ann, server), 1s)
+  expect incoming(edit gateway, udp(server, as_ann), forever) succeeds
+  expect incoming(edit gateway, udp(server, as_ann), forever) succeeds
+}
