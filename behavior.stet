@@ -53,7 +53,7 @@ const rst: u8 = 0x04
 const ack: u8 = 0x10
 
 pub fn can_start_conversation(packet: Packet) -> Bool {
-  packet.headers.message is not :tcp or is_opening(packet.tcp_flags)
+  not packet.is_error() and (packet.headers.message is not :tcp or is_opening(packet.tcp_flags))
 }
 
 // Whether a TCP segment asks for a new connection.

@@ -10,8 +10,8 @@
 pub module
 
 import addr { Addr, Net }
-import ./addresses { Addresses }
-import ./behavior { Phase, can_start_conversation }
+import ./addresses { Addresses, Place }
+import ./behavior { Phase, Side, can_start_conversation }
 import ./conversations { Conversations, Id, Key }
 import ./hashing { Dice }
 import ./mappings { Mappings, Owner }
@@ -104,7 +104,7 @@ inline fn Gateway.translate_outgoing(edit self, edit bytes: [u8], packet: Packet
   require packet.size <= bytes.size
 
   headers = packet.headers
-  if @addresses.place_of(headers.source.address) is not :inside { fail :bad_source }
+  if not @comes_from(packet, :inside) { fail :bad_source }
   if @addresses.place_of(headers.destination.address) is not :outside { fail :bad_destination }
 
   // A ping's identifier is only translated for the inside host that asks.
@@ -116,7 +116,7 @@ inline fn Gateway.translate_outgoing(edit self, edit bytes: [u8], packet: Packet
     @start(sender, headers.destination)
   }
 
-  @conversations.record(id, sender.protocol, :inside, packet.tcp_flags, @now)
+  @record(id, packet, :inside)
   set_endpoint(edit bytes, packet, :source, Endpoint { address: @addresses.public, port })
   :outside
 }
@@ -126,16 +126,27 @@ inline fn Gateway.translate_incoming(edit self, edit bytes: [u8], packet: Packet
   require packet.size <= bytes.size
 
   headers = packet.headers
-  if @addresses.place_of(headers.source.address) is not :outside { fail :bad_source }
+  if not @comes_from(packet, :outside) { fail :bad_source }
   if headers.destination.address != @addresses.public { fail :bad_destination }
 
   owner = @receiver_of(packet) else fail :no_conversation
   id = @conversations.find(Key.new(headers.destination.port, headers.source))
     else fail :no_conversation
 
-  @conversations.record(id, owner.protocol, :outside, packet.tcp_flags, @now)
+  @record(id, packet, :outside)
   set_endpoint(edit bytes, packet, :destination, owner.endpoint)
   owner.endpoint.address
+}
+
+inline fn Gateway.comes_from(self, packet: Packet, place: Place) -> Bool {
+  @addresses.place_of(packet.sender) == place
+    and @addresses.place_of(packet.headers.source.address) == place
+}
+
+// Anyone can send an error, so one neither prolongs a conversation nor ends it (RFC 5508).
+inline fn Gateway.record(edit self, id: Id, packet: Packet, from: Side) {
+  if packet.is_error() { return }
+  @conversations.record(id, packet.headers.message.protocol(), from, packet.tcp_flags, @now)
 }
 
 // Returns the owner of the public port that a packet is for, if it uses the packet's protocol. No

@@ -29,11 +29,22 @@ const min_tcp_header_size = 20
 // A ping's identifier counts as the port of the host that asks, and the other host's port is 0.
 pub data Headers { message: Message, source: Endpoint, destination: Endpoint, ip_size: HeaderSize }
 
+// An ICMP error's own header, which comes between its IP header and the packet that it quotes.
+pub const error_header_size = 8
+
+// An error travels the opposite way to the packet that it quotes. So its headers are that packet's,
+// turned around, and it's looked up just as a reply would be.
 pub data Packet {
   size: Size,  // This leaves out any padding that a link added after the packet.
   headers: Headers,
+  sender: u32,  // This differs from the source's address only in an error from a router on the way.
+  quote_at: Size = 0,  // Where an error's quote starts, or 0 if this isn't an error
   tcp_flags: u8 = 0,
-} where headers.ip_size + min_body_size <= size
+}
+  where quote_at + headers.ip_size + min_body_size <= size,
+    quote_at == 0 or quote_at >= 20 + error_header_size
+
+pub inline fn Packet.is_error(self) -> Bool { @quote_at != 0 }
 
 pub inline fn parse(bytes: [u8]) -> Packet fails Refusal {
   claim if succeeds { result.size <= bytes.size }
@@ -44,10 +55,42 @@ pub inline fn parse(bytes: [u8]) -> Packet fails Refusal {
   if bytes.load_be16(6) & (more_fragments | fragment_offset) != 0 { fail :fragment }
   if ip_size > 20 { check_options(bytes[20..ip_size]) }
 
+  // These types are "destination unreachable", "time exceeded" and "parameter problem".
+  if bytes[9] == 1 and size >= ip_size + error_header_size and bytes[ip_size] is 3 | 11 | 12 {
+    return parse_error(bytes[..size], ip_size)
+  }
+
   headers = read_headers(bytes[..size], ip_size)
-  if headers.message is not :tcp { return Packet { size, headers } }
+  sender = headers.source.address
+  if headers.message is not :tcp { return Packet { size, headers, sender } }
   if size < ip_size + min_tcp_header_size { fail :malformed }
-  Packet { size, headers, tcp_flags: bytes[ip_size + 13] }
+  Packet { size, headers, sender, tcp_flags: bytes[ip_size + 13] }
+}
+
+// The quote may be cut short, and may be of a first fragment, since that has the ports.
+fn parse_error(bytes: [u8], ip_size: HeaderSize) -> Packet fails Refusal {
+  require ip_size + error_header_size <= bytes.size
+  claim if succeeds { result.size == bytes.size }
+
+  quote_at = ip_size + error_header_size
+  quote = bytes[quote_at..]
+  quoted_ip_size = ip_header_size(quote)
+  if quote.load_be16(6) & fragment_offset != 0 { fail :fragment }
+  headers = read_headers(quote, quoted_ip_size).turned_around()
+
+  // An error only ever goes to the host that sent the quoted packet.
+  if headers.destination.address != bytes.load_be32(16) { fail :malformed }
+  Packet { size: bytes.size, headers, sender: bytes.load_be32(12), quote_at }
+}
+
+fn Headers.turned_around(self) -> Headers {
+  message: Message = match @message {
+    :echo_request => :echo_reply
+    :echo_reply => :echo_request
+    :tcp | :udp => @message
+  }
+
+  Headers { message, source: @destination, destination: @source, ip_size: @ip_size }
 }
 
 const more_fragments: u16 = 0x2000

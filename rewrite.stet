@@ -7,7 +7,7 @@
 
 must not panic
 
-import ./packet { Endpoint, HeaderSize, Message, Packet, min_body_size }
+import ./packet { Endpoint, Headers, Message, Packet, error_header_size, min_body_size }
 
 pub table End | address_at: Int | port_at: Int {
   source      | 12              | 0
@@ -20,9 +20,32 @@ type Growth = Int where -(1 << 33) < it < 1 << 33
 pub inline fn set_endpoint(edit bytes: [u8], packet: Packet, end: End, to: Endpoint) {
   require packet.size <= bytes.size
 
-  headers = packet.headers
-  growth = set_address(edit bytes[..headers.ip_size], end, to.address)
-  set_port(edit bytes[headers.ip_size..packet.size], headers.message, end, to.port, growth)
+  if packet.is_error() {
+    set_in_error(edit bytes[..packet.size], packet, end, to)
+  } else {
+    _ = set_in_headers(edit bytes[..packet.size], packet.headers, end, to)
+  }
+}
+
+// An error's source is its quote's destination, and the other way around. Its ICMP checksum covers
+// the quote, including the checksums that are patched there.
+fn set_in_error(edit bytes: [u8], packet: Packet, end: End, to: Endpoint) {
+  require packet.is_error(), packet.size == bytes.size
+
+  icmp_at = packet.quote_at - error_header_size
+  _ = set_address(edit bytes[..icmp_at], end, to.address)
+  quoted_end: End = if end is :source { :destination } else { :source }
+  growth = set_in_headers(edit bytes[packet.quote_at..], packet.headers, quoted_end, to)
+  bytes.store_be16(icmp_at + 2, patched(bytes.load_be16(icmp_at + 2), growth))
+}
+
+// Returns how much the sum of the packet's words grew. Its IP header adds nothing to that, since
+// the checksum there makes up for the address.
+inline fn set_in_headers(edit bytes: [u8], headers: Headers, end: End, to: Endpoint) -> Growth {
+  require headers.ip_size + min_body_size <= bytes.size
+
+  address_growth = set_address(edit bytes[..headers.ip_size], end, to.address)
+  set_port(edit bytes[headers.ip_size..], headers.message, end, to.port, address_growth)
 }
 
 // Returns how much the address grew.
@@ -35,31 +58,47 @@ inline fn set_address(edit header: [u8], end: End, address: u32) -> Int {
   growth
 }
 
-// TCP's and UDP's checksums cover the IP addresses too, and ICMP's doesn't.
-inline fn set_port(edit body: [u8], message: Message, end: End, port: u16, address_growth: Int) {
+// Returns how much the sum of the body's words grew. TCP's and UDP's checksums cover the IP
+// addresses too, and ICMP's doesn't.
+inline fn set_port(
+  edit body: [u8],
+  message: Message,
+  end: End,
+  port: u16,
+  address_growth: Int,
+) -> Growth {
   require body.size >= min_body_size, -(1 << 32) < address_growth < 1 << 32
 
-  port_at = if message.protocol() is :icmp { 4 } else { end.port_at }
-  port_growth = Int(port) - Int(body.load_be16(port_at))
-  body.store_be16(port_at, port)
-
+  port_growth = set_word(edit body, if message.protocol() is :icmp { 4 } else { end.port_at }, port)
   match message {
-    :tcp => if body.size >= 18 {
-      body.store_be16(16, patched(body.load_be16(16), address_growth + port_growth))
+    :tcp => {
+      // A quote may stop short of the checksum.
+      checksum = body.be16(16) else return port_growth
+      port_growth + set_word(edit body, 16, patched(checksum, address_growth + port_growth))
     }
-    // In UDP, 0 means that the sender made no checksum, so a real 0 is written as 0xffff.
-    :udp => if body.load_be16(6) != 0 {
+    :udp => {
+      // In UDP, 0 means that the sender made no checksum, so a real 0 is written as 0xffff.
+      if body.load_be16(6) == 0 { return port_growth }
       checksum = patched(body.load_be16(6), address_growth + port_growth)
-      body.store_be16(6, if checksum == 0 { 0xffff } else { checksum })
+      port_growth + set_word(edit body, 6, if checksum == 0 { 0xffff } else { checksum })
     }
     :echo_request | :echo_reply => {
-      body.store_be16(2, patched(body.load_be16(2), port_growth))
-
       // A reply whose header is now all zero may have a payload that is too, and then only 0xffff
       // verifies. It also verifies wherever 0 would.
-      if body.load_be64(0) == 0 { body.store_be16(2, 0xffff) }
+      checksum = patched(body.load_be16(2), port_growth)
+      is_all_zero = checksum == 0 and body.load_be16(0) == 0 and body.load_be32(4) == 0
+      port_growth + set_word(edit body, 2, if is_all_zero { 0xffff } else { checksum })
     }
   }
+}
+
+// Returns how much the word grew.
+inline fn set_word(edit bytes: [u8], at: Size, word: u16) -> Int {
+  require at + 2 <= bytes.size
+
+  growth = Int(word) - Int(bytes.load_be16(at))
+  bytes.store_be16(at, word)
+  growth
 }
 
 // Returns the checksum that makes up for the growth of the words under it.
