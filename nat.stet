@@ -39,7 +39,7 @@ pub data Config {
 }
 
 // Where to send a packet that came from the inside.
-pub type Route = outside
+pub type Route = outside | inside(Addr)
 
 pub type Gateway {
   addresses: Addresses,
@@ -64,7 +64,8 @@ pub fn Gateway.new(config: Config) -> Gateway fails BadConfig {
 }
 
 // Rewrites a packet that an inside host sent, starting at its IP header, so that it comes from the
-// public address. A packet that's refused is left as it was.
+// public address. If it's also for the public address, it's looped back to the owner of its port. A
+// packet that's refused is left as it was.
 pub fn Gateway.from_inside(edit self, edit bytes: [u8], now: Duration) -> Route fails Refusal {
   @advance_to(now)
   @translate_outgoing(edit bytes, parse(bytes))
@@ -105,19 +106,22 @@ inline fn Gateway.translate_outgoing(edit self, edit bytes: [u8], packet: Packet
 
   headers = packet.headers
   if not @comes_from(packet, :inside) { fail :bad_source }
-  if @addresses.place_of(headers.destination.address) is not :outside { fail :bad_destination }
+  bound_for = @addresses.place_of(headers.destination.address)
+  if bound_for is :inside | :nowhere { fail :bad_destination }
 
   // A ping's identifier is only translated for the inside host that asks.
   if headers.message is :echo_reply { fail :no_conversation }
 
   sender = Owner { protocol: headers.message.protocol(), endpoint: headers.source }
+  if bound_for is :gateway { return :inside(:v4(@loop_back(edit bytes, packet, sender))) }
+
   (port, id) = @conversation_of(sender, headers.destination) else {
     if not can_start_conversation(packet) { fail :no_conversation }
     @start(sender, headers.destination)
   }
 
   @record(id, packet, :inside)
-  set_endpoint(edit bytes, packet, :source, Endpoint { address: @addresses.public, port })
+  set_endpoint(edit bytes, packet, :source, @public_endpoint(port))
   :outside
 }
 
@@ -136,6 +140,33 @@ inline fn Gateway.translate_incoming(edit self, edit bytes: [u8], packet: Packet
   @record(id, packet, :outside)
   set_endpoint(edit bytes, packet, :destination, owner.endpoint)
   owner.endpoint.address
+}
+
+// Each of the two hosts has a conversation with the other's public endpoint. Those start together
+// and see the same packets, so they expire together too.
+fn Gateway.loop_back(edit self, edit bytes: [u8], packet: Packet, sender: Owner) -> u32
+    fails Refusal {
+  require packet.size <= bytes.size
+
+  target = packet.headers.destination
+  receiver = @receiver_of(packet) else fail :no_conversation
+  (port, id) = @conversation_of(sender, target) else {
+    if not can_start_conversation(packet) { fail :no_conversation }
+    @start_both(sender, receiver, target)
+  }
+
+  receivers_id = @conversations.find(Key.new(target.port, @public_endpoint(port)))
+    else panic("a looped conversation is in the table for both of its hosts")
+
+  @record(id, packet, :inside)
+  @record(receivers_id, packet, :outside)
+  set_endpoint(edit bytes, packet, :source, @public_endpoint(port))
+  set_endpoint(edit bytes, packet, :destination, receiver.endpoint)
+  receiver.endpoint.address
+}
+
+inline fn Gateway.public_endpoint(self, port: u16) -> Endpoint {
+  Endpoint { address: @addresses.public, port }
 }
 
 inline fn Gateway.comes_from(self, packet: Packet, place: Place) -> Bool {
@@ -175,4 +206,17 @@ fn Gateway.start(edit self, owner: Owner, peer: Endpoint) -> (u16, Id) fails Ref
   }
 
   (port, @conversations.add(Key.new(port, peer)))
+}
+
+// Starts a looped conversation for both of its hosts or for neither, and returns the sender's. An
+// endpoint that writes to itself needs only one.
+fn Gateway.start_both(edit self, sender: Owner, receiver: Owner, target: Endpoint) -> (u16, Id)
+    fails Refusal {
+  if sender == receiver { return @start(sender, target) }
+  if @conversations.size + 2 > @conversations.capacity { fail :table_full }
+
+  (port, id) = @start(sender, target)
+  @mappings.share(target.port)
+  _ = @conversations.add(Key.new(target.port, @public_endpoint(port)))
+  (port, id)
 }

@@ -7,7 +7,7 @@ pub table Refusal | reason: Str {
   bad_source      | "the packet's source isn't a host on the side that it came from"
   bad_destination | "the packet's destination isn't reached through the gateway"
   no_conversation | "the packet isn't part of a conversation, and can't start one"
-  table_full      | "the gateway already has as many conversations as its capacity allows"
+  table_full      | "another conversation would exceed the gateway's capacity"
   out_of_ports    | "every public port from first_port to last_port is held"
 }
 
