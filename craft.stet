@@ -21,9 +21,20 @@ pub table Trouble   | icmp_type: u8 | code: u8 {
   parameter_problem | 12            | 0
 }
 
-pub fn udp(from: Endpoint, to: Endpoint, payload: [u8] = []) -> List<u8> {
+pub type Unbuildable = not_ipv4 | too_large
+
+Unbuildable is Shown {
+  fn text(self) -> Text {
+    match self {
+      :not_ipv4 => "an IPv4 packet needs IPv4 addresses"
+      :too_large => "an IPv4 packet can't be longer than 65,535 bytes"
+    }
+  }
+}
+
+pub fn udp(from: Endpoint, to: Endpoint, payload: [u8] = []) -> List<u8> fails Unbuildable {
   var body = port_pair(from, to)
-  body.put_be16(u16(8 + payload.size))
+  body.put_be16(length_field(8 + payload.size))
   body.put_be16(0)
   body.extend(payload)
 
@@ -33,7 +44,8 @@ pub fn udp(from: Endpoint, to: Endpoint, payload: [u8] = []) -> List<u8> {
   ipv4(from.address, to.address, 17, body)
 }
 
-pub fn tcp(from: Endpoint, to: Endpoint, flags: u8, payload: [u8] = []) -> List<u8> {
+pub fn tcp(from: Endpoint, to: Endpoint, flags: u8, payload: [u8] = []) -> List<u8>
+    fails Unbuildable {
   var body = port_pair(from, to)
   body.put_be64(0)  // The sequence and acknowledgment numbers
   body.extend([0x50, flags, 0xff, 0xff, 0, 0, 0, 0])
@@ -43,28 +55,29 @@ pub fn tcp(from: Endpoint, to: Endpoint, flags: u8, payload: [u8] = []) -> List<
 }
 
 // A ping. The sender's port is its identifier.
-pub fn echo_request(from: Endpoint, to: Addr, payload: [u8] = []) -> List<u8> {
+pub fn echo_request(from: Endpoint, to: Addr, payload: [u8] = []) -> List<u8> fails Unbuildable {
   icmp(from.address, to, 8, 0, from.port, payload)
 }
 
 // The answer to a ping. The receiver's port is its identifier.
-pub fn echo_reply(from: Addr, to: Endpoint, payload: [u8] = []) -> List<u8> {
+pub fn echo_reply(from: Addr, to: Endpoint, payload: [u8] = []) -> List<u8> fails Unbuildable {
   icmp(from, to.address, 0, 0, to.port, payload)
 }
 
 // An ICMP error that quotes a packet, or the start of one.
-pub fn icmp_error(from: Addr, to: Addr, trouble: Trouble, quote: [u8]) -> List<u8> {
+pub fn icmp_error(from: Addr, to: Addr, trouble: Trouble, quote: [u8]) -> List<u8>
+    fails Unbuildable {
   icmp(from, to, trouble.icmp_type, trouble.code, 0, quote)
 }
 
-// Puts an IPv4 header before a body. Both addresses have to be IPv4 ones, and the whole packet has
-// to fit in 65,535 bytes.
-pub fn ipv4(from: Addr, to: Addr, protocol: u8, body: [u8], options: [u8] = []) -> List<u8> {
-  require from is :v4(_), to is :v4(_)
-  require options.size % 4 == 0, options.size <= 40, 20 + options.size + body.size <= 0xffff
+// Puts an IPv4 header before a body.
+pub fn ipv4(from: Addr, to: Addr, protocol: u8, body: [u8], options: [u8] = []) -> List<u8>
+    fails Unbuildable {
+  require options.size % 4 == 0, options.size <= 40
 
+  if from is not :v4(_) or to is not :v4(_) { fail Unbuildable.not_ipv4 }
   var packet: List<u8> = [u8(0x45 + options.size / 4), 0]
-  packet.put_be16(u16(20 + options.size + body.size))
+  packet.put_be16(length_field(20 + options.size + body.size))
   packet.extend([0, 0, 0, 0, 64, protocol, 0, 0])
   packet.extend(from.bytes() + to.bytes())
   packet.extend(options)
@@ -93,10 +106,12 @@ fn icmp(from: Addr, to: Addr, icmp_type: u8, code: u8, identifier: u16, rest: [u
   ipv4(from, to, 1, body)
 }
 
+fn length_field(size: Int) -> u16 { u16.of(size) else fail Unbuildable.too_large }
+
 fn port_pair(from: Endpoint, to: Endpoint) -> List<u8> {
   concat([from.port.be_bytes(), to.port.be_bytes()])
 }
 
 fn pseudo_header(from: Addr, to: Addr, protocol: u8, body_size: Size) -> List<u8> {
-  concat([from.bytes(), to.bytes(), [0, protocol], u16(body_size).be_bytes()])
+  concat([from.bytes(), to.bytes(), [0, protocol], length_field(body_size).be_bytes()])
 }

@@ -18,3 +18,10 @@ test "packets are laid out as the RFCs say" {
   expect codec.hex(echo_request(from, to.address, "abc"))
     == "4500001f00000000400146a20a000002c63364070800201513880000616263"
 }
+
+test "a packet that IPv4 can't carry isn't built" {
+  here = at("10.0.0.2:5000")
+  expect udp(here, at("[2001:db8::1]:53")) fails :not_ipv4
+  expect udp(here, here, List.filled(each(65_508, 70_000), u8(0))) fails :too_large
+  expect tcp(here, here, ack, List.filled(each(65_496, 70_000), u8(0))) fails :too_large
+}
