@@ -9,7 +9,7 @@ fn numbered(n: Int) -> Key {
 
 data Plain { senders: Set<Side> = Set(), deadline: Duration = 0s }
 
-// A small multiplier puts every key in one bucket.
+// There are only eight buckets, so keys often share one.
 test "the table agrees with a map of deadlines" (steps: List<Step>, multiplier: u64) {
   var table = Conversations.new(4, multiplier), model = Map<Key, Plain>()
   var now = 0s, next_expiry = 0s
