@@ -12,6 +12,7 @@ pub module
 import addr { Addr, Net }
 import ./addresses { Addresses, Place }
 import ./behavior { Phase, Side, can_start_conversation }
+import ./checksums { all_still_verify }
 import ./conversations { Conversations, Id, Key }
 import ./hashing { Dice }
 import ./mappings { Mappings, Owner }
@@ -67,6 +68,8 @@ pub fn Gateway.new(config: Config) -> Gateway fails BadConfig {
 // public address. If it's also for the public address, it's looped back to the owner of its port. A
 // packet that's refused is left as it was.
 pub fn Gateway.from_inside(edit self, edit bytes: [u8], now: Duration) -> Route fails Refusal {
+  claim if succeeds { all_still_verify(old bytes, bytes) } else { bytes == old bytes }
+
   @advance_to(now)
   @translate_outgoing(edit bytes, parse(bytes))
 }
@@ -74,6 +77,8 @@ pub fn Gateway.from_inside(edit self, edit bytes: [u8], now: Duration) -> Route 
 // Rewrites a packet that came to the public address, and returns the inside host to send it to. A
 // packet that's refused is left as it was.
 pub fn Gateway.from_outside(edit self, edit bytes: [u8], now: Duration) -> Addr fails Refusal {
+  claim if succeeds { all_still_verify(old bytes, bytes) } else { bytes == old bytes }
+
   @advance_to(now)
   :v4(@translate_incoming(edit bytes, parse(bytes)))
 }
@@ -103,6 +108,8 @@ fn Gateway.expire(edit self) {
 inline fn Gateway.translate_outgoing(edit self, edit bytes: [u8], packet: Packet) -> Route
     fails Refusal {
   require packet.size <= bytes.size
+  proved require packet.lays_out(bytes)
+  claim if succeeds { all_still_verify(old bytes, bytes) } else { bytes == old bytes }
 
   headers = packet.headers
   if not @comes_from(packet, :inside) { fail :bad_source }
@@ -128,6 +135,8 @@ inline fn Gateway.translate_outgoing(edit self, edit bytes: [u8], packet: Packet
 inline fn Gateway.translate_incoming(edit self, edit bytes: [u8], packet: Packet) -> u32
     fails Refusal {
   require packet.size <= bytes.size
+  proved require packet.lays_out(bytes)
+  claim if succeeds { all_still_verify(old bytes, bytes) } else { bytes == old bytes }
 
   headers = packet.headers
   if not @comes_from(packet, :outside) { fail :bad_source }
@@ -147,6 +156,8 @@ inline fn Gateway.translate_incoming(edit self, edit bytes: [u8], packet: Packet
 fn Gateway.loop_back(edit self, edit bytes: [u8], packet: Packet, sender: Owner) -> u32
     fails Refusal {
   require packet.size <= bytes.size
+  proved require packet.lays_out(bytes)
+  claim if succeeds { all_still_verify(old bytes, bytes) } else { bytes == old bytes }
 
   target = packet.headers.destination
   receiver = @receiver_of(packet) else fail :no_conversation

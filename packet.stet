@@ -2,6 +2,7 @@
 
 must not panic
 
+import ./checksums { ip_size_of, is_icmp_error }
 import ./refusal { Refusal }
 
 pub data Endpoint { address: u32, port: u16 }
@@ -47,7 +48,7 @@ pub data Packet {
 pub inline fn Packet.is_error(self) -> Bool { @quote_at != 0 }
 
 pub inline fn parse(bytes: [u8]) -> Packet fails Refusal {
-  claim if succeeds { result.size <= bytes.size }
+  claim if succeeds { result.size <= bytes.size and result.lays_out(bytes) }
 
   ip_size = ip_header_size(bytes)
   size = Int(bytes.load_be16(2))
@@ -70,7 +71,11 @@ pub inline fn parse(bytes: [u8]) -> Packet fails Refusal {
 // The quote may be cut short, and may be of a first fragment, since that has the ports.
 fn parse_error(bytes: [u8], ip_size: HeaderSize) -> Packet fails Refusal {
   require ip_size + error_header_size <= bytes.size
-  claim if succeeds { result.size == bytes.size }
+  claim if succeeds {
+    result.size == bytes.size and result.quote_at == ip_size + error_header_size
+  }
+
+  claim if succeeds { result.headers.lay_out(bytes[result.quote_at..]) }
 
   quote_at = ip_size + error_header_size
   quote = bytes[quote_at..]
@@ -97,7 +102,7 @@ const more_fragments: u16 = 0x2000
 const fragment_offset: u16 = 0x1fff
 
 inline fn ip_header_size(bytes: [u8]) -> HeaderSize fails Refusal {
-  claim if succeeds { result <= bytes.size }
+  claim if succeeds { result <= bytes.size and result == ip_size_of(bytes) }
 
   if bytes.size < 20 { fail :malformed }
   if bytes[0] >> 4 != 4 { fail :unsupported }
@@ -153,4 +158,22 @@ inline fn read_headers(bytes: [u8], ip_size: HeaderSize) -> Headers fails Refusa
     destination: Endpoint { address: bytes.load_be32(16), port: destination_port },
     ip_size,
   }
+}
+
+// Whether these headers say rightly what kind of packet this is, and where its parts are. That
+// stays true as its endpoints are rewritten.
+pub spec fn Headers.lay_out(self, bytes: [u8]) -> Bool {
+  @ip_size == ip_size_of(bytes) and @ip_size + min_body_size <= bytes.size and match @message {
+    :tcp => bytes[9] == 6
+    :udp => bytes[9] == 17
+    :echo_request | :echo_reply => bytes[9] == 1 and bytes[@ip_size] is 0 | 8
+  }
+}
+
+pub spec fn Packet.lays_out(self, bytes: [u8]) -> Bool {
+  @size <= bytes.size
+    and @size == bytes.load_be16(2)
+    and @headers.lay_out(bytes[@quote_at..@size])
+    and (@quote_at == 0
+      or (is_icmp_error(bytes[..@size]) and @quote_at == ip_size_of(bytes) + error_header_size))
 }

@@ -2,11 +2,13 @@
 // under it changed (RFC 1624), so the cost doesn't depend on the payload.
 //
 // An Internet checksum verifies when the 16-bit words under it, itself included, add up to a
-// multiple of 65,535 and aren't all zero. Since 65,536 leaves a remainder of 1, an address counts
-// the same whole as it does in two halves.
+// multiple of 65,535 and aren't all zero.
 
 must not panic
 
+import ./checksums {
+  address_sum, all_still_verify, both_still_verify, sum_around_word, sum_splits_at, word_sum,
+}
 import ./packet { Endpoint, Headers, Message, Packet, error_header_size, min_body_size }
 
 pub table End | address_at: Int | port_at: Int {
@@ -19,6 +21,10 @@ type Growth = Int where -(1 << 33) < it < 1 << 33
 
 pub inline fn set_endpoint(edit bytes: [u8], packet: Packet, end: End, to: Endpoint) {
   require packet.size <= bytes.size
+  proved require packet.lays_out(bytes)
+  claim packet.lays_out(bytes)
+  claim all_still_verify(old bytes, bytes)
+  claim bytes.load_be32(end.address_at) == to.address
 
   if packet.is_error() {
     set_in_error(edit bytes[..packet.size], packet, end, to)
@@ -31,30 +37,53 @@ pub inline fn set_endpoint(edit bytes: [u8], packet: Packet, end: End, to: Endpo
 // the quote, including the checksums that are patched there.
 fn set_in_error(edit bytes: [u8], packet: Packet, end: End, to: Endpoint) {
   require packet.is_error(), packet.size == bytes.size
+  proved require packet.lays_out(bytes)
+  claim packet.lays_out(bytes)
+  claim both_still_verify(old bytes, bytes)
+  claim both_still_verify((old bytes)[packet.quote_at..], bytes[packet.quote_at..])
+  claim bytes.load_be32(end.address_at) == to.address
 
   icmp_at = packet.quote_at - error_header_size
+  proof sum_splits_at(bytes[icmp_at..], error_header_size)
   _ = set_address(edit bytes[..icmp_at], end, to.address)
   quoted_end: End = if end is :source { :destination } else { :source }
   growth = set_in_headers(edit bytes[packet.quote_at..], packet.headers, quoted_end, to)
-  bytes.store_be16(icmp_at + 2, patched(bytes.load_be16(icmp_at + 2), growth))
+  edit icmp_header = bytes[icmp_at..packet.quote_at]
+  _ = set_word(edit icmp_header, 2, patched(icmp_header.load_be16(2), growth))
+  proof sum_splits_at(bytes[icmp_at..], error_header_size)
 }
 
 // Returns how much the sum of the packet's words grew. Its IP header adds nothing to that, since
 // the checksum there makes up for the address.
 inline fn set_in_headers(edit bytes: [u8], headers: Headers, end: End, to: Endpoint) -> Growth {
   require headers.ip_size + min_body_size <= bytes.size
+  proved require headers.lay_out(bytes)
+  claim headers.lay_out(bytes) and bytes[..10] == (old bytes)[..10]
+  claim both_still_verify(old bytes, bytes)
+  claim (word_sum(bytes) - word_sum(old bytes) - result) % 0xffff == 0
+  claim bytes.load_be32(end.address_at) == to.address
 
+  proof sum_splits_at(bytes, headers.ip_size)
   address_growth = set_address(edit bytes[..headers.ip_size], end, to.address)
-  set_port(edit bytes[headers.ip_size..], headers.message, end, to.port, address_growth)
+  growth = set_port(edit bytes[headers.ip_size..], headers.message, end, to.port, address_growth)
+  proof sum_splits_at(bytes, headers.ip_size)
+  growth
 }
 
-// Returns how much the address grew.
+// Returns how much the sum of the address's two words grew.
 inline fn set_address(edit header: [u8], end: End, address: u32) -> Int {
   require header.size >= 20
+  claim (word_sum(header) - word_sum(old header)) % 0xffff == 0
+  claim address_sum(header) == address_sum(old header) + result
+  claim header.load_be32(end.address_at) == address
+  claim every i in 0..header.size {
+    10 <= i < 12 or end.address_at <= i < end.address_at + 4 or header[i] == (old header)[i]
+  }
 
-  growth = Int(address) - Int(header.load_be32(end.address_at))
-  header.store_be32(end.address_at, address)
-  header.store_be16(10, patched(header.load_be16(10), growth))
+  growth = set_word(edit header, end.address_at, u16(address / 0x1_0000))
+    + set_word(edit header, end.address_at + 2, u16(address % 0x1_0000))
+
+  _ = set_word(edit header, 10, patched(header.load_be16(10), growth))
   growth
 }
 
@@ -68,6 +97,14 @@ inline fn set_port(
   address_growth: Int,
 ) -> Growth {
   require body.size >= min_body_size, -(1 << 32) < address_growth < 1 << 32
+  claim word_sum(body) == word_sum(old body) + result
+  claim match message {
+    :tcp => body.size < 18 or (address_growth + result) % 0xffff == 0
+    :udp => (old body).load_be16(6) == 0
+      or (body.load_be16(6) != 0 and (address_growth + result) % 0xffff == 0)
+    :echo_request | :echo_reply =>
+      result % 0xffff == 0 and word_sum(body) > 0 and body[0] == (old body)[0]
+  }
 
   port_growth = set_word(edit body, if message.protocol() is :icmp { 4 } else { end.port_at }, port)
   match message {
@@ -94,14 +131,22 @@ inline fn set_port(
 
 // Returns how much the word grew.
 inline fn set_word(edit bytes: [u8], at: Size, word: u16) -> Int {
-  require at + 2 <= bytes.size
+  require at + 2 <= bytes.size, at % 2 == 0
+  claim word_sum(bytes) == word_sum(old bytes) + result
+  claim result == Int(word) - Int((old bytes).load_be16(at))
+  claim bytes.load_be16(at) == word
+  claim every i in 0..bytes.size { i == at or i == at + 1 or bytes[i] == (old bytes)[i] }
 
+  proof sum_around_word(bytes, at)
   growth = Int(word) - Int(bytes.load_be16(at))
   bytes.store_be16(at, word)
+  proof sum_around_word(bytes, at)
   growth
 }
 
 // Returns the checksum that makes up for the growth of the words under it.
 inline fn patched(checksum: u16, growth: Growth) -> u16 {
+  claim (Int(result) - Int(checksum) + growth) % 0xffff == 0
+
   u16((Int(checksum) - growth).floor_mod(0xffff))
 }
