@@ -18,7 +18,7 @@ import ./hashing { Dice }
 import ./mappings { Mappings, Owner }
 import ./packet { Endpoint, Packet, parse }
 import ./refusal
-import ./rewrite { set_endpoint }
+import ./rewrite { endpoint_in, set_endpoint }
 
 pub type BadConfig = addresses.BadConfig
 pub type Capacity = conversations.Capacity
@@ -69,6 +69,7 @@ pub fn Gateway.new(config: Config) -> Gateway fails BadConfig {
 // packet that's refused is left as it was.
 pub fn Gateway.from_inside(edit self, edit bytes: [u8], now: Duration) -> Route fails Refusal {
   claim if succeeds { all_still_verify(old bytes, bytes) } else { bytes == old bytes }
+  claim never allocates
 
   @advance_to(now)
   @translate_outgoing(edit bytes, parse(bytes))
@@ -78,6 +79,7 @@ pub fn Gateway.from_inside(edit self, edit bytes: [u8], now: Duration) -> Route 
 // packet that's refused is left as it was.
 pub fn Gateway.from_outside(edit self, edit bytes: [u8], now: Duration) -> Addr fails Refusal {
   claim if succeeds { all_still_verify(old bytes, bytes) } else { bytes == old bytes }
+  claim never allocates
 
   @advance_to(now)
   :v4(@translate_incoming(edit bytes, parse(bytes)))
@@ -110,6 +112,24 @@ inline fn Gateway.translate_outgoing(edit self, edit bytes: [u8], packet: Packet
   require packet.size <= bytes.size
   proved require packet.lays_out(bytes)
   claim if succeeds { all_still_verify(old bytes, bytes) } else { bytes == old bytes }
+  claim if fails { identical(self, old self) }
+  claim keeps_owners(old @mappings, @mappings)
+
+  // What goes out has the public address, and a port that its sender owns.
+  claim if succeeds and result is :outside {
+    endpoint_in(bytes, packet, :source) is some(seen)
+      and seen.address == @addresses.public
+      and @mappings.owner_of(seen.port) == owner_at_source(packet)
+  }
+
+  claim if succeeds and result is :inside(host) {
+    host is :v4(address) and is_delivered(bytes, packet, old @mappings, address)
+  }
+
+  // Only a new conversation is ever refused for lack of room.
+  claim if fails :table_full | :out_of_ports {
+    (old self).conversation_of(owner_at_source(packet), packet.headers.destination) is none
+  }
 
   headers = packet.headers
   if not @comes_from(packet, :inside) { fail :bad_source }
@@ -119,7 +139,7 @@ inline fn Gateway.translate_outgoing(edit self, edit bytes: [u8], packet: Packet
   // A ping's identifier is only translated for the inside host that asks.
   if headers.message is :echo_reply { fail :no_conversation }
 
-  sender = Owner { protocol: headers.message.protocol(), endpoint: headers.source }
+  sender = owner_at_source(packet)
   if bound_for is :gateway { return :inside(:v4(@loop_back(edit bytes, packet, sender))) }
 
   (port, id) = @conversation_of(sender, headers.destination) else {
@@ -137,6 +157,10 @@ inline fn Gateway.translate_incoming(edit self, edit bytes: [u8], packet: Packet
   require packet.size <= bytes.size
   proved require packet.lays_out(bytes)
   claim if succeeds { all_still_verify(old bytes, bytes) } else { bytes == old bytes }
+  claim if fails { identical(self, old self) }
+  claim identical(@mappings, old @mappings) and @conversations.size == old @conversations.size
+  claim if succeeds { is_delivered(bytes, packet, @mappings, result) }
+  claim never fails :table_full | :out_of_ports
 
   headers = packet.headers
   if not @comes_from(packet, :outside) { fail :bad_source }
@@ -158,6 +182,12 @@ fn Gateway.loop_back(edit self, edit bytes: [u8], packet: Packet, sender: Owner)
   require packet.size <= bytes.size
   proved require packet.lays_out(bytes)
   claim if succeeds { all_still_verify(old bytes, bytes) } else { bytes == old bytes }
+  claim if fails { identical(self, old self) }
+  claim keeps_owners(old @mappings, @mappings)
+  claim if succeeds { is_delivered(bytes, packet, old @mappings, result) }
+  claim if fails :table_full | :out_of_ports {
+    (old self).conversation_of(sender, packet.headers.destination) is none
+  }
 
   target = packet.headers.destination
   receiver = @receiver_of(packet) else fail :no_conversation
@@ -174,6 +204,10 @@ fn Gateway.loop_back(edit self, edit bytes: [u8], packet: Packet, sender: Owner)
   set_endpoint(edit bytes, packet, :source, @public_endpoint(port))
   set_endpoint(edit bytes, packet, :destination, receiver.endpoint)
   receiver.endpoint.address
+}
+
+inline fn owner_at_source(packet: Packet) -> Owner {
+  Owner { protocol: packet.headers.message.protocol(), endpoint: packet.headers.source }
 }
 
 inline fn Gateway.public_endpoint(self, port: u16) -> Endpoint {
@@ -230,4 +264,20 @@ fn Gateway.start_both(edit self, sender: Owner, receiver: Owner, target: Endpoin
   @mappings.share(target.port)
   _ = @conversations.add(Key.new(target.port, @public_endpoint(port)))
   (port, id)
+}
+
+// Every port that was held still has the same owner.
+spec fn keeps_owners(before: Mappings, after: Mappings) -> Bool {
+  every port: u16 {
+    before.owner_of(port) is none or after.owner_of(port) == before.owner_of(port)
+  }
+}
+
+// The bytes are now addressed to the owner of the port that the packet came to, who is on this
+// host.
+spec fn is_delivered(bytes: [u8], packet: Packet, table: Mappings, host: u32) -> Bool {
+  table.owner_of(packet.headers.destination.port) is some(owner)
+    and owner.protocol == packet.headers.message.protocol()
+    and endpoint_in(bytes, packet, :destination) == owner.endpoint
+    and host == owner.endpoint.address
 }

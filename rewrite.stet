@@ -24,7 +24,7 @@ pub inline fn set_endpoint(edit bytes: [u8], packet: Packet, end: End, to: Endpo
   proved require packet.lays_out(bytes)
   claim packet.lays_out(bytes)
   claim all_still_verify(old bytes, bytes)
-  claim bytes.load_be32(end.address_at) == to.address
+  claim endpoint_in(bytes, packet, end) == to
 
   if packet.is_error() {
     set_in_error(edit bytes[..packet.size], packet, end, to)
@@ -41,7 +41,7 @@ fn set_in_error(edit bytes: [u8], packet: Packet, end: End, to: Endpoint) {
   claim packet.lays_out(bytes)
   claim both_still_verify(old bytes, bytes)
   claim both_still_verify((old bytes)[packet.quote_at..], bytes[packet.quote_at..])
-  claim bytes.load_be32(end.address_at) == to.address
+  claim endpoint_in(bytes, packet, end) == to
 
   icmp_at = packet.quote_at - error_header_size
   proof sum_splits_at(bytes[icmp_at..], error_header_size)
@@ -62,6 +62,7 @@ inline fn set_in_headers(edit bytes: [u8], headers: Headers, end: End, to: Endpo
   claim both_still_verify(old bytes, bytes)
   claim (word_sum(bytes) - word_sum(old bytes) - result) % 0xffff == 0
   claim bytes.load_be32(end.address_at) == to.address
+  claim bytes.load_be16(headers.ip_size + port_offset(headers.message, end)) == to.port
 
   proof sum_splits_at(bytes, headers.ip_size)
   address_growth = set_address(edit bytes[..headers.ip_size], end, to.address)
@@ -97,6 +98,7 @@ inline fn set_port(
   address_growth: Int,
 ) -> Growth {
   require body.size >= min_body_size, -(1 << 32) < address_growth < 1 << 32
+  claim body.load_be16(port_offset(message, end)) == port
   claim word_sum(body) == word_sum(old body) + result
   claim match message {
     :tcp => body.size < 18 or (address_growth + result) % 0xffff == 0
@@ -106,7 +108,7 @@ inline fn set_port(
       result % 0xffff == 0 and word_sum(body) > 0 and body[0] == (old body)[0]
   }
 
-  port_growth = set_word(edit body, if message.protocol() is :icmp { 4 } else { end.port_at }, port)
+  port_growth = set_word(edit body, port_offset(message, end), port)
   match message {
     :tcp => {
       // A quote may stop short of the checksum.
@@ -129,6 +131,10 @@ inline fn set_port(
   }
 }
 
+inline fn port_offset(message: Message, end: End) -> Size {
+  if message.protocol() is :icmp { 4 } else { end.port_at }
+}
+
 // Returns how much the word grew.
 inline fn set_word(edit bytes: [u8], at: Size, word: u16) -> Int {
   require at + 2 <= bytes.size, at % 2 == 0
@@ -149,4 +155,14 @@ inline fn patched(checksum: u16, growth: Growth) -> u16 {
   claim (Int(result) - Int(checksum) + growth) % 0xffff == 0
 
   u16((Int(checksum) - growth).floor_mod(0xffff))
+}
+
+// The address at one end of a packet, and the port that goes with it. An error has that port at the
+// other end of its quote, and a ping has only its identifier.
+pub spec fn endpoint_in(bytes: [u8], packet: Packet, end: End) -> Endpoint? {
+  body_at = packet.quote_at + packet.headers.ip_size
+  is_first = (end is :source) != packet.is_error()
+  offset = if bytes.get(packet.quote_at + 9) == 1 { 4 } else if is_first { 0 } else { 2 }
+  address = try bytes.be32(if end is :source { 12 } else { 16 })
+  Endpoint { address, port: try bytes.be16(body_at + offset) }
 }
