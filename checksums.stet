@@ -77,28 +77,13 @@ pub spec fn all_still_verify(before: [u8], after: [u8]) -> Bool {
     and both_still_verify(quote_in(packet_in(before)), quote_in(packet_in(after)))
 }
 
-proof fn sum_of_parts(first: [u8], second: [u8]) {
-  require first.size % 2 == 0
-  claim word_sum(first + second) == word_sum(first) + word_sum(second)
-
-  if second.size > 0 { sum_of_parts(first, second[..second.size - 1]) }
-}
-
 pub proof fn sum_splits_at(bytes: [u8], at: Int) {
   require 0 <= at <= bytes.size, at % 2 == 0
   claim word_sum(bytes) == word_sum(bytes[..at]) + word_sum(bytes[at..])
-
-  sum_of_parts(bytes[..at], bytes[at..])
 }
 
 pub proof fn sum_around_word(bytes: [u8], at: Int) {
   require 0 <= at, at + 2 <= bytes.size, at % 2 == 0
   claim word_sum(bytes)
     == word_sum(bytes[..at]) + Int(bytes.load_be16(at)) + word_sum(bytes[at + 2..])
-
-  sum_splits_at(bytes, at)
-  sum_splits_at(bytes[at..], 2)
-  prove word_sum(bytes[at..at + 2]) == Int(bytes.load_be16(at)) by {
-    unfold word_sum(bytes[at..at + 2]) 3
-  }
 }

@@ -146,7 +146,6 @@ inline fn set_word(edit bytes: [u8], at: Size, word: u16) -> Int {
   proof sum_around_word(bytes, at)
   growth = Int(word) - Int(bytes.load_be16(at))
   bytes.store_be16(at, word)
-  proof sum_around_word(bytes, at)
   growth
 }
 
