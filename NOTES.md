@@ -14,3 +14,17 @@ SPEC.md is a brief, so these were decided without the owner.
 4. A full table refuses new conversations without breaking existing ones.
 5. A conversation lasts until it has been quiet for as long as its behavior allows, and no longer.
 6. No packet can crash the gateway, and one that's refused is left as it came.
+
+## Other rules
+- An inside endpoint is a protocol, an address and a port. A ping's identifier counts as its port.
+- Only an inside host starts a conversation, with a UDP datagram, a TCP SYN or a ping's request. Other TCP segments are refused once their conversation has expired.
+- Any packet of a conversation, from either side, restarts its timer. An ICMP error doesn't, and never ends one.
+- TCP's sequence numbers aren't checked. So a reset only shortens the timeout, and is forgotten if the side that sent it carries on. A SYN on a closed conversation starts it afresh.
+- A looped conversation counts twice toward the capacity, once for each host, unless an endpoint writes to itself. Each host sees the other's public endpoint.
+- A ping to the public address is refused, from either side. The caller can answer it.
+- The errors that are translated are "destination unreachable", "time exceeded" and "parameter problem". One has to be addressed to the sender of the packet that it quotes, and quote at least 8 bytes after that packet's IP header. Other ICMP messages, apart from pings, are refused.
+- An error from the inside leaves with the public address, even if an inside router sent it.
+- A packet from the inside has to come from the inside network, and not be for it. One from the outside mustn't come from the inside network or the public address. Neither address may be 0.x.x.x, loopback, multicast, 255.255.255.255 or in 240.0.0.0/4.
+- A packet with a source route is refused. Other IP options, the IP identifier, payloads and padding are left alone, so a protocol that puts addresses in its payload, such as active FTP, isn't helped.
+- Checksums aren't verified, so a packet with a bad one is passed on with a bad one. A UDP datagram that has no checksum isn't given one.
+- Time starts at 0 and never goes back. An earlier time counts as the latest one so far.
