@@ -4,8 +4,14 @@ must not panic
 
 import ./checksums { ip_size_of, is_icmp_error }
 import ./refusal { Refusal }
+import ./wire
 
 pub data Endpoint { address: u32, port: u16 }
+
+pub table End | address_at: Int | port_at: Int {
+  source      | 12              | 0
+  destination | 16              | 2
+}
 
 pub type Protocol = tcp | udp | icmp
 
@@ -49,6 +55,9 @@ pub inline fn Packet.is_error(self) -> Bool { @quote_at != 0 }
 
 pub inline fn parse(bytes: [u8]) -> Packet fails Refusal {
   claim if succeeds { result.size <= bytes.size and result.lays_out(bytes) }
+  claim if succeeds { result.describes(bytes) }
+  claim succeeds == wire.is_supported(bytes)
+  claim never fails :table_full | :out_of_ports
 
   ip_size = ip_header_size(bytes)
   size = Int(bytes.load_be16(2))
@@ -114,8 +123,12 @@ inline fn ip_header_size(bytes: [u8]) -> HeaderSize fails Refusal {
 // A source route is refused because the host that owns the mapping would pass the packet on to
 // another, and because TCP's and UDP's checksums would then cover an address in the route.
 fn check_options(options: [u8]) fails Refusal {
+  claim succeeds == wire.are_harmless_options(options, 0)
+
   var at: Size = 0
   while at < options.size {
+    invariant wire.are_harmless_options(options, at) == wire.are_harmless_options(options, 0)
+
     match options[at] {
       0 => return   // The end of the list
       1 => at += 1  // Padding
@@ -176,4 +189,16 @@ pub spec fn Packet.lays_out(self, bytes: [u8]) -> Bool {
     and @headers.lay_out(bytes[@quote_at..@size])
     and (@quote_at == 0
       or (is_icmp_error(bytes[..@size]) and @quote_at == ip_size_of(bytes) + error_header_size))
+}
+
+// Whether this packet's fields are the ones that the bytes have.
+pub spec fn Packet.describes(self, bytes: [u8]) -> Bool {
+  @headers.source == wire.endpoint_at(bytes, :source)
+    and @headers.destination == wire.endpoint_at(bytes, :destination)
+    and @headers.message.protocol() == wire.protocol_of(bytes)
+    and (@headers.message is :echo_reply) != wire.has_port(bytes, :source)
+    and (@headers.message is :echo_request) != wire.has_port(bytes, :destination)
+    and @sender == wire.outer_address(bytes, :source)
+    and @tcp_flags == wire.tcp_flags_of(bytes)
+    and @is_error() == wire.is_error(bytes)
 }

@@ -9,12 +9,7 @@ must not panic
 import ./checksums {
   address_sum, all_still_verify, both_still_verify, sum_around_word, sum_splits_at, word_sum,
 }
-import ./packet { Endpoint, Headers, Message, Packet, error_header_size, min_body_size }
-
-pub table End | address_at: Int | port_at: Int {
-  source      | 12              | 0
-  destination | 16              | 2
-}
+import ./packet { End, Endpoint, Headers, Message, Packet, error_header_size, min_body_size }
 
 // How much a sum of words has gone up or down.
 type Growth = Int where -(1 << 33) < it < 1 << 33

@@ -1,0 +1,114 @@
+// What a packet says, in terms of its bytes alone (RFCs 768, 791, 792 and 793). Claims use these
+// definitions, and none of them is compiled. They share no offsets with the code that they judge.
+//
+// A packet's *subject* is the IP packet that names its conversation. That's the packet itself, or
+// for an ICMP error, the one that it quotes, which went the other way.
+
+import ./packet { End, Endpoint, Protocol }
+
+pub spec fn byte_at(bytes: [u8], at: Int) -> u8 {
+  if 0 <= at < bytes.size { bytes[at] } else { 0 }
+}
+
+pub spec fn word_at(bytes: [u8], at: Int) -> u16 {
+  if 0 <= at <= bytes.size - 2 { bytes.load_be16(at) } else { 0 }
+}
+
+pub spec fn address_at(bytes: [u8], at: Int) -> u32 {
+  if 0 <= at <= bytes.size - 4 { bytes.load_be32(at) } else { 0 }
+}
+
+// Whatever comes after this is padding.
+pub spec fn total_size(bytes: [u8]) -> Int { word_at(bytes, 2) }
+
+// Where the IP header that starts at `at` ends
+pub spec fn body_at(bytes: [u8], at: Int) -> Int { at + 4 * Int(byte_at(bytes, at) % 16) }
+
+pub spec fn is_error(bytes: [u8]) -> Bool {
+  byte_at(bytes, 9) == 1 and byte_at(bytes, body_at(bytes, 0)) is 3 | 11 | 12
+}
+
+pub spec fn subject_at(bytes: [u8]) -> Int {
+  if is_error(bytes) { body_at(bytes, 0) + 8 } else { 0 }
+}
+
+pub spec fn subject_body_at(bytes: [u8]) -> Int { body_at(bytes, subject_at(bytes)) }
+
+pub spec fn protocol_of(bytes: [u8]) -> Protocol {
+  match byte_at(bytes, subject_at(bytes) + 9) {
+    6 => :tcp
+    17 => :udp
+    else => :icmp
+  }
+}
+
+pub spec fn tcp_flags_of(bytes: [u8]) -> u8 {
+  if byte_at(bytes, 9) == 6 { byte_at(bytes, body_at(bytes, 0) + 13) } else { 0 }
+}
+
+// The address that routers go by
+pub spec fn outer_address(bytes: [u8], end: End) -> u32 {
+  address_at(bytes, if end is :source { 12 } else { 16 })
+}
+
+spec fn is_subjects_source(bytes: [u8], end: End) -> Bool { (end is :source) != is_error(bytes) }
+
+spec fn subject_address_at(bytes: [u8], end: End) -> Int {
+  subject_at(bytes) + if is_subjects_source(bytes, end) { 12 } else { 16 }
+}
+
+// A ping has only its identifier, which is the port of the host that asks.
+pub spec fn has_port(bytes: [u8], end: End) -> Bool {
+  protocol_of(bytes) is not :icmp
+    or (byte_at(bytes, subject_body_at(bytes)) == 8) == is_subjects_source(bytes, end)
+}
+
+spec fn port_at(bytes: [u8], end: End) -> Int {
+  subject_body_at(bytes)
+    + if protocol_of(bytes) is :icmp { 4 } else if is_subjects_source(bytes, end) { 0 } else { 2 }
+}
+
+// Which end of its conversation a packet comes from, or goes to
+pub spec fn endpoint_at(bytes: [u8], end: End) -> Endpoint {
+  Endpoint {
+    address: address_at(bytes, subject_address_at(bytes, end)),
+    port: if has_port(bytes, end) { word_at(bytes, port_at(bytes, end)) } else { 0 },
+  }
+}
+
+// Whether this is a whole TCP segment, UDP datagram or ping, or an error about one that's addressed
+// to its sender.
+pub spec fn is_supported(bytes: [u8]) -> Bool {
+  size = total_size(bytes)
+  size <= bytes.size
+    and has_headers(bytes, 0)
+    and word_at(bytes, 6) & 0x3fff == 0
+    and are_harmless_options(bytes[20..body_at(bytes, 0)], 0)
+    and (byte_at(bytes, 9) != 6 or body_at(bytes, 0) + 20 <= size)
+    and has_headers(bytes, subject_at(bytes))
+    and word_at(bytes, subject_at(bytes) + 6) & 0x1fff == 0
+    and endpoint_at(bytes, :destination).address == outer_address(bytes, :destination)
+    and match byte_at(bytes, subject_at(bytes) + 9) {
+      6 | 17 => true
+      1 => byte_at(bytes, subject_body_at(bytes)) is 0 | 8
+      else => false
+    }
+}
+
+// Whether an IPv4 header starts here, and the packet goes on for 8 bytes after it.
+spec fn has_headers(bytes: [u8], at: Int) -> Bool {
+  byte_at(bytes, at) >> 4 == 4 and at + 20 <= body_at(bytes, at) <= total_size(bytes) - 8
+}
+
+// Whether each of the options from here on fits, and none is a source route.
+pub spec fn are_harmless_options(options: [u8], at: Int) -> Bool {
+  decreases max(options.size - at, 0)
+
+  if at < 0 or at >= options.size or options[at] == 0 { return true }
+  if options[at] == 1 { return are_harmless_options(options, at + 1) }
+
+  size = Int(byte_at(options, at + 1))
+  options[at] is not 131 | 137
+    and 2 <= size <= options.size - at
+    and are_harmless_options(options, at + size)
+}
