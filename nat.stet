@@ -18,7 +18,7 @@ import ./hashing { Dice }
 import ./mappings { Mappings, Owner }
 import ./packet { Endpoint, Packet, parse }
 import ./refusal
-import ./rewrite { endpoint_in, set_endpoint }
+import ./rewrite { endpoint_in, set_both_endpoints, set_endpoint }
 
 pub type BadConfig = addresses.BadConfig
 pub type Capacity = conversations.Capacity
@@ -201,8 +201,7 @@ fn Gateway.loop_back(edit self, edit bytes: [u8], packet: Packet, sender: Owner)
 
   @record(id, packet, :inside)
   @record(receivers_id, packet, :outside)
-  set_endpoint(edit bytes, packet, :source, @public_endpoint(port))
-  set_endpoint(edit bytes, packet, :destination, receiver.endpoint)
+  set_both_endpoints(edit bytes, packet, @public_endpoint(port), receiver.endpoint)
   receiver.endpoint.address
 }
 

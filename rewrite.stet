@@ -10,6 +10,7 @@ import ./checksums {
   address_sum, all_still_verify, both_still_verify, sum_around_word, sum_splits_at, word_sum,
 }
 import ./packet { End, Endpoint, Headers, Message, Packet, error_header_size, min_body_size }
+import ./wire
 
 // How much a sum of words has gone up or down.
 type Growth = Int where -(1 << 33) < it < 1 << 33
@@ -20,12 +21,26 @@ pub inline fn set_endpoint(edit bytes: [u8], packet: Packet, end: End, to: Endpo
   claim packet.lays_out(bytes)
   claim all_still_verify(old bytes, bytes)
   claim endpoint_in(bytes, packet, end) == to
+  claim if wire.has_port(old bytes, end) { wire.is_readdressed(old bytes, bytes, end, to) }
 
   if packet.is_error() {
     set_in_error(edit bytes[..packet.size], packet, end, to)
   } else {
     _ = set_in_headers(edit bytes[..packet.size], packet.headers, end, to)
   }
+}
+
+pub inline fn set_both_endpoints(edit bytes: [u8], packet: Packet, from: Endpoint, to: Endpoint) {
+  require packet.size <= bytes.size
+  proved require packet.lays_out(bytes)
+  claim all_still_verify(old bytes, bytes)
+  claim endpoint_in(bytes, packet, :destination) == to
+  claim if wire.protocol_of(old bytes) is not :icmp {
+    wire.is_forwarded(old bytes, bytes, from, to)
+  }
+
+  set_endpoint(edit bytes, packet, :source, from)
+  set_endpoint(edit bytes, packet, :destination, to)
 }
 
 // An error's source is its quote's destination, and the other way around. Its ICMP checksum covers
@@ -37,6 +52,7 @@ fn set_in_error(edit bytes: [u8], packet: Packet, end: End, to: Endpoint) {
   claim both_still_verify(old bytes, bytes)
   claim both_still_verify((old bytes)[packet.quote_at..], bytes[packet.quote_at..])
   claim endpoint_in(bytes, packet, end) == to
+  claim if wire.has_port(old bytes, end) { wire.is_readdressed(old bytes, bytes, end, to) }
 
   icmp_at = packet.quote_at - error_header_size
   proof sum_splits_at(bytes[icmp_at..], error_header_size)
@@ -58,6 +74,12 @@ inline fn set_in_headers(edit bytes: [u8], headers: Headers, end: End, to: Endpo
   claim (word_sum(bytes) - word_sum(old bytes) - result) % 0xffff == 0
   claim bytes.load_be32(end.address_at) == to.address
   claim bytes.load_be16(headers.ip_size + port_offset(headers.message, end)) == to.port
+  claim every i in 0..bytes.size {
+    bytes[i] == (old bytes)[i]
+      or 10 <= i < 12
+      or end.address_at <= i < end.address_at + 4
+      or is_set_with_port(headers.message, end, i - headers.ip_size)
+  }
 
   proof sum_splits_at(bytes, headers.ip_size)
   address_growth = set_address(edit bytes[..headers.ip_size], end, to.address)
@@ -94,6 +116,10 @@ inline fn set_port(
 ) -> Growth {
   require body.size >= min_body_size, -(1 << 32) < address_growth < 1 << 32
   claim body.load_be16(port_offset(message, end)) == port
+  claim every i in 0..body.size {
+    body[i] == (old body)[i] or is_set_with_port(message, end, i)
+  }
+
   claim word_sum(body) == word_sum(old body) + result
   claim match message {
     :tcp => body.size < 18 or (address_growth + result) % 0xffff == 0
@@ -128,6 +154,12 @@ inline fn set_port(
 
 inline fn port_offset(message: Message, end: End) -> Size {
   if message.protocol() is :icmp { 4 } else { end.port_at }
+}
+
+// Whether a byte of the body is in the port or in the checksum.
+spec fn is_set_with_port(message: Message, end: End, at: Int) -> Bool {
+  checksum_at = if message is :tcp { 16 } else if message is :udp { 6 } else { 2 }
+  0 <= at - port_offset(message, end) < 2 or 0 <= at - checksum_at < 2
 }
 
 // Returns how much the word grew.

@@ -112,3 +112,48 @@ pub spec fn are_harmless_options(options: [u8], at: Int) -> Bool {
     and 2 <= size <= options.size - at
     and are_harmless_options(options, at + size)
 }
+
+// Whether one end of a packet is this endpoint, both in its IP header and in any quote.
+pub spec fn has_endpoint(bytes: [u8], end: End, endpoint: Endpoint) -> Bool {
+  endpoint_at(bytes, end) == endpoint and outer_address(bytes, end) == endpoint.address
+}
+
+// Whether a byte is part of the address or the port at one end.
+spec fn is_in_endpoint(bytes: [u8], end: End, at: Int) -> Bool {
+  0 <= at - (if end is :source { 12 } else { 16 }) < 4
+    or 0 <= at - subject_address_at(bytes, end) < 4
+    or 0 <= at - port_at(bytes, end) < 2
+}
+
+spec fn is_in_checksum(bytes: [u8], at: Int) -> Bool {
+  last_checksum_at = subject_body_at(bytes) + match protocol_of(bytes) {
+    :tcp => 16
+    :udp => 6
+    :icmp => 2
+  }
+
+  0 <= at - 10 < 2
+    or 0 <= at - (subject_at(bytes) + 10) < 2
+    or (is_error(bytes) and 0 <= at - (body_at(bytes, 0) + 2) < 2)
+    or (0 <= at - last_checksum_at < 2 and at < total_size(bytes))
+}
+
+// Whether one end of a packet has become this endpoint, and nothing else has changed but checksums.
+pub spec fn is_readdressed(before: [u8], after: [u8], end: End, to: Endpoint) -> Bool {
+  has_endpoint(after, end, to) and after.size == before.size and every at in 0..before.size {
+    after[at] == before[at] or is_in_endpoint(before, end, at) or is_in_checksum(before, at)
+  }
+}
+
+// The same, for both ends at once.
+pub spec fn is_forwarded(before: [u8], after: [u8], from: Endpoint, to: Endpoint) -> Bool {
+  has_endpoint(after, :source, from)
+    and has_endpoint(after, :destination, to)
+    and after.size == before.size
+    and every at in 0..before.size {
+      after[at] == before[at]
+        or is_in_endpoint(before, :source, at)
+        or is_in_endpoint(before, :destination, at)
+        or is_in_checksum(before, at)
+    }
+}
