@@ -18,11 +18,17 @@ pub fn Hasher.new(max_keys: Int, random: u64) -> Hasher {
 pub fn Hasher.bucket_count(self) -> Size { Int(u64.max_value() >> @shift) + 1 }
 
 pub inline fn Hasher.bucket(self, key: u64) -> Size {
+  claim result < @bucket_count()
+
   // Evenly spaced keys, such as a network's addresses, would pile up under a few multipliers. So
   // they're scrambled first, in a way that keeps different keys different.
   spread = key *% 0x9e37_79b9_7f4a_7c15
   Int(((spread ^ (spread >> 32)) *% @multiplier) >> @shift)
 }
+
+// An item's position in a linked list, for proofs. Links go in order of rank and skip no item, so a
+// walk along them ends, and meets every item on its way.
+pub spec data Rank { value: Int }
 
 // Random numbers that the seed repeats, and that can't be guessed from the earlier ones.
 pub type Dice { key: [u8; 16], rolls: u64 = 0 }

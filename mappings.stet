@@ -1,7 +1,7 @@
 // The two-way table between inside endpoints and public ports. A port's owner is kept in the port's
 // own slot, and a hash table that's chained through those slots leads from an owner to its port.
 
-import ./hashing { Dice, Hasher }
+import ./hashing { Dice, Hasher, Rank }
 import ./packet { Endpoint, Protocol }
 
 // Port 0 is reserved, and here it ends a chain.
@@ -12,7 +12,7 @@ const no_port: u16 = 0
 pub data Owner { protocol: Protocol, endpoint: Endpoint }
 
 // A port is held for as long as any conversation uses it, and its owner means nothing otherwise.
-type Slot { owner: Owner, users: u32, next_in_bucket: u16 }
+type Slot { owner: Owner, users: u32, next_in_bucket: u16, rank: ProofOnly<Rank> }
 
 pub type Mappings {
   slots: List<Slot>,  // Indexed by port
@@ -22,29 +22,44 @@ pub type Mappings {
   pub readonly free_count: Size,
   dice: Dice,
 }
+  claim @free.size < @slots.size <= 0x1_0000 and @buckets.size == @hasher.bucket_count()
   // The free list has only ports that nobody holds, and has none twice.
-  claim @free_count <= @free.size
-  claim every i in 0..@free_count { @free[i] < @slots.size and @slots[@free[i]].users == 0 }
+  claim @free_count + @slots.count(slot => slot.users > 0) == @free.size
+  claim every i in 0..@free_count {
+    @slots.size - @free.size <= @free[i] < @slots.size and @slots[@free[i]].users == 0
+  }
   claim every j in 0..@free_count {
     every i in 0..j { @free[i] != @free[j] }
   }
-  // A chain has only held ports that belong in its bucket, and no port is linked to twice.
-  claim @slots.size > 0 and @slots[no_port].users == 0 and @slots[no_port].next_in_bucket == no_port
+  claim every port, slot in @slots { slot.users == 0 or port >= @slots.size - @free.size }
+  // Nobody holds two ports.
+  claim every port, slot in @slots {
+    every other, its in @slots {
+      if slot.users > 0 and its.users > 0 and slot.owner == its.owner { port == other }
+    }
+  }
+  // A chain has just the held ports that belong in its bucket, from the highest rank down.
+  claim @slots[no_port].rank.value == 0
   claim every bucket, first in @buckets { is_link_in(@slots, @hasher, first, bucket) }
   claim every port, slot in @slots {
-    slot.users == 0
-      or (port <= 0xffff
-        and is_link_in(@slots, @hasher, slot.next_in_bucket, bucket_of(@hasher, slot.owner)))
+    if slot.users > 0 { is_chained(@slots, @buckets, @hasher, port) }
   }
   claim every port, slot in @slots {
-    slot.users == 0
-      or slot.next_in_bucket == no_port
-      or (slot.next_in_bucket != port
-        and not @buckets.has(slot.next_in_bucket)
-        and every other, its_slot in @slots {
-          other == port or its_slot.users == 0 or its_slot.next_in_bucket != slot.next_in_bucket
-        })
+    every other, its in @slots {
+      if slot.users > 0
+          and its.users > 0
+          and port != other
+          and bucket_of(@hasher, slot.owner) == bucket_of(@hasher, its.owner)
+          and its.rank.value <= slot.rank.value {
+        its.rank.value <= rank_of(@slots, slot.next_in_bucket)
+      }
+    }
   }
+  claim every method {
+    @first_port() == (old self).first_port() and @last_port() == (old self).last_port()
+  }
+
+spec fn rank_of(slots: [Slot], port: Int) -> Int { slots.get(port)?.rank.value else 0 }
 
 spec fn is_link_in(slots: [Slot], hasher: Hasher, port: u16, bucket: Int) -> Bool {
   port == no_port
@@ -53,14 +68,59 @@ spec fn is_link_in(slots: [Slot], hasher: Hasher, port: u16, bucket: Int) -> Boo
       and bucket_of(hasher, slots[port].owner) == bucket)
 }
 
+spec fn is_chained(slots: [Slot], buckets: [u16], hasher: Hasher, port: Int) -> Bool {
+  slot = slots.get(port) else return false
+  bucket = bucket_of(hasher, slot.owner)
+  first = buckets.get(bucket) else return false
+  is_link_in(slots, hasher, slot.next_in_bucket, bucket)
+    and 0 <= rank_of(slots, slot.next_in_bucket) < slot.rank.value <= rank_of(slots, first)
+}
+
+pub spec fn Mappings.first_port(self) -> Int { @slots.size - @free.size }
+
+pub spec fn Mappings.last_port(self) -> Int { @slots.size - 1 }
+
+// The number of conversations that a port is held for
+pub spec fn Mappings.users_of(self, port: u16) -> Int { @slots.get(port)?.users else 0 }
+
+pub spec fn Mappings.is_as_in(self, earlier: Mappings, port: u16) -> Bool {
+  @owner_of(port) == earlier.owner_of(port) and @users_of(port) == earlier.users_of(port)
+}
+
+pub spec fn Mappings.has_owner(self, owner: Owner) -> Bool {
+  any port: u16 { @owner_of(port) == owner }
+}
+
+// No port is ever lost: the ports only run out when all of them are held.
+pub proof fn Mappings.runs_out_when_all_are_held(self) {
+  claim if @free_count == 0 {
+    every port: u16 {
+      if @first_port() <= port <= @last_port() { @users_of(port) > 0 }
+    }
+  }
+
+  first = @first_port()
+  count_join(@slots[..first], @slots[first..], slot => slot.users > 0)
+  count_range(@slots[..first], slot => slot.users > 0)
+}
+
 pub fn Mappings.new(first: Port, last: Port, take dice: Dice) -> Mappings {
   require first <= last
+  claim result.first_port() == first and result.last_port() == last
+  claim every port: u16 { result.users_of(port) == 0 }
 
   count = Int(last) - Int(first) + 1
   hasher = Hasher.new(count, dice.roll())
   nobody = Owner { protocol: :udp, endpoint: Endpoint { address: 0, port: 0 } }
+  unheld = Slot {
+    owner: nobody,
+    users: 0,
+    next_in_bucket: no_port,
+    rank: proof_only(Rank { value: 0 }),
+  }
+
   Mappings {
-    slots: List.filled(Int(last) + 1, Slot { owner: nobody, users: 0, next_in_bucket: no_port }),
+    slots: List.filled(Int(last) + 1, unheld),
     buckets: List.filled(hasher.bucket_count(), no_port),
     hasher,
     free: List.filled_by(count, i => Port(Int(first) + i)),
@@ -76,10 +136,20 @@ pub inline fn Mappings.owner_of(self, port: u16) -> Owner? {
 
 pub inline fn Mappings.port_of(self, owner: Owner) -> u16? {
   claim if result is some(port) { @owner_of(port) == owner }
+  claim every port: u16 {
+    if @owner_of(port) == owner { result == port }
+  }
+
+  claim terminates
 
   var port = @buckets[bucket_of(@hasher, owner)]
   while port != no_port {
-    invariant port == no_port or @owner_of(port) is not none
+    invariant is_link_in(@slots, @hasher, port, bucket_of(@hasher, owner))
+    invariant every slot in @slots {
+      if slot.users > 0 and slot.owner == owner { slot.rank.value <= rank_of(@slots, port) }
+    }
+
+    decreases rank_of(@slots, port)
 
     if @slots[port].owner == owner { return port }
     port = @slots[port].next_in_bucket
@@ -92,10 +162,10 @@ pub inline fn Mappings.port_of(self, owner: Owner) -> u16? {
 // random, which makes a reply harder to forge (RFC 6056).
 pub fn Mappings.open(edit self, owner: Owner) -> u16 {
   require @free_count > 0
+  proved require not @has_owner(owner)
+  claim @first_port() <= result <= @last_port() and @users_of(result) == 1
   claim (old self).owner_of(result) is none and @owner_of(result) == owner
-  claim every other: u16 {
-    other == result or @owner_of(other) == (old self).owner_of(other)
-  }
+  claim every other: u16 { other == result or @is_as_in(old self, other) }
 
   pick = Int(@dice.roll() % u64(@free_count))
   port = @free[pick]
@@ -103,7 +173,9 @@ pub fn Mappings.open(edit self, owner: Owner) -> u16 {
   @free[pick] = @free[@free_count]
 
   bucket = bucket_of(@hasher, owner)
-  @slots[port] = Slot { owner, users: 1, next_in_bucket: @buckets[bucket] }
+  next_in_bucket = @buckets[bucket]
+  rank: ProofOnly<Rank> = proof_only(Rank { value: rank_of(@slots, next_in_bucket) + 1 })
+  @slots[port] = Slot { owner, users: 1, next_in_bucket, rank }
   @buckets[bucket] = port
   port
 }
@@ -111,7 +183,9 @@ pub fn Mappings.open(edit self, owner: Owner) -> u16 {
 // Counts another conversation on a port that's held.
 pub fn Mappings.share(edit self, port: u16) {
   require @owner_of(port) is not none
-  claim every any_port: u16 { @owner_of(any_port) == (old self).owner_of(any_port) }
+  claim @users_of(port) == (old self).users_of(port) + 1
+  claim @owner_of(port) == (old self).owner_of(port)
+  claim every other: u16 { other == port or @is_as_in(old self, other) }
 
   @slots[port].users += 1
 }
@@ -121,9 +195,9 @@ pub fn Mappings.release(edit self, port: u16) {
   require @owner_of(port) is not none
   claim @owner_of(port)
     == if (old @slots)[port].users > 1 { (old self).owner_of(port) } else { none }
-  claim every other: u16 {
-    other == port or @owner_of(other) == (old self).owner_of(other)
-  }
+  claim every other: u16 { other == port or @is_as_in(old self, other) }
+  claim @users_of(port) == (old self).users_of(port) - 1
+  claim terminates
 
   slot = @slots[port]
   if slot.users > 1 {
@@ -138,6 +212,8 @@ pub fn Mappings.release(edit self, port: u16) {
   } else {
     while @slots[before].next_in_bucket != port {
       invariant is_link_in(@slots, @hasher, before, bucket)
+      invariant rank_of(@slots, before) > slot.rank.value
+      decreases rank_of(@slots, before)
 
       before = @slots[before].next_in_bucket
     }
