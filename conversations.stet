@@ -5,8 +5,10 @@
 // share one timeout, so the next to expire is always the oldest in some ring, and nothing is ever
 // scanned or sorted.
 
+part proofs/conversations
+
 import ./behavior { History, Phase, Side, Timeouts }
-import ./hashing { Hasher }
+import ./hashing { Hasher, Rank }
 import ./packet { Endpoint, Protocol }
 
 // The limit keeps every link within 32 bits.
@@ -35,7 +37,13 @@ type Entry {
   older: Id,
   newer: Id,
   history: History,
+  phase: ProofOnly<Phase?>,  // The ring that it's in, if any
+  chain_rank: ProofOnly<Rank>,
+  ring_rank: ProofOnly<Rank>,
 }
+
+// What the table holds for a conversation. It has no phase until its first packet is recorded.
+pub spec data Activity { phase: Phase?, history: History, last_active: Duration }
 
 pub type Conversations {
   pub readonly capacity: Capacity,
@@ -44,26 +52,104 @@ pub type Conversations {
   buckets: List<Id>,
   hasher: Hasher,
   first_vacant: Id,
+  pub readonly ids: ProofOnly<SpecMap<Key, Id>>,  // Where each conversation is
+}
+  claim @entries.size == anchor_count + @capacity and @buckets.size == @hasher.bucket_count()
+  claim @size == @ids.size() and @size <= @capacity
+  claim every key, id in @ids {
+    anchor_count <= id < @entries.size and @entries[id].key == key
+  }
+  claim @has_vacant_list()
+  claim @has_chains()
+  claim has_rings(@entries)
+  claim every id, entry in @entries {
+    if @is_vacant(id) { entry.phase is none }
+  }
+  claim every id, entry in @entries {
+    if @is_used(id) and entry.phase is none { entry.older == id and entry.newer == id }
+  }
+  claim every method { @capacity == old @capacity }
+
+pub spec fn Conversations.get(self, key: Key) -> Activity? {
+  entry = try @entries.get(try @ids.get(key))
+  Activity { phase: entry.phase, history: entry.history, last_active: entry.last_active }
+}
+
+pub spec fn Conversations.count_on(self, port: u16) -> Int {
+  @ids.keys().count(key => key.public_port == port)
+}
+
+pub spec fn Conversations.key_of(self, id: Id) -> Key {
+  @entries.get(id)?.key else Key { peer_address: 0, peer_port: 0, public_port: 0 }
+}
+
+pub spec fn Conversations.has_nothing_after(self, now: Duration) -> Bool {
+  every key: Key {
+    if @get(key) is some(activity) and activity.phase is not none { activity.last_active <= now }
+  }
+}
+
+pub spec fn Activity.after_packet(
+  self,
+  protocol: Protocol,
+  from: Side,
+  tcp_flags: u8,
+  now: Duration,
+) -> Activity {
+  var history = @history
+  phase = history.record(protocol, from, tcp_flags)
+  Activity { phase, history, last_active: now }
 }
 
 pub fn Conversations.new(capacity: Capacity, random: u64) -> Conversations {
+  claim result.capacity == capacity and result.ids.is_empty()
+
   hasher = Hasher.new(capacity, random)
-  entries = List.filled_by(anchor_count + capacity, i => Entry {
+  entries = List.filled_by(anchor_count + capacity, i => first_entry(u32(i), capacity))
+  buckets = List.filled(hasher.bucket_count(), end_of_chain)
+  Conversations {
+    capacity,
+    size: 0,
+    entries,
+    buckets,
+    hasher,
+    first_vacant: u32(anchor_count),
+    ids: proof_only(SpecMap<Key, Id>()),
+  }
+}
+
+// An entry as it is in an empty table
+inline fn first_entry(id: Id, capacity: Capacity) -> Entry {
+  require id < anchor_count + capacity
+
+  Entry {
     key: Key { peer_address: 0, peer_port: 0, public_port: 0 },
     last_active: 0s,
-    next: u32(i + 1),
-    older: u32(i),
-    newer: u32(i),
+    next: id + 1,
+    older: id,
+    newer: id,
     history: History.new(),
-  })
-
-  buckets = List.filled(hasher.bucket_count(), end_of_chain)
-  Conversations { capacity, size: 0, entries, buckets, hasher, first_vacant: u32(anchor_count) }
+    phase: proof_only(Phase.all.get(id)),
+    chain_rank: proof_only(
+      Rank { value: if id < anchor_count { 0 } else { anchor_count + capacity - id } }
+    ),
+    ring_rank: proof_only(Rank { value: 0 }),
+  }
 }
 
 pub inline fn Conversations.find(self, key: Key) -> Id? {
-  var id = @buckets[@bucket_of(key)]
+  claim result == @ids.get(key)
+  claim terminates
+
+  var id = @buckets[bucket_of(@hasher, key)]
   while id != end_of_chain {
+    invariant @is_link_in(id, home_of(@hasher, key))
+    invariant if @ids.get(key) is some(wanted) {
+      chain_rank(@entries, wanted) <= chain_rank(@entries, id)
+    }
+
+    decreases chain_rank(@entries, id)
+
     if @entries[id].key == key { return id }
     id = @entries[id].next
   }
@@ -75,9 +161,18 @@ pub inline fn Conversations.find(self, key: Key) -> Id? {
 // first packet is recorded.
 pub fn Conversations.add(edit self, key: Key) -> Id {
   require @size < @capacity
+  proved require not @ids.has(key)
+  claim identical(@ids, (old @ids).with_entry(key, result))
+  claim @get(key) is some(added) and added.phase is none and added.history == History.new()
+  claim every other: Key { other == key or @get(other) == (old self).get(other) }
+  claim every port: u16 {
+    @count_on(port) == (old self).count_on(port) + Int(port == key.public_port)
+  }
 
   id = @first_vacant
-  bucket = @bucket_of(key)
+  bucket = bucket_of(@hasher, key)
+  prove bucket == home_of(@hasher, key)
+  rank: ProofOnly<Rank> = proof_only(Rank { value: chain_rank(@entries, @buckets[bucket]) + 1 })
   edit entry = @entries[id]
   @first_vacant = entry.next
   entry.key = key
@@ -85,8 +180,10 @@ pub fn Conversations.add(edit self, key: Key) -> Id {
   entry.older = id
   entry.newer = id
   entry.history = History.new()
+  entry.chain_rank = rank
   @buckets[bucket] = id
   @size += 1
+  @ids = proof_only(@ids.with_entry(key, id))
   id
 }
 
@@ -99,17 +196,25 @@ pub inline fn Conversations.record(
   tcp_flags: u8,
   now: Duration,
 ) {
+  proved require @ids.get(@key_of(id)) == id
+  proved require @has_nothing_after(now)
+  claim identical(@ids, old @ids)
+  claim every key: Key {
+    if (old self).get(key) is some(before) {
+      @get(key)
+        == if @ids.get(key) == id {
+          before.after_packet(protocol, from, tcp_flags, now)
+        } else {
+          before
+        }
+    }
+  }
+
+  leave_ring(edit @entries, id)
   edit entry = @entries[id]
   phase = entry.history.record(protocol, from, tcp_flags)
   entry.last_active = now
-  @leave_ring(id)
-
-  anchor = anchor_of(phase)
-  newest = @entries[anchor].older
-  @entries[id].older = newest
-  @entries[id].newer = anchor
-  @entries[newest].newer = id
-  @entries[anchor].older = id
+  join_ring(edit @entries, id, phase)
 }
 
 // Removes a conversation in this phase that has been quiet for its whole timeout, if there is one,
@@ -120,19 +225,67 @@ pub fn Conversations.pop_expired(
   timeout: Duration,
   now: Duration,
 ) -> Key? {
+  claim if result is some(key) {
+    (old self).get(key) is some(ended)
+      and ended.phase == phase
+      and now - ended.last_active >= timeout
+      and identical(@ids, (old @ids).without(key))
+      and every other: Key { other == key or @get(other) == (old self).get(other) }
+  }
+
+  claim every port: u16 {
+    @count_on(port) == (old self).count_on(port) - Int(result?.public_port == port)
+  }
+
+  claim if result is none {
+    identical(self, old self) and every key: Key {
+      if @get(key) is some(left) and left.phase == phase { now - left.last_active < timeout }
+    }
+  }
+
+  claim terminates
+
   id = try @oldest(phase)
   if now - @entries[id].last_active < timeout { return none }
 
-  @leave_ring(id)
-  @leave_bucket(id)
+  spec before = self
+  key = @entries[id].key
+  leave_ring(edit @entries, id)
+  bucket = bucket_of(@hasher, key)
+  prove bucket == home_of(@hasher, key)
+  var previous = @buckets[bucket]
+  if previous == id {
+    @buckets[bucket] = @entries[id].next
+  } else {
+    while @entries[previous].next != id {
+      invariant before.is_link_in(previous, bucket)
+      invariant chain_rank(before.entries, previous) > chain_rank(before.entries, id)
+      decreases chain_rank(before.entries, previous)
+
+      previous = @entries[previous].next
+    }
+
+    @entries[previous].next = @entries[id].next
+  }
+
   @entries[id].next = @first_vacant
   @first_vacant = id
   @size -= 1
-  @entries[id].key
+  @entries[id].chain_rank = proof_only(Rank { value: @capacity - @size })
+  @ids = proof_only(@ids.without(key))
+  key
 }
 
 // Returns a time before which nothing can expire, whatever packets come from now on.
 pub fn Conversations.next_expiry(self, timeouts: Timeouts, now: Duration) -> Duration {
+  proved require @has_nothing_after(now)
+  claim every phase: Phase { result <= now + timeouts.of_phase(phase) }
+  claim every key: Key {
+    if @get(key) is some(activity) and activity.phase is some(phase) {
+      result <= activity.last_active + timeouts.of_phase(phase)
+    }
+  }
+
   var earliest = now + timeouts.of_phase(Phase.all[0])
   for phase in Phase.all {
     since = if @oldest(phase) is some(id) { @entries[id].last_active } else { now }
@@ -143,31 +296,56 @@ pub fn Conversations.next_expiry(self, timeouts: Timeouts, now: Duration) -> Dur
 }
 
 fn Conversations.oldest(self, phase: Phase) -> Id? {
+  claim if result is some(id) {
+    id < @entries.size and @is_used(id) and @entries[id].phase == phase
+  }
+
+  claim every key: Key {
+    if @get(key) is some(activity) and activity.phase == phase {
+      result is some(id) and @entries[id].last_active <= activity.last_active
+    }
+  }
+
   id = @entries[anchor_of(phase)].newer
   if id == anchor_of(phase) { none } else { id }
 }
 
-inline fn Conversations.leave_ring(edit self, id: Id) {
-  older = @entries[id].older
-  newer = @entries[id].newer
-  @entries[older].newer = newer
-  @entries[newer].older = older
+inline fn leave_ring(edit entries: [Entry], id: Id) {
+  proved require has_rings(entries) and anchor_count <= id < entries.size
+  proved require entries[id].phase is not none
+    or (entries[id].older == id and entries[id].newer == id)
+  claim has_rings(entries) and is_relinked(old entries, entries, id, none)
+
+  older = entries[id].older
+  newer = entries[id].newer
+  entries[older].newer = newer
+  entries[newer].older = older
+  entries[id].phase = proof_only(none)
 }
 
-fn Conversations.leave_bucket(edit self, id: Id) {
-  bucket = @bucket_of(@entries[id].key)
-  var before = @buckets[bucket]
-  if before == id {
-    @buckets[bucket] = @entries[id].next
-    return
+// Makes an entry the newest in its phase.
+inline fn join_ring(edit entries: [Entry], id: Id, phase: Phase) {
+  proved require has_rings(entries)
+    and anchor_count <= id < entries.size
+    and entries[id].phase is none
+  proved require every i in anchor_count..entries.size {
+    entries[i].phase is none or entries[i].last_active <= entries[id].last_active
   }
 
-  while @entries[before].next != id { before = @entries[before].next }
-  @entries[before].next = @entries[id].next
+  claim has_rings(entries) and is_relinked(old entries, entries, id, phase)
+
+  anchor = anchor_of(phase)
+  newest = entries[anchor].older
+  entries[id].older = newest
+  entries[id].newer = anchor
+  entries[newest].newer = id
+  entries[anchor].older = id
+  entries[id].phase = proof_only(phase)
+  entries[id].ring_rank = proof_only(Rank { value: ring_rank(entries, newest) + 1 })
 }
 
-inline fn Conversations.bucket_of(self, key: Key) -> Size {
-  @hasher.bucket((u64(key.public_port) << 48) | (u64(key.peer_port) << 32) | u64(key.peer_address))
+inline fn bucket_of(hasher: Hasher, key: Key) -> Size {
+  hasher.bucket((u64(key.public_port) << 48) | (u64(key.peer_port) << 32) | u64(key.peer_address))
 }
 
 inline fn anchor_of(phase: Phase) -> Id { u32(Int(phase)) }
