@@ -98,3 +98,12 @@ inline fn History.is_mutual(self) -> Bool { @inside is not :silent and @outside 
 inline fn History.is_closed(self) -> Bool {
   @reset is not :no_reset or (@inside is :finished and @outside is :finished)
 }
+
+// Whether these are what the same packets leave behind, seen from opposite sides.
+pub spec fn History.mirrors(self, other: History) -> Bool {
+  @inside == other.outside and @outside == other.inside and match @reset {
+    :no_reset => other.reset is :no_reset
+    :by_inside => other.reset is :by_outside
+    :by_outside => other.reset is :by_inside
+  }
+}

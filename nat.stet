@@ -19,6 +19,7 @@ import ./mappings { Mappings, Owner }
 import ./packet { Endpoint, Packet, parse }
 import ./refusal
 import ./rewrite { endpoint_in, set_both_endpoints, set_endpoint }
+import ./tables { Tables }
 
 pub type BadConfig = addresses.BadConfig
 pub type Capacity = conversations.Capacity
@@ -45,8 +46,7 @@ pub type Route = outside | inside(Addr)
 pub type Gateway {
   addresses: Addresses,
   timeouts: Timeouts,
-  mappings: Mappings,
-  conversations: Conversations,
+  tables: Tables,
   now: Duration = 0s,
   next_expiry: Duration = 0s,  // Nothing expires before this.
 }
@@ -56,12 +56,10 @@ pub fn Gateway.new(config: Config) -> Gateway fails BadConfig {
   if config.first_port > config.last_port { fail :no_ports }
 
   var dice = Dice.new(config.seed)
-  Gateway {
-    addresses: Addresses.new(config.public_address, config.inside),
-    timeouts: config.timeouts,
-    conversations: Conversations.new(config.capacity, dice.roll()),
-    mappings: Mappings.new(config.first_port, config.last_port, dice),
-  }
+  addresses = Addresses.new(config.public_address, config.inside)
+  conversations = Conversations.new(config.capacity, dice.roll())
+  mappings = Mappings.new(config.first_port, config.last_port, dice)
+  Gateway { addresses, timeouts: config.timeouts, tables: Tables.new(mappings, conversations) }
 }
 
 // Rewrites a packet that an inside host sent, starting at its IP header, so that it comes from the
@@ -90,22 +88,15 @@ pub fn Gateway.from_outside(edit self, edit bytes: [u8], now: Duration) -> Addr 
 // lull.
 pub inline fn Gateway.advance_to(edit self, now: Duration) {
   @now = max(@now, now)
-  if @now >= @next_expiry { @expire() }
+  if @now < @next_expiry { return }
+
+  @tables.expire(@timeouts, @now)
+  @next_expiry = @tables.conversations.next_expiry(@timeouts, @now)
 }
 
-pub fn Gateway.conversation_count(self) -> Size { @conversations.size }
+pub fn Gateway.conversation_count(self) -> Size { @tables.conversations.size }
 
-pub fn Gateway.free_port_count(self) -> Size { @mappings.free_count }
-
-fn Gateway.expire(edit self) {
-  for phase in Phase.all {
-    while @conversations.pop_expired(phase, @timeouts.of_phase(phase), @now) is some(key) {
-      @mappings.release(key.public_port)
-    }
-  }
-
-  @next_expiry = @conversations.next_expiry(@timeouts, @now)
-}
+pub fn Gateway.free_port_count(self) -> Size { @tables.mappings.free_count }
 
 inline fn Gateway.translate_outgoing(edit self, edit bytes: [u8], packet: Packet) -> Route
     fails Refusal {
@@ -113,22 +104,22 @@ inline fn Gateway.translate_outgoing(edit self, edit bytes: [u8], packet: Packet
   proved require packet.lays_out(bytes)
   claim if succeeds { all_still_verify(old bytes, bytes) } else { bytes == old bytes }
   claim if fails { identical(self, old self) }
-  claim keeps_owners(old @mappings, @mappings)
+  claim keeps_owners(old @tables.mappings, @tables.mappings)
 
   // What goes out has the public address, and a port that its sender owns.
   claim if succeeds and result is :outside {
     endpoint_in(bytes, packet, :source) is some(seen)
       and seen.address == @addresses.public
-      and @mappings.owner_of(seen.port) == owner_at_source(packet)
+      and @tables.mappings.owner_of(seen.port) == owner_at_source(packet)
   }
 
   claim if succeeds and result is :inside(host) {
-    host is :v4(address) and is_delivered(bytes, packet, old @mappings, address)
+    host is :v4(address) and is_delivered(bytes, packet, old @tables.mappings, address)
   }
 
   // Only a new conversation is ever refused for lack of room.
   claim if fails :table_full | :out_of_ports {
-    (old self).conversation_of(owner_at_source(packet), packet.headers.destination) is none
+    (old @tables).conversation_of(owner_at_source(packet), packet.headers.destination) is none
   }
 
   headers = packet.headers
@@ -142,12 +133,12 @@ inline fn Gateway.translate_outgoing(edit self, edit bytes: [u8], packet: Packet
   sender = owner_at_source(packet)
   if bound_for is :gateway { return :inside(:v4(@loop_back(edit bytes, packet, sender))) }
 
-  (port, id) = @conversation_of(sender, headers.destination) else {
+  (port, id) = @tables.conversation_of(sender, headers.destination) else {
     if not can_start_conversation(packet) { fail :no_conversation }
-    @start(sender, headers.destination)
+    @tables.start(sender, headers.destination)
   }
 
-  @record(id, packet, :inside)
+  @tables.record(id, packet, :inside, @now)
   set_endpoint(edit bytes, packet, :source, @public_endpoint(port))
   :outside
 }
@@ -158,8 +149,9 @@ inline fn Gateway.translate_incoming(edit self, edit bytes: [u8], packet: Packet
   proved require packet.lays_out(bytes)
   claim if succeeds { all_still_verify(old bytes, bytes) } else { bytes == old bytes }
   claim if fails { identical(self, old self) }
-  claim identical(@mappings, old @mappings) and @conversations.size == old @conversations.size
-  claim if succeeds { is_delivered(bytes, packet, @mappings, result) }
+  claim identical(@tables.mappings, old @tables.mappings)
+    and @tables.conversations.size == old @tables.conversations.size
+  claim if succeeds { is_delivered(bytes, packet, @tables.mappings, result) }
   claim never fails :table_full | :out_of_ports
 
   headers = packet.headers
@@ -167,10 +159,10 @@ inline fn Gateway.translate_incoming(edit self, edit bytes: [u8], packet: Packet
   if headers.destination.address != @addresses.public { fail :bad_destination }
 
   owner = @receiver_of(packet) else fail :no_conversation
-  id = @conversations.find(Key.new(headers.destination.port, headers.source))
+  id = @tables.conversations.find(Key.new(headers.destination.port, headers.source))
     else fail :no_conversation
 
-  @record(id, packet, :outside)
+  @tables.record(id, packet, :outside, @now)
   set_endpoint(edit bytes, packet, :destination, owner.endpoint)
   owner.endpoint.address
 }
@@ -183,24 +175,24 @@ fn Gateway.loop_back(edit self, edit bytes: [u8], packet: Packet, sender: Owner)
   proved require packet.lays_out(bytes)
   claim if succeeds { all_still_verify(old bytes, bytes) } else { bytes == old bytes }
   claim if fails { identical(self, old self) }
-  claim keeps_owners(old @mappings, @mappings)
-  claim if succeeds { is_delivered(bytes, packet, old @mappings, result) }
+  claim keeps_owners(old @tables.mappings, @tables.mappings)
+  claim if succeeds { is_delivered(bytes, packet, old @tables.mappings, result) }
   claim if fails :table_full | :out_of_ports {
-    (old self).conversation_of(sender, packet.headers.destination) is none
+    (old @tables).conversation_of(sender, packet.headers.destination) is none
   }
 
   target = packet.headers.destination
   receiver = @receiver_of(packet) else fail :no_conversation
-  (port, id) = @conversation_of(sender, target) else {
+  (port, id) = @tables.conversation_of(sender, target) else {
     if not can_start_conversation(packet) { fail :no_conversation }
-    @start_both(sender, receiver, target)
+    @tables.start_both(sender, receiver, target)
   }
 
-  receivers_id = @conversations.find(Key.new(target.port, @public_endpoint(port)))
+  receivers_id = @tables.conversations.find(Key.new(target.port, @public_endpoint(port)))
     else panic("a looped conversation is in the table for both of its hosts")
 
-  @record(id, packet, :inside)
-  @record(receivers_id, packet, :outside)
+  @tables.record(id, packet, :inside, @now)
+  @tables.record(receivers_id, packet, :outside, @now)
   set_both_endpoints(edit bytes, packet, @public_endpoint(port), receiver.endpoint)
   receiver.endpoint.address
 }
@@ -218,51 +210,11 @@ inline fn Gateway.comes_from(self, packet: Packet, place: Place) -> Bool {
     and @addresses.place_of(packet.headers.source.address) == place
 }
 
-// Anyone can send an error, so one neither prolongs a conversation nor ends it (RFC 5508).
-inline fn Gateway.record(edit self, id: Id, packet: Packet, from: Side) {
-  if packet.is_error() { return }
-  @conversations.record(id, packet.headers.message.protocol(), from, packet.tcp_flags, @now)
-}
-
 // Returns the owner of the public port that a packet is for, if it uses the packet's protocol. No
 // port is named by a ping's request, since its destination port counts as 0.
 inline fn Gateway.receiver_of(self, packet: Packet) -> Owner? {
-  owner = try @mappings.owner_of(packet.headers.destination.port)
+  owner = try @tables.mappings.owner_of(packet.headers.destination.port)
   if owner.protocol == packet.headers.message.protocol() { owner } else { none }
-}
-
-// Returns a conversation and its public port.
-inline fn Gateway.conversation_of(self, owner: Owner, peer: Endpoint) -> (u16, Id)? {
-  port = try @mappings.port_of(owner)
-  (port, try @conversations.find(Key.new(port, peer)))
-}
-
-// Starts a conversation, on the port that its owner already holds if there is one (RFC 4787).
-fn Gateway.start(edit self, owner: Owner, peer: Endpoint) -> (u16, Id) fails Refusal {
-  if @conversations.size == @conversations.capacity { fail :table_full }
-
-  port = if @mappings.port_of(owner) is some(held) {
-    @mappings.share(held)
-    held
-  } else {
-    if @mappings.free_count == 0 { fail :out_of_ports }
-    @mappings.open(owner)
-  }
-
-  (port, @conversations.add(Key.new(port, peer)))
-}
-
-// Starts a looped conversation for both of its hosts or for neither, and returns the sender's. An
-// endpoint that writes to itself needs only one.
-fn Gateway.start_both(edit self, sender: Owner, receiver: Owner, target: Endpoint) -> (u16, Id)
-    fails Refusal {
-  if sender == receiver { return @start(sender, target) }
-  if @conversations.size + 2 > @conversations.capacity { fail :table_full }
-
-  (port, id) = @start(sender, target)
-  @mappings.share(target.port)
-  _ = @conversations.add(Key.new(target.port, @public_endpoint(port)))
-  (port, id)
 }
 
 // Every port that was held still has the same owner.

@@ -1,0 +1,263 @@
+// Keeps the mappings and the conversations in step, so that a port is held for just as long as a
+// conversation uses it.
+
+import ./behavior { History, Phase, Side, Timeouts }
+import ./conversations { Activity, Conversations, Id, Key }
+import ./mappings { Mappings, Owner }
+import ./packet { Endpoint, Packet }
+import ./refusal { Refusal }
+
+pub type Tables { pub readonly mappings: Mappings, pub readonly conversations: Conversations }
+  // So a port that's free has no conversation left from its last owner.
+  claim every port: u16 { @mappings.users_of(port) == @conversations.count_on(port) }
+  claim every key: Key {
+    if @conversations.get(key) is not none { @mappings.owner_of(key.public_port) is not none }
+  }
+  claim every method {
+    @conversations.capacity == old @conversations.capacity
+      and @mappings.first_port() == (old @mappings).first_port()
+      and @mappings.last_port() == (old @mappings).last_port()
+  }
+
+pub spec data Conversation { owner: Owner, activity: Activity }
+
+pub spec fn Tables.get(self, key: Key) -> Conversation? {
+  Conversation {
+    owner: try @mappings.owner_of(key.public_port),
+    activity: try @conversations.get(key),
+  }
+}
+
+// Whether this conversation has just been added, and no packet of it has been recorded.
+pub spec fn Tables.has_new(self, key: Key, owner: Owner) -> Bool {
+  @get(key) is some(added)
+    and added.owner == owner
+    and added.activity.phase is none
+    and added.activity.history == History.new()
+}
+
+pub spec fn Tables.has_conversation(self, owner: Owner, peer: Endpoint) -> Bool {
+  any port: u16 { @get(Key.new(port, peer))?.owner == owner }
+}
+
+pub spec fn Tables.room(self) -> Int { @conversations.capacity - @conversations.size }
+
+// Whether the owner holds no port, and none is free.
+pub spec fn Tables.has_no_port_for(self, owner: Owner) -> Bool {
+  @mappings.free_count == 0 and not @mappings.has_owner(owner)
+}
+
+pub spec fn Tables.keeps_owners_of(self, before: Tables) -> Bool {
+  every port: u16 {
+    before.mappings.owner_of(port) is none
+      or @mappings.owner_of(port) == before.mappings.owner_of(port)
+  }
+}
+
+pub spec fn has_expired(activity: Activity, timeouts: Timeouts, now: Duration) -> Bool {
+  activity.phase is some(phase) and now - activity.last_active >= timeouts.of_phase(phase)
+}
+
+// A looped conversation, as the other one of its hosts sees it
+pub spec fn twin_of(key: Key) -> Key {
+  Key { peer_address: key.peer_address, peer_port: key.public_port, public_port: key.peer_port }
+}
+
+// Whether each looped conversation is there for both of its hosts, with the same packets behind it.
+pub spec fn Tables.has_twins(self, public_address: u32) -> Bool {
+  every key: Key {
+    if key.peer_address == public_address and key != twin_of(key) and @get(key) is some(own) {
+      @get(twin_of(key)) is some(twin)
+        and twin.activity.phase == own.activity.phase
+        and twin.activity.last_active == own.activity.last_active
+        and twin.activity.history.mirrors(own.activity.history)
+    }
+  }
+}
+
+pub fn Tables.new(take mappings: Mappings, take conversations: Conversations) -> Tables {
+  proved require conversations.ids.is_empty() and every port: u16 { mappings.users_of(port) == 0 }
+
+  Tables { mappings, conversations }
+}
+
+// Returns a conversation and its public port.
+pub inline fn Tables.conversation_of(self, owner: Owner, peer: Endpoint) -> (u16, Id)? {
+  claim (result is not none) == @has_conversation(owner, peer)
+  claim if result is some((port, id)) {
+    @mappings.owner_of(port) == owner and @conversations.ids.get(Key.new(port, peer)) == id
+  }
+
+  port = try @mappings.port_of(owner)
+  (port, try @conversations.find(Key.new(port, peer)))
+}
+
+// Starts a conversation, on the port that its owner already holds if there is one (RFC 4787).
+pub fn Tables.start(edit self, owner: Owner, peer: Endpoint) -> (u16, Id) fails Refusal {
+  proved require not @has_conversation(owner, peer)
+  claim if (old self).room() == 0 {
+    fails :table_full
+  } else if (old self).has_no_port_for(owner) {
+    fails :out_of_ports
+  } else {
+    succeeds
+  }
+
+  claim if fails { identical(self, old self) }
+  claim @keeps_owners_of(old self)
+  claim if succeeds {
+    key = Key.new(result.0, peer)
+    (old self).get(key) is none
+      and @has_new(key, owner)
+      and @conversations.ids.get(key) == result.1
+      and @room() == (old self).room() - 1
+      and every other: Key { other == key or @get(other) == (old self).get(other) }
+  }
+
+  if @conversations.size == @conversations.capacity { fail :table_full }
+
+  port = if @mappings.port_of(owner) is some(held) {
+    @mappings.share(held)
+    held
+  } else {
+    if @mappings.free_count == 0 { fail :out_of_ports }
+    @mappings.open(owner)
+  }
+
+  (port, @conversations.add(Key.new(port, peer)))
+}
+
+// Starts a looped conversation for both of its hosts or for neither, and returns the sender's. An
+// endpoint that writes to itself needs only one.
+pub fn Tables.start_both(edit self, sender: Owner, receiver: Owner, target: Endpoint) -> (u16, Id)
+    fails Refusal {
+  proved require not @has_conversation(sender, target) and @has_twins(target.address)
+  proved require @mappings.owner_of(target.port) == receiver
+  claim if (old self).room() < if sender == receiver { 1 } else { 2 } {
+    fails :table_full
+  } else if (old self).has_no_port_for(sender) {
+    fails :out_of_ports
+  } else {
+    succeeds
+  }
+
+  claim if fails { identical(self, old self) }
+  claim @keeps_owners_of(old self)
+  claim if succeeds {
+    key = Key.new(result.0, target)
+    twin = twin_of(key)
+    (old self).get(key) is none
+      and @has_new(key, sender)
+      and @conversations.ids.get(key) == result.1
+      and (old self).get(twin) is none
+      and @has_new(twin, receiver)
+      and every other: Key {
+        other == key or other == twin or @get(other) == (old self).get(other)
+      }
+  }
+
+  if sender == receiver { return @start(sender, target) }
+  if @conversations.size + 2 > @conversations.capacity { fail :table_full }
+
+  (port, id) = @start(sender, target)
+  @start_on(target.port, Endpoint { address: target.address, port })
+  (port, id)
+}
+
+// Starts another conversation on a port that's held.
+inline fn Tables.start_on(edit self, port: u16, peer: Endpoint) {
+  spec key = Key.new(port, peer)
+  proved require @mappings.owner_of(port) is not none and @get(key) is none and @room() > 0
+  claim (old @mappings).owner_of(port) is some(owner) and @has_new(key, owner)
+  claim every other: Key { other == key or @get(other) == (old self).get(other) }
+  claim every other: Key {
+    other == key or @conversations.ids.get(other) == (old @conversations).ids.get(other)
+  }
+
+  claim @keeps_owners_of(old self)
+
+  @mappings.share(port)
+  _ = @conversations.add(Key.new(port, peer))
+}
+
+// Anyone can send an error, so one neither prolongs a conversation nor ends it (RFC 5508).
+pub inline fn Tables.record(edit self, id: Id, packet: Packet, from: Side, now: Duration) {
+  spec key = (old @conversations).key_of(id)
+  proved require @conversations.ids.get(key) == id and @conversations.has_nothing_after(now)
+  claim identical(@mappings, old @mappings)
+    and identical(@conversations.ids, old @conversations.ids)
+  claim every other: Key { other == key or @get(other) == (old self).get(other) }
+  claim (old self).get(key) is some(before)
+    and @get(key) == Conversation {
+      owner: before.owner,
+      activity: if packet.is_error() {
+        before.activity
+      } else {
+        before.activity.after_packet(packet.headers.message.protocol(), from, packet.tcp_flags, now)
+      },
+    }
+
+  if packet.is_error() { return }
+  @conversations.record(id, packet.headers.message.protocol(), from, packet.tcp_flags, now)
+}
+
+// Ends just the conversations that have expired, and frees each port that loses its last one.
+pub fn Tables.expire(edit self, timeouts: Timeouts, now: Duration) {
+  claim every key: Key {
+    @get(key)
+      == if (old self).get(key) is some(before)
+          and not has_expired(before.activity, timeouts, now) {
+            before
+          } else {
+            none
+          }
+  }
+
+  claim terminates
+
+  for done, phase in Phase.all {
+    invariant @has_lost_only_expired(old self, timeouts, now)
+    invariant @has_none_expired_before(done, timeouts, now)
+
+    while @conversations.pop_expired(phase, timeouts.of_phase(phase), now) is some(key) {
+      invariant @has_lost_only_expired(old self, timeouts, now)
+      invariant @has_none_expired_before(done, timeouts, now)
+      decreases @conversations.size
+
+      @mappings.release(key.public_port)
+    }
+  }
+
+  prove every key: Key {
+    if @conversations.ids.has(key) { @conversations.count_on(key.public_port) > 0 }
+  }
+}
+
+spec fn Tables.has_lost_only_expired(
+  self,
+  before: Tables,
+  timeouts: Timeouts,
+  now: Duration,
+) -> Bool {
+  every key: Key {
+    @get(key) == before.get(key)
+      or (@get(key) is none
+        and before.get(key) is some(ended)
+        and has_expired(ended.activity, timeouts, now))
+  }
+}
+
+spec fn Tables.has_none_expired_before(
+  self,
+  phase_count: Int,
+  timeouts: Timeouts,
+  now: Duration,
+) -> Bool {
+  every key: Key {
+    if @conversations.get(key) is some(activity)
+        and activity.phase is some(phase)
+        and Int(phase) < phase_count {
+      not has_expired(activity, timeouts, now)
+    }
+  }
+}
