@@ -76,7 +76,7 @@ pub spec fn Conversations.get(self, key: Key) -> Activity? {
 }
 
 pub spec fn Conversations.count_on(self, port: u16) -> Int {
-  claim result <= @size
+  claim 0 <= result <= @size
   claim every key, _ in @ids {
     if key.public_port == port { result > 0 }
   }

@@ -183,6 +183,7 @@ pub fn Mappings.open(edit self, owner: Owner) -> u16 {
 // Counts another conversation on a port that's held.
 pub fn Mappings.share(edit self, port: u16) {
   require @owner_of(port) is not none
+  proved require @users_of(port) < u32.max_value()
   claim @users_of(port) == (old self).users_of(port) + 1
   claim @owner_of(port) == (old self).owner_of(port)
   claim every other: u16 { other == port or @is_as_in(old self, other) }

@@ -9,6 +9,8 @@
 
 pub module
 
+must not panic
+
 import addr { Addr, Net }
 import ./addresses { Addresses, Place }
 import ./behavior { Phase, Side, can_start_conversation }
@@ -19,7 +21,7 @@ import ./mappings { Mappings, Owner }
 import ./packet { Endpoint, Packet, parse }
 import ./refusal
 import ./rewrite { endpoint_in, set_both_endpoints, set_endpoint }
-import ./tables { Tables }
+import ./tables { Tables, has_expired }
 
 pub type BadConfig = addresses.BadConfig
 pub type Capacity = conversations.Capacity
@@ -50,6 +52,24 @@ pub type Gateway {
   now: Duration = 0s,
   next_expiry: Duration = 0s,  // Nothing expires before this.
 }
+  claim @addresses.place_of(@addresses.public) is :gateway
+  claim @tables.has_twins(@addresses.public)
+  // Only inside hosts hold ports.
+  claim every port: u16 {
+    if @tables.mappings.owner_of(port) is some(owner) {
+      @addresses.place_of(owner.endpoint.address) is :inside
+    }
+  }
+  // No conversation is overdue, and none will be before the tables are next looked over.
+  claim every phase: Phase { @next_expiry <= @now + @timeouts.of_phase(phase) }
+  claim every key: Key {
+    if @tables.conversations.get(key) is some(activity) {
+      activity.phase is some(phase)
+        and activity.last_active <= @now
+        and not has_expired(activity, @timeouts, @now)
+        and @next_expiry <= activity.last_active + @timeouts.of_phase(phase)
+    }
+  }
 
 // Allocates all the memory that the gateway will ever use.
 pub fn Gateway.new(config: Config) -> Gateway fails BadConfig {
@@ -68,6 +88,7 @@ pub fn Gateway.new(config: Config) -> Gateway fails BadConfig {
 pub fn Gateway.from_inside(edit self, edit bytes: [u8], now: Duration) -> Route fails Refusal {
   claim if succeeds { all_still_verify(old bytes, bytes) } else { bytes == old bytes }
   claim never allocates
+  claim terminates
 
   @advance_to(now)
   @translate_outgoing(edit bytes, parse(bytes))
@@ -78,6 +99,7 @@ pub fn Gateway.from_inside(edit self, edit bytes: [u8], now: Duration) -> Route 
 pub fn Gateway.from_outside(edit self, edit bytes: [u8], now: Duration) -> Addr fails Refusal {
   claim if succeeds { all_still_verify(old bytes, bytes) } else { bytes == old bytes }
   claim never allocates
+  claim terminates
 
   @advance_to(now)
   :v4(@translate_incoming(edit bytes, parse(bytes)))
@@ -87,6 +109,18 @@ pub fn Gateway.from_outside(edit self, edit bytes: [u8], now: Duration) -> Addr 
 // too, so you only need it to bring the counts up to date, or to spare the first packet after a
 // lull.
 pub inline fn Gateway.advance_to(edit self, now: Duration) {
+  // Just the conversations that have been quiet for their whole timeout end.
+  claim @now == max(old @now, now)
+  claim every key: Key {
+    @tables.get(key)
+      == if (old @tables).get(key) is some(before)
+          and not has_expired(before.activity, @timeouts, @now) {
+            before
+          } else {
+            none
+          }
+  }
+
   @now = max(@now, now)
   if @now < @next_expiry { return }
 
@@ -172,7 +206,8 @@ inline fn Gateway.translate_incoming(edit self, edit bytes: [u8], packet: Packet
 fn Gateway.loop_back(edit self, edit bytes: [u8], packet: Packet, sender: Owner) -> u32
     fails Refusal {
   require packet.size <= bytes.size
-  proved require packet.lays_out(bytes)
+  proved require packet.lays_out(bytes) and packet.headers.destination.address == @addresses.public
+  proved require @addresses.place_of(sender.endpoint.address) is :inside
   claim if succeeds { all_still_verify(old bytes, bytes) } else { bytes == old bytes }
   claim if fails { identical(self, old self) }
   claim keeps_owners(old @tables.mappings, @tables.mappings)
@@ -188,11 +223,8 @@ fn Gateway.loop_back(edit self, edit bytes: [u8], packet: Packet, sender: Owner)
     @tables.start_both(sender, receiver, target)
   }
 
-  receivers_id = @tables.conversations.find(Key.new(target.port, @public_endpoint(port)))
-    else panic("a looped conversation is in the table for both of its hosts")
-
-  @tables.record(id, packet, :inside, @now)
-  @tables.record(receivers_id, packet, :outside, @now)
+  key = Key.new(port, target)
+  @tables.record_looped(key, id, packet, @now)
   set_both_endpoints(edit bytes, packet, @public_endpoint(port), receiver.endpoint)
   receiver.endpoint.address
 }

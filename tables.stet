@@ -4,7 +4,7 @@
 import ./behavior { History, Phase, Side, Timeouts }
 import ./conversations { Activity, Conversations, Id, Key }
 import ./mappings { Mappings, Owner }
-import ./packet { Endpoint, Packet }
+import ./packet { Endpoint, Packet, Protocol }
 import ./refusal { Refusal }
 
 pub type Tables { pub readonly mappings: Mappings, pub readonly conversations: Conversations }
@@ -20,6 +20,13 @@ pub type Tables { pub readonly mappings: Mappings, pub readonly conversations: C
   }
 
 pub spec data Conversation { owner: Owner, activity: Activity }
+
+pub spec fn Conversation.after(self, packet: Packet, from: Side, now: Duration) -> Conversation {
+  if packet.is_error() { return self }
+
+  protocol = packet.headers.message.protocol()
+  Conversation { ..self, activity: @activity.after_packet(protocol, from, packet.tcp_flags, now) }
+}
 
 pub spec fn Tables.get(self, key: Key) -> Conversation? {
   Conversation {
@@ -47,10 +54,11 @@ pub spec fn Tables.has_no_port_for(self, owner: Owner) -> Bool {
   @mappings.free_count == 0 and not @mappings.has_owner(owner)
 }
 
-pub spec fn Tables.keeps_owners_of(self, before: Tables) -> Bool {
+// Whether every port has the owner that it had, unless it was free and has gone to this one.
+pub spec fn Tables.keeps_owners_of(self, before: Tables, newcomer: Owner) -> Bool {
   every port: u16 {
-    before.mappings.owner_of(port) is none
-      or @mappings.owner_of(port) == before.mappings.owner_of(port)
+    @mappings.owner_of(port) == before.mappings.owner_of(port)
+      or (before.mappings.owner_of(port) is none and @mappings.owner_of(port) == newcomer)
   }
 }
 
@@ -69,7 +77,7 @@ pub spec fn Tables.has_twins(self, public_address: u32) -> Bool {
     if key.peer_address == public_address and key != twin_of(key) and @get(key) is some(own) {
       @get(twin_of(key)) is some(twin)
         and twin.activity.phase == own.activity.phase
-        and twin.activity.last_active == own.activity.last_active
+        and (own.activity.phase is none or twin.activity.last_active == own.activity.last_active)
         and twin.activity.history.mirrors(own.activity.history)
     }
   }
@@ -104,7 +112,7 @@ pub fn Tables.start(edit self, owner: Owner, peer: Endpoint) -> (u16, Id) fails 
   }
 
   claim if fails { identical(self, old self) }
-  claim @keeps_owners_of(old self)
+  claim @keeps_owners_of(old self, owner)
   claim if succeeds {
     key = Key.new(result.0, peer)
     (old self).get(key) is none
@@ -142,7 +150,7 @@ pub fn Tables.start_both(edit self, sender: Owner, receiver: Owner, target: Endp
   }
 
   claim if fails { identical(self, old self) }
-  claim @keeps_owners_of(old self)
+  claim @keeps_owners_of(old self, sender) and @has_twins(target.address)
   claim if succeeds {
     key = Key.new(result.0, target)
     twin = twin_of(key)
@@ -174,7 +182,9 @@ inline fn Tables.start_on(edit self, port: u16, peer: Endpoint) {
     other == key or @conversations.ids.get(other) == (old @conversations).ids.get(other)
   }
 
-  claim @keeps_owners_of(old self)
+  claim every any_port: u16 {
+    @mappings.owner_of(any_port) == (old @mappings).owner_of(any_port)
+  }
 
   @mappings.share(port)
   _ = @conversations.add(Key.new(port, peer))
@@ -187,18 +197,64 @@ pub inline fn Tables.record(edit self, id: Id, packet: Packet, from: Side, now: 
   claim identical(@mappings, old @mappings)
     and identical(@conversations.ids, old @conversations.ids)
   claim every other: Key { other == key or @get(other) == (old self).get(other) }
-  claim (old self).get(key) is some(before)
-    and @get(key) == Conversation {
-      owner: before.owner,
-      activity: if packet.is_error() {
-        before.activity
-      } else {
-        before.activity.after_packet(packet.headers.message.protocol(), from, packet.tcp_flags, now)
-      },
-    }
+  claim (old self).get(key) is some(before) and @get(key) == before.after(packet, from, now)
 
   if packet.is_error() { return }
   @conversations.record(id, packet.headers.message.protocol(), from, packet.tcp_flags, now)
+}
+
+// Records a packet as it leaves one inside host, and as it reaches the other.
+pub inline fn Tables.record_looped(edit self, key: Key, id: Id, packet: Packet, now: Duration) {
+  spec twin = twin_of(key)
+  proved require @conversations.ids.get(key) == id and @conversations.has_nothing_after(now)
+  proved require @has_twins(key.peer_address)
+  claim @has_twins(key.peer_address) and identical(@mappings, old @mappings)
+  claim every other: Key {
+    other == key or other == twin or @get(other) == (old self).get(other)
+  }
+
+  claim (old self).get(key) is some(senders)
+    and (old self).get(twin) is some(receivers)
+    and if key == twin {
+      @get(key) == senders.after(packet, :inside, now).after(packet, :outside, now)
+    } else {
+      @get(key) == senders.after(packet, :inside, now)
+        and @get(twin) == receivers.after(packet, :outside, now)
+    }
+
+  prove @get(key) is not none and @get(twin) is not none
+  receivers_id = @conversations.find(Key {
+    ..key,
+    peer_port: key.public_port,
+    public_port: key.peer_port,
+  }) else panic("a looped conversation is in the table for both of its hosts")
+
+  proof if (old self).get(key) is some(senders) and (old self).get(twin) is some(receivers) {
+    same_packet_keeps_mirror(
+      senders.activity,
+      receivers.activity,
+      packet.headers.message.protocol(),
+      packet.tcp_flags,
+      now,
+    )
+  }
+
+  @record(id, packet, :inside, now)
+  @record(receivers_id, packet, :outside, now)
+}
+
+proof fn same_packet_keeps_mirror(
+  senders: Activity,
+  receivers: Activity,
+  protocol: Protocol,
+  flags: u8,
+  now: Duration,
+) {
+  spec sent = senders.after_packet(protocol, :inside, flags, now)
+  spec received = receivers.after_packet(protocol, :outside, flags, now)
+  claim if receivers.history.mirrors(senders.history) {
+    received.phase == sent.phase and received.history.mirrors(sent.history)
+  }
 }
 
 // Ends just the conversations that have expired, and frees each port that loses its last one.
@@ -213,23 +269,31 @@ pub fn Tables.expire(edit self, timeouts: Timeouts, now: Duration) {
           }
   }
 
+  claim @has_only_freed_ports(old self)
   claim terminates
 
   for done, phase in Phase.all {
-    invariant @has_lost_only_expired(old self, timeouts, now)
+    invariant @has_lost_only_expired(old self, timeouts, now) and @has_only_freed_ports(old self)
     invariant @has_none_expired_before(done, timeouts, now)
 
     while @conversations.pop_expired(phase, timeouts.of_phase(phase), now) is some(key) {
-      invariant @has_lost_only_expired(old self, timeouts, now)
+      invariant @has_lost_only_expired(old self, timeouts, now) and @has_only_freed_ports(old self)
       invariant @has_none_expired_before(done, timeouts, now)
       decreases @conversations.size
 
+      prove @conversations.count_on(key.public_port) >= 0
       @mappings.release(key.public_port)
     }
   }
 
   prove every key: Key {
     if @conversations.ids.has(key) { @conversations.count_on(key.public_port) > 0 }
+  }
+}
+
+spec fn Tables.has_only_freed_ports(self, before: Tables) -> Bool {
+  every port: u16 {
+    @mappings.owner_of(port) is none or @mappings.owner_of(port) == before.mappings.owner_of(port)
   }
 }
 
