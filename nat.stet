@@ -11,17 +11,20 @@ pub module
 
 must not panic
 
+part rules
+
 import addr { Addr, Net }
 import ./addresses { Addresses, Place }
-import ./behavior { Phase, Side, can_start_conversation }
+import ./behavior { History, Phase, Side, can_start_conversation }
 import ./checksums { all_still_verify }
-import ./conversations { Conversations, Id, Key }
+import ./conversations { Activity, Conversations, Key }
 import ./hashing { Dice }
 import ./mappings { Mappings, Owner }
-import ./packet { Endpoint, Packet, parse }
+import ./packet { End, Endpoint, Packet, parse }
 import ./refusal
-import ./rewrite { endpoint_in, set_both_endpoints, set_endpoint }
-import ./tables { Tables, has_expired }
+import ./rewrite { set_both_endpoints, set_endpoint }
+import ./tables { Tables, has_expired, twin_of }
+import ./wire
 
 pub type BadConfig = addresses.BadConfig
 pub type Capacity = conversations.Capacity
@@ -70,9 +73,18 @@ pub type Gateway {
         and @next_expiry <= activity.last_active + @timeouts.of_phase(phase)
     }
   }
+  claim every pub method {
+    @addresses == old @addresses
+      and @timeouts == old @timeouts
+      and @tables.has_limits_of(old @tables)
+  }
 
 // Allocates all the memory that the gateway will ever use.
 pub fn Gateway.new(config: Config) -> Gateway fails BadConfig {
+  claim if succeeds {
+    result.is_set_up_by(config) and result.tables.conversations.ids.is_empty()
+  }
+
   if config.first_port > config.last_port { fail :no_ports }
 
   var dice = Dice.new(config.seed)
@@ -86,7 +98,15 @@ pub fn Gateway.new(config: Config) -> Gateway fails BadConfig {
 // public address. If it's also for the public address, it's looped back to the owner of its port. A
 // packet that's refused is left as it was.
 pub fn Gateway.from_inside(edit self, edit bytes: [u8], now: Duration) -> Route fails Refusal {
-  claim if succeeds { all_still_verify(old bytes, bytes) } else { bytes == old bytes }
+  spec before = (old self).at_time(now)
+  spec sent = old bytes
+  claim @now == before.now
+  claim succeeds == before.lets_out(sent)
+  claim if succeeds { @has_passed_on(before, sent, bytes, result) }
+  claim if fails refusal {
+    before.is_honest(refusal, sent) and bytes == sent and identical(self, before)
+  }
+
   claim never allocates
   claim terminates
 
@@ -97,7 +117,13 @@ pub fn Gateway.from_inside(edit self, edit bytes: [u8], now: Duration) -> Route 
 // Rewrites a packet that came to the public address, and returns the inside host to send it to. A
 // packet that's refused is left as it was.
 pub fn Gateway.from_outside(edit self, edit bytes: [u8], now: Duration) -> Addr fails Refusal {
-  claim if succeeds { all_still_verify(old bytes, bytes) } else { bytes == old bytes }
+  spec before = (old self).at_time(now)
+  spec sent = old bytes
+  claim @now == before.now
+  claim succeeds == before.lets_in(sent)
+  claim never fails :table_full | :out_of_ports
+  claim if succeeds { @has_let_in(before, sent, bytes, result) }
+  claim if fails { bytes == sent and identical(self, before) }
   claim never allocates
   claim terminates
 
@@ -112,14 +138,11 @@ pub inline fn Gateway.advance_to(edit self, now: Duration) {
   // Just the conversations that have been quiet for their whole timeout end.
   claim @now == max(old @now, now)
   claim every key: Key {
-    @tables.get(key)
-      == if (old @tables).get(key) is some(before)
-          and not has_expired(before.activity, @timeouts, @now) {
-            before
-          } else {
-            none
-          }
+    @tables.get(key) == (old @tables).unexpired(key, @timeouts, @now)
   }
+
+  claim never panics
+  claim terminates
 
   @now = max(@now, now)
   if @now < @next_expiry { return }
@@ -135,26 +158,14 @@ pub fn Gateway.free_port_count(self) -> Size { @tables.mappings.free_count }
 inline fn Gateway.translate_outgoing(edit self, edit bytes: [u8], packet: Packet) -> Route
     fails Refusal {
   require packet.size <= bytes.size
-  proved require packet.lays_out(bytes)
-  claim if succeeds { all_still_verify(old bytes, bytes) } else { bytes == old bytes }
-  claim if fails { identical(self, old self) }
-  claim keeps_owners(old @tables.mappings, @tables.mappings)
-
-  // What goes out has the public address, and a port that its sender owns.
-  claim if succeeds and result is :outside {
-    endpoint_in(bytes, packet, :source) is some(seen)
-      and seen.address == @addresses.public
-      and @tables.mappings.owner_of(seen.port) == owner_at_source(packet)
+  proved require packet.is_read_from(bytes)
+  spec sent = old bytes
+  claim succeeds == (old self).lets_out(sent)
+  claim if fails refusal {
+    (old self).is_honest(refusal, sent) and bytes == sent and identical(self, old self)
   }
 
-  claim if succeeds and result is :inside(host) {
-    host is :v4(address) and is_delivered(bytes, packet, old @tables.mappings, address)
-  }
-
-  // Only a new conversation is ever refused for lack of room.
-  claim if fails :table_full | :out_of_ports {
-    (old @tables).conversation_of(owner_at_source(packet), packet.headers.destination) is none
-  }
+  claim if succeeds { @has_passed_on(old self, sent, bytes, result) }
 
   headers = packet.headers
   if not @comes_from(packet, :inside) { fail :bad_source }
@@ -180,13 +191,12 @@ inline fn Gateway.translate_outgoing(edit self, edit bytes: [u8], packet: Packet
 inline fn Gateway.translate_incoming(edit self, edit bytes: [u8], packet: Packet) -> u32
     fails Refusal {
   require packet.size <= bytes.size
-  proved require packet.lays_out(bytes)
-  claim if succeeds { all_still_verify(old bytes, bytes) } else { bytes == old bytes }
-  claim if fails { identical(self, old self) }
-  claim identical(@tables.mappings, old @tables.mappings)
-    and @tables.conversations.size == old @tables.conversations.size
-  claim if succeeds { is_delivered(bytes, packet, @tables.mappings, result) }
+  proved require packet.is_read_from(bytes)
+  spec sent = old bytes
+  claim succeeds == (old self).lets_in(sent)
   claim never fails :table_full | :out_of_ports
+  claim if fails { bytes == sent and identical(self, old self) }
+  claim if succeeds { @has_let_in(old self, sent, bytes, :v4(result)) }
 
   headers = packet.headers
   if not @comes_from(packet, :outside) { fail :bad_source }
@@ -206,15 +216,16 @@ inline fn Gateway.translate_incoming(edit self, edit bytes: [u8], packet: Packet
 fn Gateway.loop_back(edit self, edit bytes: [u8], packet: Packet, sender: Owner) -> u32
     fails Refusal {
   require packet.size <= bytes.size
-  proved require packet.lays_out(bytes) and packet.headers.destination.address == @addresses.public
-  proved require @addresses.place_of(sender.endpoint.address) is :inside
-  claim if succeeds { all_still_verify(old bytes, bytes) } else { bytes == old bytes }
-  claim if fails { identical(self, old self) }
-  claim keeps_owners(old @tables.mappings, @tables.mappings)
-  claim if succeeds { is_delivered(bytes, packet, old @tables.mappings, result) }
-  claim if fails :table_full | :out_of_ports {
-    (old @tables).conversation_of(sender, packet.headers.destination) is none
+  proved require packet.is_read_from(bytes) and sender == sender_of(bytes)
+  proved require @is_sent_from(bytes, :inside) and wire.has_port(bytes, :source)
+  proved require packet.headers.destination.address == @addresses.public
+  spec sent = old bytes
+  claim succeeds == (old self).lets_out(sent)
+  claim if fails refusal {
+    (old self).is_honest(refusal, sent) and bytes == sent and identical(self, old self)
   }
+
+  claim if succeeds { @has_passed_on(old self, sent, bytes, :inside(:v4(result))) }
 
   target = packet.headers.destination
   receiver = @receiver_of(packet) else fail :no_conversation
@@ -223,8 +234,7 @@ fn Gateway.loop_back(edit self, edit bytes: [u8], packet: Packet, sender: Owner)
     @tables.start_both(sender, receiver, target)
   }
 
-  key = Key.new(port, target)
-  @tables.record_looped(key, id, packet, @now)
+  @tables.record_looped(Key.new(port, target), id, packet, @now)
   set_both_endpoints(edit bytes, packet, @public_endpoint(port), receiver.endpoint)
   receiver.endpoint.address
 }
@@ -247,20 +257,4 @@ inline fn Gateway.comes_from(self, packet: Packet, place: Place) -> Bool {
 inline fn Gateway.receiver_of(self, packet: Packet) -> Owner? {
   owner = try @tables.mappings.owner_of(packet.headers.destination.port)
   if owner.protocol == packet.headers.message.protocol() { owner } else { none }
-}
-
-// Every port that was held still has the same owner.
-spec fn keeps_owners(before: Mappings, after: Mappings) -> Bool {
-  every port: u16 {
-    before.owner_of(port) is none or after.owner_of(port) == before.owner_of(port)
-  }
-}
-
-// The bytes are now addressed to the owner of the port that the packet came to, who is on this
-// host.
-spec fn is_delivered(bytes: [u8], packet: Packet, table: Mappings, host: u32) -> Bool {
-  table.owner_of(packet.headers.destination.port) is some(owner)
-    and owner.protocol == packet.headers.message.protocol()
-    and endpoint_in(bytes, packet, :destination) == owner.endpoint
-    and host == owner.endpoint.address
 }

@@ -202,3 +202,7 @@ pub spec fn Packet.describes(self, bytes: [u8]) -> Bool {
     and @tcp_flags == wire.tcp_flags_of(bytes)
     and @is_error() == wire.is_error(bytes)
 }
+
+pub spec fn Packet.is_read_from(self, bytes: [u8]) -> Bool {
+  wire.is_supported(bytes) and @lays_out(bytes) and @describes(bytes)
+}

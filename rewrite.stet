@@ -20,7 +20,6 @@ pub inline fn set_endpoint(edit bytes: [u8], packet: Packet, end: End, to: Endpo
   proved require packet.lays_out(bytes)
   claim packet.lays_out(bytes)
   claim all_still_verify(old bytes, bytes)
-  claim endpoint_in(bytes, packet, end) == to
   claim if wire.has_port(old bytes, end) { wire.is_readdressed(old bytes, bytes, end, to) }
 
   if packet.is_error() {
@@ -34,7 +33,6 @@ pub inline fn set_both_endpoints(edit bytes: [u8], packet: Packet, from: Endpoin
   require packet.size <= bytes.size
   proved require packet.lays_out(bytes)
   claim all_still_verify(old bytes, bytes)
-  claim endpoint_in(bytes, packet, :destination) == to
   claim if wire.protocol_of(old bytes) is not :icmp {
     wire.is_forwarded(old bytes, bytes, from, to)
   }
@@ -51,7 +49,6 @@ fn set_in_error(edit bytes: [u8], packet: Packet, end: End, to: Endpoint) {
   claim packet.lays_out(bytes)
   claim both_still_verify(old bytes, bytes)
   claim both_still_verify((old bytes)[packet.quote_at..], bytes[packet.quote_at..])
-  claim endpoint_in(bytes, packet, end) == to
   claim if wire.has_port(old bytes, end) { wire.is_readdressed(old bytes, bytes, end, to) }
 
   icmp_at = packet.quote_at - error_header_size
@@ -181,14 +178,4 @@ inline fn patched(checksum: u16, growth: Growth) -> u16 {
   claim (Int(result) - Int(checksum) + growth) % 0xffff == 0
 
   u16((Int(checksum) - growth).floor_mod(0xffff))
-}
-
-// The address at one end of a packet, and the port that goes with it. An error has that port at the
-// other end of its quote, and a ping has only its identifier.
-pub spec fn endpoint_in(bytes: [u8], packet: Packet, end: End) -> Endpoint? {
-  body_at = packet.quote_at + packet.headers.ip_size
-  is_first = (end is :source) != packet.is_error()
-  offset = if bytes.get(packet.quote_at + 9) == 1 { 4 } else if is_first { 0 } else { 2 }
-  address = try bytes.be32(if end is :source { 12 } else { 16 })
-  Endpoint { address, port: try bytes.be16(body_at + offset) }
 }

@@ -13,11 +13,7 @@ pub type Tables { pub readonly mappings: Mappings, pub readonly conversations: C
   claim every key: Key {
     if @conversations.get(key) is not none { @mappings.owner_of(key.public_port) is not none }
   }
-  claim every method {
-    @conversations.capacity == old @conversations.capacity
-      and @mappings.first_port() == (old @mappings).first_port()
-      and @mappings.last_port() == (old @mappings).last_port()
-  }
+  claim every method { @has_limits_of(old self) }
 
 pub spec data Conversation { owner: Owner, activity: Activity }
 
@@ -47,6 +43,12 @@ pub spec fn Tables.has_conversation(self, owner: Owner, peer: Endpoint) -> Bool 
   any port: u16 { @get(Key.new(port, peer))?.owner == owner }
 }
 
+pub spec fn Tables.has_limits_of(self, before: Tables) -> Bool {
+  @conversations.capacity == before.conversations.capacity
+    and @mappings.first_port() == before.mappings.first_port()
+    and @mappings.last_port() == before.mappings.last_port()
+}
+
 pub spec fn Tables.room(self) -> Int { @conversations.capacity - @conversations.size }
 
 // Whether the owner holds no port, and none is free.
@@ -64,6 +66,11 @@ pub spec fn Tables.keeps_owners_of(self, before: Tables, newcomer: Owner) -> Boo
 
 pub spec fn has_expired(activity: Activity, timeouts: Timeouts, now: Duration) -> Bool {
   activity.phase is some(phase) and now - activity.last_active >= timeouts.of_phase(phase)
+}
+
+pub spec fn Tables.unexpired(self, key: Key, timeouts: Timeouts, now: Duration) -> Conversation? {
+  found = try @get(key)
+  if has_expired(found.activity, timeouts, now) { none } else { found }
 }
 
 // A looped conversation, as the other one of its hosts sees it
@@ -259,16 +266,7 @@ proof fn same_packet_keeps_mirror(
 
 // Ends just the conversations that have expired, and frees each port that loses its last one.
 pub fn Tables.expire(edit self, timeouts: Timeouts, now: Duration) {
-  claim every key: Key {
-    @get(key)
-      == if (old self).get(key) is some(before)
-          and not has_expired(before.activity, timeouts, now) {
-            before
-          } else {
-            none
-          }
-  }
-
+  claim every key: Key { @get(key) == (old self).unexpired(key, timeouts, now) }
   claim @has_only_freed_ports(old self)
   claim terminates
 

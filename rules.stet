@@ -1,0 +1,168 @@
+// What the gateway does with a packet, in terms of the packet's bytes and of the conversations in
+// the tables. The claims in nat.stet use these definitions, and none of them is compiled.
+
+part of nat
+
+spec fn Gateway.is_set_up_by(self, config: Config) -> Bool {
+  config.public_address == :v4(@addresses.public)
+    and config.inside.first == :v4(@addresses.network)
+    and config.inside.mask() == :v4(@addresses.mask)
+    and config.timeouts == @timeouts
+    and config.capacity == @tables.conversations.capacity
+    and config.first_port == @tables.mappings.first_port()
+    and config.last_port == @tables.mappings.last_port()
+}
+
+// The gateway as a packet finds it, once the conversations that are due have expired.
+spec fn Gateway.at_time(self, now: Duration) -> Gateway {
+  var later = self
+  later.advance_to(now)
+  later
+}
+
+spec fn Gateway.is_sent_from(self, bytes: [u8], place: Place) -> Bool {
+  wire.is_supported(bytes)
+    and @addresses.place_of(wire.outer_address(bytes, :source)) == place
+    and @addresses.place_of(wire.endpoint_at(bytes, :source).address) == place
+}
+
+spec fn sender_of(bytes: [u8]) -> Owner {
+  Owner { protocol: wire.protocol_of(bytes), endpoint: wire.endpoint_at(bytes, :source) }
+}
+
+// The conversation of a packet that has its public port at this end, and its peer at the other
+spec fn key_in(bytes: [u8], public_end: End) -> Key {
+  peer = wire.endpoint_at(bytes, if public_end is :source { :destination } else { :source })
+  public_port = wire.endpoint_at(bytes, public_end).port
+  Key { peer_address: peer.address, peer_port: peer.port, public_port }
+}
+
+// The inside endpoint that holds the public port which a packet is for, in the packet's protocol
+spec fn Gateway.addressee_of(self, bytes: [u8]) -> Owner? {
+  to = wire.endpoint_at(bytes, :destination)
+  owner = try @tables.mappings.owner_of(to.port)
+  if to.address == @addresses.public and owner.protocol == wire.protocol_of(bytes) {
+    owner
+  } else {
+    none
+  }
+}
+
+// Whether a packet comes from an outside peer that its addressee has a conversation with.
+spec fn Gateway.lets_in(self, bytes: [u8]) -> Bool {
+  @is_sent_from(bytes, :outside)
+    and @addressee_of(bytes) is not none
+    and @tables.get(key_in(bytes, :destination)) is not none
+}
+
+spec fn Gateway.lets_out(self, bytes: [u8]) -> Bool {
+  @lets_out_given_room(bytes) and @shortage_for(bytes) is none
+}
+
+// Whether a packet from the inside is either part of a conversation or fit to start one.
+spec fn Gateway.lets_out_given_room(self, bytes: [u8]) -> Bool {
+  to = wire.endpoint_at(bytes, :destination)
+  is_syn = wire.tcp_flags_of(bytes) & 0x17 == 0x02
+  can_start = not wire.is_error(bytes) and (wire.protocol_of(bytes) is not :tcp or is_syn)
+  @is_sent_from(bytes, :inside)
+    and wire.has_port(bytes, :source)
+    and (@addresses.place_of(to.address) is :outside or @addressee_of(bytes) is not none)
+    and (can_start or @tables.has_conversation(sender_of(bytes), to))
+}
+
+// What's lacking for a packet from the inside. One that's part of a conversation lacks nothing.
+spec fn Gateway.shortage_for(self, bytes: [u8]) -> Refusal? {
+  sender = sender_of(bytes)
+  if @tables.has_conversation(sender, wire.endpoint_at(bytes, :destination)) { return none }
+
+  needed = if @addressee_of(bytes) is some(receiver) and receiver != sender { 2 } else { 1 }
+  if @tables.room() < needed { return :table_full }
+  if @tables.has_no_port_for(sender) { :out_of_ports } else { none }
+}
+
+// A refusal only blames a shortage if there is one.
+spec fn Gateway.is_honest(self, refusal: Refusal, bytes: [u8]) -> Bool {
+  refusal is not :table_full | :out_of_ports or @shortage_for(bytes) == refusal
+}
+
+// All that's true once a packet from outside has been accepted
+spec fn Gateway.has_let_in(self, before: Gateway, sent: [u8], bytes: [u8], host: Addr) -> Bool {
+  before.is_delivered(sent, bytes, host)
+    and all_still_verify(sent, bytes)
+    and @has_noted_incoming(before, sent)
+    and identical(@tables.mappings, before.tables.mappings)
+}
+
+// All that's true once a packet from the inside has been accepted
+spec fn Gateway.has_passed_on(
+  self,
+  before: Gateway,
+  sent: [u8],
+  bytes: [u8],
+  route: Route,
+) -> Bool {
+  @is_sent_on(before, sent, bytes, route)
+    and all_still_verify(sent, bytes)
+    and @has_noted_outgoing(before, sent, wire.endpoint_at(bytes, :source).port)
+    and @tables.keeps_owners_of(before.tables, sender_of(sent))
+}
+
+// Whether a packet from outside has been readdressed to its addressee, who is on this host.
+spec fn Gateway.is_delivered(self, sent: [u8], bytes: [u8], host: Addr) -> Bool {
+  @addressee_of(sent) is some(receiver)
+    and host == :v4(receiver.endpoint.address)
+    and @addresses.place_of(receiver.endpoint.address) is :inside
+    and wire.is_readdressed(sent, bytes, :destination, receiver.endpoint)
+}
+
+// Whether a packet from the inside now comes from a public port that its sender holds, and is
+// routed to whoever it was for.
+spec fn Gateway.is_sent_on(self, before: Gateway, sent: [u8], bytes: [u8], route: Route) -> Bool {
+  seen = Endpoint { address: @addresses.public, port: wire.endpoint_at(bytes, :source).port }
+  @tables.mappings.owner_of(seen.port) == sender_of(sent)
+    and @tables.mappings.first_port() <= seen.port <= @tables.mappings.last_port()
+    and if before.addressee_of(sent) is some(receiver) {
+      route == :inside(:v4(receiver.endpoint.address))
+        and wire.is_forwarded(sent, bytes, seen, receiver.endpoint)
+    } else {
+      route is :outside and wire.is_readdressed(sent, bytes, :source, seen)
+    }
+}
+
+// A conversation's activity after a packet from this side
+spec fn Gateway.heard(self, activity: Activity, bytes: [u8], from: Side) -> Activity {
+  if wire.is_error(bytes) { return activity }
+  activity.after_packet(wire.protocol_of(bytes), from, wire.tcp_flags_of(bytes), @now)
+}
+
+// A conversation's activity so far, which is blank if it hasn't started.
+spec fn Gateway.activity_of(self, key: Key) -> Activity {
+  @tables.get(key)?.activity else Activity { phase: none, history: History.new(), last_active: 0s }
+}
+
+// Whether a packet from outside has counted toward its own conversation, and touched no other.
+spec fn Gateway.has_noted_incoming(self, before: Gateway, sent: [u8]) -> Bool {
+  key = key_in(sent, :destination)
+  @activity_of(key) == @heard(before.activity_of(key), sent, :outside) and every other: Key {
+    other == key or @tables.get(other) == before.tables.get(other)
+  }
+}
+
+// The same for a packet that left by this public port. If it was looped back, it has counted toward
+// its receiver's conversation too.
+spec fn Gateway.has_noted_outgoing(self, before: Gateway, sent: [u8], port: u16) -> Bool {
+  key = Key.new(port, wire.endpoint_at(sent, :destination))
+  is_looped = key.peer_address == @addresses.public
+  twin = twin_of(key)
+  senders = @heard(before.activity_of(key), sent, :inside)
+  @activity_of(key)
+      == (if is_looped and twin == key { @heard(senders, sent, :outside) } else { senders })
+    and (not is_looped
+      or twin == key
+      or @activity_of(twin) == @heard(before.activity_of(twin), sent, :outside))
+    and every other: Key {
+      other == key
+        or (is_looped and other == twin)
+        or @tables.get(other) == before.tables.get(other)
+    }
+}
