@@ -11,7 +11,7 @@ pub module
 
 must not panic
 
-part rules
+part rules, proofs/round_trips
 
 import addr { Addr, Net }
 import ./addresses { Addresses, Place }
@@ -71,6 +71,14 @@ pub type Gateway {
         and activity.last_active <= @now
         and not has_expired(activity, @timeouts, @now)
         and @next_expiry <= activity.last_active + @timeouts.of_phase(phase)
+    }
+  }
+  // No call ends a conversation before its time, or gives its port to someone else.
+  claim every pub method {
+    every key: Key {
+      if (old @tables).unexpired(key, @timeouts, @now) is some(going_on) {
+        @tables.get(key)?.owner == going_on.owner
+      }
     }
   }
   claim every pub method {
@@ -141,6 +149,7 @@ pub inline fn Gateway.advance_to(edit self, now: Duration) {
     @tables.get(key) == (old @tables).unexpired(key, @timeouts, @now)
   }
 
+  claim if now <= old @now { identical(@tables, old @tables) }
   claim never panics
   claim terminates
 

@@ -143,9 +143,10 @@ spec fn Gateway.activity_of(self, key: Key) -> Activity {
 // Whether a packet from outside has counted toward its own conversation, and touched no other.
 spec fn Gateway.has_noted_incoming(self, before: Gateway, sent: [u8]) -> Bool {
   key = key_in(sent, :destination)
-  @activity_of(key) == @heard(before.activity_of(key), sent, :outside) and every other: Key {
-    other == key or @tables.get(other) == before.tables.get(other)
-  }
+  @tables.get(key)?.activity == @heard(before.activity_of(key), sent, :outside)
+    and every other: Key {
+      other == key or @tables.get(other) == before.tables.get(other)
+    }
 }
 
 // The same for a packet that left by this public port. If it was looped back, it has counted toward
@@ -155,11 +156,9 @@ spec fn Gateway.has_noted_outgoing(self, before: Gateway, sent: [u8], port: u16)
   is_looped = key.peer_address == @addresses.public
   twin = twin_of(key)
   senders = @heard(before.activity_of(key), sent, :inside)
-  @activity_of(key)
-      == (if is_looped and twin == key { @heard(senders, sent, :outside) } else { senders })
-    and (not is_looped
-      or twin == key
-      or @activity_of(twin) == @heard(before.activity_of(twin), sent, :outside))
+  receivers = @heard(if twin == key { senders } else { before.activity_of(twin) }, sent, :outside)
+  (@tables.get(key)?.activity == senders or (is_looped and twin == key))
+    and (@tables.get(twin)?.activity == receivers or not is_looped)
     and every other: Key {
       other == key
         or (is_looped and other == twin)

@@ -268,15 +268,26 @@ proof fn same_packet_keeps_mirror(
 pub fn Tables.expire(edit self, timeouts: Timeouts, now: Duration) {
   claim every key: Key { @get(key) == (old self).unexpired(key, timeouts, now) }
   claim @has_only_freed_ports(old self)
+  claim if (old self).has_none_expired_before(Phase.all.size, timeouts, now) {
+    identical(self, old self)
+  }
+
   claim terminates
 
   for done, phase in Phase.all {
     invariant @has_lost_only_expired(old self, timeouts, now) and @has_only_freed_ports(old self)
     invariant @has_none_expired_before(done, timeouts, now)
+    invariant if (old self).has_none_expired_before(Phase.all.size, timeouts, now) {
+      identical(self, old self)
+    }
 
     while @conversations.pop_expired(phase, timeouts.of_phase(phase), now) is some(key) {
       invariant @has_lost_only_expired(old self, timeouts, now) and @has_only_freed_ports(old self)
       invariant @has_none_expired_before(done, timeouts, now)
+      invariant if (old self).has_none_expired_before(Phase.all.size, timeouts, now) {
+        identical(self, old self)
+      }
+
       decreases @conversations.size
 
       prove @conversations.count_on(key.public_port) >= 0

@@ -157,3 +157,16 @@ pub spec fn is_forwarded(before: [u8], after: [u8], from: Endpoint, to: Endpoint
         or is_in_checksum(before, at)
     }
 }
+
+pub proof fn readdressing_keeps_the_rest(before: [u8], after: [u8], end: End, to: Endpoint) {
+  require is_supported(before), has_port(before, end), is_readdressed(before, after, end, to)
+  claim protocol_of(after) == protocol_of(before)
+  claim every other: End {
+    other == end or endpoint_at(after, other) == endpoint_at(before, other)
+  }
+
+  prove body_at(after, 0) == body_at(before, 0)
+  prove is_error(after) == is_error(before)
+  prove subject_body_at(after) == subject_body_at(before)
+  prove protocol_of(after) == protocol_of(before)
+}

@@ -1,0 +1,90 @@
+// Claims about several calls. They are worded from a host's side, and what they conclude uses
+// nothing from rules.stet, so a slip there couldn't hide the same slip in the gateway. Nothing
+// calls them.
+
+part of nat
+
+// A host's packet goes out, and then any others pass in both directions, even if they fill the
+// gateway. The peer's answer still comes back to that host, addressed to the port that it used.
+fn answer_finds_its_host(
+  take gateway: Gateway,
+  question: [u8],
+  take from_neighbor: List<u8>,
+  take from_stranger: List<u8>,
+  answer: [u8],
+  now: Duration,
+) -> ProofOnly<Bool> {
+  claim result
+
+  var sent = copy question, delivered = copy answer
+  preview(gateway, now)
+  route = gateway.from_inside(edit sent, now) catch _ { return proof_only(true) }
+  if route is not :outside { return proof_only(true) }
+
+  spec asker = sender_of(question)
+  spec key = key_in(sent, :source)
+  proof wire.readdressing_keeps_the_rest(question, sent, :source, wire.endpoint_at(sent, :source))
+  prove key
+    == Key.new(wire.endpoint_at(sent, :source).port, wire.endpoint_at(question, :destination))
+  prove gateway.tables.get(key)?.owner == asker and now <= gateway.now
+  prove gateway.addresses.place_of(key.peer_address) is :outside
+  prove wire.endpoint_at(sent, :source).address == gateway.addresses.public
+
+  preview(gateway, now)
+  _ = gateway.from_inside(edit from_neighbor, now) catch _ {}
+  prove gateway.tables.get(key)?.owner == asker and now <= gateway.now
+  preview(gateway, now)
+  _ = gateway.from_outside(edit from_stranger, now) catch _ {}
+  prove gateway.tables.get(key)?.owner == asker and now <= gateway.now
+  preview(gateway, now)
+  host: Addr? = gateway.from_outside(edit delivered, now) catch _ { none }
+
+  spec asked_from = wire.endpoint_at(question, :source)
+  proof_only(
+    not is_answer_to(sent, answer)
+      or (host == :v4(asked_from.address)
+        and wire.has_endpoint(delivered, :destination, asked_from))
+  )
+}
+
+// Two inside endpoints never look like one to those they write to, and one never looks like two.
+fn senders_are_told_apart(
+  take gateway: Gateway,
+  first: [u8],
+  second: [u8],
+  now: Duration,
+) -> ProofOnly<Bool> {
+  claim result
+
+  var first_sent = copy first, second_sent = copy second
+  preview(gateway, now)
+  _ = gateway.from_inside(edit first_sent, now) catch _ { return proof_only(true) }
+  spec first_seen = wire.endpoint_at(first_sent, :source)
+  prove gateway.tables.mappings.owner_of(first_seen.port) == sender_of(first) and now <= gateway.now
+  prove first_seen.address == gateway.addresses.public
+
+  preview(gateway, now)
+  _ = gateway.from_inside(edit second_sent, now) catch _ { return proof_only(true) }
+  spec second_seen = wire.endpoint_at(second_sent, :source)
+  prove gateway.tables.mappings.owner_of(first_seen.port) == sender_of(first)
+  prove gateway.tables.mappings.owner_of(second_seen.port) == sender_of(second)
+  prove second_seen.address == gateway.addresses.public
+
+  spec is_one_sender = wire.protocol_of(first) == wire.protocol_of(second)
+    and wire.endpoint_at(first, :source) == wire.endpoint_at(second, :source)
+  proof_only(is_one_sender == (first_seen == second_seen))
+}
+
+// A caller can only use the claims that mention `at_time` if it knows that the call there returns.
+// Making that call on a copy shows that it does.
+inline fn preview(gateway: Gateway, now: Duration) {
+  var later = copy gateway
+  later.advance_to(now)
+}
+
+spec fn is_answer_to(sent: [u8], answer: [u8]) -> Bool {
+  wire.is_supported(answer)
+    and wire.protocol_of(answer) == wire.protocol_of(sent)
+    and wire.has_endpoint(answer, :source, wire.endpoint_at(sent, :destination))
+    and wire.has_endpoint(answer, :destination, wire.endpoint_at(sent, :source))
+}
