@@ -61,6 +61,32 @@ inline fn is_opening(flags: u8) -> Bool { flags & (fin | syn | rst | ack) == syn
 
 // Takes note of a packet, and returns the phase that it leaves the conversation in.
 pub inline fn History.record(edit self, protocol: Protocol, from: Side, tcp_flags: u8) -> Phase {
+  spec own = (old self).progress_of(from)
+  spec other_side = if from is :inside { Side.outside } else { :inside }
+  spec other = (old self).progress_of(other_side)
+  claim match protocol {
+    :icmp => result is :ping
+    :udp => result == if other is :silent { Phase.udp_unanswered } else { :udp_answered }
+    :tcp => result is :tcp_opening | :tcp_open | :tcp_closed
+  }
+
+  // One side can't earn a long timeout by itself, whatever it sends.
+  claim if other is :silent {
+    @progress_of(other_side) is :silent and result is not :udp_answered | :tcp_open
+  }
+
+  // An open connection keeps its long timeout until there's a reset, or a FIN from both sides.
+  claim if protocol is :tcp
+      and own is not :silent
+      and other is not :silent
+      and old @reset is :no_reset {
+    is_ended =
+      tcp_flags & 0x04 != 0 or (other is :finished and (own is :finished or tcp_flags & 0x01 != 0))
+    is_ended or result is :tcp_open
+  }
+
+  claim if protocol is :tcp and tcp_flags & 0x04 != 0 { result is :tcp_closed }
+
   match protocol {
     :icmp => :ping
     :udp => {
@@ -97,6 +123,10 @@ inline fn History.is_mutual(self) -> Bool { @inside is not :silent and @outside 
 
 inline fn History.is_closed(self) -> Bool {
   @reset is not :no_reset or (@inside is :finished and @outside is :finished)
+}
+
+spec fn History.progress_of(self, side: Side) -> Progress {
+  if side is :inside { @inside } else { @outside }
 }
 
 // Whether these are what the same packets leave behind, seen from opposite sides.
