@@ -5,6 +5,8 @@
 
 pub module
 
+must only panic explicitly
+
 import addr { Addr, Endpoint }
 
 // TCP's flags. Combine them with `|`.
