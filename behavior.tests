@@ -46,3 +46,17 @@ test "a new connection between the same endpoints starts afresh" {
   expect phase_after(:tcp, ">S <RA >S <SA >A") == :tcp_open
   expect phase_after(:tcp, ">S <SA >A <FA >S <SA >A >FA") == :tcp_open
 }
+
+test "a phase has its own timeout" {
+  timeouts = Timeouts {
+    udp_unanswered: 1s,
+    udp_answered: 2s,
+    ping: 3s,
+    tcp_opening: 4s,
+    tcp_open: 5s,
+    tcp_closed: 6s,
+  }
+
+  phases = [Phase.udp_unanswered, :udp_answered, :ping, :tcp_opening, :tcp_open, :tcp_closed]
+  expect phases.map(phase => timeouts.of_phase(phase)) == [1s, 2s, 3s, 4s, 5s, 6s]
+}

@@ -63,6 +63,9 @@ fn Talk.timeout(self) -> Duration {
   }
 }
 
+// The flags other than these four make no difference.
+fn Letter.is_opening(self) -> Bool { @flags & (fin | syn | rst | ack) == syn }
+
 fn Talk.hear(edit self, letter: Letter, side: Bool, now: Duration) {
   if letter.is_error { return }
   flags = letter.flags
@@ -71,14 +74,14 @@ fn Talk.hear(edit self, letter: Letter, side: Bool, now: Duration) {
   } else if flags & rst != 0 {
     @reset_by = side
   } else {
-    if flags == syn and @is_closed() {
+    if letter.is_opening() and @is_closed() {
       self = Talk { kind: @kind, host: @host, port: @port, peer: @peer }
     }
 
     if @reset_by == side { @reset_by = none }
     if flags & syn != 0 { _ = @finished.swap_remove(side) }
     if flags & ack != 0 { @spoke.add(side) }
-    if flags == fin | ack { @finished.add(side) }
+    if flags & fin != 0 and flags & ack != 0 { @finished.add(side) }
   }
 
   @last_heard = now
@@ -117,7 +120,7 @@ fn Model.outgoing(edit self, letter: Letter, picked_port: u16) -> Letter fails R
   }
 
   if @find(kind, letter.from, letter.to) is none {
-    if letter.is_error or (kind is :tcp and letter.flags != syn) { fail :no_conversation }
+    if letter.is_error or (kind is :tcp and not letter.is_opening()) { fail :no_conversation }
     other = if receiver == letter.from { none } else { receiver }
     if @talks.size + (if other is none { 1 } else { 2 }) > @capacity { fail :table_full }
 
@@ -153,7 +156,8 @@ fn pass(edit gateway: Gateway, edit bytes: [u8], is_outgoing: Bool, now: Duratio
 
 // Most packets belong to a conversation that's going on, so that those get far enough to close.
 fn random_letter(edit rng: random.Rng, model: Model, is_outgoing: Bool) -> Letter {
-  flags = [syn, syn, syn | ack, ack, ack, fin | ack, rst][rng.below(7)]
+  any_flags = u8(rng.below(256))
+  flags = [syn, syn, syn | ack, ack, ack, fin | ack, rst, any_flags][rng.below(8)]
   is_error = rng.below(8) == 0
   if rng.below(3) > 0
       and rng.choice(model.talks) is some(talk)
@@ -186,10 +190,17 @@ test "the gateway agrees with a plain list of conversations" (seed: u64, capacit
   var model = Model { capacity }, rng = random.new(seed)
   for _ in 0..400 {
     if rng.below(6) == 0 { model.wait(rng.below(4) * 1s) }
+    if rng.below(50) == 0 { model.wait(rng.below(22) * 1s) }
+
+    // Now and then, a packet comes with a time that has already passed.
+    is_late = rng.below(10) == 0
+    if is_late { gateway.advance_to(model.now) }
+    now = if is_late { model.now - rng.below(10) * 1s } else { model.now }
+
     is_outgoing = rng.below(3) > 0
     letter = random_letter(edit rng, model, is_outgoing)
     var bytes = letter.bytes(is_outgoing)
-    outcome = pass(edit gateway, edit bytes, is_outgoing, model.now)
+    outcome = pass(edit gateway, edit bytes, is_outgoing, now)
 
     picked_port = bytes.load_be16(if letter.kind is :ping { 24 } else { 20 })
     expected: Letter? = (if is_outgoing {
