@@ -278,6 +278,24 @@ pub fn Conversations.pop_expired(
   @size -= 1
   @entries[id].chain_rank = proof_only(Rank { value: @capacity - @size })
   @ids = proof_only(@ids.without(key))
+
+  // Whatever led to the entry now leads to its successor, and the other links are as they were.
+  spec successor = before.entries[id].next
+  prove every i in 0..@entries.size { @is_used(i) == (before.is_used(i) and i != id) }
+  prove every i, was in before.entries {
+    if before.is_used(i) and i != id {
+      @entries[i].key == was.key
+        and @entries[i].chain_rank == was.chain_rank
+        and @entries[i].next == if was.next == id { successor } else { was.next }
+    }
+  }
+
+  prove every i in 0..@entries.size {
+    if before.is_used(i) and i != id {
+      chain_rank(@entries, @entries[i].next) == chain_rank(before.entries, @entries[i].next)
+    }
+  }
+
   key
 }
 

@@ -116,6 +116,7 @@ pub fn Gateway.from_inside(edit self, edit bytes: [u8], now: Duration) -> Route 
   }
 
   claim never allocates
+  claim never panics
   claim terminates
 
   @advance_to(now)
@@ -133,6 +134,7 @@ pub fn Gateway.from_outside(edit self, edit bytes: [u8], now: Duration) -> Addr 
   claim if succeeds { @has_let_in(before, sent, bytes, result) }
   claim if fails { bytes == sent and identical(self, before) }
   claim never allocates
+  claim never panics
   claim terminates
 
   @advance_to(now)

@@ -267,59 +267,57 @@ proof fn same_packet_keeps_mirror(
 // Ends just the conversations that have expired, and frees each port that loses its last one.
 pub fn Tables.expire(edit self, timeouts: Timeouts, now: Duration) {
   claim every key: Key { @get(key) == (old self).unexpired(key, timeouts, now) }
-  claim @has_only_freed_ports(old self)
-  claim if (old self).has_none_expired_before(Phase.all.size, timeouts, now) {
-    identical(self, old self)
-  }
-
+  claim @is_thinned_from(old self, timeouts, now)
   claim terminates
 
   for done, phase in Phase.all {
-    invariant @has_lost_only_expired(old self, timeouts, now) and @has_only_freed_ports(old self)
-    invariant @has_none_expired_before(done, timeouts, now)
-    invariant if (old self).has_none_expired_before(Phase.all.size, timeouts, now) {
-      identical(self, old self)
-    }
+    invariant @is_thinned_from(old self, timeouts, now)
+      and @has_none_expired_before(done, timeouts, now)
 
-    while @conversations.pop_expired(phase, timeouts.of_phase(phase), now) is some(key) {
-      invariant @has_lost_only_expired(old self, timeouts, now) and @has_only_freed_ports(old self)
-      invariant @has_none_expired_before(done, timeouts, now)
-      invariant if (old self).has_none_expired_before(Phase.all.size, timeouts, now) {
-        identical(self, old self)
-      }
-
+    while @expire_one(phase, timeouts, now) {
+      invariant @is_thinned_from(old self, timeouts, now)
+        and @has_none_expired_before(done, timeouts, now)
       decreases @conversations.size
+    }
+  }
+}
 
-      prove @conversations.count_on(key.public_port) >= 0
-      @mappings.release(key.public_port)
+// Returns false if no conversation in this phase has expired.
+inline fn Tables.expire_one(edit self, phase: Phase, timeouts: Timeouts, now: Duration) -> Bool {
+  claim @is_thinned_from(old self, timeouts, now)
+  claim @conversations.size == old @conversations.size - Int(result)
+  claim result or every key: Key {
+    if @conversations.get(key) is some(activity) and activity.phase == phase {
+      not has_expired(activity, timeouts, now)
     }
   }
 
-  prove every key: Key {
-    if @conversations.ids.has(key) { @conversations.count_on(key.public_port) > 0 }
+  key = @conversations.pop_expired(phase, timeouts.of_phase(phase), now) else return false
+  @mappings.release(key.public_port)
+
+  // The conversations that are left keep their ports held.
+  prove every other: Key {
+    if @conversations.ids.has(other) { @conversations.count_on(other.public_port) > 0 }
   }
+
+  true
 }
 
-spec fn Tables.has_only_freed_ports(self, before: Tables) -> Bool {
-  every port: u16 {
+// Whether all that has changed is that some expired conversations have gone, and perhaps their
+// ports.
+spec fn Tables.is_thinned_from(self, before: Tables, timeouts: Timeouts, now: Duration) -> Bool {
+  (every port: u16 {
     @mappings.owner_of(port) is none or @mappings.owner_of(port) == before.mappings.owner_of(port)
-  }
+  })
+    and (every key: Key {
+      @get(key) == before.get(key)
+        or (@get(key) is none and before.unexpired(key, timeouts, now) is none)
+    })
+    and (identical(self, before)
+      or not before.has_none_expired_before(Phase.all.size, timeouts, now))
 }
 
-spec fn Tables.has_lost_only_expired(
-  self,
-  before: Tables,
-  timeouts: Timeouts,
-  now: Duration,
-) -> Bool {
-  every key: Key {
-    @get(key) == before.get(key)
-      or (@get(key) is none
-        and before.get(key) is some(ended)
-        and has_expired(ended.activity, timeouts, now))
-  }
-}
-
+// Whether nothing has expired in any of the first few phases.
 spec fn Tables.has_none_expired_before(
   self,
   phase_count: Int,
