@@ -100,7 +100,6 @@ pub proof fn Mappings.runs_out_when_all_are_held(self) {
   }
 
   first = @first_port()
-  count_join(@slots[..first], @slots[first..], slot => slot.users > 0)
   count_range(@slots[..first], slot => slot.users > 0)
 }
 

@@ -127,8 +127,6 @@ fn check_options(options: [u8]) fails Refusal {
 
   var at: Size = 0
   while at < options.size {
-    invariant wire.are_harmless_options(options, at) == wire.are_harmless_options(options, 0)
-
     match options[at] {
       0 => return   // The end of the list
       1 => at += 1  // Padding

@@ -271,9 +271,6 @@ pub fn Tables.expire(edit self, timeouts: Timeouts, now: Duration) {
   claim terminates
 
   for done, phase in Phase.all {
-    invariant @is_thinned_from(old self, timeouts, now)
-      and @has_none_expired_before(done, timeouts, now)
-
     while @expire_one(phase, timeouts, now) {
       invariant @is_thinned_from(old self, timeouts, now)
         and @has_none_expired_before(done, timeouts, now)

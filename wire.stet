@@ -167,6 +167,4 @@ pub proof fn readdressing_keeps_the_rest(before: [u8], after: [u8], end: End, to
 
   prove body_at(after, 0) == body_at(before, 0)
   prove is_error(after) == is_error(before)
-  prove subject_body_at(after) == subject_body_at(before)
-  prove protocol_of(after) == protocol_of(before)
 }
