@@ -45,7 +45,11 @@ pub type History {
   reset: Reset = :no_reset,
 }
 
-pub fn History.new() -> History { History {} }
+pub fn History.new() -> History {
+  claim result.inside is :silent and result.outside is :silent and result.reset is :no_reset
+
+  History {}
+}
 
 const fin: u8 = 0x01
 const syn: u8 = 0x02
@@ -83,6 +87,16 @@ pub inline fn History.record(edit self, protocol: Protocol, from: Side, tcp_flag
     is_ended =
       tcp_flags & 0x04 != 0 or (other is :finished and (own is :finished or tcp_flags & 0x01 != 0))
     is_ended or result is :tcp_open
+  }
+
+  claim if result is :tcp_open {
+    @reset is :no_reset and @inside is not :silent and @outside is not :silent
+  }
+
+  claim every side: Side {
+    if @progress_of(side) is :finished {
+      (old self).progress_of(side) is :finished or (side == from and tcp_flags & 0x01 != 0)
+    }
   }
 
   claim if protocol is :tcp and tcp_flags & 0x04 != 0 { result is :tcp_closed }
