@@ -9,7 +9,7 @@ SPEC.md is a brief, so these were decided without the owner.
 
 ## Rules that must always hold
 1. Two inside endpoints never hold the same public port at once.
-2. A reply, or an error about a packet, reaches only the host that owns its mapping.
+2. A reply, or an error about a packet, reaches only the host that owns its mapping, and only if it belongs to one of that host's conversations.
 3. A patched checksum always verifies if the original did.
 4. A full table refuses new conversations without breaking existing ones.
 5. A conversation lasts until it has been quiet for as long as its behavior allows, and no longer.

@@ -75,22 +75,50 @@ A call first ends the conversations that have expired, at 50 to 130 ns each. To 
 lull, call `advance_to(now)`.
 
 ## What's proved
-- Every checksum that verified before a packet was rewritten verifies afterward: the IP header's, and
-  TCP's, UDP's or ICMP's. That includes those in an error's quote, judged on the bytes that were quoted.
-- A port that's held is never handed out again, and no packet takes a port from its owner. A packet
-  goes out with the public address and a port that its sender owns.
-- A packet that's let in or looped back is readdressed to the owner of the port that it came to, and
-  that's the host that you're told to send it to.
-- A refused packet is left as it was, and changes nothing in the tables beyond the expiry that its time
-  brings. If a packet's conversation is found, it isn't refused for lack of room.
-- Reading and rewriting a packet's headers can't panic, and translating a packet never allocates.
+The claims on `from_inside` and `from_outside` are about the bytes that go in and come out, for any
+bytes, at any time, after any earlier calls.
+- **Who's let in.** A well-formed packet from an outside host is accepted if and only if it's for the
+  public address, and belongs to a conversation that's going on: the same public port, protocol, peer
+  address and peer port. An error may come from any outside host, and has to quote a packet of that
+  conversation. Only a packet from the inside starts one.
+- **Who gets it.** A packet that's let in or looped back is readdressed to the inside endpoint that
+  owns its port, and that's the host that you're told to send it to. One that goes out or is looped back
+  comes from the public address, and from a port in the configured range that its sender owns. That
+  includes the address and port in an error's quote. No other byte changes, apart from checksums.
+- **Checksums.** Every one that verified before verifies afterward: the IP header's, and TCP's, UDP's
+  or ICMP's. That includes those in a quote, judged on the bytes that were quoted.
+- **Ports.** Two inside endpoints never hold the same port, and none holds two. A port is held, by the
+  same owner, for just as long as a conversation uses it. So its next owner inherits no conversation.
+- **A full table.** A well-formed packet from an inside host that belongs to a conversation is always
+  accepted. One that can start a conversation is only refused if there's no room for it, or if its
+  sender has no port and all are held. A refused packet is left as it was, and changes nothing beyond
+  the expiry that its time brings.
+- **Expiry.** A conversation ends when it has been quiet for the timeout of its phase (its row in the
+  table above), and not before or after. A packet restarts only its own conversation's timer, for both
+  hosts if it's looped, and an error restarts none.
+- **Phases.** A conversation isn't answered or open until both of its sides have sent something. An
+  open TCP connection stays open until there's a reset or a FIN from both sides, and a reset closes it.
+- **No crashes.** The gateway never panics, and translating a packet always ends and never allocates.
+
+### Where the proofs stop
+- They take three files as definitions: wire.stet for what a packet says and when it's well formed,
+  checksums.stet for what verifies, and rules.stet for what the gateway should do.
+- They use the gateway's own code to say which side an address is on, which timeout a phase has, and
+  which phase a packet leads to. Beyond **Phases** above, those three are only tested.
+- They don't limit how long a call takes, or cover `Gateway.new` running out of memory.
+- Some indexes are still checked at run time, though they're proved to be in range. `stet add` also
+  lists five loops that may not terminate, which the claims rule out. A function of yours that calls
+  the gateway can `claim never panics` and `claim terminates`, but Stet doesn't accept those calls under
+  the lines `must not panic` and `must terminate`.
 
 ## What's only tested
-- That the right addresses and ports are read from a packet, and that its other bytes stay as they were.
-- That the tables find each mapping and conversation that they hold, and so that good packets are
-  passed and strangers' aren't.
-- When conversations expire, and that a port is freed with its last one.
-- That the tables never panic. Their indexes are checked at run time.
+- The three jobs above, including the finer rules of TCP's phases, and the default timeouts.
+- Which `Refusal` is given, apart from `table_full` and `out_of_ports`, and which configs are refused.
+- That a bad checksum stays bad, and that a UDP datagram without one isn't given one.
+- `conversation_count` and `free_port_count`.
+- That the seed decides the ports, and that consecutive addresses spread over the hash tables. Nothing
+  checks that ports are hard to guess.
+- That `craft` builds the right bytes.
 
 The tests run the gateway beside a plain model, and compare each packet that comes out with one that's
 built from scratch.
