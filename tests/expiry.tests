@@ -47,6 +47,22 @@ test "TCP lasts for hours only while the connection is open" {
   expect_to_end_at(gateway, 74m)
 }
 
+fn gateway_with_open_connection() -> Gateway {
+  var gateway = one_port_gateway()
+  _ = send(edit gateway, tcp(ann, server, syn))
+  _ = incoming(edit gateway, tcp(server, seen, syn | ack))
+  _ = send(edit gateway, tcp(ann, server, ack))
+  gateway
+}
+
+test "a peer can't undo a host's reset with one of its own" {
+  var gateway = gateway_with_open_connection()
+  _ = send(edit gateway, tcp(ann, server, rst))
+  _ = incoming(edit gateway, tcp(server, seen, rst))
+  _ = incoming(edit gateway, tcp(server, seen, ack))
+  expect_to_end_at(gateway, 4m)
+}
+
 test "a stranger's packets don't keep a conversation going" {
   var gateway = one_port_gateway()
   _ = send(edit gateway, udp(ann, server))
