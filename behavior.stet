@@ -101,6 +101,13 @@ pub inline fn History.record(edit self, protocol: Protocol, from: Side, tcp_flag
 
   claim if protocol is :tcp and tcp_flags & 0x04 != 0 { result is :tcp_closed }
 
+  // A reset stands until its own side carries on. All that the other side can do is to start again,
+  // as if it had never been answered.
+  claim if protocol is :tcp { @is_reset_by(from) == (tcp_flags & 0x04 != 0) }
+  claim if (old self).is_reset_by(other_side) {
+    @is_reset_by(other_side) or @progress_of(other_side) is :silent
+  }
+
   match protocol {
     :icmp => :ping
     :udp => {
@@ -141,6 +148,10 @@ inline fn History.is_closed(self) -> Bool {
 
 spec fn History.progress_of(self, side: Side) -> Progress {
   if side is :inside { @inside } else { @outside }
+}
+
+spec fn History.is_reset_by(self, side: Side) -> Bool {
+  if side is :inside { @reset is :by_inside } else { @reset is :by_outside }
 }
 
 // Whether these are what the same packets leave behind, seen from opposite sides.
