@@ -37,16 +37,16 @@ type Progress = silent | talking | finished
 
 // Sequence numbers aren't followed, so a reset may be forged. It therefore only shortens the
 // timeout, and is forgotten if the side that seemed to send it carries on (RFC 7857).
-type Reset = no_reset | by_inside | by_outside
+type Resets { by_inside: Bool = false, by_outside: Bool = false }
 
 pub type History {
   inside: Progress = :silent,
   outside: Progress = :silent,
-  reset: Reset = :no_reset,
+  resets: Resets = Resets {},
 }
 
 pub fn History.new() -> History {
-  claim result.inside is :silent and result.outside is :silent and result.reset is :no_reset
+  claim result.inside is :silent and result.outside is :silent and not result.is_reset()
 
   History {}
 }
@@ -83,14 +83,14 @@ pub inline fn History.record(edit self, protocol: Protocol, from: Side, tcp_flag
   claim if protocol is :tcp
       and own is not :silent
       and other is not :silent
-      and old @reset is :no_reset {
+      and not (old self).is_reset() {
     is_ended =
       tcp_flags & 0x04 != 0 or (other is :finished and (own is :finished or tcp_flags & 0x01 != 0))
     is_ended or result is :tcp_open
   }
 
   claim if result is :tcp_open {
-    @reset is :no_reset and @inside is not :silent and @outside is not :silent
+    not @is_reset() and @inside is not :silent and @outside is not :silent
   }
 
   claim every side: Side {
@@ -122,15 +122,12 @@ pub inline fn History.record(edit self, protocol: Protocol, from: Side, tcp_flag
 }
 
 inline fn History.record_segment(edit self, from: Side, flags: u8) {
-  own_reset: Reset = if from is :inside { :by_inside } else { :by_outside }
-  if flags & rst != 0 {
-    @reset = own_reset
-    return
-  }
-
   // The same endpoints are being used for another connection.
   if is_opening(flags) and @is_closed() { self = History {} }
-  if @reset == own_reset { @reset = :no_reset }
+
+  is_reset = flags & rst != 0
+  if from is :inside { @resets.by_inside = is_reset } else { @resets.by_outside = is_reset }
+  if is_reset { return }
 
   edit progress = if from is :inside { @inside } else { @outside }
 
@@ -142,8 +139,10 @@ inline fn History.record_segment(edit self, from: Side, flags: u8) {
 
 inline fn History.is_mutual(self) -> Bool { @inside is not :silent and @outside is not :silent }
 
+inline fn History.is_reset(self) -> Bool { @resets.by_inside or @resets.by_outside }
+
 inline fn History.is_closed(self) -> Bool {
-  @reset is not :no_reset or (@inside is :finished and @outside is :finished)
+  @is_reset() or (@inside is :finished and @outside is :finished)
 }
 
 spec fn History.progress_of(self, side: Side) -> Progress {
@@ -151,14 +150,13 @@ spec fn History.progress_of(self, side: Side) -> Progress {
 }
 
 spec fn History.is_reset_by(self, side: Side) -> Bool {
-  if side is :inside { @reset is :by_inside } else { @reset is :by_outside }
+  if side is :inside { @resets.by_inside } else { @resets.by_outside }
 }
 
 // Whether these are what the same packets leave behind, seen from opposite sides.
 pub spec fn History.mirrors(self, other: History) -> Bool {
-  @inside == other.outside and @outside == other.inside and match @reset {
-    :no_reset => other.reset is :no_reset
-    :by_inside => other.reset is :by_outside
-    :by_outside => other.reset is :by_inside
-  }
+  @inside == other.outside
+    and @outside == other.inside
+    and @resets.by_inside == other.resets.by_outside
+    and @resets.by_outside == other.resets.by_inside
 }

@@ -33,6 +33,8 @@ test "a reset is forgotten only if the side that seemed to send it carries on" {
   expect phase_after(:tcp, ">S <SA >A <R >A") == :tcp_closed
   expect phase_after(:tcp, ">S <SA >A <R >A <A") == :tcp_open
   expect phase_after(:tcp, ">S <SA >A >R <A") == :tcp_closed
+  expect phase_after(:tcp, ">S <SA >A <R >R >A") == :tcp_closed
+  expect phase_after(:tcp, ">S <SA >A <R >R >A <A") == :tcp_open
 }
 
 test "a stray SYN or a FIN without an ACK doesn't shorten an open connection's life" {

@@ -50,10 +50,10 @@ data Talk {
   last_heard: Duration = 0s,
   spoke: Set<Bool> = Set(),
   finished: Set<Bool> = Set(),
-  reset_by: Bool? = none,
+  reset_by: Set<Bool> = Set(),
 }
 
-fn Talk.is_closed(self) -> Bool { @finished.size == 2 or @reset_by is not none }
+fn Talk.is_closed(self) -> Bool { @finished.size == 2 or not @reset_by.is_empty() }
 
 fn Talk.timeout(self) -> Duration {
   match @kind {
@@ -72,13 +72,13 @@ fn Talk.hear(edit self, letter: Letter, side: Bool, now: Duration) {
   if @kind is not :tcp {
     @spoke.add(side)
   } else if flags & rst != 0 {
-    @reset_by = side
+    @reset_by.add(side)
   } else {
     if letter.is_opening() and @is_closed() {
       self = Talk { kind: @kind, host: @host, port: @port, peer: @peer }
     }
 
-    if @reset_by == side { @reset_by = none }
+    _ = @reset_by.swap_remove(side)
     if flags & syn != 0 { _ = @finished.swap_remove(side) }
     if flags & ack != 0 { @spoke.add(side) }
     if flags & fin != 0 and flags & ack != 0 { @finished.add(side) }
