@@ -63,6 +63,18 @@ test "a peer can't undo a host's reset with one of its own" {
   expect_to_end_at(gateway, 4m)
 }
 
+test "a late copy of the SYN-ACK doesn't reopen a connection that both sides have closed" {
+  var gateway = gateway_with_open_connection()
+  _ = send(edit gateway, tcp(ann, server, fin | ack))
+  _ = incoming(edit gateway, tcp(server, seen, fin | ack))
+  _ = incoming(edit gateway, tcp(server, seen, syn | ack))
+  expect_to_end_at(gateway, 4m)
+
+  // A host in TIME-WAIT answers such a segment.
+  _ = send(edit gateway, tcp(ann, server, ack))
+  expect_to_end_at(gateway, 4m)
+}
+
 test "a stranger's packets don't keep a conversation going" {
   var gateway = one_port_gateway()
   _ = send(edit gateway, udp(ann, server))
