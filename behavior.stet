@@ -108,6 +108,25 @@ pub inline fn History.record(edit self, protocol: Protocol, from: Side, tcp_flag
     @is_reset_by(other_side) or @progress_of(other_side) is :silent
   }
 
+  // The second side's FIN closes a connection. After that, only a request for a new one changes its
+  // phase, and both sides then have to acknowledge something again.
+  claim if protocol is :tcp and tcp_flags & 0x15 == 0x11 {
+    @progress_of(from) is :finished and (other is not :finished or result is :tcp_closed)
+  }
+
+  claim @progress_of(other_side) == other or (tcp_flags & 0x17 == 0x02 and self == History.new())
+  claim if protocol is :tcp and own is :finished and tcp_flags & 0x02 == 0 {
+    @progress_of(from) is :finished
+  }
+
+  claim if protocol is :tcp and own is :finished and other is :finished {
+    if tcp_flags & 0x17 == 0x02 {
+      result is :tcp_opening and self == History.new()
+    } else {
+      result is :tcp_closed and @progress_of(from) is :finished
+    }
+  }
+
   match protocol {
     :icmp => :ping
     :udp => {
