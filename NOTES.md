@@ -19,7 +19,8 @@ SPEC.md is a brief, so these were decided without the owner.
 - An inside endpoint is a protocol, an address and a port. A ping's identifier counts as its port.
 - Only an inside host starts a conversation, with a UDP datagram, a TCP SYN or a ping's request. Other TCP segments are refused once their conversation has expired.
 - Any packet of a conversation, from either side, restarts its timer. An ICMP error doesn't, and never ends one.
-- TCP's sequence numbers aren't checked. So a reset only shortens the timeout, and is forgotten if the side that sent it carries on. If both sides sent one, both have to carry on. A SYN on a closed conversation starts it afresh.
+- TCP's sequence numbers aren't checked. So a reset only shortens the timeout, and is forgotten if the side that sent it carries on. If both sides sent one, both have to carry on.
+- A SYN without ACK, FIN or RST, from either side, starts a closed conversation afresh. Nothing else reopens one that has had a FIN from both sides. Until then, any SYN cancels its own side's FIN, which may have been an earlier connection's. A FIN without an ACK doesn't count.
 - A looped conversation counts twice toward the capacity, once for each host, unless an endpoint writes to itself. Each host sees the other's public endpoint.
 - A ping to the public address is refused, from either side. The caller can answer it.
 - The errors that are translated are "destination unreachable", "time exceeded" and "parameter problem". One has to be addressed to the sender of the packet that it quotes, and quote at least 8 bytes after that packet's IP header. Other ICMP messages, apart from pings, are refused.

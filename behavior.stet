@@ -146,7 +146,7 @@ inline fn History.record_segment(edit self, from: Side, flags: u8) {
 
   is_reset = flags & rst != 0
   if from is :inside { @resets.by_inside = is_reset } else { @resets.by_outside = is_reset }
-  if is_reset { return }
+  if is_reset or @is_finished() { return }
 
   edit progress = if from is :inside { @inside } else { @outside }
 
@@ -160,9 +160,9 @@ inline fn History.is_mutual(self) -> Bool { @inside is not :silent and @outside 
 
 inline fn History.is_reset(self) -> Bool { @resets.by_inside or @resets.by_outside }
 
-inline fn History.is_closed(self) -> Bool {
-  @is_reset() or (@inside is :finished and @outside is :finished)
-}
+inline fn History.is_finished(self) -> Bool { @inside is :finished and @outside is :finished }
+
+inline fn History.is_closed(self) -> Bool { @is_reset() or @is_finished() }
 
 spec fn History.progress_of(self, side: Side) -> Progress {
   if side is :inside { @inside } else { @outside }

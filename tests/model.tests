@@ -79,7 +79,7 @@ fn Talk.hear(edit self, letter: Letter, side: Bool, now: Duration) {
     }
 
     _ = @reset_by.swap_remove(side)
-    if flags & syn != 0 { _ = @finished.swap_remove(side) }
+    if flags & syn != 0 and @finished.size < 2 { _ = @finished.swap_remove(side) }
     if flags & ack != 0 { @spoke.add(side) }
     if flags & fin != 0 and flags & ack != 0 { @finished.add(side) }
   }
