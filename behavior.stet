@@ -79,6 +79,14 @@ pub inline fn History.record(edit self, protocol: Protocol, from: Side, tcp_flag
     @progress_of(other_side) is :silent and result is not :udp_answered | :tcp_open
   }
 
+  // Both sides together do earn it, by a datagram or an ACK from each.
+  claim if protocol is :tcp and tcp_flags & 0x14 == 0x10 and other is :talking {
+    result is :tcp_open or (old self).is_reset_by(other_side)
+  }
+
+  claim if protocol is :tcp and tcp_flags & 0x14 == 0x10 { @progress_of(from) is not :silent }
+  claim if protocol is :udp { @progress_of(from) is :talking }
+
   // An open connection keeps its long timeout until there's a reset, or a FIN from both sides.
   claim if protocol is :tcp
       and own is not :silent
