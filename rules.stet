@@ -80,9 +80,10 @@ spec fn Gateway.shortage_for(self, bytes: [u8]) -> Refusal? {
   if @tables.has_no_port_for(sender) { :out_of_ports } else { none }
 }
 
-// A refusal only blames a shortage if there is one.
+// A refusal only blames a shortage if there is one, and always does if nothing else is wrong.
 spec fn Gateway.is_honest(self, refusal: Refusal, bytes: [u8]) -> Bool {
-  refusal is not :table_full | :out_of_ports or @shortage_for(bytes) == refusal
+  @shortage_for(bytes) == refusal
+    or (refusal is not :table_full | :out_of_ports and not @lets_out_given_room(bytes))
 }
 
 // All that's true once a packet from outside has been accepted
