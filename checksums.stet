@@ -19,8 +19,8 @@ pub spec fn ip_size_of(packet: [u8]) -> Int {
 
 pub spec fn has_header(packet: [u8]) -> Bool { 20 <= ip_size_of(packet) <= packet.size }
 
-pub spec fn header_verifies(packet: [u8]) -> Bool {
-  has_header(packet) and verifies(word_sum(packet[..ip_size_of(packet)]))
+spec fn header_sum(packet: [u8]) -> Int {
+  if has_header(packet) { word_sum(packet[..ip_size_of(packet)]) } else { 0 }
 }
 
 // The words of the source and destination addresses
@@ -32,22 +32,36 @@ pub spec fn address_sum(packet: [u8]) -> Int {
     + Int(packet.load_be16(18))
 }
 
-// Whether there's an ICMP, TCP or UDP checksum that verifies. In UDP, a checksum of 0 isn't one.
-pub spec fn body_verifies(packet: [u8]) -> Bool {
+// Whether there's an ICMP, TCP or UDP checksum. In UDP, 0 isn't one.
+spec fn has_body_checksum(packet: [u8]) -> Bool {
   if not has_header(packet) { return false }
   body = packet[ip_size_of(packet)..]
-  pseudo_header = address_sum(packet) + Int(packet[9]) + body.size
   match packet[9] {
-    1 => verifies(word_sum(body))
-    6 => body.size >= 18 and verifies(pseudo_header + word_sum(body))
-    17 => body.size >= 8 and body.load_be16(6) != 0 and verifies(pseudo_header + word_sum(body))
+    1 => true
+    6 => body.size >= 18
+    17 => body.size >= 8 and body.load_be16(6) != 0
     else => false
   }
 }
 
+// TCP and UDP add a pseudo-header to the sum.
+spec fn body_sum(packet: [u8]) -> Int {
+  if not has_header(packet) { return 0 }
+  body = packet[ip_size_of(packet)..]
+  word_sum(body) + if packet[9] == 1 { 0 } else { address_sum(packet) + Int(packet[9]) + body.size }
+}
+
+// Whether a sum has the same value in one's complement arithmetic, and still verifies if it did.
+// The value matters even for one that didn't, since a quote may be cut short or padded, and a UDP
+// datagram may be shorter than its IP packet. Their sums are off by bytes that aren't rewritten.
+spec fn is_kept(before: Int, after: Int) -> Bool {
+  (after - before) % 0xffff == 0 and (verifies(after) or not verifies(before))
+}
+
 pub spec fn both_still_verify(before: [u8], after: [u8]) -> Bool {
-  (if header_verifies(before) { header_verifies(after) } else { true })
-    and (if body_verifies(before) { body_verifies(after) } else { true })
+  is_kept(header_sum(before), header_sum(after))
+    and has_body_checksum(after) == has_body_checksum(before)
+    and (is_kept(body_sum(before), body_sum(after)) or not has_body_checksum(before))
 }
 
 // The packet that starts a buffer, without any padding after it
@@ -71,7 +85,7 @@ pub spec fn quote_in(packet: [u8]) -> [u8] {
   if is_icmp_error(packet) { packet[ip_size_of(packet) + 8..] } else { [] }
 }
 
-// Each checksum that verified in one buffer does in the other, including those in a quote.
+// Each checksum is as right or as wrong in one buffer as in the other, including those in a quote.
 pub spec fn all_still_verify(before: [u8], after: [u8]) -> Bool {
   both_still_verify(packet_in(before), packet_in(after))
     and both_still_verify(quote_in(packet_in(before)), quote_in(packet_in(after)))

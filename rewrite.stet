@@ -120,8 +120,8 @@ inline fn set_port(
   claim word_sum(body) == word_sum(old body) + result
   claim match message {
     :tcp => body.size < 18 or (address_growth + result) % 0xffff == 0
-    :udp => (old body).load_be16(6) == 0
-      or (body.load_be16(6) != 0 and (address_growth + result) % 0xffff == 0)
+    :udp => (body.load_be16(6) == 0) == ((old body).load_be16(6) == 0)
+      and (body.load_be16(6) == 0 or (address_growth + result) % 0xffff == 0)
     :echo_request | :echo_reply =>
       result % 0xffff == 0 and word_sum(body) > 0 and body[0] == (old body)[0]
   }

@@ -78,6 +78,15 @@ test "damage isn't hidden" (to: Endpoint) {
   expect rewritten(bytes, :source, to) == expected
 }
 
+test "a datagram that's shorter than its IP packet still verifies" (to: Endpoint, rest: List<u8>) {
+  [before, after] = [host, to].map(from => {
+    body = built(:udp, from, server, "abc")[20..] + rest
+    craft.ipv4(:v4(from.address), :v4(server.address), 17, body)
+  }) else panic("two packets")
+
+  expect rewritten(before, :source, to) == after
+}
+
 test "options and padding are left alone" {
   options: List<u8> = [148, 4, 0, 0]
   to = Endpoint { address: 0xcb00_7101, port: 40_000 }

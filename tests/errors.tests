@@ -41,6 +41,15 @@ test "a returning error quotes what the host sent, however much of it the router
   }
 }
 
+// A router may pad a quote, and put an extension after it (RFC 4884).
+test "what follows a quoted packet is left alone" (rest: List<u8>) {
+  var gateway = Gateway.new(config())
+  original = each(udp(ann, server, "a"), tcp(ann, server, syn), echo_request(ann, server.address))
+  error = error_for_gateway(outgoing(edit gateway, original) + rest)
+  expect incoming(edit gateway, error)
+    == icmp_error(router, ann.address, :time_exceeded, original + rest)
+}
+
 test "an error from the inside shows no inside address" {
   var gateway = Gateway.new(config())
   by_udp = send(edit gateway, udp(ann, server))
