@@ -86,18 +86,23 @@ bytes, at any time, after any earlier calls.
   comes from the public address, and from a port in the configured range that its sender owns. That
   includes the address and port in an error's quote. No other byte changes, apart from checksums.
 - **Checksums.** Every one that verified before verifies afterward: the IP header's, and TCP's, UDP's
-  or ICMP's. That includes those in a quote, judged on the bytes that were quoted.
+  or ICMP's. That includes those in a quote. Every sum keeps its value, so a quote that's cut short or
+  padded is patched just as the whole packet would be, if it has both bytes of the checksum. A UDP
+  datagram without a checksum isn't given one.
 - **Ports.** Two inside endpoints never hold the same port, and none holds two. A port is held, by the
   same owner, for just as long as a conversation uses it. So its next owner inherits no conversation.
 - **A full table.** A well-formed packet from an inside host that belongs to a conversation is always
   accepted. One that can start a conversation is only refused if there's no room for it, or if its
-  sender has no port and all are held. A refused packet is left as it was, and changes nothing beyond
-  the expiry that its time brings.
+  sender has no port and all are held, and the refusal says which. A refused packet is left as it was,
+  and changes nothing beyond the expiry that its time brings.
 - **Expiry.** A conversation ends when it has been quiet for the timeout of its phase (its row in the
   table above), and not before or after. A packet restarts only its own conversation's timer, for both
   hosts if it's looped, and an error restarts none.
-- **Phases.** A conversation isn't answered or open until both of its sides have sent something. An
-  open TCP connection stays open until there's a reset or a FIN from both sides, and a reset closes it.
+- **Phases.** A conversation isn't answered or open until both of its sides have sent something. A
+  datagram from each makes it answered, and an ACK from each opens it, unless there's been a reset or a
+  FIN. An open TCP connection stays open until there's a reset or a FIN from both sides, and either
+  closes it. Only the side that sent a reset can take it back, and nothing takes back the two FINs,
+  short of a SYN that starts the handshake again. NOTES.md says which FINs count.
 - **No crashes.** The gateway never panics, and translating a packet always ends and never allocates.
 
 ### Where the proofs stop
@@ -114,7 +119,6 @@ bytes, at any time, after any earlier calls.
 ## What's only tested
 - The three jobs above, including the finer rules of TCP's phases, and the default timeouts.
 - Which `Refusal` is given, apart from `table_full` and `out_of_ports`, and which configs are refused.
-- That a bad checksum stays bad, and that a UDP datagram without one isn't given one.
 - `conversation_count` and `free_port_count`.
 - That the seed decides the ports, and that consecutive addresses spread over the hash tables. Nothing
   checks that ports are hard to guess.

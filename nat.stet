@@ -4,8 +4,8 @@
 // with one peer. A mapping lasts until the last of its conversations has expired.
 //
 // The gateway does no input or output, and has no clock. Give it each packet and the time, and send
-// the rewritten packet where it says. Time is counted from any start that you like, and one that's
-// earlier than the gateway has already seen counts as no time passing.
+// the rewritten packet where it says. Time counts up from 0 at any start that you like, and one
+// that's earlier than the gateway has already seen counts as no time passing.
 
 pub module
 
