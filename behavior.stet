@@ -86,6 +86,11 @@ pub inline fn History.record(edit self, protocol: Protocol, from: Side, tcp_flag
 
   claim if protocol is :tcp and tcp_flags & 0x14 == 0x10 { @progress_of(from) is not :silent }
   claim if protocol is :udp { @progress_of(from) is :talking }
+  claim every side: Side {
+    if @progress_of(side) is :silent {
+      (old self).progress_of(side) is :silent or (old self).is_closed()
+    }
+  }
 
   // An open connection keeps its long timeout until there's a reset, or a FIN from both sides.
   claim if protocol is :tcp
