@@ -1,0 +1,41 @@
+// Which addresses of an inside network are hosts.
+import ../craft { icmp_error, udp }
+import ../helpers { ann, at, config, incoming, ip, net, outgoing, send, server }
+import ../nat { Config, Gateway }
+
+fn gateway_for(inside: Str) -> Gateway { Gateway.new(Config { ..config(), inside: net(inside) }) }
+
+fn datagram_from(address: Str) -> List<u8> { udp(at("{address}:5000"), server) }
+
+test "a network's first and last addresses can't send, so nothing is addressed to them" {
+  var gateway = gateway_for("10.0.0.0/24")
+  expect outgoing(edit gateway, datagram_from("10.0.0.255")) fails :bad_source
+  expect outgoing(edit gateway, datagram_from("10.0.0.0")) fails :bad_source
+  expect gateway.conversation_count() == 0 and gateway.free_port_count() == 64_512
+  expect send(edit gateway, datagram_from("10.0.0.1")) succeeds
+  expect send(edit gateway, datagram_from("10.0.0.254")) succeeds
+}
+
+test "the network's size decides which addresses are its first and last" {
+  var gateway = gateway_for("10.0.0.0/16")
+  expect send(edit gateway, datagram_from("10.0.0.255")) succeeds
+  expect send(edit gateway, datagram_from("10.0.1.0")) succeeds
+  expect outgoing(edit gateway, datagram_from("10.0.255.255")) fails :bad_source
+}
+
+test "every address is a host only in a network of fewer than four" {
+  var four = gateway_for("10.0.0.4/30"), fewer = gateway_for(each("10.0.0.6/31", "10.0.0.7/32"))
+  expect outgoing(edit four, datagram_from("10.0.0.7")) fails :bad_source
+  expect send(edit fewer, datagram_from("10.0.0.7")) succeeds
+}
+
+test "an error can't come from a network's first or last address" {
+  var gateway = gateway_for("10.0.0.0/24")
+  seen = send(edit gateway, udp(ann, server))
+  answer = incoming(edit gateway, udp(server, seen))
+  forged = icmp_error(ip(each("10.0.0.255", "10.0.0.0")), server.address, :time_exceeded, answer)
+  expect outgoing(edit gateway, forged) fails :bad_source
+
+  var error = icmp_error(ip("10.0.0.1"), server.address, :time_exceeded, answer)
+  expect gateway.from_inside(edit error, 0s) == :outside
+}
