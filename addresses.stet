@@ -32,7 +32,27 @@ pub fn Addresses.new(public_address: Addr, inside: Net) -> Addresses fails BadCo
 }
 
 pub inline fn Addresses.place_of(self, address: u32) -> Place {
+  claim if @is_subnet() { (result is :inside) == @is_host(address) }
+  claim if @is_first_or_last(address) { result is not :inside }
+
   if address >> 24 is 0 | 127 | 224..=255 { return :nowhere }
   if address & @mask == @network { return :inside }
   if address == @public { :gateway } else { :outside }
+}
+
+// Claims see the inside network as a range of this many addresses, where the code sees a mask.
+spec fn Addresses.size(self) -> Int { 0x1_0000_0000 - Int(@mask) }
+
+// Whether the mask is a prefix and the network has no bits after it, as is so of every Net.
+spec fn Addresses.is_subnet(self) -> Bool { ~@mask & (~@mask +% 1) == 0 and @network & ~@mask == 0 }
+
+// In a network of four or more addresses, these two stand for all of it.
+pub spec fn Addresses.is_first_or_last(self, address: u32) -> Bool {
+  @size() >= 4 and (address == @network or address == @network + @size() - 1)
+}
+
+spec fn Addresses.is_host(self, address: u32) -> Bool {
+  @network <= address < @network + @size()
+    and not @is_first_or_last(address)
+    and (0x0100_0000 <= address < 0x7f00_0000 or 0x8000_0000 <= address < 0xe000_0000)
 }

@@ -111,6 +111,7 @@ pub fn Gateway.from_inside(edit self, edit bytes: [u8], now: Duration) -> Route 
   claim @now == before.now
   claim succeeds == before.lets_out(sent)
   claim if succeeds { @has_passed_on(before, sent, bytes, result) }
+  claim if succeeds and result is :inside(_) { not @is_for_everyone(bytes) }
   claim if fails refusal {
     before.is_honest(refusal, sent) and bytes == sent and identical(self, before)
   }
@@ -132,6 +133,7 @@ pub fn Gateway.from_outside(edit self, edit bytes: [u8], now: Duration) -> Addr 
   claim succeeds == before.lets_in(sent)
   claim never fails :table_full | :out_of_ports
   claim if succeeds { @has_let_in(before, sent, bytes, result) }
+  claim if succeeds { not @is_for_everyone(bytes) }
   claim if fails { bytes == sent and identical(self, before) }
   claim never allocates
   claim never panics

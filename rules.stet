@@ -26,6 +26,10 @@ spec fn Gateway.is_sent_from(self, bytes: [u8], place: Place) -> Bool {
     and @addresses.place_of(wire.endpoint_at(bytes, :source).address) == place
 }
 
+spec fn Gateway.is_for_everyone(self, bytes: [u8]) -> Bool {
+  @addresses.is_first_or_last(wire.outer_address(bytes, :destination))
+}
+
 spec fn sender_of(bytes: [u8]) -> Owner {
   Owner { protocol: wire.protocol_of(bytes), endpoint: wire.endpoint_at(bytes, :source) }
 }
