@@ -6,7 +6,6 @@ SPEC.md is a brief, so these were decided without the owner.
 - **May an outside stranger use a mapped port?** No. Only the address and port that the inside endpoint wrote to can answer it. Inside hosts can reach any mapped port, so that looping back needs no setup.
 - **Do TCP, UDP and ping each get their own ports?** No. They share one range, so "the same public port" means the same number, whatever the protocol.
 - **Should one host be kept from filling the table?** SPEC.md gives no quota, so there's none, and one host can take every port with 64,512 datagrams.
-- **Is the inside network's last address a host, or its broadcast address?** It counts as a host, as does the first. So if a host in 10.0.0.0/24 sends as 10.0.0.255, the replies are addressed there, and a network that has broadcasts would give them to everyone. Refusing it would shut out a simulated host that has that address.
 - **May a peer keep a conversation going by itself?** Yes, even a closed one, by sending a packet within each timeout. That holds the port after the host has gone. If only the inside restarted the timer, a stream that only flows inward would be cut off.
 - **Should a freed port rest before it's used again?** It doesn't. If its next owner writes to the same peer, a reply to the expired conversation counts as one to the new. A rest would leave fewer ports for a busy gateway.
 - **Should an inside network that can have no hosts be refused?** `Gateway.new` accepts one such as 127.0.0.0/8 or 240.0.0.0/4, and each packet from it is then refused.
@@ -18,6 +17,7 @@ SPEC.md is a brief, so these were decided without the owner.
 4. A full table refuses new conversations without breaking existing ones.
 5. A conversation lasts until it has been quiet for as long as its behavior allows, and no longer.
 6. No packet can crash the gateway, and one that's refused is left as it came.
+7. No packet is ever let in or looped back to the first or last address of an inside network of four or more.
 
 ## Other rules
 - An inside endpoint is a protocol, an address and a port. A ping's identifier counts as its port.
@@ -30,6 +30,7 @@ SPEC.md is a brief, so these were decided without the owner.
 - The errors that are translated are "destination unreachable", "time exceeded" and "parameter problem". One has to be addressed to the sender of the packet that it quotes, and quote at least 8 bytes after that packet's IP header. Other ICMP messages, apart from pings, are refused.
 - An error from the inside leaves with the public address, even if an inside router sent it.
 - A packet from the inside has to come from the inside network, and not be for it. One from the outside mustn't come from the inside network or the public address. Neither address may be 0.x.x.x, loopback, multicast, 255.255.255.255 or in 240.0.0.0/4.
+- In an inside network of four or more addresses, the first and the last aren't hosts. A packet from either, an error included, is refused as a bad source, and so is an inside router's error about a packet to either. In a /31 or a /32, every address is a host. The public address can't be anywhere in the inside network.
 - A packet with a source route is refused. Other IP options, the IP identifier, payloads and padding are left alone, so a protocol that puts addresses in its payload, such as active FTP, isn't helped.
 - Checksums aren't verified, so a packet with a bad one is passed on with a bad one. A UDP datagram that has no checksum isn't given one. UDP's length and TCP's data offset aren't checked either.
 - Time starts at 0 and never goes back. An earlier time counts as the latest one so far.

@@ -17,7 +17,7 @@ BadConfig is Shown {
 }
 
 // No single host elsewhere can have an address that's `nowhere`. Those are 0.x.x.x, loopback,
-// multicast, broadcast and the reserved ones.
+// multicast, broadcast, the reserved ones, and the two ends of an inside network of four or more.
 pub type Place = inside | gateway | outside | nowhere
 
 pub data Addresses { public: u32, network: u32, mask: u32 }
@@ -36,7 +36,12 @@ pub inline fn Addresses.place_of(self, address: u32) -> Place {
   claim if @is_first_or_last(address) { result is not :inside }
 
   if address >> 24 is 0 | 127 | 224..=255 { return :nowhere }
-  if address & @mask == @network { return :inside }
+  if address & @mask == @network {
+    // A /31 or a /32 has no addresses to spare for the network itself or for broadcasts (RFC 3021).
+    last = ~@mask
+    return if last < 3 or 0 < address & last < last { :inside } else { :nowhere }
+  }
+
   if address == @public { :gateway } else { :outside }
 }
 

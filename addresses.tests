@@ -1,6 +1,6 @@
 import ./helpers { ip, net }
 
-// The gateway's claims take this function's word for which side an address is on.
+// The gateway's claims take this function's word for which addresses are outside.
 fn place_of(address: Str) -> Place {
   addresses = Addresses.new(ip("203.0.113.1"), net("192.168.4.0/22"))
   addresses.place_of(ip(address).bytes().load_be32(0))
@@ -8,8 +8,10 @@ fn place_of(address: Str) -> Place {
 
 test place_of {
   "192.168.3.255"   => :outside
-  "192.168.4.0"     => :inside
-  "192.168.7.255"   => :inside
+  "192.168.4.0"     => :nowhere
+  "192.168.4.1"     => :inside
+  "192.168.7.254"   => :inside
+  "192.168.7.255"   => :nowhere
   "192.168.8.0"     => :outside
 
   "203.0.113.0"     => :outside

@@ -53,7 +53,7 @@ fn measure(count: Int) {
 
 // Once every port is held, each host starts several conversations.
 fn host(n: Int) -> Endpoint {
-  Endpoint { address: :v4(u32(0x0a00_0000 + n % 64_512)), port: 5000 }
+  Endpoint { address: :v4(u32(0x0a00_0001 + n % 64_512)), port: 5000 }
 }
 
 fn peer(n: Int) -> Endpoint { Endpoint { address: :v4(u32(0x2000_0000 + n)), port: 443 } }

@@ -3,7 +3,7 @@ import ../craft { udp }
 import ../helpers { config, endpoint, incoming, other_server, outgoing, send, server }
 import ../nat { Gateway }
 
-fn host(n: Int) -> Endpoint { endpoint(u32(0x0a00_0000 + n / 4), u16(5000 + n % 4)) }
+fn host(n: Int) -> Endpoint { endpoint(u32(0x0a00_0001 + n / 4), u16(5000 + n % 4)) }
 
 test "a gateway of the default size fills up, keeps every conversation, and empties" {
   set_time_limit(120s)

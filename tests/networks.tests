@@ -39,3 +39,16 @@ test "an error can't come from a network's first or last address" {
   var error = icmp_error(ip("10.0.0.1"), server.address, :time_exceeded, answer)
   expect gateway.from_inside(edit error, 0s) == :outside
 }
+
+test "a network's first and last addresses aren't outside it either" {
+  var gateway = gateway_for("10.0.0.0/24")
+  seen = send(edit gateway, udp(ann, server))
+  end = at(each("10.0.0.0:53", "10.0.0.255:53"))
+  expect outgoing(edit gateway, udp(ann, end)) fails :bad_destination
+  expect incoming(edit gateway, udp(end, seen)) fails :bad_source
+  expect Gateway.new(Config {
+    ..config(),
+    inside: net("10.0.0.0/24"),
+    public_address: end.address,
+  }) fails :bad_public_address
+}

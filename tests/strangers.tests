@@ -30,13 +30,13 @@ test "a stranger who differs from the peer in one bit isn't let in" (seed: u64) 
 
 test "a host that differs from a port's owner in one bit can't use that port" (seed: u64) {
   var gateway = Gateway.new(Config { ..config(), seed, first_port: 9, last_port: 9, capacity: 2 })
-  seen = send(edit gateway, udp(ann, server))
-  for neighbor in near_misses(ann, 24) {
+  seen = send(edit gateway, udp(bob, server))
+  for neighbor in near_misses(bob, 24) {
     expect outgoing(edit gateway, udp(neighbor, server)) fails :out_of_ports
   }
 
-  expect outgoing(edit gateway, tcp(ann, server, syn)) fails :out_of_ports
-  expect send(edit gateway, udp(ann, server)) == seen
+  expect outgoing(edit gateway, tcp(bob, server, syn)) fails :out_of_ports
+  expect send(edit gateway, udp(bob, server)) == seen
 }
 
 test "a peer can't reach a port whose owner didn't write to it" (seed: u64) {
