@@ -4,7 +4,7 @@ must not panic
 
 import addr { Addr, Net }
 
-pub type BadConfig = not_ipv4 | bad_public_address | no_ports
+pub type BadConfig = not_ipv4 | bad_public_address | no_ports | no_hosts
 
 BadConfig is Shown {
   fn text(self) -> Text {
@@ -12,6 +12,7 @@ BadConfig is Shown {
       :not_ipv4 => "the public address and the inside network have to be IPv4"
       :bad_public_address => "the public address has to be one host's, outside the inside network"
       :no_ports => "first_port is after last_port"
+      :no_hosts => "no address in the inside network can be a host's"
     }
   }
 }

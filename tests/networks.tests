@@ -52,3 +52,25 @@ test "a network's first and last addresses aren't outside it either" {
     public_address: end.address,
   }) fails :bad_public_address
 }
+
+test "an inside network that can have no hosts is refused" {
+  inside = each("127.0.0.0/8", "127.0.0.1/32", "0.0.0.0/8", "224.0.0.0/3", "240.0.0.0/4")
+  expect gateway_for(inside) fails :no_hosts
+}
+
+test "an inside network that can have some hosts is accepted" {
+  var gateway = gateway_for(each("126.0.0.0/7", "0.0.0.0/1"))
+  expect send(edit gateway, datagram_from("126.0.0.1")) succeeds
+}
+
+test "any other fault of a config comes before its lack of hosts" {
+  hostless = Config { ..config(), inside: net("127.0.0.0/8") }
+  expect Gateway.new(Config { ..hostless, first_port: 9, last_port: 8 }) fails :no_ports
+  expect Gateway.new(Config { ..hostless, public_address: ip("2001:db8::1") }) fails :not_ipv4
+  expect Gateway.new(Config {
+    ..hostless,
+    public_address: ip("127.0.0.1"),
+  }) fails :bad_public_address
+
+  expect gateway_for("0.0.0.0/0") fails :bad_public_address
+}
