@@ -24,6 +24,17 @@ pub type Place = inside | gateway | outside | nowhere
 pub data Addresses { public: u32, network: u32, mask: u32 }
 
 pub fn Addresses.new(public_address: Addr, inside: Net) -> Addresses fails BadConfig {
+  claim if succeeds {
+    any address: u32 { result.place_of(address) is :inside }
+  }
+
+  claim if fails :no_hosts {
+    (inside.first, inside.mask()) is (:v4(network), :v4(mask)) and every address: u32 {
+      refused = Addresses { public: 0, network, mask }
+      not (refused.is_subnet() and refused.is_host(address))
+    }
+  }
+
   (:v4(public), :v4(network), :v4(mask)) =
     (public_address, inside.first, inside.mask()) else fail :not_ipv4
 
