@@ -8,7 +8,6 @@ SPEC.md is a brief, so these were decided without the owner.
 - **Should one host be kept from filling the table?** SPEC.md gives no quota, so there's none, and one host can take every port with 64,512 datagrams.
 - **May a peer keep a conversation going by itself?** Yes, even a closed one, by sending a packet within each timeout. That holds the port after the host has gone. If only the inside restarted the timer, a stream that only flows inward would be cut off.
 - **Should a freed port rest before it's used again?** It doesn't. If its next owner writes to the same peer, a reply to the expired conversation counts as one to the new. A rest would leave fewer ports for a busy gateway.
-- **Should an inside network that can have no hosts be refused?** `Gateway.new` accepts one such as 127.0.0.0/8 or 240.0.0.0/4, and each packet from it is then refused.
 
 ## Rules that must always hold
 1. Two inside endpoints never hold the same public port at once.
@@ -31,6 +30,7 @@ SPEC.md is a brief, so these were decided without the owner.
 - An error from the inside leaves with the public address, even if an inside router sent it.
 - A packet from the inside has to come from the inside network, and not be for it. One from the outside mustn't come from the inside network or the public address. Neither address may be 0.x.x.x, loopback, multicast, 255.255.255.255 or in 240.0.0.0/4.
 - In an inside network of four or more addresses, the first and the last aren't hosts. A packet from either, an error included, is refused as a bad source, and so is an inside router's error about a packet to either. In a /31 or a /32, every address is a host. The public address can't be anywhere in the inside network.
+- A gateway isn't made if no address in its inside network can be a host, as in 127.0.0.0/8. Any other fault of the config is reported before that one, which is `no_hosts`.
 - A packet with a source route is refused. Other IP options, the IP identifier, payloads and padding are left alone, so a protocol that puts addresses in its payload, such as active FTP, isn't helped.
 - Checksums aren't verified, so a packet with a bad one is passed on with a bad one. A UDP datagram that has no checksum isn't given one. UDP's length and TCP's data offset aren't checked either.
 - Time starts at 0 and never goes back. An earlier time counts as the latest one so far.

@@ -40,7 +40,13 @@ pub fn Addresses.new(public_address: Addr, inside: Net) -> Addresses fails BadCo
 
   addresses = Addresses { public, network, mask }
   if addresses.place_of(public) is not :gateway { fail :bad_public_address }
+  if not addresses.has_hosts() { fail :no_hosts }
   addresses
+}
+
+// A network's lowest host is its first address or its second, unless it starts in 0.x.x.x.
+fn Addresses.has_hosts(self) -> Bool {
+  [@network, @network | 1, 0x0100_0000].any(address => @place_of(address) is :inside)
 }
 
 pub inline fn Addresses.place_of(self, address: u32) -> Place {
