@@ -42,19 +42,22 @@ type Entry {
   ring_rank: ProofOnly<Rank>,
 }
 
-// What the table holds for a conversation. It has no phase until its first packet is recorded.
-pub spec data Activity { phase: Phase?, history: History, last_active: Duration }
+// What the table holds for a conversation. It has no phase until its first packet is recorded. Its
+// starter is the outside only if it was looped back from a neighbor.
+pub spec data Activity { phase: Phase?, history: History, last_active: Duration, starter: Side }
 
 pub type Conversations {
   pub readonly capacity: Capacity,
   pub readonly size: Size,
   entries: List<Entry>,
+  starters: List<Side>,  // One for each entry. They're kept apart because an Entry is full.
   buckets: List<Id>,
   hasher: Hasher,
   first_vacant: Id,
   pub readonly ids: ProofOnly<SpecMap<Key, Id>>,  // Where each conversation is
 }
   claim @entries.size == anchor_count + @capacity and @buckets.size == @hasher.bucket_count()
+  claim @starters.size == @entries.size
   claim @size == @ids.size() and @size <= @capacity
   claim every key, id in @ids {
     anchor_count <= id < @entries.size and @entries[id].key == key
@@ -71,8 +74,10 @@ pub type Conversations {
   claim every method { @capacity == old @capacity }
 
 pub spec fn Conversations.get(self, key: Key) -> Activity? {
-  entry = try @entries.get(try @ids.get(key))
-  Activity { phase: entry.phase, history: entry.history, last_active: entry.last_active }
+  id = try @ids.get(key)
+  entry = try @entries.get(id)
+  starter = try @starters.get(id)
+  Activity { phase: entry.phase, history: entry.history, last_active: entry.last_active, starter }
 }
 
 pub spec fn Conversations.count_on(self, port: u16) -> Int {
@@ -103,7 +108,7 @@ pub spec fn Activity.after_packet(
 ) -> Activity {
   var history = @history
   phase = history.record(protocol, from, tcp_flags)
-  Activity { phase, history, last_active: now }
+  Activity { phase, history, last_active: now, starter: @starter }
 }
 
 pub fn Conversations.new(capacity: Capacity, random: u64) -> Conversations {
@@ -116,6 +121,7 @@ pub fn Conversations.new(capacity: Capacity, random: u64) -> Conversations {
     capacity,
     size: 0,
     entries,
+    starters: List.filled(entries.size, Side.inside),
     buckets,
     hasher,
     first_vacant: u32(anchor_count),
@@ -164,11 +170,12 @@ pub inline fn Conversations.find(self, key: Key) -> Id? {
 
 // Adds a conversation that isn't in the table. It's in no ring, and so can't expire, until its
 // first packet is recorded.
-pub fn Conversations.add(edit self, key: Key) -> Id {
+pub fn Conversations.add(edit self, key: Key, starter: Side) -> Id {
   require @size < @capacity
   proved require not @ids.has(key)
   claim identical(@ids, (old @ids).with_entry(key, result))
   claim @get(key) is some(added) and added.phase is none and added.history == History.new()
+  claim @get(key)?.starter == starter
   claim every other: Key { other == key or @get(other) == (old self).get(other) }
   claim every port: u16 {
     @count_on(port) == (old self).count_on(port) + Int(port == key.public_port)
@@ -186,6 +193,7 @@ pub fn Conversations.add(edit self, key: Key) -> Id {
   entry.newer = id
   entry.history = History.new()
   entry.chain_rank = rank
+  @starters[id] = starter
   @buckets[bucket] = id
   @size += 1
   @ids = proof_only(@ids.with_entry(key, id))
@@ -223,23 +231,25 @@ pub inline fn Conversations.record(
 }
 
 // Removes a conversation in this phase that has been quiet for its whole timeout, if there is one,
-// and returns its key.
+// and returns its key and its starter.
 pub fn Conversations.pop_expired(
   edit self,
   phase: Phase,
   timeout: Duration,
   now: Duration,
-) -> Key? {
-  claim if result is some(key) {
+) -> (Key, Side)? {
+  claim if result is some((key, starter)) {
     (old self).get(key) is some(ended)
       and ended.phase == phase
+      and ended.starter == starter
       and now - ended.last_active >= timeout
       and identical(@ids, (old @ids).without(key))
       and every other: Key { other == key or @get(other) == (old self).get(other) }
   }
 
   claim every port: u16 {
-    @count_on(port) == (old self).count_on(port) - Int(result?.public_port == port)
+    @count_on(port)
+      == (old self).count_on(port) - Int(result is some((key, _)) and key.public_port == port)
   }
 
   claim if result is none {
@@ -296,7 +306,7 @@ pub fn Conversations.pop_expired(
     }
   }
 
-  key
+  (key, @starters[id])
 }
 
 // Returns a time before which nothing can expire, whatever packets come from now on.

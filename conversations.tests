@@ -7,7 +7,7 @@ fn numbered(n: Int) -> Key {
   Key.new(u16(n % 2), Endpoint { address: u32(n / 2), port: 53 })
 }
 
-data Plain { senders: Set<Side> = Set(), deadline: Duration = 0s }
+data Plain { starter: Side, senders: Set<Side> = Set(), deadline: Duration = 0s }
 
 // There are only eight buckets, so keys often share one.
 test "the table agrees with a map of deadlines" (steps: List<Step>, multiplier: u64) {
@@ -16,18 +16,20 @@ test "the table agrees with a map of deadlines" (steps: List<Step>, multiplier: 
   for step in steps {
     match step {
       :packet(n, from) => if model.has(numbered(n)) or model.size < 4 {
-        id = table.find(numbered(n)) else table.add(numbered(n))
+        id = table.find(numbered(n)) else table.add(numbered(n), from)
         table.record(id, :udp, from, 0, now)
 
-        edit plain = model.get_or_insert(numbered(n), Plain {})
+        edit plain = model.get_or_insert(numbered(n), Plain { starter: from })
         plain.senders.add(from)
         plain.deadline = now + if plain.senders.size == 2 { 7s } else { 4s }
       }
       :wait(seconds) => {
         now += seconds * 1s
         for phase in Phase.all {
-          while table.pop_expired(phase, timeouts.of_phase(phase), now) is some(key) {
-            expect model.swap_remove(key) is some(plain) and plain.deadline <= now
+          while table.pop_expired(phase, timeouts.of_phase(phase), now) is some((key, starter)) {
+            expect model.swap_remove(key) is some(plain)
+              and plain.deadline <= now
+              and plain.starter == starter
           }
         }
 

@@ -140,15 +140,16 @@ spec fn Gateway.heard(self, activity: Activity, bytes: [u8], from: Side) -> Acti
   activity.after_packet(wire.protocol_of(bytes), from, wire.tcp_flags_of(bytes), @now)
 }
 
-// A conversation's activity so far, which is blank if it hasn't started.
-spec fn Gateway.activity_of(self, key: Key) -> Activity {
-  @tables.get(key)?.activity else Activity { phase: none, history: History.new(), last_active: 0s }
+// A conversation's activity so far, or a blank one if this side is only now starting it.
+spec fn Gateway.activity_of(self, key: Key, starter: Side) -> Activity {
+  @tables.get(key)?.activity
+    else Activity { phase: none, history: History.new(), last_active: 0s, starter }
 }
 
 // Whether a packet from outside has counted toward its own conversation, and touched no other.
 spec fn Gateway.has_noted_incoming(self, before: Gateway, sent: [u8]) -> Bool {
   key = key_in(sent, :destination)
-  @tables.get(key)?.activity == @heard(before.activity_of(key), sent, :outside)
+  @tables.get(key)?.activity == @heard(before.activity_of(key, :outside), sent, :outside)
     and every other: Key {
       other == key or @tables.get(other) == before.tables.get(other)
     }
@@ -160,8 +161,9 @@ spec fn Gateway.has_noted_outgoing(self, before: Gateway, sent: [u8], port: u16)
   key = Key.new(port, wire.endpoint_at(sent, :destination))
   is_looped = key.peer_address == @addresses.public
   twin = twin_of(key)
-  senders = @heard(before.activity_of(key), sent, :inside)
-  receivers = @heard(if twin == key { senders } else { before.activity_of(twin) }, sent, :outside)
+  senders = @heard(before.activity_of(key, :inside), sent, :inside)
+  receivers =
+    @heard(if twin == key { senders } else { before.activity_of(twin, :outside) }, sent, :outside)
   (@tables.get(key)?.activity == senders or (is_looped and twin == key))
     and (@tables.get(twin)?.activity == receivers or not is_looped)
     and every other: Key {

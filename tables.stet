@@ -32,9 +32,10 @@ pub spec fn Tables.get(self, key: Key) -> Conversation? {
 }
 
 // Whether this conversation has just been added, and no packet of it has been recorded.
-pub spec fn Tables.has_new(self, key: Key, owner: Owner) -> Bool {
+pub spec fn Tables.has_new(self, key: Key, owner: Owner, starter: Side) -> Bool {
   @get(key) is some(added)
     and added.owner == owner
+    and added.activity.starter == starter
     and added.activity.phase is none
     and added.activity.history == History.new()
 }
@@ -123,7 +124,7 @@ pub fn Tables.start(edit self, owner: Owner, peer: Endpoint) -> (u16, Id) fails 
   claim if succeeds {
     key = Key.new(result.0, peer)
     (old self).get(key) is none
-      and @has_new(key, owner)
+      and @has_new(key, owner, :inside)
       and @conversations.ids.get(key) == result.1
       and @room() == (old self).room() - 1
       and every other: Key { other == key or @get(other) == (old self).get(other) }
@@ -139,7 +140,7 @@ pub fn Tables.start(edit self, owner: Owner, peer: Endpoint) -> (u16, Id) fails 
     @mappings.open(owner)
   }
 
-  (port, @conversations.add(Key.new(port, peer)))
+  (port, @conversations.add(Key.new(port, peer), :inside))
 }
 
 // Starts a looped conversation for both of its hosts or for neither, and returns the sender's. An
@@ -162,10 +163,10 @@ pub fn Tables.start_both(edit self, sender: Owner, receiver: Owner, target: Endp
     key = Key.new(result.0, target)
     twin = twin_of(key)
     (old self).get(key) is none
-      and @has_new(key, sender)
+      and @has_new(key, sender, :inside)
       and @conversations.ids.get(key) == result.1
       and (old self).get(twin) is none
-      and @has_new(twin, receiver)
+      and @has_new(twin, receiver, if twin == key { :inside } else { :outside })
       and every other: Key {
         other == key or other == twin or @get(other) == (old self).get(other)
       }
@@ -179,11 +180,11 @@ pub fn Tables.start_both(edit self, sender: Owner, receiver: Owner, target: Endp
   (port, id)
 }
 
-// Starts another conversation on a port that's held.
+// Adds a conversation that a peer has started with a port that's held.
 inline fn Tables.start_on(edit self, port: u16, peer: Endpoint) {
   spec key = Key.new(port, peer)
   proved require @mappings.owner_of(port) is not none and @get(key) is none and @room() > 0
-  claim (old @mappings).owner_of(port) is some(owner) and @has_new(key, owner)
+  claim (old @mappings).owner_of(port) is some(owner) and @has_new(key, owner, :outside)
   claim every other: Key { other == key or @get(other) == (old self).get(other) }
   claim every other: Key {
     other == key or @conversations.ids.get(other) == (old @conversations).ids.get(other)
@@ -194,7 +195,7 @@ inline fn Tables.start_on(edit self, port: u16, peer: Endpoint) {
   }
 
   @mappings.share(port)
-  _ = @conversations.add(Key.new(port, peer))
+  _ = @conversations.add(Key.new(port, peer), :outside)
 }
 
 // Anyone can send an error, so one neither prolongs a conversation nor ends it (RFC 5508).
@@ -289,7 +290,7 @@ inline fn Tables.expire_one(edit self, phase: Phase, timeouts: Timeouts, now: Du
     }
   }
 
-  key = @conversations.pop_expired(phase, timeouts.of_phase(phase), now) else return false
+  (key, _) = @conversations.pop_expired(phase, timeouts.of_phase(phase), now) else return false
   @mappings.release(key.public_port)
 
   // The conversations that are left keep their ports held.
