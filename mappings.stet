@@ -81,7 +81,7 @@ pub spec fn Mappings.first_port(self) -> Int { @slots.size - @free.size }
 pub spec fn Mappings.last_port(self) -> Int { @slots.size - 1 }
 
 // The number of conversations that a port is held for
-pub spec fn Mappings.users_of(self, port: u16) -> Int { @slots.get(port)?.users else 0 }
+pub fn Mappings.users_of(self, port: u16) -> Int { @slots.get(port)?.users else 0 }
 
 pub spec fn Mappings.is_as_in(self, earlier: Mappings, port: u16) -> Bool {
   @owner_of(port) == earlier.owner_of(port) and @users_of(port) == earlier.users_of(port)
