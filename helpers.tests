@@ -39,3 +39,14 @@ pub fn incoming(edit gateway: Gateway, take bytes: List<u8>, now: Duration = 0s)
   expect host == :v4(bytes.load_be32(16))
   bytes
 }
+
+pub fn looped(
+  edit gateway: Gateway,
+  take bytes: List<u8>,
+  to: Addr,
+  now: Duration = 0s,
+) -> List<u8> {
+  route = gateway.from_inside(edit bytes, now)
+  expect route == :inside(to)
+  bytes
+}

@@ -21,6 +21,7 @@ import ./conversations { Activity, Conversations, Key }
 import ./hashing { Dice }
 import ./mappings { Mappings, Owner }
 import ./packet { End, Endpoint, Packet, parse }
+import ./quotas { Quotas }
 import ./refusal
 import ./rewrite { set_both_endpoints, set_endpoint }
 import ./tables { Tables, has_expired, twin_of }
@@ -28,6 +29,7 @@ import ./wire
 
 pub type BadConfig = addresses.BadConfig
 pub type Capacity = conversations.Capacity
+pub type HostLimit = quotas.HostLimit
 pub type Port = mappings.Port
 pub type Refusal = refusal.Refusal
 pub type Timeout = behavior.Timeout
@@ -43,6 +45,8 @@ pub data Config {
   last_port: Port = 65_535,
   capacity: Capacity = 65_536,  // The most conversations at once
   timeouts: Timeouts = Timeouts {},
+  // The most conversations at once that one inside address may have started
+  host_limit: HostLimit? = none,
 }
 
 // Where to send a packet that came from the inside.
@@ -99,7 +103,12 @@ pub fn Gateway.new(config: Config) -> Gateway fails BadConfig {
   addresses = Addresses.new(config.public_address, config.inside)
   conversations = Conversations.new(config.capacity, dice.roll())
   mappings = Mappings.new(config.first_port, config.last_port, dice)
-  Gateway { addresses, timeouts: config.timeouts, tables: Tables.new(mappings, conversations) }
+
+  // A host only has a count while it holds a port, so the network's size doesn't matter.
+  port_count = config.last_port - config.first_port + 1
+  host_quotas = config.host_limit.map(limit => Quotas.new(limit, port_count, dice))
+  tables = Tables.new(mappings, conversations, host_quotas)
+  Gateway { addresses, timeouts: config.timeouts, tables }
 }
 
 // Rewrites a packet that an inside host sent, starting at its IP header, so that it comes from the

@@ -9,6 +9,7 @@ pub table Refusal | reason: Str {
   no_conversation | "the packet isn't part of a conversation, and can't start one"
   table_full      | "another conversation would exceed the gateway's capacity"
   out_of_ports    | "every public port from first_port to last_port is held"
+  host_at_limit   | "another conversation would take the packet's sender past host_limit"
 }
 
 Refusal is Shown {

@@ -1,13 +1,18 @@
 // Keeps the mappings and the conversations in step, so that a port is held for just as long as a
-// conversation uses it.
+// conversation uses it. If hosts have a limit, it keeps their counts in step too.
 
 import ./behavior { History, Phase, Side, Timeouts }
 import ./conversations { Activity, Conversations, Id, Key }
 import ./mappings { Mappings, Owner }
 import ./packet { Endpoint, Packet, Protocol }
+import ./quotas { Quotas }
 import ./refusal { Refusal }
 
-pub type Tables { pub readonly mappings: Mappings, pub readonly conversations: Conversations }
+pub type Tables {
+  pub readonly mappings: Mappings,
+  pub readonly conversations: Conversations,
+  quotas: Quotas?,  // Nothing is counted if there's no limit.
+}
   // So a port that's free has no conversation left from its last owner.
   claim every port: u16 { @mappings.users_of(port) == @conversations.count_on(port) }
   claim every key: Key {
@@ -91,10 +96,14 @@ pub spec fn Tables.has_twins(self, public_address: u32) -> Bool {
   }
 }
 
-pub fn Tables.new(take mappings: Mappings, take conversations: Conversations) -> Tables {
+pub fn Tables.new(
+  take mappings: Mappings,
+  take conversations: Conversations,
+  take quotas: Quotas?,
+) -> Tables {
   proved require conversations.ids.is_empty() and every port: u16 { mappings.users_of(port) == 0 }
 
-  Tables { mappings, conversations }
+  Tables { mappings, conversations, quotas }
 }
 
 // Returns a conversation and its public port.
@@ -108,10 +117,16 @@ pub inline fn Tables.conversation_of(self, owner: Owner, peer: Endpoint) -> (u16
   (port, try @conversations.find(Key.new(port, peer)))
 }
 
+pub inline fn Tables.is_at_limit(self, host: u32) -> Bool {
+  @quotas is some(quotas) and quotas.count_of(host) == quotas.limit
+}
+
 // Starts a conversation, on the port that its owner already holds if there is one (RFC 4787).
 pub fn Tables.start(edit self, owner: Owner, peer: Endpoint) -> (u16, Id) fails Refusal {
   proved require not @has_conversation(owner, peer)
-  claim if (old self).room() == 0 {
+  claim if (old self).is_at_limit(owner.endpoint.address) {
+    fails :host_at_limit
+  } else if (old self).room() == 0 {
     fails :table_full
   } else if (old self).has_no_port_for(owner) {
     fails :out_of_ports
@@ -130,6 +145,7 @@ pub fn Tables.start(edit self, owner: Owner, peer: Endpoint) -> (u16, Id) fails 
       and every other: Key { other == key or @get(other) == (old self).get(other) }
   }
 
+  if @is_at_limit(owner.endpoint.address) { fail :host_at_limit }
   if @conversations.size == @conversations.capacity { fail :table_full }
 
   port = if @mappings.port_of(owner) is some(held) {
@@ -140,6 +156,7 @@ pub fn Tables.start(edit self, owner: Owner, peer: Endpoint) -> (u16, Id) fails 
     @mappings.open(owner)
   }
 
+  if edit @quotas is some(quotas) { quotas.charge(owner.endpoint.address) }
   (port, @conversations.add(Key.new(port, peer), :inside))
 }
 
@@ -149,7 +166,9 @@ pub fn Tables.start_both(edit self, sender: Owner, receiver: Owner, target: Endp
     fails Refusal {
   proved require not @has_conversation(sender, target) and @has_twins(target.address)
   proved require @mappings.owner_of(target.port) == receiver
-  claim if (old self).room() < if sender == receiver { 1 } else { 2 } {
+  claim if (old self).is_at_limit(sender.endpoint.address) {
+    fails :host_at_limit
+  } else if (old self).room() < if sender == receiver { 1 } else { 2 } {
     fails :table_full
   } else if (old self).has_no_port_for(sender) {
     fails :out_of_ports
@@ -173,6 +192,7 @@ pub fn Tables.start_both(edit self, sender: Owner, receiver: Owner, target: Endp
   }
 
   if sender == receiver { return @start(sender, target) }
+  if @is_at_limit(sender.endpoint.address) { fail :host_at_limit }
   if @conversations.size + 2 > @conversations.capacity { fail :table_full }
 
   (port, id) = @start(sender, target)
@@ -290,7 +310,13 @@ inline fn Tables.expire_one(edit self, phase: Phase, timeouts: Timeouts, now: Du
     }
   }
 
-  (key, _) = @conversations.pop_expired(phase, timeouts.of_phase(phase), now) else return false
+  (key, starter) =
+    @conversations.pop_expired(phase, timeouts.of_phase(phase), now) else return false
+  if starter is :inside and edit @quotas is some(quotas) {
+    owner = @mappings.owner_of(key.public_port) else panic("a conversation's port is held")
+    quotas.release(owner.endpoint.address)
+  }
+
   @mappings.release(key.public_port)
 
   // The conversations that are left keep their ports held.

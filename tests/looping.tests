@@ -1,14 +1,8 @@
-import addr { Addr }
 import ../craft { ack, echo_request, icmp_error, syn, tcp, udp }
-import ../helpers { ann, bob, config, incoming, ip, outgoing, public, public_address, send, server }
-import ../nat { Config, Gateway }
-
-// Returns the packet as it's delivered.
-fn looped(edit gateway: Gateway, take bytes: List<u8>, to: Addr, now: Duration = 0s) -> List<u8> {
-  route = gateway.from_inside(edit bytes, now)
-  expect route == :inside(to)
-  bytes
+import ../helpers {
+  ann, bob, config, incoming, ip, looped, outgoing, public, public_address, send, server,
 }
+import ../nat { Config, Gateway }
 
 test "two inside hosts see each other at their public endpoints" {
   var gateway = Gateway.new(config())
