@@ -5,7 +5,7 @@ import addr { Addr, Endpoint }
 import random
 import ../craft { ack, fin, rst, syn }
 import ../helpers { at, config, public, public_address }
-import ../nat { Config, Gateway, Refusal, Route, Timeouts }
+import ../nat { Config, Gateway, HostLimit, Refusal, Route, Timeouts }
 
 const hosts = ["10.0.0.2:1", "10.0.0.2:2", "10.0.0.3:1"].map(text => at(text))
 const peers = ["192.0.2.7:1", "192.0.2.7:2", "192.0.2.8:1"].map(text => at(text))
@@ -47,6 +47,7 @@ data Talk {
   host: Endpoint,
   port: u16,
   peer: Endpoint,
+  is_started_by_host: Bool,
   last_heard: Duration = 0s,
   spoke: Set<Bool> = Set(),
   finished: Set<Bool> = Set(),
@@ -75,7 +76,13 @@ fn Talk.hear(edit self, letter: Letter, side: Bool, now: Duration) {
     @reset_by.add(side)
   } else {
     if letter.is_opening() and @is_closed() {
-      self = Talk { kind: @kind, host: @host, port: @port, peer: @peer }
+      self = Talk {
+        kind: @kind,
+        host: @host,
+        port: @port,
+        peer: @peer,
+        is_started_by_host: @is_started_by_host,
+      }
     }
 
     _ = @reset_by.swap_remove(side)
@@ -87,7 +94,7 @@ fn Talk.hear(edit self, letter: Letter, side: Bool, now: Duration) {
   @last_heard = now
 }
 
-data Model { capacity: Int, talks: List<Talk> = [], now: Duration = 0s }
+data Model { capacity: Int, host_limit: Int?, talks: List<Talk> = [], now: Duration = 0s }
 
 fn Model.wait(edit self, time: Duration) {
   @now += time
@@ -105,6 +112,10 @@ fn Model.owner(self, kind: Kind, port: u16) -> Endpoint? {
 
 fn Model.ports(self) -> Set<u16> { Set.of(@talks.map(talk => talk.port)) }
 
+fn Model.count_against(self, host: Addr) -> Int {
+  @talks.count(talk => talk.is_started_by_host and talk.host.address == host)
+}
+
 fn Model.incoming(edit self, letter: Letter) -> Letter fails Refusal {
   host = @owner(letter.kind, letter.to.port) else fail :no_conversation
   index = @find(letter.kind, host, letter.from) else fail :no_conversation
@@ -121,6 +132,10 @@ fn Model.outgoing(edit self, letter: Letter, picked_port: u16) -> Letter fails R
 
   if @find(kind, letter.from, letter.to) is none {
     if letter.is_error or (kind is :tcp and not letter.is_opening()) { fail :no_conversation }
+    if @host_limit is some(limit) and @count_against(letter.from.address) + 1 > limit {
+      fail :host_at_limit
+    }
+
     other = if receiver == letter.from { none } else { receiver }
     if @talks.size + (if other is none { 1 } else { 2 }) > @capacity { fail :table_full }
 
@@ -130,9 +145,15 @@ fn Model.outgoing(edit self, letter: Letter, picked_port: u16) -> Letter fails R
       picked_port
     }
 
-    @talks.push(Talk { kind, host: letter.from, port, peer: letter.to })
+    @talks.push(Talk { kind, host: letter.from, port, peer: letter.to, is_started_by_host: true })
     if other is some(host) {
-      @talks.push(Talk { kind, host, port: letter.to.port, peer: public(port) })
+      @talks.push(Talk {
+        kind,
+        host,
+        port: letter.to.port,
+        peer: public(port),
+        is_started_by_host: false,
+      })
     }
   }
 
@@ -175,8 +196,17 @@ fn random_letter(edit rng: random.Rng, model: Model, is_outgoing: Bool) -> Lette
 }
 
 type Room = Int where 1 <= it <= 8
+type Limit = Int where 1 <= it <= 4
 
 test "the gateway agrees with a plain list of conversations" (seed: u64, capacity: Room) {
+  compare_with_model(seed, capacity, none)
+}
+
+test "it agrees when hosts have a limit too" (seed: u64, capacity: Room, host_limit: Limit) {
+  compare_with_model(seed, capacity, host_limit)
+}
+
+fn compare_with_model(seed: u64, capacity: Room, host_limit: HostLimit?) {
   last_port = first_port + port_count - 1
   var gateway = Gateway.new(Config {
     ..config(),
@@ -185,9 +215,10 @@ test "the gateway agrees with a plain list of conversations" (seed: u64, capacit
     last_port: u16(last_port),
     capacity,
     timeouts,
+    host_limit,
   })
 
-  var model = Model { capacity }, rng = random.new(seed)
+  var model = Model { capacity, host_limit }, rng = random.new(seed)
   for _ in 0..400 {
     if rng.below(6) == 0 { model.wait(rng.below(4) * 1s) }
     if rng.below(50) == 0 { model.wait(rng.below(22) * 1s) }
