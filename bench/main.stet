@@ -2,7 +2,7 @@
 // first, as if it had just arrived, and the conversations take turns in a random order.
 import addr { Endpoint }
 import craft
-import nat { Config, Gateway }
+import nat { Config, Gateway, HostLimit }
 import random
 
 const packet_size = 40
@@ -10,13 +10,16 @@ const packet_count = 4_000_000
 
 fn main() {
   Console.print("conversations     start       out        in    refuse    expire  (ns each)")
-  for count in [1000, 64_512, 1_000_000] { measure(count) }
+  for count in [1000, 64_512, 1_000_000] { measure(count, none) }
+
+  Console.print("with a limit for each host")
+  for count in [1000, 64_512, 1_000_000] { measure(count, 1000) }
 }
 
-fn measure(count: Int) {
+fn measure(count: Int, host_limit: HostLimit?) {
   public_address = addr.parse("203.0.113.1") else panic("not an address")
   inside = addr.parse_net("10.0.0.0/8") else panic("not a network")
-  var gateway = Gateway.new(Config { public_address, inside, seed: 1, capacity: count })
+  var gateway = Gateway.new(Config { public_address, inside, seed: 1, capacity: count, host_limit })
 
   var openings = List<u8>()
   for n in 0..count { openings.extend(craft.tcp(host(n), peer(n), craft.syn)) }
