@@ -91,6 +91,33 @@ pub spec fn Mappings.has_owner(self, owner: Owner) -> Bool {
   any port: u16 { @owner_of(port) == owner }
 }
 
+// The number of conversations that an owner holds its port for, or 0 if it has none
+pub spec fn Mappings.uses_by(self, owner: Owner) -> Int {
+  opaque
+
+  claim every port: u16 {
+    if @owner_of(port) == owner { result == @users_of(port) }
+  }
+
+  claim if @has_owner(owner) { result > 0 } else { result == 0 }
+
+  port = @slots.find_where(slot => slot.users > 0 and slot.owner == owner) else return 0
+  @users_of(u16(port))
+}
+
+// One of the ports that a host's endpoints hold
+pub spec fn Mappings.port_on(self, host: u32) -> u16? {
+  opaque
+
+  claim every port: u16 {
+    if @owner_of(port)?.endpoint.address == host { result is not none }
+  }
+
+  claim if result is some(port) { @owner_of(port)?.endpoint.address == host }
+
+  u16(try @slots.find_where(slot => slot.users > 0 and slot.owner.endpoint.address == host))
+}
+
 // No port is ever lost: the ports only run out when all of them are held.
 pub proof fn Mappings.runs_out_when_all_are_held(self) {
   claim if @free_count == 0 {

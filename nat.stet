@@ -85,7 +85,7 @@ pub type Gateway {
       }
     }
   }
-  claim every pub method {
+  claim every method {
     @addresses == old @addresses
       and @timeouts == old @timeouts
       and @tables.has_limits_of(old @tables)
@@ -125,6 +125,13 @@ pub fn Gateway.from_inside(edit self, edit bytes: [u8], now: Duration) -> Route 
     before.is_honest(refusal, sent) and bytes == sent and identical(self, before)
   }
 
+  // The limit never stops an error, or a host that's below it.
+  claim if fails :host_at_limit {
+    not wire.is_error(sent)
+      and before.tables.host_limit() is some(limit)
+      and before.tables.count_against(wire.outer_address(sent, :source)) == limit
+  }
+
   claim never allocates
   claim never panics
   claim terminates
@@ -140,7 +147,7 @@ pub fn Gateway.from_outside(edit self, edit bytes: [u8], now: Duration) -> Addr 
   spec sent = old bytes
   claim @now == before.now
   claim succeeds == before.lets_in(sent)
-  claim never fails :table_full | :out_of_ports
+  claim never fails :host_at_limit | :table_full | :out_of_ports
   claim if succeeds { @has_let_in(before, sent, bytes, result) }
   claim if succeeds { not @is_for_everyone(bytes) }
   claim if fails { bytes == sent and identical(self, before) }
@@ -216,7 +223,7 @@ inline fn Gateway.translate_incoming(edit self, edit bytes: [u8], packet: Packet
   proved require packet.is_read_from(bytes)
   spec sent = old bytes
   claim succeeds == (old self).lets_in(sent)
-  claim never fails :table_full | :out_of_ports
+  claim never fails :host_at_limit | :table_full | :out_of_ports
   claim if fails { bytes == sent and identical(self, old self) }
   claim if succeeds { @has_let_in(old self, sent, bytes, :v4(result)) }
 

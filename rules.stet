@@ -9,6 +9,7 @@ spec fn Gateway.is_set_up_by(self, config: Config) -> Bool {
     and config.inside.mask() == :v4(@addresses.mask)
     and config.timeouts == @timeouts
     and config.capacity == @tables.conversations.capacity
+    and config.host_limit == @tables.host_limit()
     and config.first_port == @tables.mappings.first_port()
     and config.last_port == @tables.mappings.last_port()
 }
@@ -78,16 +79,17 @@ spec fn Gateway.lets_out_given_room(self, bytes: [u8]) -> Bool {
 spec fn Gateway.shortage_for(self, bytes: [u8]) -> Refusal? {
   sender = sender_of(bytes)
   if @tables.has_conversation(sender, wire.endpoint_at(bytes, :destination)) { return none }
+  if @tables.has_used_its_share(sender.endpoint.address) { return :host_at_limit }
 
   needed = if @addressee_of(bytes) is some(receiver) and receiver != sender { 2 } else { 1 }
   if @tables.room() < needed { return :table_full }
   if @tables.has_no_port_for(sender) { :out_of_ports } else { none }
 }
 
-// A refusal only blames a shortage if there is one, and always does if nothing else is wrong.
+// A refusal blames a shortage just when nothing else is wrong, and then it names the first.
 spec fn Gateway.is_honest(self, refusal: Refusal, bytes: [u8]) -> Bool {
-  @shortage_for(bytes) == refusal
-    or (refusal is not :table_full | :out_of_ports and not @lets_out_given_room(bytes))
+  if @lets_out_given_room(bytes) { return @shortage_for(bytes) == refusal }
+  refusal is not :host_at_limit | :table_full | :out_of_ports
 }
 
 // All that's true once a packet from outside has been accepted

@@ -1,11 +1,13 @@
 // Keeps the mappings and the conversations in step, so that a port is held for just as long as a
 // conversation uses it. If hosts have a limit, it keeps their counts in step too.
 
+part proofs/tables
+
 import ./behavior { History, Phase, Side, Timeouts }
 import ./conversations { Activity, Conversations, Id, Key }
 import ./mappings { Mappings, Owner }
 import ./packet { Endpoint, Packet, Protocol }
-import ./quotas { Quotas }
+import ./quotas { HostLimit, Quotas }
 import ./refusal { Refusal }
 
 pub type Tables {
@@ -17,6 +19,12 @@ pub type Tables {
   claim every port: u16 { @mappings.users_of(port) == @conversations.count_on(port) }
   claim every key: Key {
     if @conversations.get(key) is not none { @mappings.owner_of(key.public_port) is not none }
+  }
+  // The quotas' counts are the true ones, and none is over the limit.
+  claim if @quotas is some(quotas) {
+    quotas.max_hosts() == @mappings.last_port() - @mappings.first_port() + 1 and every host: u32 {
+      quotas.charged_to(host) == @count_against(host) and @count_against(host) <= quotas.limit
+    }
   }
   claim every method { @has_limits_of(old self) }
 
@@ -51,8 +59,34 @@ pub spec fn Tables.has_conversation(self, owner: Owner, peer: Endpoint) -> Bool 
 
 pub spec fn Tables.has_limits_of(self, before: Tables) -> Bool {
   @conversations.capacity == before.conversations.capacity
+    and @host_limit() == before.host_limit()
     and @mappings.first_port() == before.mappings.first_port()
     and @mappings.last_port() == before.mappings.last_port()
+}
+
+pub spec fn Tables.host_limit(self) -> HostLimit? { @quotas?.limit }
+
+// The number of conversations in the table that a host started
+pub spec fn Tables.count_against(self, host: u32) -> Int {
+  count_in(@mappings, @conversations, host)
+}
+
+// The host that a conversation counts against. The receiver's half of a looped one has none.
+spec fn starter_in(mappings: Mappings, conversations: Conversations, key: Key) -> u32? {
+  if conversations.get(key)?.starter != Side.inside { return none }
+  mappings.owner_of(key.public_port)?.endpoint.address
+}
+
+spec fn count_in(mappings: Mappings, conversations: Conversations, host: u32) -> Int {
+  opaque
+
+  claim 0 <= result <= conversations.size
+
+  conversations.ids.keys().count(key => starter_in(mappings, conversations, key) == host)
+}
+
+pub spec fn Tables.has_used_its_share(self, host: u32) -> Bool {
+  @host_limit() is some(limit) and @count_against(host) >= limit
 }
 
 pub spec fn Tables.room(self) -> Int { @conversations.capacity - @conversations.size }
@@ -102,6 +136,10 @@ pub fn Tables.new(
   take quotas: Quotas?,
 ) -> Tables {
   proved require conversations.ids.is_empty() and every port: u16 { mappings.users_of(port) == 0 }
+  proved require if quotas is some(given) {
+    given.max_hosts() == mappings.last_port() - mappings.first_port() + 1
+      and every host: u32 { given.charged_to(host) == 0 }
+  }
 
   Tables { mappings, conversations, quotas }
 }
@@ -117,14 +155,16 @@ pub inline fn Tables.conversation_of(self, owner: Owner, peer: Endpoint) -> (u16
   (port, try @conversations.find(Key.new(port, peer)))
 }
 
-pub inline fn Tables.is_at_limit(self, host: u32) -> Bool {
+inline fn Tables.is_at_limit(self, host: u32) -> Bool {
+  claim result == @has_used_its_share(host)
+
   @quotas is some(quotas) and quotas.count_of(host) == quotas.limit
 }
 
 // Starts a conversation, on the port that its owner already holds if there is one (RFC 4787).
 pub fn Tables.start(edit self, owner: Owner, peer: Endpoint) -> (u16, Id) fails Refusal {
   proved require not @has_conversation(owner, peer)
-  claim if (old self).is_at_limit(owner.endpoint.address) {
+  claim if (old self).has_used_its_share(owner.endpoint.address) {
     fails :host_at_limit
   } else if (old self).room() == 0 {
     fails :table_full
@@ -156,8 +196,15 @@ pub fn Tables.start(edit self, owner: Owner, peer: Endpoint) -> (u16, Id) fails 
     @mappings.open(owner)
   }
 
-  if edit @quotas is some(quotas) { quotas.charge(owner.endpoint.address) }
-  (port, @conversations.add(Key.new(port, peer), :inside))
+  id = @conversations.add(Key.new(port, peer), :inside)
+  proof recount(old self, @mappings, @conversations, Key.new(port, peer))
+  proof starters_hold_ports(old self, @mappings)
+  if edit @quotas is some(quotas) {
+    proof quotas.fits_port_holders(@mappings, owner.endpoint.address)
+    quotas.charge(owner.endpoint.address)
+  }
+
+  (port, id)
 }
 
 // Starts a looped conversation for both of its hosts or for neither, and returns the sender's. An
@@ -166,7 +213,7 @@ pub fn Tables.start_both(edit self, sender: Owner, receiver: Owner, target: Endp
     fails Refusal {
   proved require not @has_conversation(sender, target) and @has_twins(target.address)
   proved require @mappings.owner_of(target.port) == receiver
-  claim if (old self).is_at_limit(sender.endpoint.address) {
+  claim if (old self).has_used_its_share(sender.endpoint.address) {
     fails :host_at_limit
   } else if (old self).room() < if sender == receiver { 1 } else { 2 } {
     fails :table_full
@@ -216,6 +263,7 @@ inline fn Tables.start_on(edit self, port: u16, peer: Endpoint) {
 
   @mappings.share(port)
   _ = @conversations.add(Key.new(port, peer), :outside)
+  proof recount(old self, @mappings, @conversations, key)
 }
 
 // Anyone can send an error, so one neither prolongs a conversation nor ends it (RFC 5508).
@@ -229,6 +277,7 @@ pub inline fn Tables.record(edit self, id: Id, packet: Packet, from: Side, now: 
 
   if packet.is_error() { return }
   @conversations.record(id, packet.headers.message.protocol(), from, packet.tcp_flags, now)
+  proof recount(old self, @mappings, @conversations, key)
 }
 
 // Records a packet as it leaves one inside host, and as it reaches the other.
@@ -312,11 +361,7 @@ inline fn Tables.expire_one(edit self, phase: Phase, timeouts: Timeouts, now: Du
 
   (key, starter) =
     @conversations.pop_expired(phase, timeouts.of_phase(phase), now) else return false
-  if starter is :inside and edit @quotas is some(quotas) {
-    owner = @mappings.owner_of(key.public_port) else panic("a conversation's port is held")
-    quotas.release(owner.endpoint.address)
-  }
-
+  owner = @mappings.owner_of(key.public_port) else panic("a conversation's port is held")
   @mappings.release(key.public_port)
 
   // The conversations that are left keep their ports held.
@@ -324,6 +369,8 @@ inline fn Tables.expire_one(edit self, phase: Phase, timeouts: Timeouts, now: Du
     if @conversations.ids.has(other) { @conversations.count_on(other.public_port) > 0 }
   }
 
+  proof recount(old self, @mappings, @conversations, key)
+  if starter is :inside and edit @quotas is some(quotas) { quotas.release(owner.endpoint.address) }
   true
 }
 
