@@ -98,6 +98,7 @@ spec fn Gateway.has_let_in(self, before: Gateway, sent: [u8], bytes: [u8], host:
     and all_still_verify(sent, bytes)
     and @has_noted_incoming(before, sent)
     and identical(@tables.mappings, before.tables.mappings)
+    and @tables.has_charged(before.tables, none)
 }
 
 // All that's true once a packet from the inside has been accepted
@@ -112,6 +113,14 @@ spec fn Gateway.has_passed_on(
     and all_still_verify(sent, bytes)
     and @has_noted_outgoing(before, sent, wire.endpoint_at(bytes, :source).port)
     and @tables.keeps_owners_of(before.tables, sender_of(sent))
+    and @tables.has_charged(before.tables, before.starter_of(sent))
+}
+
+// A packet's host, unless the packet is part of a conversation already
+spec fn Gateway.starter_of(self, bytes: [u8]) -> u32? {
+  sender = sender_of(bytes)
+  if @tables.has_conversation(sender, wire.endpoint_at(bytes, :destination)) { return none }
+  sender.endpoint.address
 }
 
 // Whether a packet from outside has been readdressed to its addressee, who is on this host.

@@ -85,6 +85,13 @@ spec fn count_in(mappings: Mappings, conversations: Conversations, host: u32) ->
   conversations.ids.keys().count(key => starter_in(mappings, conversations, key) == host)
 }
 
+// Whether this host's count has gone up by one, and no other's has changed.
+pub spec fn Tables.has_charged(self, before: Tables, starter: u32?) -> Bool {
+  every host: u32 {
+    @count_against(host) == before.count_against(host) + Int(starter == host)
+  }
+}
+
 pub spec fn Tables.has_used_its_share(self, host: u32) -> Bool {
   @host_limit() is some(limit) and @count_against(host) >= limit
 }
@@ -176,6 +183,7 @@ pub fn Tables.start(edit self, owner: Owner, peer: Endpoint) -> (u16, Id) fails 
 
   claim if fails { identical(self, old self) }
   claim @keeps_owners_of(old self, owner)
+  claim if succeeds { @has_charged(old self, owner.endpoint.address) }
   claim if succeeds {
     key = Key.new(result.0, peer)
     (old self).get(key) is none
@@ -225,6 +233,7 @@ pub fn Tables.start_both(edit self, sender: Owner, receiver: Owner, target: Endp
 
   claim if fails { identical(self, old self) }
   claim @keeps_owners_of(old self, sender) and @has_twins(target.address)
+  claim if succeeds { @has_charged(old self, sender.endpoint.address) }
   claim if succeeds {
     key = Key.new(result.0, target)
     twin = twin_of(key)
@@ -252,6 +261,7 @@ inline fn Tables.start_on(edit self, port: u16, peer: Endpoint) {
   spec key = Key.new(port, peer)
   proved require @mappings.owner_of(port) is not none and @get(key) is none and @room() > 0
   claim (old @mappings).owner_of(port) is some(owner) and @has_new(key, owner, :outside)
+  claim @has_charged(old self, none)
   claim every other: Key { other == key or @get(other) == (old self).get(other) }
   claim every other: Key {
     other == key or @conversations.ids.get(other) == (old @conversations).ids.get(other)
@@ -274,6 +284,7 @@ pub inline fn Tables.record(edit self, id: Id, packet: Packet, from: Side, now: 
     and identical(@conversations.ids, old @conversations.ids)
   claim every other: Key { other == key or @get(other) == (old self).get(other) }
   claim (old self).get(key) is some(before) and @get(key) == before.after(packet, from, now)
+  claim @has_charged(old self, none)
 
   if packet.is_error() { return }
   @conversations.record(id, packet.headers.message.protocol(), from, packet.tcp_flags, now)
@@ -286,6 +297,7 @@ pub inline fn Tables.record_looped(edit self, key: Key, id: Id, packet: Packet, 
   proved require @conversations.ids.get(key) == id and @conversations.has_nothing_after(now)
   proved require @has_twins(key.peer_address)
   claim @has_twins(key.peer_address) and identical(@mappings, old @mappings)
+  claim @has_charged(old self, none)
   claim every other: Key {
     other == key or other == twin or @get(other) == (old self).get(other)
   }
