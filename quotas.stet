@@ -37,6 +37,7 @@ pub proof fn Quotas.fits_port_holders(self, mappings: Mappings, newcomer: u32) {
   claim @has_slot_for(newcomer)
 
   if not @has_slot_for(newcomer) {
+    // Each slot then has a host of its own, and with the newcomer those outnumber the ports.
     @counts.runs_out_when_all_are_held()
 
     // Slot 0 is never held, so it stands for the newcomer.

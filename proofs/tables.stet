@@ -42,8 +42,6 @@ proof fn recount(before: Tables, mappings: Mappings, conversations: Conversation
     count_in(mappings, conversations, host)
       == before.count_against(host) + Int(now == host) - Int(was == host)
   } by {
-    unfold count_in(before.mappings, before.conversations, host)
-    unfold count_in(mappings, conversations, host)
     spec kept = if before.conversations.ids.has(key) {
       conversations.ids
     } else {
@@ -55,13 +53,9 @@ proof fn recount(before: Tables, mappings: Mappings, conversations: Conversation
       other => starter_in(before.mappings, before.conversations, other) == host,
       other => starter_in(mappings, conversations, other) == host,
     )
-    if identical(conversations.ids, before.conversations.ids) {
-      prove now == was
-    } else if conversations.ids.get(key) is some(id) {
-      prove was is none
+    if not kept.has(key) and conversations.ids.get(key) is some(id) {
       count_with_key(kept, key, id, other => starter_in(mappings, conversations, other) == host)
-    } else {
-      prove now is none
+    } else if not kept.has(key) and before.conversations.ids.has(key) {
       count_without_key(
         before.conversations.ids,
         key,
@@ -76,8 +70,6 @@ proof fn count_with_key(ids: SpecMap<Key, Id>, key: Key, id: Id, counts: fn(Key)
   claim ids.with_entry(key, id).keys().count(counts) == ids.keys().count(counts) + Int(counts(key))
 
   prove ids.with_entry(key, id).keys() == ids.keys() + [key]
-
-  count_join(ids.keys(), [key], counts)
 }
 
 proof fn count_without_key(ids: SpecMap<Key, Id>, key: Key, counts: fn(Key) -> Bool) {
