@@ -57,10 +57,31 @@ last conversation expires. By default there's room for 65,536 conversations on p
 | TCP, closed by both sides or reset | 4 minutes |
 
 Fragments are refused, so reassemble them first. The gateway doesn't lower a TTL or send errors of its
-own. NOTES.md has the finer rules.
+own. In an inside network of four or more addresses, the first and the last aren't hosts, and their
+packets are refused. NOTES.md has the finer rules.
+
+## Limiting each host
+By default, one host can take every conversation. To leave room for its neighbors, give a limit of 1 or
+more:
+
+```stet
+var gateway = Gateway.new(Config { public_address, inside, seed, host_limit: 1000 })
+```
+
+A conversation counts against the inside address that started it until it expires, whatever its
+protocol, port or phase. A looped one counts once, against its starter. A packet that would start one
+too many is refused as `host_at_limit`. The host goes on using the conversations that it has, and its
+neighbors can still reach it.
+
+The gateway knows a host only by its packets' source address, so **the limit can't stop a host that
+forges its neighbors' addresses.** That host can use up their shares, and fill the table.
+
+A limit takes up to 26 more bytes for each public port, which is 1.4 MB for the default range. That
+doesn't depend on the limit or on the size of the inside network. A host's count is in a hash table,
+which is only used when a conversation would start, and when one expires.
 
 ## Speed
-`Gateway.new` takes all the memory that's needed: up to 48 bytes for each conversation, and 1.4 MB for
+`Gateway.new` takes all the memory that's needed: up to 49 bytes for each conversation, and 1.4 MB for
 the ports. These are nanoseconds for each packet on one core of a cloud Xeon, with the table full and
 the conversations in a random order. To measure yours, run `stet build bench/main.stet -o tmp/bench`,
 and then tmp/bench.
@@ -70,6 +91,8 @@ and then tmp/bench.
 | 1,000 | 50 | 40 | 40 |
 | 64,512 | 100 | 70 | 65 |
 | 1,000,000 | 300 | 200 | 150 |
+
+A limit adds up to about 50 ns to starting a conversation, refusing one or ending one.
 
 A call first ends the conversations that have expired, at 50 to 130 ns each. To spread that work over a
 lull, call `advance_to(now)`.
@@ -85,6 +108,9 @@ bytes, at any time, after any earlier calls.
   owns its port, and that's the host that you're told to send it to. One that goes out or is looped back
   comes from the public address, and from a port in the configured range that its sender owns. That
   includes the address and port in an error's quote. No other byte changes, apart from checksums.
+- **Who's a host.** No packet is let in or looped back to the first or last address of an inside network
+  of four or more. Its other addresses are all hosts, apart from 0.x.x.x, loopback and those from
+  224.0.0.0 up. A gateway that's made has a possible host, and a network refused as `no_hosts` has none.
 - **Checksums.** Every one that verified before verifies afterward: the IP header's, and TCP's, UDP's
   or ICMP's. That includes those in a quote. Every sum keeps its value, so a quote that's cut short or
   padded is patched just as the whole packet would be, if it has both bytes of the checksum. A UDP
@@ -92,9 +118,14 @@ bytes, at any time, after any earlier calls.
 - **Ports.** Two inside endpoints never hold the same port, and none holds two. A port is held, by the
   same owner, for just as long as a conversation uses it. So its next owner inherits no conversation.
 - **A full table.** A well-formed packet from an inside host that belongs to a conversation is always
-  accepted. One that can start a conversation is only refused if there's no room for it, or if its
-  sender has no port and all are held, and the refusal says which. A refused packet is left as it was,
-  and changes nothing beyond the expiry that its time brings.
+  accepted. One that can start a conversation is only refused if its host is at the limit, if there's no
+  room for it, or if its sender has no port and all are held. The refusal names the first of those that
+  applies, and no other packet is given one of those reasons. A refused packet is left as it was, and
+  changes nothing beyond the expiry that its time brings.
+- **The limit.** A host's count is the number of conversations going on that it started. It's never over
+  the limit, and a host that's below the limit is never refused because of it. A packet that starts a
+  conversation adds one to its sender's count. No packet adds to a neighbor's, and one that belongs to a
+  conversation, such as a SYN that reopens it, adds to nobody's.
 - **Expiry.** A conversation ends when it has been quiet for the timeout of its phase (its row in the
   table above), and not before or after. A packet restarts only its own conversation's timer, for both
   hosts if it's looped, and an error restarts none.
@@ -108,8 +139,9 @@ bytes, at any time, after any earlier calls.
 ### Where the proofs stop
 - They take three files as definitions: wire.stet for what a packet says and when it's well formed,
   checksums.stet for what verifies, and rules.stet for what the gateway should do.
-- They use the gateway's own code to say which side an address is on, which timeout a phase has, and
+- They use the gateway's own code to say which addresses are outside, which timeout a phase has, and
   which phase a packet leads to. Beyond **Phases** above, those three are only tested.
+- They take it that a `Net` has no bits set after its prefix, as Stet's `addr` package makes sure.
 - They don't limit how long a call takes, or cover `Gateway.new` running out of memory.
 - Some indexes are still checked at run time, though they're proved to be in range. `stet add` also
   lists five loops that may not terminate, which the claims rule out. A function of yours that calls
@@ -118,7 +150,8 @@ bytes, at any time, after any earlier calls.
 
 ## What's only tested
 - The three jobs above, including the finer rules of TCP's phases, and the default timeouts.
-- Which `Refusal` is given, apart from `table_full` and `out_of_ports`, and which configs are refused.
+- Which `Refusal` is given, apart from `host_at_limit`, `table_full` and `out_of_ports`.
+- Which configs are refused for a reason other than `no_hosts`, and which reason comes first.
 - `conversation_count` and `free_port_count`.
 - That the seed decides the ports, and that consecutive addresses spread over the hash tables. Nothing
   checks that ports are hard to guess.
