@@ -70,6 +70,9 @@ fn senders_are_told_apart(
   prove gateway.tables.mappings.owner_of(second_seen.port) == sender_of(second)
   prove second_seen.address == gateway.addresses.public
 
+  // Nobody holds two ports. Without this step, the proof takes a long search.
+  prove if sender_of(first) == sender_of(second) { first_seen.port == second_seen.port }
+
   spec is_one_sender = wire.protocol_of(first) == wire.protocol_of(second)
     and wire.endpoint_at(first, :source) == wire.endpoint_at(second, :source)
   proof_only(is_one_sender == (first_seen == second_seen))
