@@ -169,7 +169,7 @@ inline fn Tables.is_at_limit(self, host: u32) -> Bool {
 }
 
 // Starts a conversation, on the port that its owner already holds if there is one (RFC 4787).
-pub fn Tables.start(edit self, owner: Owner, peer: Endpoint) -> (u16, Id) fails Refusal {
+pub inline fn Tables.start(edit self, owner: Owner, peer: Endpoint) -> (u16, Id) fails Refusal {
   proved require not @has_conversation(owner, peer)
   claim if (old self).has_used_its_share(owner.endpoint.address) {
     fails :host_at_limit
