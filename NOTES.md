@@ -12,14 +12,17 @@ None.
 6. No packet can crash the gateway, and one that's refused is left as it came.
 7. No packet is ever let in or looped back to the first or last address of an inside network of four or more.
 8. No host ever has more conversations counted against it than the limit, and one that's below the limit is never refused because of it.
-9. A packet that's refused for the limit is left as it came, takes no port, and disturbs no conversation.
+9. A packet that's refused for a limit is left as it came, takes no port, and disturbs no conversation.
+10. A stranger gets in only through a forward that stands, in one of its protocols, and reaches only its server.
+11. No new client takes a port past its limit or uses up a host's share, and none is refused for the limit while the port is below it.
+12. Adding or removing a forward never ends, redirects or prolongs a conversation.
 
 ## Other rules
-- An inside endpoint is a protocol, an address and a port. A ping's identifier counts as its port.
+- An inside endpoint is a protocol, an address and a port. A ping's identifier counts as its port. The server of a forward for both TCP and UDP is one endpoint for as long as it holds that port, though a peer's TCP and UDP conversations with it are separate.
 - TCP, UDP and pings share one range of ports, so "the same public port" means the same number, whatever the protocol.
-- An outside stranger can't use a port that a host was given for its own conversations. An inside host can reach any mapped port.
-- A freed port can be used again at once, since it has already been quiet for a whole timeout.
-- Only an inside host starts a conversation, with a UDP datagram, a TCP SYN or a ping's request. Other TCP segments are refused once their conversation has expired.
+- An outside stranger can't use a port that a host was given for its own conversations, unless it's made a forward. An inside host can reach any mapped port.
+- A freed port can be used again at once, since any conversation that it had has been quiet for a whole timeout.
+- An inside host starts a conversation with a UDP datagram, a TCP SYN or a ping's request. An outside peer starts one only through a forward, with a datagram or a SYN. Other TCP segments are refused once their conversation has expired.
 - Any packet of a conversation, from either side, restarts its timer, so a peer's packets alone can keep one going, even a closed one. An ICMP error doesn't restart it, and never ends one.
 - TCP's sequence numbers aren't checked. So a reset only shortens the timeout, and is forgotten if the side that sent it carries on. If both sides sent one, both have to carry on.
 - A SYN without ACK, FIN or RST, from either side, starts a closed conversation afresh. Nothing else reopens one that has had a FIN from both sides. Until then, any SYN cancels its own side's FIN, which may have been an earlier connection's. A FIN without an ACK doesn't count.
@@ -29,6 +32,12 @@ None.
 - A SYN that reopens a closed conversation before it expires doesn't start another. The count stays where it was, whichever side sends it.
 - A packet that would take its sender past the limit is refused as `host_at_limit`. That reason comes before a full table or a lack of ports, and after every other.
 - A host at its limit goes on using its conversations, errors included, and a neighbor can still reach its mapped ports.
+- A forward's server holds its public port while the forward stands, and all that it sends in those protocols leaves from there. The port may be outside the configured range, but such a port is never picked for anyone or counted as free.
+- A conversation that an outside peer starts is a client of its port until it expires, in whatever phase, even if the forward is removed and added again. It counts once toward the capacity, and against no host. A conversation that the server or a looping neighbor started is never a client, whoever reopens it.
+- A packet that would start a client is refused as `port_at_limit` if the port has its limit of clients or more. That reason comes before a full table, and after every other.
+- Adding a forward fails with the first that applies of `not_a_host`, `port_taken` (it's held, other than by this server in exactly these protocols) and `server_has_port` (another one, in one of these protocols). An IPv6 server is `not_a_host`. Adding a forward again sets its limit, and its clients stay.
+- Removing a forward stops new clients. Its conversations carry on, and a closed one can still be reopened before it expires. The server keeps the port, in the same protocols, until it has no conversations left.
+- Adding, removing and looking up a forward don't move the time. They go by the latest that the gateway has been given.
 - A ping to the public address is refused, from either side. The caller can answer it.
 - The errors that are translated are "destination unreachable", "time exceeded" and "parameter problem". One has to be addressed to the sender of the packet that it quotes, and quote at least 8 bytes after that packet's IP header. Other ICMP messages, apart from pings, are refused.
 - An error from the inside leaves with the public address, even if an inside router sent it.
