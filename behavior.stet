@@ -37,12 +37,21 @@ type Progress = silent | talking | finished
 
 // Sequence numbers aren't followed, so a reset may be forged. It therefore only shortens the
 // timeout, and is forgotten if the side that seemed to send it carries on (RFC 7857).
-type Resets { by_inside: Bool = false, by_outside: Bool = false }
+table Resets | by_inside: Bool | by_outside: Bool {
+  neither    | false           | false
+  inside     | true            | false
+  outside    | false           | true
+  both       | true            | true
+}
+
+inline fn Resets.of(by_inside: Bool, by_outside: Bool) -> Resets {
+  Resets.all[Int(by_inside) + 2 * Int(by_outside)]
+}
 
 pub type History {
   inside: Progress = :silent,
   outside: Progress = :silent,
-  resets: Resets = Resets {},
+  resets: Resets = :neither,
 }
 
 pub fn History.new() -> History {
@@ -158,7 +167,11 @@ inline fn History.record_segment(edit self, from: Side, flags: u8) {
   if is_opening(flags) and @is_closed() { self = History {} }
 
   is_reset = flags & rst != 0
-  if from is :inside { @resets.by_inside = is_reset } else { @resets.by_outside = is_reset }
+  @resets = match from {
+    :inside => Resets.of(is_reset, @resets.by_outside)
+    :outside => Resets.of(@resets.by_inside, is_reset)
+  }
+
   if is_reset or @is_finished() { return }
 
   edit progress = if from is :inside { @inside } else { @outside }

@@ -14,11 +14,11 @@ import ./packet { Endpoint, Protocol }
 // The limit keeps every link within 32 bits.
 pub type Capacity = Int where 1 <= it <= 1 << 30
 
-// A public port belongs to one inside endpoint and one protocol, so it stands for both.
-pub data Key { peer_address: u32, peer_port: u16, public_port: u16 }
+// A public port belongs to one inside endpoint, so it stands for that.
+pub data Key { peer_address: u32, peer_port: u16, public_port: u16, protocol: Protocol }
 
-pub inline fn Key.new(public_port: u16, peer: Endpoint) -> Key {
-  Key { peer_address: peer.address, peer_port: peer.port, public_port }
+pub inline fn Key.new(protocol: Protocol, public_port: u16, peer: Endpoint) -> Key {
+  Key { peer_address: peer.address, peer_port: peer.port, public_port, protocol }
 }
 
 // A conversation's place in the table, which is good until the conversation expires.
@@ -90,7 +90,7 @@ pub spec fn Conversations.count_on(self, port: u16) -> Int {
 }
 
 pub spec fn Conversations.key_of(self, id: Id) -> Key {
-  @entries.get(id)?.key else Key { peer_address: 0, peer_port: 0, public_port: 0 }
+  @entries.get(id)?.key else Key { peer_address: 0, peer_port: 0, public_port: 0, protocol: :udp }
 }
 
 pub spec fn Conversations.has_nothing_after(self, now: Duration) -> Bool {
@@ -134,7 +134,7 @@ inline fn first_entry(id: Id, capacity: Capacity) -> Entry {
   require id < anchor_count + capacity
 
   Entry {
-    key: Key { peer_address: 0, peer_port: 0, public_port: 0 },
+    key: Key { peer_address: 0, peer_port: 0, public_port: 0, protocol: :udp },
     last_active: 0s,
     next: id + 1,
     older: id,
@@ -377,6 +377,7 @@ inline fn join_ring(edit entries: [Entry], id: Id, phase: Phase) {
   entries[id].ring_rank = proof_only(Rank { value: ring_rank(entries, newest) + 1 })
 }
 
+// The protocol is left out, since no port has more than two.
 inline fn bucket_of(hasher: Hasher, key: Key) -> Size {
   hasher.bucket((u64(key.public_port) << 48) | (u64(key.peer_port) << 32) | u64(key.peer_address))
 }

@@ -1,10 +1,14 @@
-type Small = Int where 0 <= it < 6
+type Small = Int where 0 <= it < 8
 type Step = packet(Small, Side) | wait(Small)
 
 const timeouts = Timeouts { udp_unanswered: 4s, udp_answered: 7s }
 
+// The last two keys differ from the first two only in their protocol.
 fn numbered(n: Int) -> Key {
-  Key.new(u16(n % 2), Endpoint { address: u32(n / 2), port: 53 })
+  Key.new(if n < 6 { :udp } else { :tcp }, u16(n % 2), Endpoint {
+    address: u32(n / 2 % 3),
+    port: 53,
+  })
 }
 
 data Plain { starter: Side, senders: Set<Side> = Set(), deadline: Duration = 0s }
@@ -39,7 +43,7 @@ test "the table agrees with a map of deadlines" (steps: List<Step>, multiplier: 
 
     expect table.size == model.size
     expect model.all((_, plain) => plain.deadline > now and plain.deadline >= next_expiry)
-    for n in 0..6 {
+    for n in 0..8 {
       expect (table.find(numbered(n)) is not none) == model.has(numbered(n))
     }
   }

@@ -232,7 +232,7 @@ inline fn Gateway.translate_incoming(edit self, edit bytes: [u8], packet: Packet
   if headers.destination.address != @addresses.public { fail :bad_destination }
 
   owner = @receiver_of(packet) else fail :no_conversation
-  id = @tables.conversations.find(Key.new(headers.destination.port, headers.source))
+  id = @tables.conversations.find(Key.new(owner.protocol, headers.destination.port, headers.source))
     else fail :no_conversation
 
   @tables.record(id, packet, :outside, @now)
@@ -263,7 +263,7 @@ fn Gateway.loop_back(edit self, edit bytes: [u8], packet: Packet, sender: Owner)
     @tables.start_both(sender, receiver, target)
   }
 
-  @tables.record_looped(Key.new(port, target), id, packet, @now)
+  @tables.record_looped(Key.new(sender.protocol, port, target), id, packet, @now)
   set_both_endpoints(edit bytes, packet, @public_endpoint(port), receiver.endpoint)
   receiver.endpoint.address
 }

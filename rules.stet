@@ -39,7 +39,12 @@ spec fn sender_of(bytes: [u8]) -> Owner {
 spec fn key_in(bytes: [u8], public_end: End) -> Key {
   peer = wire.endpoint_at(bytes, if public_end is :source { :destination } else { :source })
   public_port = wire.endpoint_at(bytes, public_end).port
-  Key { peer_address: peer.address, peer_port: peer.port, public_port }
+  Key {
+    peer_address: peer.address,
+    peer_port: peer.port,
+    public_port,
+    protocol: wire.protocol_of(bytes),
+  }
 }
 
 // The inside endpoint that holds the public port which a packet is for, in the packet's protocol
@@ -169,7 +174,7 @@ spec fn Gateway.has_noted_incoming(self, before: Gateway, sent: [u8]) -> Bool {
 // The same for a packet that left by this public port. If it was looped back, it has counted toward
 // its receiver's conversation too.
 spec fn Gateway.has_noted_outgoing(self, before: Gateway, sent: [u8], port: u16) -> Bool {
-  key = Key.new(port, wire.endpoint_at(sent, :destination))
+  key = Key.new(wire.protocol_of(sent), port, wire.endpoint_at(sent, :destination))
   is_looped = key.peer_address == @addresses.public
   twin = twin_of(key)
   senders = @heard(before.activity_of(key, :inside), sent, :inside)

@@ -54,7 +54,7 @@ pub spec fn Tables.has_new(self, key: Key, owner: Owner, starter: Side) -> Bool 
 }
 
 pub spec fn Tables.has_conversation(self, owner: Owner, peer: Endpoint) -> Bool {
-  any port: u16 { @get(Key.new(port, peer))?.owner == owner }
+  any port: u16 { @get(Key.new(owner.protocol, port, peer))?.owner == owner }
 }
 
 pub spec fn Tables.has_limits_of(self, before: Tables) -> Bool {
@@ -122,7 +122,7 @@ pub spec fn Tables.unexpired(self, key: Key, timeouts: Timeouts, now: Duration) 
 
 // A looped conversation, as the other one of its hosts sees it
 pub spec fn twin_of(key: Key) -> Key {
-  Key { peer_address: key.peer_address, peer_port: key.public_port, public_port: key.peer_port }
+  Key { ..key, peer_port: key.public_port, public_port: key.peer_port }
 }
 
 // Whether each looped conversation is there for both of its hosts, with the same packets behind it.
@@ -155,11 +155,12 @@ pub fn Tables.new(
 pub inline fn Tables.conversation_of(self, owner: Owner, peer: Endpoint) -> (u16, Id)? {
   claim (result is not none) == @has_conversation(owner, peer)
   claim if result is some((port, id)) {
-    @mappings.owner_of(port) == owner and @conversations.ids.get(Key.new(port, peer)) == id
+    @mappings.owner_of(port) == owner
+      and @conversations.ids.get(Key.new(owner.protocol, port, peer)) == id
   }
 
   port = try @mappings.port_of(owner)
-  (port, try @conversations.find(Key.new(port, peer)))
+  (port, try @conversations.find(Key.new(owner.protocol, port, peer)))
 }
 
 inline fn Tables.is_at_limit(self, host: u32) -> Bool {
@@ -185,7 +186,7 @@ pub inline fn Tables.start(edit self, owner: Owner, peer: Endpoint) -> (u16, Id)
   claim @keeps_owners_of(old self, owner)
   claim if succeeds { @has_charged(old self, owner.endpoint.address) }
   claim if succeeds {
-    key = Key.new(result.0, peer)
+    key = Key.new(owner.protocol, result.0, peer)
     (old self).get(key) is none
       and @has_new(key, owner, :inside)
       and @conversations.ids.get(key) == result.1
@@ -204,8 +205,8 @@ pub inline fn Tables.start(edit self, owner: Owner, peer: Endpoint) -> (u16, Id)
     @mappings.open(owner)
   }
 
-  id = @conversations.add(Key.new(port, peer), :inside)
-  proof recount(old self, @mappings, @conversations, Key.new(port, peer))
+  id = @conversations.add(Key.new(owner.protocol, port, peer), :inside)
+  proof recount(old self, @mappings, @conversations, Key.new(owner.protocol, port, peer))
   proof starters_hold_ports(old self, @mappings)
   if edit @quotas is some(quotas) {
     proof quotas.fits_port_holders(@mappings, owner.endpoint.address)
@@ -235,7 +236,7 @@ pub fn Tables.start_both(edit self, sender: Owner, receiver: Owner, target: Endp
   claim @keeps_owners_of(old self, sender) and @has_twins(target.address)
   claim if succeeds { @has_charged(old self, sender.endpoint.address) }
   claim if succeeds {
-    key = Key.new(result.0, target)
+    key = Key.new(sender.protocol, result.0, target)
     twin = twin_of(key)
     (old self).get(key) is none
       and @has_new(key, sender, :inside)
@@ -252,13 +253,13 @@ pub fn Tables.start_both(edit self, sender: Owner, receiver: Owner, target: Endp
   if @conversations.size + 2 > @conversations.capacity { fail :table_full }
 
   (port, id) = @start(sender, target)
-  @start_on(target.port, Endpoint { address: target.address, port })
+  @start_on(receiver.protocol, target.port, Endpoint { address: target.address, port })
   (port, id)
 }
 
 // Adds a conversation that a peer has started with a port that's held.
-inline fn Tables.start_on(edit self, port: u16, peer: Endpoint) {
-  spec key = Key.new(port, peer)
+inline fn Tables.start_on(edit self, protocol: Protocol, port: u16, peer: Endpoint) {
+  spec key = Key.new(protocol, port, peer)
   proved require @mappings.owner_of(port) is not none and @get(key) is none and @room() > 0
   claim (old @mappings).owner_of(port) is some(owner) and @has_new(key, owner, :outside)
   claim @has_charged(old self, none)
@@ -272,7 +273,7 @@ inline fn Tables.start_on(edit self, port: u16, peer: Endpoint) {
   }
 
   @mappings.share(port)
-  _ = @conversations.add(Key.new(port, peer), :outside)
+  _ = @conversations.add(Key.new(protocol, port, peer), :outside)
   proof recount(old self, @mappings, @conversations, key)
 }
 

@@ -24,8 +24,11 @@ fn answer_finds_its_host(
   spec asker = sender_of(question)
   spec key = key_in(sent, :source)
   proof wire.readdressing_keeps_the_rest(question, sent, :source, wire.endpoint_at(sent, :source))
-  prove key
-    == Key.new(wire.endpoint_at(sent, :source).port, wire.endpoint_at(question, :destination))
+  prove key == Key.new(
+    asker.protocol,
+    wire.endpoint_at(sent, :source).port,
+    wire.endpoint_at(question, :destination),
+  )
   prove gateway.tables.get(key)?.owner == asker and now <= gateway.now
   prove gateway.addresses.place_of(key.peer_address) is :outside
   prove wire.endpoint_at(sent, :source).address == gateway.addresses.public
