@@ -1,4 +1,4 @@
-// The two-way table between inside endpoints and public ports. A port's owner is kept in the port's
+// The two-way table between inside endpoints and public ports. A port's holder is kept in its
 // own slot, and a hash table that's chained through those slots leads from an owner to its port.
 
 import ./hashing { Dice, Hasher, Rank }
@@ -11,8 +11,36 @@ const no_port: u16 = 0
 
 pub data Owner { protocol: Protocol, endpoint: Endpoint }
 
-// A port is held for as long as any conversation uses it, and its owner means nothing otherwise.
-type Slot { owner: Owner, users: u32, next_in_bucket: u16, rank: ProofOnly<Rank> }
+pub type ProtocolSet = only(Protocol) | tcp_and_udp
+
+// Whoever holds a port. It's the port's owner in each of its protocols.
+pub data Holder { protocols: ProtocolSet, endpoint: Endpoint }
+
+pub inline fn Holder.of(owner: Owner) -> Holder {
+  Holder { protocols: :only(owner.protocol), endpoint: owner.endpoint }
+}
+
+pub inline fn Holder.owner_in(self, protocol: Protocol) -> Owner? {
+  has_protocol = match @protocols {
+    :only(own) => own == protocol
+    :tcp_and_udp => protocol is :tcp | :udp
+  }
+
+  if has_protocol { Owner { protocol, endpoint: @endpoint } } else { none }
+}
+
+pub inline fn Holder.includes(self, owner: Owner) -> Bool { @owner_in(owner.protocol) == owner }
+
+// Whether these are the same endpoint, and have a protocol in common.
+pub spec fn Holder.overlaps(self, other: Holder) -> Bool {
+  @endpoint == other.endpoint and match (@protocols, other.protocols) {
+    (:only(own), :only(its)) => own == its
+    (own, its) => own != :only(:icmp) and its != :only(:icmp)
+  }
+}
+
+// A port is held for as long as any conversation uses it, and its holder means nothing otherwise.
+type Slot { holder: Holder, users: u32, next_in_bucket: u16, rank: ProofOnly<Rank> }
 
 pub type Mappings {
   slots: List<Slot>,  // Indexed by port
@@ -32,10 +60,10 @@ pub type Mappings {
     every i in 0..j { @free[i] != @free[j] }
   }
   claim every port, slot in @slots { slot.users == 0 or port >= @slots.size - @free.size }
-  // Nobody holds two ports.
+  // Nobody holds two ports in one protocol.
   claim every port, slot in @slots {
     every other, its in @slots {
-      if slot.users > 0 and its.users > 0 and slot.owner == its.owner { port == other }
+      if slot.users > 0 and its.users > 0 and slot.holder.overlaps(its.holder) { port == other }
     }
   }
   // A chain has just the held ports that belong in its bucket, from the highest rank down.
@@ -49,7 +77,7 @@ pub type Mappings {
       if slot.users > 0
           and its.users > 0
           and port != other
-          and bucket_of(@hasher, slot.owner) == bucket_of(@hasher, its.owner)
+          and bucket_of(@hasher, slot.holder.endpoint) == bucket_of(@hasher, its.holder.endpoint)
           and its.rank.value <= slot.rank.value {
         its.rank.value <= rank_of(@slots, slot.next_in_bucket)
       }
@@ -65,12 +93,12 @@ spec fn is_link_in(slots: [Slot], hasher: Hasher, port: u16, bucket: Int) -> Boo
   port == no_port
     or (port < slots.size
       and slots[port].users > 0
-      and bucket_of(hasher, slots[port].owner) == bucket)
+      and bucket_of(hasher, slots[port].holder.endpoint) == bucket)
 }
 
 spec fn is_chained(slots: [Slot], buckets: [u16], hasher: Hasher, port: Int) -> Bool {
   slot = slots.get(port) else return false
-  bucket = bucket_of(hasher, slot.owner)
+  bucket = bucket_of(hasher, slot.holder.endpoint)
   first = buckets.get(bucket) else return false
   is_link_in(slots, hasher, slot.next_in_bucket, bucket)
     and 0 <= rank_of(slots, slot.next_in_bucket) < slot.rank.value <= rank_of(slots, first)
@@ -84,11 +112,15 @@ pub spec fn Mappings.last_port(self) -> Int { @slots.size - 1 }
 pub fn Mappings.users_of(self, port: u16) -> Int { @slots.get(port)?.users else 0 }
 
 pub spec fn Mappings.is_as_in(self, earlier: Mappings, port: u16) -> Bool {
-  @owner_of(port) == earlier.owner_of(port) and @users_of(port) == earlier.users_of(port)
+  @holder_of(port) == earlier.holder_of(port) and @users_of(port) == earlier.users_of(port)
+}
+
+pub spec fn Mappings.is_owned_by(self, port: u16, owner: Owner) -> Bool {
+  @owner_of(port, owner.protocol) == owner
 }
 
 pub spec fn Mappings.has_owner(self, owner: Owner) -> Bool {
-  any port: u16 { @owner_of(port) == owner }
+  any port: u16 { @is_owned_by(port, owner) }
 }
 
 // The number of conversations that an owner holds its port for, or 0 if it has none
@@ -96,12 +128,12 @@ pub spec fn Mappings.uses_by(self, owner: Owner) -> Int {
   opaque
 
   claim every port: u16 {
-    if @owner_of(port) == owner { result == @users_of(port) }
+    if @is_owned_by(port, owner) { result == @users_of(port) }
   }
 
   claim if @has_owner(owner) { result > 0 } else { result == 0 }
 
-  port = @slots.find_where(slot => slot.users > 0 and slot.owner == owner) else return 0
+  port = @slots.find_where(slot => slot.users > 0 and slot.holder.includes(owner)) else return 0
   @users_of(u16(port))
 }
 
@@ -110,12 +142,12 @@ pub spec fn Mappings.port_on(self, host: u32) -> u16? {
   opaque
 
   claim every port: u16 {
-    if @owner_of(port)?.endpoint.address == host { result is not none }
+    if @holder_of(port)?.endpoint.address == host { result is not none }
   }
 
-  claim if result is some(port) { @owner_of(port)?.endpoint.address == host }
+  claim if result is some(port) { @holder_of(port)?.endpoint.address == host }
 
-  u16(try @slots.find_where(slot => slot.users > 0 and slot.owner.endpoint.address == host))
+  u16(try @slots.find_where(slot => slot.users > 0 and slot.holder.endpoint.address == host))
 }
 
 // No port is ever lost: the ports only run out when all of them are held.
@@ -139,7 +171,7 @@ pub fn Mappings.new(first: Port, last: Port, take dice: Dice) -> Mappings {
   hasher = Hasher.new(count, dice.roll())
   nobody = Owner { protocol: :udp, endpoint: Endpoint { address: 0, port: 0 } }
   unheld = Slot {
-    owner: nobody,
+    holder: Holder.of(nobody),
     users: 0,
     next_in_bucket: no_port,
     rank: proof_only(Rank { value: 0 }),
@@ -155,29 +187,33 @@ pub fn Mappings.new(first: Port, last: Port, take dice: Dice) -> Mappings {
   }
 }
 
-pub inline fn Mappings.owner_of(self, port: u16) -> Owner? {
+pub inline fn Mappings.holder_of(self, port: u16) -> Holder? {
   slot = try @slots.get(port)
-  if slot.users > 0 { slot.owner } else { none }
+  if slot.users > 0 { slot.holder } else { none }
+}
+
+pub inline fn Mappings.owner_of(self, port: u16, protocol: Protocol) -> Owner? {
+  (try @holder_of(port)).owner_in(protocol)
 }
 
 pub inline fn Mappings.port_of(self, owner: Owner) -> u16? {
-  claim if result is some(port) { @owner_of(port) == owner }
+  claim if result is some(port) { @is_owned_by(port, owner) }
   claim every port: u16 {
-    if @owner_of(port) == owner { result == port }
+    if @is_owned_by(port, owner) { result == port }
   }
 
   claim terminates
 
-  var port = @buckets[bucket_of(@hasher, owner)]
+  var port = @buckets[bucket_of(@hasher, owner.endpoint)]
   while port != no_port {
-    invariant is_link_in(@slots, @hasher, port, bucket_of(@hasher, owner))
+    invariant is_link_in(@slots, @hasher, port, bucket_of(@hasher, owner.endpoint))
     invariant every slot in @slots {
-      if slot.users > 0 and slot.owner == owner { slot.rank.value <= rank_of(@slots, port) }
+      if slot.users > 0 and slot.holder.includes(owner) { slot.rank.value <= rank_of(@slots, port) }
     }
 
     decreases rank_of(@slots, port)
 
-    if @slots[port].owner == owner { return port }
+    if @slots[port].holder.includes(owner) { return port }
     port = @slots[port].next_in_bucket
   }
 
@@ -190,7 +226,7 @@ pub fn Mappings.open(edit self, owner: Owner) -> u16 {
   require @free_count > 0
   proved require not @has_owner(owner)
   claim @first_port() <= result <= @last_port() and @users_of(result) == 1
-  claim (old self).owner_of(result) is none and @owner_of(result) == owner
+  claim (old self).holder_of(result) is none and @holder_of(result) == Holder.of(owner)
   claim every other: u16 { other == result or @is_as_in(old self, other) }
 
   pick = Int(@dice.roll() % u64(@free_count))
@@ -198,20 +234,20 @@ pub fn Mappings.open(edit self, owner: Owner) -> u16 {
   @free_count -= 1
   @free[pick] = @free[@free_count]
 
-  bucket = bucket_of(@hasher, owner)
+  bucket = bucket_of(@hasher, owner.endpoint)
   next_in_bucket = @buckets[bucket]
   rank: ProofOnly<Rank> = proof_only(Rank { value: rank_of(@slots, next_in_bucket) + 1 })
-  @slots[port] = Slot { owner, users: 1, next_in_bucket, rank }
+  @slots[port] = Slot { holder: Holder.of(owner), users: 1, next_in_bucket, rank }
   @buckets[bucket] = port
   port
 }
 
 // Counts another conversation on a port that's held.
 pub fn Mappings.share(edit self, port: u16) {
-  require @owner_of(port) is not none
+  require @holder_of(port) is not none
   proved require @users_of(port) < u32.max_value()
   claim @users_of(port) == (old self).users_of(port) + 1
-  claim @owner_of(port) == (old self).owner_of(port)
+  claim @holder_of(port) == (old self).holder_of(port)
   claim every other: u16 { other == port or @is_as_in(old self, other) }
 
   @slots[port].users += 1
@@ -219,9 +255,9 @@ pub fn Mappings.share(edit self, port: u16) {
 
 // Counts one conversation fewer, and frees the port if that was its last.
 pub fn Mappings.release(edit self, port: u16) {
-  require @owner_of(port) is not none
-  claim @owner_of(port)
-    == if (old @slots)[port].users > 1 { (old self).owner_of(port) } else { none }
+  require @holder_of(port) is not none
+  claim @holder_of(port)
+    == if (old @slots)[port].users > 1 { (old self).holder_of(port) } else { none }
   claim every other: u16 { other == port or @is_as_in(old self, other) }
   claim @users_of(port) == (old self).users_of(port) - 1
   claim terminates
@@ -232,7 +268,7 @@ pub fn Mappings.release(edit self, port: u16) {
     return
   }
 
-  bucket = bucket_of(@hasher, slot.owner)
+  bucket = bucket_of(@hasher, slot.holder.endpoint)
   var before = @buckets[bucket]
   if before == port {
     @buckets[bucket] = slot.next_in_bucket
@@ -253,7 +289,7 @@ pub fn Mappings.release(edit self, port: u16) {
   @free_count += 1
 }
 
-inline fn bucket_of(hasher: Hasher, owner: Owner) -> Size {
-  Owner { protocol, endpoint } = owner
-  hasher.bucket((u64(Int(protocol)) << 48) | (u64(endpoint.port) << 32) | u64(endpoint.address))
+// The protocol is left out, so that a holder can be found by either of its two.
+inline fn bucket_of(hasher: Hasher, endpoint: Endpoint) -> Size {
+  hasher.bucket((u64(endpoint.port) << 32) | u64(endpoint.address))
 }

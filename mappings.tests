@@ -23,7 +23,8 @@ test "the table agrees with a list that has an item for each use" (steps: List<S
     expect table.free_count == 4 - Set.of(uses.map(use => use.1)).size
     for n in 0..6 {
       expect table.port_of(numbered(n)) == uses.first_where(use => use.0 == numbered(n))?.1
-      expect table.owner_of(u16(99 + n)) == uses.first_where(use => use.1 == 99 + n)?.0
+      expect table.holder_of(u16(99 + n))
+        == uses.first_where(use => use.1 == 99 + n).map(use => Holder.of(use.0))
     }
   }
 }
@@ -49,4 +50,9 @@ fn first_ports(seed: u64) -> List<u16> {
 test "the seed decides which ports are picked" {
   expect first_ports(1) == first_ports(1) and first_ports(1) != first_ports(2)
   expect not first_ports(1).is_sorted()
+}
+
+test "a holder of TCP and UDP is an owner in each, and not in pings" {
+  holder = Holder { protocols: :tcp_and_udp, endpoint: numbered(0).endpoint }
+  expect [0, 1, 2, 3].map(n => holder.includes(numbered(n))) == [true, true, false, false]
 }

@@ -63,8 +63,8 @@ pub type Gateway {
   claim @tables.has_twins(@addresses.public)
   // Only inside hosts hold ports.
   claim every port: u16 {
-    if @tables.mappings.owner_of(port) is some(owner) {
-      @addresses.place_of(owner.endpoint.address) is :inside
+    if @tables.mappings.holder_of(port) is some(holder) {
+      @addresses.place_of(holder.endpoint.address) is :inside
     }
   }
   // No conversation is overdue, and none will be before the tables are next looked over.
@@ -284,6 +284,5 @@ inline fn Gateway.comes_from(self, packet: Packet, place: Place) -> Bool {
 // Returns the owner of the public port that a packet is for, if it uses the packet's protocol. No
 // port is named by a ping's request, since its destination port counts as 0.
 inline fn Gateway.receiver_of(self, packet: Packet) -> Owner? {
-  owner = try @tables.mappings.owner_of(packet.headers.destination.port)
-  if owner.protocol == packet.headers.message.protocol() { owner } else { none }
+  @tables.mappings.owner_of(packet.headers.destination.port, packet.headers.message.protocol())
 }

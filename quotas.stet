@@ -1,7 +1,7 @@
 // Counts each host's conversations against a limit, in a fixed table.
 
 import ./hashing { Dice }
-import ./mappings { Mappings, Owner, Port }
+import ./mappings { Holder, Mappings, Owner, Port }
 import ./packet { Endpoint }
 
 pub type HostLimit = Int where it >= 1
@@ -11,7 +11,9 @@ pub type HostLimit = Int where it >= 1
 pub type Quotas { pub readonly limit: HostLimit, counts: Mappings }
   claim @counts.first_port() == 1
   claim every slot: u16 {
-    if @counts.owner_of(slot) is some(owner) { owner == as_owner(owner.endpoint.address) }
+    if @counts.holder_of(slot) is some(holder) {
+      holder == Holder.of(as_owner(holder.endpoint.address))
+    }
   }
   claim every method {
     @limit == old @limit and @max_hosts() == (old self).max_hosts()
@@ -51,7 +53,7 @@ pub proof fn Quotas.fits_port_holders(self, mappings: Mappings, newcomer: u32) {
 }
 
 spec fn Quotas.host_in(self, slot: Int) -> u32? {
-  if 0 <= slot <= 0xffff { @counts.owner_of(u16(slot))?.endpoint.address } else { none }
+  if 0 <= slot <= 0xffff { @counts.holder_of(u16(slot))?.endpoint.address } else { none }
 }
 
 pub fn Quotas.new(limit: HostLimit, max_hosts: Port, take dice: Dice) -> Quotas {

@@ -50,12 +50,8 @@ spec fn key_in(bytes: [u8], public_end: End) -> Key {
 // The inside endpoint that holds the public port which a packet is for, in the packet's protocol
 spec fn Gateway.addressee_of(self, bytes: [u8]) -> Owner? {
   to = wire.endpoint_at(bytes, :destination)
-  owner = try @tables.mappings.owner_of(to.port)
-  if to.address == @addresses.public and owner.protocol == wire.protocol_of(bytes) {
-    owner
-  } else {
-    none
-  }
+  if to.address != @addresses.public { return none }
+  @tables.mappings.owner_of(to.port, wire.protocol_of(bytes))
 }
 
 // Whether a packet comes from an outside peer that its addressee has a conversation with.
@@ -140,7 +136,7 @@ spec fn Gateway.is_delivered(self, sent: [u8], bytes: [u8], host: Addr) -> Bool 
 // routed to whoever it was for.
 spec fn Gateway.is_sent_on(self, before: Gateway, sent: [u8], bytes: [u8], route: Route) -> Bool {
   seen = Endpoint { address: @addresses.public, port: wire.endpoint_at(bytes, :source).port }
-  @tables.mappings.owner_of(seen.port) == sender_of(sent)
+  @tables.mappings.is_owned_by(seen.port, sender_of(sent))
     and @tables.mappings.first_port() <= seen.port <= @tables.mappings.last_port()
     and if before.addressee_of(sent) is some(receiver) {
       route == :inside(:v4(receiver.endpoint.address))

@@ -5,7 +5,7 @@ part proofs/tables
 
 import ./behavior { History, Phase, Side, Timeouts }
 import ./conversations { Activity, Conversations, Id, Key }
-import ./mappings { Mappings, Owner }
+import ./mappings { Holder, Mappings, Owner }
 import ./packet { Endpoint, Packet, Protocol }
 import ./quotas { HostLimit, Quotas }
 import ./refusal { Refusal }
@@ -18,7 +18,9 @@ pub type Tables {
   // So a port that's free has no conversation left from its last owner.
   claim every port: u16 { @mappings.users_of(port) == @conversations.count_on(port) }
   claim every key: Key {
-    if @conversations.get(key) is not none { @mappings.owner_of(key.public_port) is not none }
+    if @conversations.get(key) is not none {
+      @mappings.owner_of(key.public_port, key.protocol) is not none
+    }
   }
   // The quotas' counts are the true ones, and none is over the limit.
   claim if @quotas is some(quotas) {
@@ -39,7 +41,7 @@ pub spec fn Conversation.after(self, packet: Packet, from: Side, now: Duration) 
 
 pub spec fn Tables.get(self, key: Key) -> Conversation? {
   Conversation {
-    owner: try @mappings.owner_of(key.public_port),
+    owner: try @mappings.owner_of(key.public_port, key.protocol),
     activity: try @conversations.get(key),
   }
 }
@@ -74,7 +76,7 @@ pub spec fn Tables.count_against(self, host: u32) -> Int {
 // The host that a conversation counts against. The receiver's half of a looped one has none.
 spec fn starter_in(mappings: Mappings, conversations: Conversations, key: Key) -> u32? {
   if conversations.get(key)?.starter != Side.inside { return none }
-  mappings.owner_of(key.public_port)?.endpoint.address
+  mappings.holder_of(key.public_port)?.endpoint.address
 }
 
 spec fn count_in(mappings: Mappings, conversations: Conversations, host: u32) -> Int {
@@ -106,8 +108,9 @@ pub spec fn Tables.has_no_port_for(self, owner: Owner) -> Bool {
 // Whether every port has the owner that it had, unless it was free and has gone to this one.
 pub spec fn Tables.keeps_owners_of(self, before: Tables, newcomer: Owner) -> Bool {
   every port: u16 {
-    @mappings.owner_of(port) == before.mappings.owner_of(port)
-      or (before.mappings.owner_of(port) is none and @mappings.owner_of(port) == newcomer)
+    @mappings.holder_of(port) == before.mappings.holder_of(port)
+      or (before.mappings.holder_of(port) is none
+        and @mappings.holder_of(port) == Holder.of(newcomer))
   }
 }
 
@@ -155,7 +158,7 @@ pub fn Tables.new(
 pub inline fn Tables.conversation_of(self, owner: Owner, peer: Endpoint) -> (u16, Id)? {
   claim (result is not none) == @has_conversation(owner, peer)
   claim if result is some((port, id)) {
-    @mappings.owner_of(port) == owner
+    @mappings.is_owned_by(port, owner)
       and @conversations.ids.get(Key.new(owner.protocol, port, peer)) == id
   }
 
@@ -221,7 +224,7 @@ pub inline fn Tables.start(edit self, owner: Owner, peer: Endpoint) -> (u16, Id)
 pub fn Tables.start_both(edit self, sender: Owner, receiver: Owner, target: Endpoint) -> (u16, Id)
     fails Refusal {
   proved require not @has_conversation(sender, target) and @has_twins(target.address)
-  proved require @mappings.owner_of(target.port) == receiver
+  proved require @mappings.is_owned_by(target.port, receiver)
   claim if (old self).has_used_its_share(sender.endpoint.address) {
     fails :host_at_limit
   } else if (old self).room() < if sender == receiver { 1 } else { 2 } {
@@ -260,8 +263,10 @@ pub fn Tables.start_both(edit self, sender: Owner, receiver: Owner, target: Endp
 // Adds a conversation that a peer has started with a port that's held.
 inline fn Tables.start_on(edit self, protocol: Protocol, port: u16, peer: Endpoint) {
   spec key = Key.new(protocol, port, peer)
-  proved require @mappings.owner_of(port) is not none and @get(key) is none and @room() > 0
-  claim (old @mappings).owner_of(port) is some(owner) and @has_new(key, owner, :outside)
+  proved require @mappings.owner_of(port, protocol) is not none
+    and @get(key) is none
+    and @room() > 0
+  claim (old @mappings).owner_of(port, protocol) is some(owner) and @has_new(key, owner, :outside)
   claim @has_charged(old self, none)
   claim every other: Key { other == key or @get(other) == (old self).get(other) }
   claim every other: Key {
@@ -269,7 +274,7 @@ inline fn Tables.start_on(edit self, protocol: Protocol, port: u16, peer: Endpoi
   }
 
   claim every any_port: u16 {
-    @mappings.owner_of(any_port) == (old @mappings).owner_of(any_port)
+    @mappings.holder_of(any_port) == (old @mappings).holder_of(any_port)
   }
 
   @mappings.share(port)
@@ -374,7 +379,7 @@ inline fn Tables.expire_one(edit self, phase: Phase, timeouts: Timeouts, now: Du
 
   (key, starter) =
     @conversations.pop_expired(phase, timeouts.of_phase(phase), now) else return false
-  owner = @mappings.owner_of(key.public_port) else panic("a conversation's port is held")
+  holder = @mappings.holder_of(key.public_port) else panic("a conversation's port is held")
   @mappings.release(key.public_port)
 
   // The conversations that are left keep their ports held.
@@ -383,7 +388,7 @@ inline fn Tables.expire_one(edit self, phase: Phase, timeouts: Timeouts, now: Du
   }
 
   proof recount(old self, @mappings, @conversations, key)
-  if starter is :inside and edit @quotas is some(quotas) { quotas.release(owner.endpoint.address) }
+  if starter is :inside and edit @quotas is some(quotas) { quotas.release(holder.endpoint.address) }
   true
 }
 
@@ -391,7 +396,8 @@ inline fn Tables.expire_one(edit self, phase: Phase, timeouts: Timeouts, now: Du
 // ports.
 spec fn Tables.is_thinned_from(self, before: Tables, timeouts: Timeouts, now: Duration) -> Bool {
   (every port: u16 {
-    @mappings.owner_of(port) is none or @mappings.owner_of(port) == before.mappings.owner_of(port)
+    @mappings.holder_of(port) is none
+      or @mappings.holder_of(port) == before.mappings.holder_of(port)
   })
     and (every key: Key {
       @get(key) == before.get(key)

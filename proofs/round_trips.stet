@@ -63,14 +63,15 @@ fn senders_are_told_apart(
   preview(gateway, now)
   _ = gateway.from_inside(edit first_sent, now) catch _ { return proof_only(true) }
   spec first_seen = wire.endpoint_at(first_sent, :source)
-  prove gateway.tables.mappings.owner_of(first_seen.port) == sender_of(first) and now <= gateway.now
+  prove gateway.tables.mappings.is_owned_by(first_seen.port, sender_of(first))
+    and now <= gateway.now
   prove first_seen.address == gateway.addresses.public
 
   preview(gateway, now)
   _ = gateway.from_inside(edit second_sent, now) catch _ { return proof_only(true) }
   spec second_seen = wire.endpoint_at(second_sent, :source)
-  prove gateway.tables.mappings.owner_of(first_seen.port) == sender_of(first)
-  prove gateway.tables.mappings.owner_of(second_seen.port) == sender_of(second)
+  prove gateway.tables.mappings.is_owned_by(first_seen.port, sender_of(first))
+  prove gateway.tables.mappings.is_owned_by(second_seen.port, sender_of(second))
   prove second_seen.address == gateway.addresses.public
 
   // Nobody holds two ports. Without this step, the proof takes a long search.

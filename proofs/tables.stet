@@ -5,8 +5,8 @@ part of tables
 
 proof fn starters_hold_ports(before: Tables, mappings: Mappings) {
   require every port: u16 {
-    before.mappings.owner_of(port) is none
-      or mappings.owner_of(port) == before.mappings.owner_of(port)
+    before.mappings.holder_of(port) is none
+      or mappings.holder_of(port) == before.mappings.holder_of(port)
   }
 
   claim every host: u32 {
