@@ -7,6 +7,7 @@ import ./packet { Endpoint, Protocol }
 // Port 0 is reserved, and here it ends a chain.
 pub type Port = u16 where it >= 1
 
+pub const max_port: Port = 0xffff
 const no_port: u16 = 0
 
 pub data Owner { protocol: Protocol, endpoint: Endpoint }
@@ -39,27 +40,39 @@ pub spec fn Holder.overlaps(self, other: Holder) -> Bool {
   }
 }
 
-// A port is held for as long as any conversation uses it, and its holder means nothing otherwise.
-type Slot { holder: Holder, users: u32, next_in_bucket: u16, rank: ProofOnly<Rank> }
+// A port is held for as long as it has users, which are its conversations and any forward. Its
+// holder means nothing otherwise.
+type Slot {
+  holder: Holder,
+  users: u32,
+  next_in_bucket: u16,
+  free_at: u16,  // Its place in the free list, if it's there
+  rank: ProofOnly<Rank>,
+}
 
 pub type Mappings {
   slots: List<Slot>,  // Indexed by port
   buckets: List<u16>,
   hasher: Hasher,
+  first: Port,  // The range that ports are picked from
+  last: Port,
   free: List<Port>,  // Only the first free_count of these are free.
   pub readonly free_count: Size,
   dice: Dice,
 }
-  claim @free.size < @slots.size <= 0x1_0000 and @buckets.size == @hasher.bucket_count()
-  // The free list has only ports that nobody holds, and has none twice.
-  claim @free_count + @slots.count(slot => slot.users > 0) == @free.size
+  claim @slots.size == max_port + 1 and @buckets.size == @hasher.bucket_count()
+  claim @first <= @last and @free.size == @last - @first + 1
+  // The free list has just the ports in the range that nobody holds, and has none twice.
+  claim @free_count + @slots[@first..@last + 1].count(slot => slot.users > 0) == @free.size
   claim every i in 0..@free_count {
-    @slots.size - @free.size <= @free[i] < @slots.size and @slots[@free[i]].users == 0
+    @first <= @free[i] <= @last and @slots[@free[i]].users == 0 and @slots[@free[i]].free_at == i
   }
-  claim every j in 0..@free_count {
-    every i in 0..j { @free[i] != @free[j] }
+  claim every port, slot in @slots {
+    if @first <= port <= @last and slot.users == 0 {
+      slot.free_at < @free_count and @free[slot.free_at] == port
+    }
   }
-  claim every port, slot in @slots { slot.users == 0 or port >= @slots.size - @free.size }
+  claim @slots[no_port].users == 0
   // Nobody holds two ports in one protocol.
   claim every port, slot in @slots {
     every other, its in @slots {
@@ -104,11 +117,10 @@ spec fn is_chained(slots: [Slot], buckets: [u16], hasher: Hasher, port: Int) -> 
     and 0 <= rank_of(slots, slot.next_in_bucket) < slot.rank.value <= rank_of(slots, first)
 }
 
-pub spec fn Mappings.first_port(self) -> Int { @slots.size - @free.size }
+pub spec fn Mappings.first_port(self) -> Int { @first }
 
-pub spec fn Mappings.last_port(self) -> Int { @slots.size - 1 }
+pub spec fn Mappings.last_port(self) -> Int { @last }
 
-// The number of conversations that a port is held for
 pub fn Mappings.users_of(self, port: u16) -> Int { @slots.get(port)?.users else 0 }
 
 pub spec fn Mappings.is_as_in(self, earlier: Mappings, port: u16) -> Bool {
@@ -123,7 +135,12 @@ pub spec fn Mappings.has_owner(self, owner: Owner) -> Bool {
   any port: u16 { @is_owned_by(port, owner) }
 }
 
-// The number of conversations that an owner holds its port for, or 0 if it has none
+// Whether this endpoint holds a port in any of these protocols.
+pub spec fn Mappings.overlaps(self, holder: Holder) -> Bool {
+  any port: u16 { @holder_of(port) is some(other) and other.overlaps(holder) }
+}
+
+// The number of users of an owner's port, or 0 if it has none
 pub spec fn Mappings.uses_by(self, owner: Owner) -> Int {
   opaque
 
@@ -157,9 +174,6 @@ pub proof fn Mappings.runs_out_when_all_are_held(self) {
       if @first_port() <= port <= @last_port() { @users_of(port) > 0 }
     }
   }
-
-  first = @first_port()
-  count_range(@slots[..first], slot => slot.users > 0)
 }
 
 pub fn Mappings.new(first: Port, last: Port, take dice: Dice) -> Mappings {
@@ -168,19 +182,24 @@ pub fn Mappings.new(first: Port, last: Port, take dice: Dice) -> Mappings {
   claim every port: u16 { result.users_of(port) == 0 }
 
   count = Int(last) - Int(first) + 1
-  hasher = Hasher.new(count, dice.roll())
+  hasher = Hasher.new(max_port, dice.roll())
   nobody = Owner { protocol: :udp, endpoint: Endpoint { address: 0, port: 0 } }
   unheld = Slot {
     holder: Holder.of(nobody),
     users: 0,
     next_in_bucket: no_port,
+    free_at: 0,
     rank: proof_only(Rank { value: 0 }),
   }
 
   Mappings {
-    slots: List.filled(Int(last) + 1, unheld),
+    slots: List.filled_by(Int(max_port) + 1, port => {
+      if port < first { unheld } else { Slot { ..unheld, free_at: u16(port - first) } }
+    }),
     buckets: List.filled(hasher.bucket_count(), no_port),
     hasher,
+    first,
+    last,
     free: List.filled_by(count, i => Port(Int(first) + i)),
     free_count: count,
     dice,
@@ -220,6 +239,14 @@ pub inline fn Mappings.port_of(self, owner: Owner) -> u16? {
   none
 }
 
+pub fn Mappings.has_port_for(self, holder: Holder) -> Bool {
+  claim result == @overlaps(holder)
+
+  Protocol.all.any(
+    protocol => holder.owner_in(protocol) is some(owner) and @port_of(owner) is not none
+  )
+}
+
 // Gives a free port to an owner that has none, for its first conversation. The port is picked at
 // random, which makes a reply harder to forge (RFC 6056).
 pub fn Mappings.open(edit self, owner: Owner) -> u16 {
@@ -229,20 +256,34 @@ pub fn Mappings.open(edit self, owner: Owner) -> u16 {
   claim (old self).holder_of(result) is none and @holder_of(result) == Holder.of(owner)
   claim every other: u16 { other == result or @is_as_in(old self, other) }
 
-  pick = Int(@dice.roll() % u64(@free_count))
-  port = @free[pick]
-  @free_count -= 1
-  @free[pick] = @free[@free_count]
-
-  bucket = bucket_of(@hasher, owner.endpoint)
-  next_in_bucket = @buckets[bucket]
-  rank: ProofOnly<Rank> = proof_only(Rank { value: rank_of(@slots, next_in_bucket) + 1 })
-  @slots[port] = Slot { holder: Holder.of(owner), users: 1, next_in_bucket, rank }
-  @buckets[bucket] = port
+  port = @free[Int(@dice.roll() % u64(@free_count))]
+  @open_at(port, Holder.of(owner))
   port
 }
 
-// Counts another conversation on a port that's held.
+// Gives a port that nobody holds to a holder that has none, for its first user. The port may be
+// outside the range.
+pub inline fn Mappings.open_at(edit self, port: Port, holder: Holder) {
+  proved require @holder_of(port) is none and not @overlaps(holder)
+  claim @holder_of(port) == holder and @users_of(port) == 1
+  claim every other: u16 { other == port or @is_as_in(old self, other) }
+
+  if @first <= port <= @last {
+    free_at = @slots[port].free_at
+    @free_count -= 1
+    moved = @free[@free_count]
+    @free[free_at] = moved
+    @slots[moved].free_at = free_at
+  }
+
+  bucket = bucket_of(@hasher, holder.endpoint)
+  next_in_bucket = @buckets[bucket]
+  rank: ProofOnly<Rank> = proof_only(Rank { value: rank_of(@slots, next_in_bucket) + 1 })
+  @slots[port] = Slot { holder, users: 1, next_in_bucket, free_at: 0, rank }
+  @buckets[bucket] = port
+}
+
+// Counts another user of a port that's held.
 pub fn Mappings.share(edit self, port: u16) {
   require @holder_of(port) is not none
   proved require @users_of(port) < u32.max_value()
@@ -253,7 +294,7 @@ pub fn Mappings.share(edit self, port: u16) {
   @slots[port].users += 1
 }
 
-// Counts one conversation fewer, and frees the port if that was its last.
+// Counts one user fewer, and frees the port if that was its last.
 pub fn Mappings.release(edit self, port: u16) {
   require @holder_of(port) is not none
   claim @holder_of(port)
@@ -285,8 +326,11 @@ pub fn Mappings.release(edit self, port: u16) {
   }
 
   @slots[port].users = 0
-  @free[@free_count] = port
-  @free_count += 1
+  if @first <= port <= @last {
+    @slots[port].free_at = u16(@free_count)
+    @free[@free_count] = port
+    @free_count += 1
+  }
 }
 
 // The protocol is left out, so that a holder can be found by either of its two.

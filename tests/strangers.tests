@@ -1,5 +1,6 @@
 // A lookup that ignored part of its key would only go wrong when two keys shared a bucket. So these
-// gateways have as few buckets as they can, and each test tries many seeds.
+// gateways have as few buckets as they can, and each test tries many seeds. The mappings always
+// have many, so mappings.tests crowds those.
 import addr { Endpoint }
 import ../craft { icmp_error, syn, tcp, udp }
 import ../helpers {
