@@ -1,6 +1,6 @@
 // What the tests of several modules share.
 import addr { Addr, Endpoint, Net }
-import ./nat { Config, Gateway }
+import ./nat { ClientLimit, Config, Forward, Gateway, Port, Protocols }
 
 pub fn ip(text: Str) -> Addr { addr.parse(text) else panic("not an address") }
 
@@ -21,6 +21,15 @@ pub fn config() -> Config {
 }
 
 pub fn public(port: u16) -> Endpoint { Endpoint { address: public_address, port } }
+
+pub fn forward(
+  protocols: Protocols,
+  public_port: Port,
+  to: Endpoint,
+  client_limit: ClientLimit = 5,
+) -> Forward {
+  Forward { public_port, server: to, protocols, client_limit }
+}
 
 // Sends a packet out, and returns the public endpoint that it then comes from.
 pub fn send(edit gateway: Gateway, take bytes: List<u8>, now: Duration = 0s) -> Endpoint {

@@ -162,7 +162,7 @@ pub spec fn Mappings.port_on(self, host: u32) -> u16? {
     if @holder_of(port)?.endpoint.address == host { result is not none }
   }
 
-  claim if result is some(port) { @holder_of(port)?.endpoint.address == host }
+  claim if result is some(port) { port >= 1 and @holder_of(port)?.endpoint.address == host }
 
   u16(try @slots.find_where(slot => slot.users > 0 and slot.holder.endpoint.address == host))
 }

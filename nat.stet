@@ -1,7 +1,8 @@
 // An address translating gateway, which lets many hosts share one public IPv4 address.
 //
 // A *mapping* gives an inside endpoint a public port. A *conversation* is that endpoint's traffic
-// with one peer. A mapping lasts until the last of its conversations has expired.
+// with one peer. A mapping lasts until the last of its conversations has expired. A *forward* keeps
+// a server's mapping on a port that the caller chooses.
 //
 // The gateway does no input or output, and has no clock. Give it each packet and the time, and send
 // the rewritten packet where it says. Time counts up from 0 at any start that you like, and one
@@ -18,9 +19,10 @@ import ./addresses { Addresses, Place }
 import ./behavior { History, Phase, Side, can_start_conversation }
 import ./checksums { all_still_verify }
 import ./conversations { Activity, Conversations, Key }
+import ./forwards
 import ./hashing { Dice }
-import ./mappings { Mappings, Owner }
-import ./packet { End, Endpoint, Packet, parse }
+import ./mappings { Holder, Mappings, Owner, max_port }
+import ./packet { End, Endpoint, Packet, Protocol, parse }
 import ./quotas { Quotas }
 import ./refusal
 import ./rewrite { set_both_endpoints, set_endpoint }
@@ -28,9 +30,14 @@ import ./tables { Tables, has_expired, twin_of }
 import ./wire
 
 pub type BadConfig = addresses.BadConfig
+pub type BadForward = forwards.BadForward
 pub type Capacity = conversations.Capacity
+pub type ClientLimit = forwards.ClientLimit
+pub type Forward = forwards.Forward
 pub type HostLimit = quotas.HostLimit
+pub type NotForwarded = forwards.NotForwarded
 pub type Port = mappings.Port
+pub type Protocols = forwards.Protocols
 pub type Refusal = refusal.Refusal
 pub type Timeout = behavior.Timeout
 pub type Timeouts = behavior.Timeouts
@@ -85,6 +92,10 @@ pub type Gateway {
       }
     }
   }
+  // Only the caller changes a forward.
+  claim every pub method except [add_forward, remove_forward] {
+    every port: u16 { @tables.forwards_as_in(old @tables, port) }
+  }
   claim every method {
     @addresses == old @addresses
       and @timeouts == old @timeouts
@@ -97,6 +108,10 @@ pub fn Gateway.new(config: Config) -> Gateway fails BadConfig {
     result.is_set_up_by(config) and result.tables.conversations.ids.is_empty()
   }
 
+  claim if succeeds {
+    every port: u16 { result.tables.mappings.holder_of(port) is none }
+  }
+
   if config.first_port > config.last_port { fail :no_ports }
 
   var dice = Dice.new(config.seed)
@@ -104,9 +119,9 @@ pub fn Gateway.new(config: Config) -> Gateway fails BadConfig {
   conversations = Conversations.new(config.capacity, dice.roll())
   mappings = Mappings.new(config.first_port, config.last_port, dice)
 
-  // A host only has a count while it holds a port, so the network's size doesn't matter.
-  port_count = config.last_port - config.first_port + 1
-  host_quotas = config.host_limit.map(limit => Quotas.new(limit, port_count, dice))
+  // A host only has a count while it holds a port, so the network's size doesn't matter. Nor does
+  // the range, since a forward can give a host any port.
+  host_quotas = config.host_limit.map(limit => Quotas.new(limit, max_port, dice))
   tables = Tables.new(mappings, conversations, host_quotas)
   Gateway { addresses, timeouts: config.timeouts, tables }
 }
@@ -178,6 +193,48 @@ pub inline fn Gateway.advance_to(edit self, now: Duration) {
 
   @tables.expire(@timeouts, @now)
   @next_expiry = @tables.conversations.next_expiry(@timeouts, @now)
+}
+
+// Gives a public port to an inside server, which may be the one that it holds already. Adding a
+// forward again sets its limit. This doesn't move the time, so call `advance_to` first if ports may
+// have come free.
+pub fn Gateway.add_forward(edit self, forward: Forward) fails BadForward {
+  claim succeeds == ((old self).objection_to(forward) is none)
+  claim if fails reason {
+    (old self).objection_to(forward) == reason and identical(self, old self)
+  }
+
+  claim if succeeds { @has_forward(forward) }
+  claim @now == old @now and @tables.differs_only_in_forward(old @tables, forward.public_port)
+  claim never allocates
+  claim never panics
+  claim terminates
+
+  server = forward.holder() else fail :not_a_host
+  if @addresses.place_of(server.endpoint.address) is not :inside { fail :not_a_host }
+  @tables.add_forward(forward.public_port, server, forward.client_limit)
+}
+
+// Cuts nobody off. The server keeps the port until it has no conversations left.
+pub fn Gateway.remove_forward(edit self, public_port: u16) fails NotForwarded {
+  claim fails == ((old @tables).client_limit(public_port) is none)
+  claim if fails { identical(self, old self) }
+  claim @tables.client_limit(public_port) is none
+  claim @now == old @now and @tables.differs_only_in_forward(old @tables, public_port)
+  claim never allocates
+  claim never panics
+  claim terminates
+
+  @tables.remove_forward(public_port)
+}
+
+pub fn Gateway.forward_at(self, public_port: u16) -> Forward? {
+  claim (result is none) == (@tables.client_limit(public_port) is none)
+  claim if result is some(found) { found.public_port == public_port and @has_forward(found) }
+  claim never panics
+
+  client_limit = try @tables.client_limit(public_port)
+  Forward.of(public_port, try @tables.mappings.holder_of(public_port), client_limit)
 }
 
 pub fn Gateway.conversation_count(self) -> Size { @tables.conversations.size }

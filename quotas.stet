@@ -1,7 +1,7 @@
 // Counts each host's conversations against a limit, in a fixed table.
 
 import ./hashing { Dice }
-import ./mappings { Holder, Mappings, Owner, Port }
+import ./mappings { Holder, Mappings, Owner, Port, max_port }
 import ./packet { Endpoint }
 
 pub type HostLimit = Int where it >= 1
@@ -28,9 +28,9 @@ pub spec fn Quotas.has_slot_for(self, host: u32) -> Bool {
   @charged_to(host) > 0 or @counts.free_count > 0
 }
 
-// There's a slot for each public port, so hosts that all hold one can't run out of slots.
+// With a slot for each port that there is, hosts that all hold one can't run out of slots.
 pub proof fn Quotas.fits_port_holders(self, mappings: Mappings, newcomer: u32) {
-  require @max_hosts() == mappings.last_port() - mappings.first_port() + 1
+  require @max_hosts() == max_port
   require mappings.port_on(newcomer) is not none
   require every host: u32 {
     if @charged_to(host) > 0 { mappings.port_on(host) is not none }
@@ -46,8 +46,8 @@ pub proof fn Quotas.fits_port_holders(self, mappings: Mappings, newcomer: u32) {
     pigeonhole_in_range(
       range_list(0, @max_hosts() + 1),
       slot => Int(mappings.port_on(@host_in(slot) else newcomer) else 0),
-      mappings.first_port(),
-      mappings.last_port() + 1,
+      1,
+      max_port + 1,
     )
   }
 }

@@ -14,6 +14,47 @@ spec fn Gateway.is_set_up_by(self, config: Config) -> Bool {
     and config.last_port == @tables.mappings.last_port()
 }
 
+spec fn is_carried(forward: Forward, protocol: Protocol) -> Bool {
+  (protocol is :tcp and forward.protocols is :tcp | :both)
+    or (protocol is :udp and forward.protocols is :udp | :both)
+}
+
+// Whether this is the forward's server, in exactly the forward's protocols.
+spec fn is_server_of(forward: Forward, holder: Holder) -> Bool {
+  forward.server.address == :v4(holder.endpoint.address)
+    and forward.server.port == holder.endpoint.port
+    and [Protocol.tcp, :udp, :icmp].all(protocol => {
+      (holder.owner_in(protocol) is not none) == is_carried(forward, protocol)
+    })
+}
+
+spec fn Gateway.has_forward(self, forward: Forward) -> Bool {
+  @tables.client_limit(forward.public_port) == forward.client_limit
+    and @tables.mappings.holder_of(forward.public_port) is some(holder)
+    and is_server_of(forward, holder)
+}
+
+// The first reason that there is not to add a forward
+spec fn Gateway.objection_to(self, forward: Forward) -> BadForward? {
+  :v4(address) = forward.server.address else return :not_a_host
+  if @addresses.place_of(address) is not :inside { return :not_a_host }
+  if @tables.mappings.holder_of(forward.public_port) is some(holder)
+      and not is_server_of(forward, holder) {
+    return :port_taken
+  }
+
+  endpoint = Endpoint { address, port: forward.server.port }
+  has_another = any port: u16 {
+    port != forward.public_port
+      and ((is_carried(forward, :tcp)
+          and @tables.mappings.is_owned_by(port, Owner { protocol: :tcp, endpoint }))
+        or (is_carried(forward, :udp)
+          and @tables.mappings.is_owned_by(port, Owner { protocol: :udp, endpoint })))
+  }
+
+  if has_another { :server_has_port } else { none }
+}
+
 // The gateway as a packet finds it, once the conversations that are due have expired.
 spec fn Gateway.at_time(self, now: Duration) -> Gateway {
   var later = self
@@ -137,7 +178,8 @@ spec fn Gateway.is_delivered(self, sent: [u8], bytes: [u8], host: Addr) -> Bool 
 spec fn Gateway.is_sent_on(self, before: Gateway, sent: [u8], bytes: [u8], route: Route) -> Bool {
   seen = Endpoint { address: @addresses.public, port: wire.endpoint_at(bytes, :source).port }
   @tables.mappings.is_owned_by(seen.port, sender_of(sent))
-    and @tables.mappings.first_port() <= seen.port <= @tables.mappings.last_port()
+    and (@tables.mappings.first_port() <= seen.port <= @tables.mappings.last_port()
+      or before.tables.mappings.is_owned_by(seen.port, sender_of(sent)))
     and if before.addressee_of(sent) is some(receiver) {
       route == :inside(:v4(receiver.endpoint.address))
         and wire.is_forwarded(sent, bytes, seen, receiver.endpoint)

@@ -1,11 +1,12 @@
 // Keeps the mappings and the conversations in step, so that a port is held for just as long as a
-// conversation uses it. If hosts have a limit, it keeps their counts in step too.
+// conversation or a forward uses it. If hosts have a limit, it keeps their counts in step too.
 
 part proofs/tables
 
 import ./behavior { History, Phase, Side, Timeouts }
 import ./conversations { Activity, Conversations, Id, Key }
-import ./mappings { Holder, Mappings, Owner }
+import ./forwards { BadForward, ClientLimit, NotForwarded, can_be_server }
+import ./mappings { Holder, Mappings, Owner, Port, max_port }
 import ./packet { Endpoint, Packet, Protocol }
 import ./quotas { HostLimit, Quotas }
 import ./refusal { Refusal }
@@ -14,9 +15,19 @@ pub type Tables {
   pub readonly mappings: Mappings,
   pub readonly conversations: Conversations,
   quotas: Quotas?,  // Nothing is counted if there's no limit.
+  // Indexed by port. One that has a limit is forwarded, and its holder is the server.
+  client_limits: List<ClientLimit?>,
 }
+  claim @client_limits.size == max_port + 1
   // So a port that's free has no conversation left from its last owner.
-  claim every port: u16 { @mappings.users_of(port) == @conversations.count_on(port) }
+  claim every port: u16 {
+    @mappings.users_of(port) == @conversations.count_on(port) + Int(@client_limit(port) is not none)
+  }
+  claim every port: u16 {
+    if @client_limit(port) is not none {
+      port >= 1 and @mappings.holder_of(port) is some(server) and can_be_server(server)
+    }
+  }
   claim every key: Key {
     if @conversations.get(key) is not none {
       @mappings.owner_of(key.public_port, key.protocol) is not none
@@ -24,7 +35,7 @@ pub type Tables {
   }
   // The quotas' counts are the true ones, and none is over the limit.
   claim if @quotas is some(quotas) {
-    quotas.max_hosts() == @mappings.last_port() - @mappings.first_port() + 1 and every host: u32 {
+    quotas.max_hosts() == max_port and every host: u32 {
       quotas.charged_to(host) == @count_against(host) and @count_against(host) <= quotas.limit
     }
   }
@@ -105,13 +116,34 @@ pub spec fn Tables.has_no_port_for(self, owner: Owner) -> Bool {
   @mappings.free_count == 0 and not @mappings.has_owner(owner)
 }
 
-// Whether every port has the owner that it had, unless it was free and has gone to this one.
+// Whether every port has the owner that it had, unless it was free and has gone to this one. A port
+// outside the range isn't free.
 pub spec fn Tables.keeps_owners_of(self, before: Tables, newcomer: Owner) -> Bool {
   every port: u16 {
     @mappings.holder_of(port) == before.mappings.holder_of(port)
       or (before.mappings.holder_of(port) is none
+        and @mappings.first_port() <= port <= @mappings.last_port()
         and @mappings.holder_of(port) == Holder.of(newcomer))
   }
+}
+
+// Whether a port's forward, or its lack of one, is as it was.
+pub spec fn Tables.forwards_as_in(self, before: Tables, port: u16) -> Bool {
+  @client_limit(port) == before.client_limit(port)
+    and (@client_limit(port) is none
+      or @mappings.holder_of(port) == before.mappings.holder_of(port))
+}
+
+// Whether nothing but this port's forward, and so perhaps its holder, has changed.
+pub spec fn Tables.differs_only_in_forward(self, before: Tables, port: u16) -> Bool {
+  identical(@conversations, before.conversations)
+    and @has_charged(before, none)
+    and (every key: Key { @get(key) == before.get(key) })
+    and every other: u16 {
+      other == port
+        or (@client_limit(other) == before.client_limit(other)
+          and @mappings.holder_of(other) == before.mappings.holder_of(other))
+    }
 }
 
 pub spec fn has_expired(activity: Activity, timeouts: Timeouts, now: Duration) -> Bool {
@@ -147,11 +179,60 @@ pub fn Tables.new(
 ) -> Tables {
   proved require conversations.ids.is_empty() and every port: u16 { mappings.users_of(port) == 0 }
   proved require if quotas is some(given) {
-    given.max_hosts() == mappings.last_port() - mappings.first_port() + 1
-      and every host: u32 { given.charged_to(host) == 0 }
+    given.max_hosts() == max_port and every host: u32 { given.charged_to(host) == 0 }
   }
 
-  Tables { mappings, conversations, quotas }
+  claim every port: u16 { result.client_limit(port) is none }
+
+  client_limits = List<ClientLimit?>.filled(Int(max_port) + 1, none)
+  Tables { mappings, conversations, quotas, client_limits }
+}
+
+// Returns none unless the port is forwarded.
+pub inline fn Tables.client_limit(self, port: u16) -> ClientLimit? { try @client_limits.get(port) }
+
+// Forwards a port, or sets the limit of the forward that it has.
+pub fn Tables.add_forward(edit self, port: Port, server: Holder, limit: ClientLimit)
+    fails BadForward {
+  proved require can_be_server(server)
+  claim if (old @mappings).holder_of(port) is some(holder) {
+    if holder == server { succeeds } else { fails :port_taken }
+  } else if (old @mappings).overlaps(server) {
+    fails :server_has_port
+  } else {
+    succeeds
+  }
+
+  claim if fails { identical(self, old self) }
+  claim if succeeds {
+    @client_limit(port) == limit and @mappings.holder_of(port) == server
+  }
+
+  claim @differs_only_in_forward(old self, port)
+
+  if @mappings.holder_of(port) is some(holder) {
+    if holder != server { fail :port_taken }
+    if @client_limits[port] is none { @mappings.share(port) }
+  } else {
+    if @mappings.has_port_for(server) { fail :server_has_port }
+    @mappings.open_at(port, server)
+  }
+
+  @client_limits[port] = limit
+}
+
+// The server keeps the port if it has any conversations.
+pub fn Tables.remove_forward(edit self, port: u16) fails NotForwarded {
+  claim fails == ((old self).client_limit(port) is none)
+  claim if fails { identical(self, old self) }
+  claim @client_limit(port) is none and @differs_only_in_forward(old self, port)
+  claim @mappings.holder_of(port)
+    == if @conversations.count_on(port) > 0 { (old @mappings).holder_of(port) } else { none }
+  claim terminates
+
+  if @client_limits[port] is none { fail NotForwarded { public_port: port } }
+  @client_limits[port] = none
+  @mappings.release(port)
 }
 
 // Returns a conversation and its public port.
@@ -352,7 +433,7 @@ proof fn same_packet_keeps_mirror(
   }
 }
 
-// Ends just the conversations that have expired, and frees each port that loses its last one.
+// Ends just the conversations that have expired, and frees each port that has no other use.
 pub fn Tables.expire(edit self, timeouts: Timeouts, now: Duration) {
   claim every key: Key { @get(key) == (old self).unexpired(key, timeouts, now) }
   claim @is_thinned_from(old self, timeouts, now)

@@ -51,6 +51,7 @@ fn answer_finds_its_host(
 }
 
 // Two inside endpoints never look like one to those they write to, and one never looks like two.
+// A server that holds its port for both TCP and UDP is one endpoint.
 fn senders_are_told_apart(
   take gateway: Gateway,
   first: [u8],
@@ -77,8 +78,10 @@ fn senders_are_told_apart(
   // Nobody holds two ports. Without this step, the proof takes a long search.
   prove if sender_of(first) == sender_of(second) { first_seen.port == second_seen.port }
 
-  spec is_one_sender = wire.protocol_of(first) == wire.protocol_of(second)
-    and wire.endpoint_at(first, :source) == wire.endpoint_at(second, :source)
+  spec has_both = gateway.tables.mappings.holder_of(first_seen.port)?.protocols == :tcp_and_udp
+  spec is_one_sender = wire.endpoint_at(first, :source) == wire.endpoint_at(second, :source)
+    and (wire.protocol_of(first) == wire.protocol_of(second)
+      or (has_both and wire.protocol_of(second) is :tcp | :udp))
   proof_only(is_one_sender == (first_seen == second_seen))
 }
 
