@@ -21,6 +21,10 @@ pub inline fn Key.new(protocol: Protocol, public_port: u16, peer: Endpoint) -> K
   Key { peer_address: peer.address, peer_port: peer.port, public_port, protocol }
 }
 
+// Who started a conversation: the owner of its port, an inside host that looped to it, or a peer
+// that came through a forward.
+pub type Starter = owner | neighbor | client
+
 // A conversation's place in the table, which is good until the conversation expires.
 pub type Id = u32
 
@@ -42,15 +46,14 @@ type Entry {
   ring_rank: ProofOnly<Rank>,
 }
 
-// What the table holds for a conversation. It has no phase until its first packet is recorded. Its
-// starter is the outside only if it was looped back from a neighbor.
-pub spec data Activity { phase: Phase?, history: History, last_active: Duration, starter: Side }
+// What the table holds for a conversation. It has no phase until its first packet is recorded.
+pub spec data Activity { phase: Phase?, history: History, last_active: Duration, starter: Starter }
 
 pub type Conversations {
   pub readonly capacity: Capacity,
   pub readonly size: Size,
   entries: List<Entry>,
-  starters: List<Side>,  // One for each entry. They're kept apart because an Entry is full.
+  starters: List<Starter>,  // One for each entry. They're kept apart because an Entry is full.
   buckets: List<Id>,
   hasher: Hasher,
   first_vacant: Id,
@@ -121,7 +124,7 @@ pub fn Conversations.new(capacity: Capacity, random: u64) -> Conversations {
     capacity,
     size: 0,
     entries,
-    starters: List.filled(entries.size, Side.inside),
+    starters: List.filled(entries.size, Starter.owner),
     buckets,
     hasher,
     first_vacant: u32(anchor_count),
@@ -170,7 +173,7 @@ pub inline fn Conversations.find(self, key: Key) -> Id? {
 
 // Adds a conversation that isn't in the table. It's in no ring, and so can't expire, until its
 // first packet is recorded.
-pub fn Conversations.add(edit self, key: Key, starter: Side) -> Id {
+pub fn Conversations.add(edit self, key: Key, starter: Starter) -> Id {
   require @size < @capacity
   proved require not @ids.has(key)
   claim identical(@ids, (old @ids).with_entry(key, result))
@@ -237,7 +240,7 @@ pub fn Conversations.pop_expired(
   phase: Phase,
   timeout: Duration,
   now: Duration,
-) -> (Key, Side)? {
+) -> (Key, Starter)? {
   claim if result is some((key, starter)) {
     (old self).get(key) is some(ended)
       and ended.phase == phase

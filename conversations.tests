@@ -1,5 +1,5 @@
 type Small = Int where 0 <= it < 8
-type Step = packet(Small, Side) | wait(Small)
+type Step = packet(Small, Side, Starter) | wait(Small)
 
 const timeouts = Timeouts { udp_unanswered: 4s, udp_answered: 7s }
 
@@ -11,7 +11,7 @@ fn numbered(n: Int) -> Key {
   })
 }
 
-data Plain { starter: Side, senders: Set<Side> = Set(), deadline: Duration = 0s }
+data Plain { starter: Starter, senders: Set<Side> = Set(), deadline: Duration = 0s }
 
 // There are only eight buckets, so keys often share one.
 test "the table agrees with a map of deadlines" (steps: List<Step>, multiplier: u64) {
@@ -19,11 +19,11 @@ test "the table agrees with a map of deadlines" (steps: List<Step>, multiplier: 
   var now = 0s, next_expiry = 0s
   for step in steps {
     match step {
-      :packet(n, from) => if model.has(numbered(n)) or model.size < 4 {
-        id = table.find(numbered(n)) else table.add(numbered(n), from)
+      :packet(n, from, starter) => if model.has(numbered(n)) or model.size < 4 {
+        id = table.find(numbered(n)) else table.add(numbered(n), starter)
         table.record(id, :udp, from, 0, now)
 
-        edit plain = model.get_or_insert(numbered(n), Plain { starter: from })
+        edit plain = model.get_or_insert(numbered(n), Plain { starter })
         plain.senders.add(from)
         plain.deadline = now + if plain.senders.size == 2 { 7s } else { 4s }
       }

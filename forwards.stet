@@ -17,6 +17,9 @@ pub data Forward {
   client_limit: ClientLimit,  // The most conversations at once that outside peers may have started
 } where server.port >= 1
 
+// The count can be over the limit, if the limit has been lowered.
+pub data ForwardStatus { forward: Forward, client_count: Size }
+
 // Why a forward can't be added. It's the first of these that applies.
 pub table BadForward | reason: Str {
   not_a_host         | "the server's address isn't an inside host's"

@@ -2,7 +2,8 @@
 //
 // A *mapping* gives an inside endpoint a public port. A *conversation* is that endpoint's traffic
 // with one peer. A mapping lasts until the last of its conversations has expired. A *forward* keeps
-// a server's mapping on a port that the caller chooses.
+// a server's mapping on a port that the caller chooses, and lets outside peers start conversations
+// there. Those are the port's *clients*.
 //
 // The gateway does no input or output, and has no clock. Give it each packet and the time, and send
 // the rewritten packet where it says. Time counts up from 0 at any start that you like, and one
@@ -18,7 +19,7 @@ import addr { Addr, Net }
 import ./addresses { Addresses, Place }
 import ./behavior { History, Phase, Side, can_start_conversation }
 import ./checksums { all_still_verify }
-import ./conversations { Activity, Conversations, Key }
+import ./conversations { Activity, Conversations, Key, Starter }
 import ./forwards
 import ./hashing { Dice }
 import ./mappings { Holder, Mappings, Owner, max_port }
@@ -26,7 +27,7 @@ import ./packet { End, Endpoint, Packet, Protocol, parse }
 import ./quotas { Quotas }
 import ./refusal
 import ./rewrite { set_both_endpoints, set_endpoint }
-import ./tables { Tables, has_expired, twin_of }
+import ./tables { Account, Tables, has_expired, twin_of }
 import ./wire
 
 pub type BadConfig = addresses.BadConfig
@@ -34,6 +35,7 @@ pub type BadForward = forwards.BadForward
 pub type Capacity = conversations.Capacity
 pub type ClientLimit = forwards.ClientLimit
 pub type Forward = forwards.Forward
+pub type ForwardStatus = forwards.ForwardStatus
 pub type HostLimit = quotas.HostLimit
 pub type NotForwarded = forwards.NotForwarded
 pub type Port = mappings.Port
@@ -155,17 +157,21 @@ pub fn Gateway.from_inside(edit self, edit bytes: [u8], now: Duration) -> Route 
   @translate_outgoing(edit bytes, parse(bytes))
 }
 
-// Rewrites a packet that came to the public address, and returns the inside host to send it to. A
-// packet that's refused is left as it was.
+// Rewrites a packet that came to the public address, and returns the inside host to send it to. It
+// has to belong to a conversation, or start one through a forward. A packet that's refused is left
+// as it was.
 pub fn Gateway.from_outside(edit self, edit bytes: [u8], now: Duration) -> Addr fails Refusal {
   spec before = (old self).at_time(now)
   spec sent = old bytes
   claim @now == before.now
   claim succeeds == before.lets_in(sent)
-  claim never fails :host_at_limit | :table_full | :out_of_ports
   claim if succeeds { @has_let_in(before, sent, bytes, result) }
   claim if succeeds { not @is_for_everyone(bytes) }
-  claim if fails { bytes == sent and identical(self, before) }
+  claim if fails refusal {
+    before.is_honest_to_peer(refusal, sent) and bytes == sent and identical(self, before)
+  }
+
+  claim never fails :host_at_limit | :out_of_ports
   claim never allocates
   claim never panics
   claim terminates
@@ -195,9 +201,9 @@ pub inline fn Gateway.advance_to(edit self, now: Duration) {
   @next_expiry = @tables.conversations.next_expiry(@timeouts, @now)
 }
 
-// Gives a public port to an inside server, which may be the one that it holds already. Adding a
-// forward again sets its limit. This doesn't move the time, so call `advance_to` first if ports may
-// have come free.
+// Opens a public port to outside clients, for an inside server that may hold it already. Adding a
+// forward again sets its limit, and keeps its clients. This doesn't move the time, so call
+// `advance_to` first if ports may have come free.
 pub fn Gateway.add_forward(edit self, forward: Forward) fails BadForward {
   claim succeeds == ((old self).objection_to(forward) is none)
   claim if fails reason {
@@ -215,7 +221,8 @@ pub fn Gateway.add_forward(edit self, forward: Forward) fails BadForward {
   @tables.add_forward(forward.public_port, server, forward.client_limit)
 }
 
-// Cuts nobody off. The server keeps the port until it has no conversations left.
+// Stops new clients, and cuts nobody off. The server keeps the port until it has no conversations
+// left.
 pub fn Gateway.remove_forward(edit self, public_port: u16) fails NotForwarded {
   claim fails == ((old @tables).client_limit(public_port) is none)
   claim if fails { identical(self, old self) }
@@ -228,13 +235,23 @@ pub fn Gateway.remove_forward(edit self, public_port: u16) fails NotForwarded {
   @tables.remove_forward(public_port)
 }
 
-pub fn Gateway.forward_at(self, public_port: u16) -> Forward? {
+// Returns a port's forward, with its clients as of the latest time that the gateway was given.
+pub fn Gateway.forward_at(self, public_port: u16) -> ForwardStatus? {
   claim (result is none) == (@tables.client_limit(public_port) is none)
-  claim if result is some(found) { found.public_port == public_port and @has_forward(found) }
+  claim if result is some(found) {
+    found.forward.public_port == public_port
+      and @has_forward(found.forward)
+      and found.client_count == @tables.clients_of(public_port)
+  }
+
   claim never panics
 
   client_limit = try @tables.client_limit(public_port)
-  Forward.of(public_port, try @tables.mappings.holder_of(public_port), client_limit)
+  server = @tables.mappings.holder_of(public_port) else panic("a forward's port is held")
+  ForwardStatus {
+    forward: Forward.of(public_port, server, client_limit),
+    client_count: @tables.client_count(public_port),
+  }
 }
 
 pub fn Gateway.conversation_count(self) -> Size { @tables.conversations.size }
@@ -280,8 +297,11 @@ inline fn Gateway.translate_incoming(edit self, edit bytes: [u8], packet: Packet
   proved require packet.is_read_from(bytes)
   spec sent = old bytes
   claim succeeds == (old self).lets_in(sent)
-  claim never fails :host_at_limit | :table_full | :out_of_ports
-  claim if fails { bytes == sent and identical(self, old self) }
+  claim never fails :host_at_limit | :out_of_ports
+  claim if fails refusal {
+    (old self).is_honest_to_peer(refusal, sent) and bytes == sent and identical(self, old self)
+  }
+
   claim if succeeds { @has_let_in(old self, sent, bytes, :v4(result)) }
 
   headers = packet.headers
@@ -289,8 +309,11 @@ inline fn Gateway.translate_incoming(edit self, edit bytes: [u8], packet: Packet
   if headers.destination.address != @addresses.public { fail :bad_destination }
 
   owner = @receiver_of(packet) else fail :no_conversation
-  id = @tables.conversations.find(Key.new(owner.protocol, headers.destination.port, headers.source))
-    else fail :no_conversation
+  key = Key.new(owner.protocol, headers.destination.port, headers.source)
+  id = @tables.conversations.find(key) else {
+    if not can_start_conversation(packet) { fail :no_conversation }
+    @tables.start_client(key)
+  }
 
   @tables.record(id, packet, :outside, @now)
   set_endpoint(edit bytes, packet, :destination, owner.endpoint)

@@ -57,7 +57,7 @@ pub inline fn parse(bytes: [u8]) -> Packet fails Refusal {
   claim if succeeds { result.size <= bytes.size and result.lays_out(bytes) }
   claim if succeeds { result.describes(bytes) }
   claim succeeds == wire.is_supported(bytes)
-  claim never fails :host_at_limit | :table_full | :out_of_ports
+  claim never fails :host_at_limit | :port_at_limit | :table_full | :out_of_ports
 
   ip_size = ip_header_size(bytes)
   size = Int(bytes.load_be16(2))

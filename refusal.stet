@@ -10,6 +10,7 @@ pub table Refusal | reason: Str {
   table_full      | "another conversation would exceed the gateway's capacity"
   out_of_ports    | "every public port from first_port to last_port is held"
   host_at_limit   | "another conversation would take the packet's sender past host_limit"
+  port_at_limit   | "another client would take the packet's port past its forward's client_limit"
 }
 
 Refusal is Shown {

@@ -95,11 +95,34 @@ spec fn Gateway.addressee_of(self, bytes: [u8]) -> Owner? {
   @tables.mappings.owner_of(to.port, wire.protocol_of(bytes))
 }
 
-// Whether a packet comes from an outside peer that its addressee has a conversation with.
+spec fn can_start(bytes: [u8]) -> Bool {
+  is_syn = wire.tcp_flags_of(bytes) & 0x17 == 0x02
+  not wire.is_error(bytes) and (wire.protocol_of(bytes) is not :tcp or is_syn)
+}
+
 spec fn Gateway.lets_in(self, bytes: [u8]) -> Bool {
+  @lets_in_given_room(bytes) and @shortage_for_peer(bytes) is none
+}
+
+// Whether a packet from outside is either part of a conversation or fit to start a client.
+spec fn Gateway.lets_in_given_room(self, bytes: [u8]) -> Bool {
+  key = key_in(bytes, :destination)
   @is_sent_from(bytes, :outside)
     and @addressee_of(bytes) is not none
-    and @tables.get(key_in(bytes, :destination)) is not none
+    and (@tables.get(key) is not none
+      or (can_start(bytes) and @tables.client_limit(key.public_port) is not none))
+}
+
+// What's lacking for a packet from outside. One that's part of a conversation lacks nothing.
+spec fn Gateway.shortage_for_peer(self, bytes: [u8]) -> Refusal? {
+  key = key_in(bytes, :destination)
+  if @tables.get(key) is not none { return none }
+  if @tables.client_limit(key.public_port) is some(limit)
+      and @tables.clients_of(key.public_port) >= limit {
+    return :port_at_limit
+  }
+
+  if @tables.room() < 1 { :table_full } else { none }
 }
 
 spec fn Gateway.lets_out(self, bytes: [u8]) -> Bool {
@@ -109,12 +132,10 @@ spec fn Gateway.lets_out(self, bytes: [u8]) -> Bool {
 // Whether a packet from the inside is either part of a conversation or fit to start one.
 spec fn Gateway.lets_out_given_room(self, bytes: [u8]) -> Bool {
   to = wire.endpoint_at(bytes, :destination)
-  is_syn = wire.tcp_flags_of(bytes) & 0x17 == 0x02
-  can_start = not wire.is_error(bytes) and (wire.protocol_of(bytes) is not :tcp or is_syn)
   @is_sent_from(bytes, :inside)
     and wire.has_port(bytes, :source)
     and (@addresses.place_of(to.address) is :outside or @addressee_of(bytes) is not none)
-    and (can_start or @tables.has_conversation(sender_of(bytes), to))
+    and (can_start(bytes) or @tables.has_conversation(sender_of(bytes), to))
 }
 
 // What's lacking for a packet from the inside. One that's part of a conversation lacks nothing.
@@ -131,16 +152,29 @@ spec fn Gateway.shortage_for(self, bytes: [u8]) -> Refusal? {
 // A refusal blames a shortage just when nothing else is wrong, and then it names the first.
 spec fn Gateway.is_honest(self, refusal: Refusal, bytes: [u8]) -> Bool {
   if @lets_out_given_room(bytes) { return @shortage_for(bytes) == refusal }
-  refusal is not :host_at_limit | :table_full | :out_of_ports
+  not is_shortage(refusal)
+}
+
+// The same, for a packet from outside
+spec fn Gateway.is_honest_to_peer(self, refusal: Refusal, bytes: [u8]) -> Bool {
+  if @lets_in_given_room(bytes) { return @shortage_for_peer(bytes) == refusal }
+  not is_shortage(refusal)
+}
+
+spec fn is_shortage(refusal: Refusal) -> Bool {
+  refusal is :host_at_limit | :port_at_limit | :table_full | :out_of_ports
 }
 
 // All that's true once a packet from outside has been accepted
 spec fn Gateway.has_let_in(self, before: Gateway, sent: [u8], bytes: [u8], host: Addr) -> Bool {
+  key = key_in(sent, :destination)
+  is_new = before.tables.get(key) is none
   before.is_delivered(sent, bytes, host)
     and all_still_verify(sent, bytes)
     and @has_noted_incoming(before, sent)
-    and identical(@tables.mappings, before.tables.mappings)
-    and @tables.has_charged(before.tables, none)
+    and (is_new or identical(@tables.mappings, before.tables.mappings))
+    and @tables.has_holders_of(before.tables)
+    and @tables.has_charged(before.tables, if is_new { :port(key.public_port) } else { none })
 }
 
 // All that's true once a packet from the inside has been accepted
@@ -159,10 +193,10 @@ spec fn Gateway.has_passed_on(
 }
 
 // A packet's host, unless the packet is part of a conversation already
-spec fn Gateway.starter_of(self, bytes: [u8]) -> u32? {
+spec fn Gateway.starter_of(self, bytes: [u8]) -> Account? {
   sender = sender_of(bytes)
   if @tables.has_conversation(sender, wire.endpoint_at(bytes, :destination)) { return none }
-  sender.endpoint.address
+  :host(sender.endpoint.address)
 }
 
 // Whether a packet from outside has been readdressed to its addressee, who is on this host.
@@ -194,8 +228,8 @@ spec fn Gateway.heard(self, activity: Activity, bytes: [u8], from: Side) -> Acti
   activity.after_packet(wire.protocol_of(bytes), from, wire.tcp_flags_of(bytes), @now)
 }
 
-// A conversation's activity so far, or a blank one if this side is only now starting it.
-spec fn Gateway.activity_of(self, key: Key, starter: Side) -> Activity {
+// A conversation's activity so far, or a blank one if it's only now being started.
+spec fn Gateway.activity_of(self, key: Key, starter: Starter) -> Activity {
   @tables.get(key)?.activity
     else Activity { phase: none, history: History.new(), last_active: 0s, starter }
 }
@@ -203,7 +237,7 @@ spec fn Gateway.activity_of(self, key: Key, starter: Side) -> Activity {
 // Whether a packet from outside has counted toward its own conversation, and touched no other.
 spec fn Gateway.has_noted_incoming(self, before: Gateway, sent: [u8]) -> Bool {
   key = key_in(sent, :destination)
-  @tables.get(key)?.activity == @heard(before.activity_of(key, :outside), sent, :outside)
+  @tables.get(key)?.activity == @heard(before.activity_of(key, :client), sent, :outside)
     and every other: Key {
       other == key or @tables.get(other) == before.tables.get(other)
     }
@@ -215,9 +249,9 @@ spec fn Gateway.has_noted_outgoing(self, before: Gateway, sent: [u8], port: u16)
   key = Key.new(wire.protocol_of(sent), port, wire.endpoint_at(sent, :destination))
   is_looped = key.peer_address == @addresses.public
   twin = twin_of(key)
-  senders = @heard(before.activity_of(key, :inside), sent, :inside)
+  senders = @heard(before.activity_of(key, :owner), sent, :inside)
   receivers =
-    @heard(if twin == key { senders } else { before.activity_of(twin, :outside) }, sent, :outside)
+    @heard(if twin == key { senders } else { before.activity_of(twin, :neighbor) }, sent, :outside)
   (@tables.get(key)?.activity == senders or (is_looped and twin == key))
     and (@tables.get(twin)?.activity == receivers or not is_looped)
     and every other: Key {

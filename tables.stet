@@ -1,10 +1,11 @@
 // Keeps the mappings and the conversations in step, so that a port is held for just as long as a
-// conversation or a forward uses it. If hosts have a limit, it keeps their counts in step too.
+// conversation or a forward uses it. It keeps the counts of ports' clients in step too, and those
+// of hosts if they have a limit.
 
 part proofs/tables
 
 import ./behavior { History, Phase, Side, Timeouts }
-import ./conversations { Activity, Conversations, Id, Key }
+import ./conversations { Activity, Conversations, Id, Key, Starter }
 import ./forwards { BadForward, ClientLimit, NotForwarded, can_be_server }
 import ./mappings { Holder, Mappings, Owner, Port, max_port }
 import ./packet { Endpoint, Packet, Protocol }
@@ -17,8 +18,9 @@ pub type Tables {
   quotas: Quotas?,  // Nothing is counted if there's no limit.
   // Indexed by port. One that has a limit is forwarded, and its holder is the server.
   client_limits: List<ClientLimit?>,
+  client_counts: List<u32>,  // Indexed by port too. Clients outlast a forward that's removed.
 }
-  claim @client_limits.size == max_port + 1
+  claim @client_limits.size == max_port + 1 and @client_counts.size == max_port + 1
   // So a port that's free has no conversation left from its last owner.
   claim every port: u16 {
     @mappings.users_of(port) == @conversations.count_on(port) + Int(@client_limit(port) is not none)
@@ -33,6 +35,7 @@ pub type Tables {
       @mappings.owner_of(key.public_port, key.protocol) is not none
     }
   }
+  claim every port: u16 { @client_counts[port] == @clients_of(port) }
   // The quotas' counts are the true ones, and none is over the limit.
   claim if @quotas is some(quotas) {
     quotas.max_hosts() == max_port and every host: u32 {
@@ -58,7 +61,7 @@ pub spec fn Tables.get(self, key: Key) -> Conversation? {
 }
 
 // Whether this conversation has just been added, and no packet of it has been recorded.
-pub spec fn Tables.has_new(self, key: Key, owner: Owner, starter: Side) -> Bool {
+pub spec fn Tables.has_new(self, key: Key, owner: Owner, starter: Starter) -> Bool {
   @get(key) is some(added)
     and added.owner == owner
     and added.activity.starter == starter
@@ -79,29 +82,41 @@ pub spec fn Tables.has_limits_of(self, before: Tables) -> Bool {
 
 pub spec fn Tables.host_limit(self) -> HostLimit? { @quotas?.limit }
 
+// What a conversation can count against
+pub spec type Account = host(u32) | port(u16)
+
 // The number of conversations in the table that a host started
 pub spec fn Tables.count_against(self, host: u32) -> Int {
-  count_in(@mappings, @conversations, host)
+  count_in(@mappings, @conversations, :host(host))
 }
 
-// The host that a conversation counts against. The receiver's half of a looped one has none.
-spec fn starter_in(mappings: Mappings, conversations: Conversations, key: Key) -> u32? {
-  if conversations.get(key)?.starter != Side.inside { return none }
-  mappings.holder_of(key.public_port)?.endpoint.address
+// The number of conversations in the table that outside peers started with a port
+pub spec fn Tables.clients_of(self, port: u16) -> Int {
+  count_in(@mappings, @conversations, :port(port))
 }
 
-spec fn count_in(mappings: Mappings, conversations: Conversations, host: u32) -> Int {
+// The receiver's half of a looped conversation counts against nothing.
+spec fn account_in(mappings: Mappings, conversations: Conversations, key: Key) -> Account? {
+  match (try conversations.get(key)).starter {
+    :owner => :host((try mappings.holder_of(key.public_port)).endpoint.address)
+    :neighbor => none
+    :client => :port(key.public_port)
+  }
+}
+
+spec fn count_in(mappings: Mappings, conversations: Conversations, account: Account) -> Int {
   opaque
 
   claim 0 <= result <= conversations.size
 
-  conversations.ids.keys().count(key => starter_in(mappings, conversations, key) == host)
+  conversations.ids.keys().count(key => account_in(mappings, conversations, key) == account)
 }
 
-// Whether this host's count has gone up by one, and no other's has changed.
-pub spec fn Tables.has_charged(self, before: Tables, starter: u32?) -> Bool {
-  every host: u32 {
-    @count_against(host) == before.count_against(host) + Int(starter == host)
+// Whether this account's count has gone up by one, and no other's has changed.
+pub spec fn Tables.has_charged(self, before: Tables, charged: Account?) -> Bool {
+  every account: Account {
+    count_in(@mappings, @conversations, account)
+      == count_in(before.mappings, before.conversations, account) + Int(charged == account)
   }
 }
 
@@ -114,6 +129,10 @@ pub spec fn Tables.room(self) -> Int { @conversations.capacity - @conversations.
 // Whether the owner holds no port, and none is free.
 pub spec fn Tables.has_no_port_for(self, owner: Owner) -> Bool {
   @mappings.free_count == 0 and not @mappings.has_owner(owner)
+}
+
+pub spec fn Tables.has_holders_of(self, before: Tables) -> Bool {
+  every port: u16 { @mappings.holder_of(port) == before.mappings.holder_of(port) }
 }
 
 // Whether every port has the owner that it had, unless it was free and has gone to this one. A port
@@ -185,11 +204,18 @@ pub fn Tables.new(
   claim every port: u16 { result.client_limit(port) is none }
 
   client_limits = List<ClientLimit?>.filled(Int(max_port) + 1, none)
-  Tables { mappings, conversations, quotas, client_limits }
+  client_counts = List.filled(Int(max_port) + 1, u32(0))
+  Tables { mappings, conversations, quotas, client_limits, client_counts }
 }
 
 // Returns none unless the port is forwarded.
 pub inline fn Tables.client_limit(self, port: u16) -> ClientLimit? { try @client_limits.get(port) }
+
+pub fn Tables.client_count(self, port: u16) -> Size {
+  claim result == @clients_of(port)
+
+  @client_counts[port]
+}
 
 // Forwards a port, or sets the limit of the forward that it has.
 pub fn Tables.add_forward(edit self, port: Port, server: Holder, limit: ClientLimit)
@@ -268,11 +294,11 @@ pub inline fn Tables.start(edit self, owner: Owner, peer: Endpoint) -> (u16, Id)
 
   claim if fails { identical(self, old self) }
   claim @keeps_owners_of(old self, owner)
-  claim if succeeds { @has_charged(old self, owner.endpoint.address) }
+  claim if succeeds { @has_charged(old self, :host(owner.endpoint.address)) }
   claim if succeeds {
     key = Key.new(owner.protocol, result.0, peer)
     (old self).get(key) is none
-      and @has_new(key, owner, :inside)
+      and @has_new(key, owner, :owner)
       and @conversations.ids.get(key) == result.1
       and @room() == (old self).room() - 1
       and every other: Key { other == key or @get(other) == (old self).get(other) }
@@ -289,7 +315,7 @@ pub inline fn Tables.start(edit self, owner: Owner, peer: Endpoint) -> (u16, Id)
     @mappings.open(owner)
   }
 
-  id = @conversations.add(Key.new(owner.protocol, port, peer), :inside)
+  id = @conversations.add(Key.new(owner.protocol, port, peer), :owner)
   proof recount(old self, @mappings, @conversations, Key.new(owner.protocol, port, peer))
   proof starters_hold_ports(old self, @mappings)
   if edit @quotas is some(quotas) {
@@ -306,6 +332,7 @@ pub fn Tables.start_both(edit self, sender: Owner, receiver: Owner, target: Endp
     fails Refusal {
   proved require not @has_conversation(sender, target) and @has_twins(target.address)
   proved require @mappings.is_owned_by(target.port, receiver)
+    and sender.protocol == receiver.protocol
   claim if (old self).has_used_its_share(sender.endpoint.address) {
     fails :host_at_limit
   } else if (old self).room() < if sender == receiver { 1 } else { 2 } {
@@ -318,15 +345,15 @@ pub fn Tables.start_both(edit self, sender: Owner, receiver: Owner, target: Endp
 
   claim if fails { identical(self, old self) }
   claim @keeps_owners_of(old self, sender) and @has_twins(target.address)
-  claim if succeeds { @has_charged(old self, sender.endpoint.address) }
+  claim if succeeds { @has_charged(old self, :host(sender.endpoint.address)) }
   claim if succeeds {
     key = Key.new(sender.protocol, result.0, target)
     twin = twin_of(key)
     (old self).get(key) is none
-      and @has_new(key, sender, :inside)
+      and @has_new(key, sender, :owner)
       and @conversations.ids.get(key) == result.1
       and (old self).get(twin) is none
-      and @has_new(twin, receiver, if twin == key { :inside } else { :outside })
+      and @has_new(twin, receiver, if twin == key { :owner } else { :neighbor })
       and every other: Key {
         other == key or other == twin or @get(other) == (old self).get(other)
       }
@@ -337,30 +364,63 @@ pub fn Tables.start_both(edit self, sender: Owner, receiver: Owner, target: Endp
   if @conversations.size + 2 > @conversations.capacity { fail :table_full }
 
   (port, id) = @start(sender, target)
-  @start_on(receiver.protocol, target.port, Endpoint { address: target.address, port })
+  senders_endpoint = Endpoint { address: target.address, port }
+  _ = @start_on(Key.new(receiver.protocol, target.port, senders_endpoint), :neighbor)
   (port, id)
 }
 
+// Starts a conversation for a stranger, if the port is forwarded.
+pub fn Tables.start_client(edit self, key: Key) -> Id fails Refusal {
+  spec port = key.public_port
+  proved require @mappings.owner_of(port, key.protocol) is not none and @get(key) is none
+  claim if (old self).client_limit(port) is some(limit) {
+    if (old self).clients_of(port) >= limit {
+      fails :port_at_limit
+    } else if (old self).room() == 0 {
+      fails :table_full
+    } else {
+      succeeds
+    }
+  } else {
+    fails :no_conversation
+  }
+
+  claim if fails { identical(self, old self) }
+  claim @has_holders_of(old self)
+  claim if succeeds { @has_charged(old self, :port(port)) }
+  claim if succeeds {
+    @mappings.owner_of(port, key.protocol) is some(owner)
+      and @has_new(key, owner, :client)
+      and @conversations.ids.get(key) == result
+      and every other: Key { other == key or @get(other) == (old self).get(other) }
+  }
+
+  limit = @client_limits[key.public_port] else fail :no_conversation
+  if @client_counts[key.public_port] >= limit { fail :port_at_limit }
+  if @conversations.size == @conversations.capacity { fail :table_full }
+  @start_on(key, :client)
+}
+
 // Adds a conversation that a peer has started with a port that's held.
-inline fn Tables.start_on(edit self, protocol: Protocol, port: u16, peer: Endpoint) {
-  spec key = Key.new(protocol, port, peer)
-  proved require @mappings.owner_of(port, protocol) is not none
+inline fn Tables.start_on(edit self, key: Key, starter: Starter) -> Id {
+  proved require @mappings.owner_of(key.public_port, key.protocol) is not none
     and @get(key) is none
     and @room() > 0
-  claim (old @mappings).owner_of(port, protocol) is some(owner) and @has_new(key, owner, :outside)
-  claim @has_charged(old self, none)
+    and starter is not :owner
+  claim (old @mappings).owner_of(key.public_port, key.protocol) is some(owner)
+    and @has_new(key, owner, starter)
+  claim @conversations.ids.get(key) == result and @has_holders_of(old self)
+  claim @has_charged(old self, if starter is :client { :port(key.public_port) } else { none })
   claim every other: Key { other == key or @get(other) == (old self).get(other) }
   claim every other: Key {
     other == key or @conversations.ids.get(other) == (old @conversations).ids.get(other)
   }
 
-  claim every any_port: u16 {
-    @mappings.holder_of(any_port) == (old @mappings).holder_of(any_port)
-  }
-
-  @mappings.share(port)
-  _ = @conversations.add(Key.new(protocol, port, peer), :outside)
+  @mappings.share(key.public_port)
+  id = @conversations.add(key, starter)
   proof recount(old self, @mappings, @conversations, key)
+  if starter is :client { @client_counts[key.public_port] += 1 }
+  id
 }
 
 // Anyone can send an error, so one neither prolongs a conversation nor ends it (RFC 5508).
@@ -469,7 +529,12 @@ inline fn Tables.expire_one(edit self, phase: Phase, timeouts: Timeouts, now: Du
   }
 
   proof recount(old self, @mappings, @conversations, key)
-  if starter is :inside and edit @quotas is some(quotas) { quotas.release(holder.endpoint.address) }
+  match starter {
+    :owner => if edit @quotas is some(quotas) { quotas.release(holder.endpoint.address) }
+    :neighbor => {}
+    :client => @client_counts[key.public_port] -= 1
+  }
+
   true
 }
 

@@ -1,5 +1,5 @@
-// What keeps each host's count equal to the conversations that it has started. These take the
-// tables one by one, since they're used while those are out of step.
+// What keeps the count of each host and port equal to the conversations that count against it.
+// These take the tables one by one, since they're used while those are out of step.
 
 part of tables
 
@@ -12,23 +12,23 @@ proof fn starters_hold_ports(before: Tables, mappings: Mappings) {
   claim every host: u32 {
     if before.count_against(host) > 0 { mappings.port_on(host) is not none }
   } by {
-    unfold count_in(before.mappings, before.conversations, host)
+    unfold count_in(before.mappings, before.conversations, :host(host))
     count_range(
       before.conversations.ids.keys(),
-      key => starter_in(before.mappings, before.conversations, key) == host,
+      key => account_in(before.mappings, before.conversations, key) == :host(host),
     )
   }
 }
 
-// If only one conversation has come, gone or changed, only its starter's count can differ.
+// If only one conversation has come, gone or changed, only its account's count can differ.
 proof fn recount(before: Tables, mappings: Mappings, conversations: Conversations, key: Key) {
-  spec was = starter_in(before.mappings, before.conversations, key)
-  spec now = starter_in(mappings, conversations, key)
+  spec was = account_in(before.mappings, before.conversations, key)
+  spec now = account_in(mappings, conversations, key)
 
   require every other: Key {
     other == key
-      or starter_in(mappings, conversations, other)
-        == starter_in(before.mappings, before.conversations, other)
+      or account_in(mappings, conversations, other)
+        == account_in(before.mappings, before.conversations, other)
   }
 
   require (identical(conversations.ids, before.conversations.ids) and now == was)
@@ -38,9 +38,11 @@ proof fn recount(before: Tables, mappings: Mappings, conversations: Conversation
       and conversations.ids.get(key) is some(id)
       and identical(conversations.ids, before.conversations.ids.with_entry(key, id)))
 
-  claim every host: u32 {
-    count_in(mappings, conversations, host)
-      == before.count_against(host) + Int(now == host) - Int(was == host)
+  claim every account: Account {
+    count_in(mappings, conversations, account)
+      == count_in(before.mappings, before.conversations, account)
+        + Int(now == account)
+        - Int(was == account)
   } by {
     spec kept = if before.conversations.ids.has(key) {
       conversations.ids
@@ -50,16 +52,16 @@ proof fn recount(before: Tables, mappings: Mappings, conversations: Conversation
 
     count_same(
       kept.keys(),
-      other => starter_in(before.mappings, before.conversations, other) == host,
-      other => starter_in(mappings, conversations, other) == host,
+      other => account_in(before.mappings, before.conversations, other) == account,
+      other => account_in(mappings, conversations, other) == account,
     )
     if not kept.has(key) and conversations.ids.get(key) is some(id) {
-      count_with_key(kept, key, id, other => starter_in(mappings, conversations, other) == host)
+      count_with_key(kept, key, id, other => account_in(mappings, conversations, other) == account)
     } else if not kept.has(key) and before.conversations.ids.has(key) {
       count_without_key(
         before.conversations.ids,
         key,
-        other => starter_in(before.mappings, before.conversations, other) == host,
+        other => account_in(before.mappings, before.conversations, other) == account,
       )
     }
   }

@@ -15,7 +15,7 @@ test "a forward can be looked up until it's removed" {
   added = forward(each(Protocols.all), port, web, each(1, Int.max_value()))
   gateway.add_forward(added)
   gateway.advance_to(24h)
-  expect gateway.forward_at(port) == added
+  expect gateway.forward_at(port)?.forward == added
   expect gateway.free_port_count() == if port == 1 { 64_512 } else { 64_511 }
 
   gateway.remove_forward(port)
@@ -55,7 +55,8 @@ test "only an inside host can be a server, which is the first reason" {
   gateway.add_forward(forward(:tcp, 80, web))
   outsider = at(each("10.0.0.0:80", "10.0.0.255:80", "10.0.1.5:80", "203.0.113.1:80", "[::1]:80"))
   expect gateway.add_forward(forward(:tcp, each(80, 81), outsider)) fails :not_a_host
-  expect gateway.forward_at(80) == forward(:tcp, 80, web) and gateway.forward_at(81) is none
+  expect gateway.forward_at(80)?.forward == forward(:tcp, 80, web)
+    and gateway.forward_at(81) is none
 }
 
 test "a server can be added again, or to another port in other protocols" {
@@ -65,10 +66,10 @@ test "a server can be added again, or to another port in other protocols" {
   gateway.add_forward(forward(first, 80, web, 1))
   if first == second {
     gateway.add_forward(forward(second, 80, web, 2))
-    expect gateway.forward_at(80) == forward(first, 80, web, 2)
+    expect gateway.forward_at(80)?.forward == forward(first, 80, web, 2)
   } else {
     expect gateway.add_forward(forward(second, 80, web, 2)) fails :port_taken
-    expect gateway.forward_at(80) == forward(first, 80, web, 1)
+    expect gateway.forward_at(80)?.forward == forward(first, 80, web, 1)
   }
 
   if (first, second) is (:tcp, :udp) | (:udp, :tcp) {
