@@ -1,9 +1,11 @@
 // Outside peers that start conversations through a forward.
-import ../craft { ack, icmp_error, syn, tcp, udp }
+import addr { Endpoint }
+import ../craft { ack, echo_reply, icmp_error, rst, syn, tcp, udp }
 import ../helpers {
-  ann, at, config, forward, incoming, looped, net, outgoing, public, public_address, send,
+  ann, at, bob, config, endpoint, forward, incoming, looped, net, outgoing, public, public_address,
+  send,
 }
-import ../nat { Config, Gateway }
+import ../nat { Config, ForwardStatus, Gateway, NotForwarded }
 
 const web = at("10.0.0.5:8080")
 const xia = at("198.51.100.7:4000")
@@ -92,3 +94,119 @@ test "the client limit comes before a full table" {
   expect clients(gateway, 80) == 0
   expect incoming(edit gateway, udp(xia, public(53))) == udp(xia, web)
 }
+
+test "a forward takes a port from the range, or one that its server holds, and gives it back" {
+  var gateway = Gateway.new(Config { ..settings(), first_port: 2000, last_port: 2001 })
+  gateway.add_forward(forward(:tcp, 2000, web))
+  expect gateway.free_port_count() == 1
+  expect send(edit gateway, udp(ann, xia)) == public(2001)
+  expect outgoing(edit gateway, udp(bob, xia)) fails :out_of_ports
+
+  expect gateway.add_forward(forward(:tcp, 2000, at("10.0.0.255:80"))) fails :not_a_host
+  expect gateway.add_forward(forward(:udp, 2001, web)) fails :port_taken
+  expect gateway.add_forward(forward(:udp, 2000, web)) fails :port_taken
+  expect gateway.add_forward(forward(:both, 2000, web)) fails :port_taken
+  expect gateway.add_forward(forward(:udp, 53, ann)) fails :server_has_port
+  expect gateway.add_forward(forward(:both, 53, web)) fails :server_has_port
+
+  gateway.add_forward(forward(:udp, 2001, ann))
+  expect incoming(edit gateway, udp(yan, public(2001))) == udp(yan, ann)
+  expect clients(gateway, 2001) == 1
+
+  gateway.remove_forward(2000)
+  expect send(edit gateway, udp(bob, xia)) == public(2000)
+  expect incoming(edit gateway, udp(yan, public(2000))) fails :no_conversation
+}
+
+test "removing a forward stops new clients, and cuts nobody off" {
+  var gateway = Gateway.new(settings())
+  gateway.add_forward(forward(:udp, 53, web))
+  _ = incoming(edit gateway, udp(xia, public(53)))
+  _ = send(edit gateway, udp(web, xia))
+  gateway.remove_forward(53)
+  expect gateway.forward_at(53) is none
+  expect gateway.remove_forward(53) fails NotForwarded { public_port: 53 }
+  expect incoming(edit gateway, udp(yan, public(53))) fails :no_conversation
+  expect incoming(edit gateway, udp(xia, public(53)), 10s) == udp(xia, web)
+
+  gateway.advance_to(309s)
+  expect gateway.add_forward(forward(:udp, 53, ann)) fails :port_taken
+  gateway.advance_to(310s)
+  expect gateway.conversation_count() == 0 and gateway.free_port_count() == 64_512
+  gateway.add_forward(forward(:udp, 53, ann))
+  expect incoming(edit gateway, udp(xia, public(53)), 310s) == udp(xia, ann)
+  expect send(edit gateway, udp(web, xia), 310s).port >= 1024
+}
+
+test "clients still count when their forward is added again with a lower limit" {
+  var gateway = Gateway.new(settings())
+  gateway.add_forward(forward(:udp, 53, web, 2))
+  _ = incoming(edit gateway, udp(xia, public(53)))
+  _ = incoming(edit gateway, udp(yan, public(53)), 10s)
+  if each(true, false) { gateway.remove_forward(53) }
+  gateway.add_forward(forward(:udp, 53, web, 1))
+  expect gateway.forward_at(53)
+    == ForwardStatus { forward: forward(:udp, 53, web, 1), client_count: 2 }
+
+  expect incoming(edit gateway, udp(zoe, public(53)), 10s) fails :port_at_limit
+  expect incoming(edit gateway, udp(zoe, public(53)), 129s) fails :port_at_limit
+  expect incoming(edit gateway, udp(zoe, public(53)), 130s) == udp(zoe, web)
+}
+
+test "a closed client still counts, and reopening it doesn't start another" {
+  var gateway = Gateway.new(settings())
+  gateway.add_forward(forward(:tcp, 80, web, 1))
+  _ = incoming(edit gateway, tcp(xia, public(80), syn))
+  _ = send(edit gateway, tcp(web, xia, rst))
+  expect incoming(edit gateway, tcp(yan, public(80), syn)) fails :port_at_limit
+
+  gateway.remove_forward(80)
+  if each(true, false) {
+    expect incoming(edit gateway, tcp(xia, public(80), syn), 10s) == tcp(xia, web, syn)
+  } else {
+    expect send(edit gateway, tcp(web, xia, syn), 10s) == public(80)
+  }
+
+  gateway.add_forward(forward(:tcp, 80, web, 1))
+  expect incoming(edit gateway, tcp(yan, public(80), syn), 249s) fails :port_at_limit
+  expect incoming(edit gateway, tcp(yan, public(80), syn), 250s) succeeds
+}
+
+test "the client limit comes after every reason but a full table" {
+  var gateway = Gateway.new(settings())
+  gateway.add_forward(forward(:both, 53, web, 1))
+  _ = incoming(edit gateway, udp(xia, public(53)))
+  expect incoming(edit gateway, tcp(xia, public(53), ack)) fails :no_conversation
+  expect incoming(edit gateway, echo_reply(yan.address, public(53))) fails :no_conversation
+  expect incoming(edit gateway, udp(each(ann, public(9)), public(53))) fails :bad_source
+  expect incoming(edit gateway, udp(yan, web)) fails :bad_destination
+}
+
+test "a flood of one port leaves room for every other server and host" {
+  set_time_limit(120s)
+
+  var gateway =
+    Gateway.new(Config { ..settings(), first_port: 2000, last_port: 2000, host_limit: 1 })
+  for n in 1..=200 {
+    gateway.add_forward(forward(:tcp, u16(n), numbered_server(n), 100))
+  }
+
+  for n in 0..70_000 {
+    stranger = endpoint(u32(0x2000_0000 + n), 4000)
+    opening = tcp(stranger, public(80), syn)
+    if n < 100 {
+      expect incoming(edit gateway, opening) == tcp(stranger, at("10.0.0.80:8080"), syn)
+    } else {
+      expect incoming(edit gateway, opening) fails :port_at_limit
+    }
+  }
+
+  for n in 1..=200 {
+    expect send(edit gateway, tcp(numbered_server(n), xia, syn)) == public(u16(n))
+  }
+
+  expect send(edit gateway, udp(at("10.0.0.201:5000"), xia)) == public(2000)
+  expect gateway.conversation_count() == 301 and gateway.free_port_count() == 0
+}
+
+fn numbered_server(n: Int) -> Endpoint { endpoint(u32(0x0a00_0000 + n), 8080) }
