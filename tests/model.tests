@@ -4,8 +4,11 @@
 import addr { Addr, Endpoint }
 import random
 import ../craft { ack, fin, rst, syn }
-import ../helpers { at, config, public, public_address }
-import ../nat { Config, Gateway, HostLimit, Refusal, Route, Timeouts }
+import ../helpers { at, config, forward, public, public_address }
+import ../nat {
+  BadForward, Config, Forward, ForwardStatus, Gateway, HostLimit, Protocols, Refusal, Route,
+  Timeouts,
+}
 
 const hosts = ["10.0.0.2:1", "10.0.0.2:2", "10.0.0.3:1"].map(text => at(text))
 const peers = ["192.0.2.7:1", "192.0.2.7:2", "192.0.2.8:1"].map(text => at(text))
@@ -48,6 +51,7 @@ data Talk {
   port: u16,
   peer: Endpoint,
   is_started_by_host: Bool,
+  is_client: Bool = false,
   last_heard: Duration = 0s,
   spoke: Set<Bool> = Set(),
   finished: Set<Bool> = Set(),
@@ -67,6 +71,8 @@ fn Talk.timeout(self) -> Duration {
 // The flags other than these four make no difference.
 fn Letter.is_opening(self) -> Bool { @flags & (fin | syn | rst | ack) == syn }
 
+fn Letter.can_start(self) -> Bool { not @is_error and (@kind is not :tcp or @is_opening()) }
+
 fn Talk.hear(edit self, letter: Letter, side: Bool, now: Duration) {
   if letter.is_error { return }
   flags = letter.flags
@@ -82,6 +88,7 @@ fn Talk.hear(edit self, letter: Letter, side: Bool, now: Duration) {
         port: @port,
         peer: @peer,
         is_started_by_host: @is_started_by_host,
+        is_client: @is_client,
       }
     }
 
@@ -94,12 +101,38 @@ fn Talk.hear(edit self, letter: Letter, side: Bool, now: Duration) {
   @last_heard = now
 }
 
-data Model { capacity: Int, host_limit: Int?, talks: List<Talk> = [], now: Duration = 0s }
+// A port, and one of the protocols in which a host holds it
+data Hold { kind: Kind, host: Endpoint, port: u16 }
+
+fn holds_of(wanted: Forward) -> List<Hold> {
+  kinds: List<Kind> = match wanted.protocols {
+    :tcp => [:tcp]
+    :udp => [:udp]
+    :both => [:tcp, :udp]
+  }
+
+  kinds.map(kind => Hold { kind, host: wanted.server, port: wanted.public_port })
+}
+
+data Model {
+  capacity: Int,
+  host_limit: Int?,
+  talks: List<Talk> = [],
+  forwards: Map<u16, Forward> = Map(),
+  holds: Set<Hold> = Set(),
+  now: Duration = 0s,
+}
 
 fn Model.wait(edit self, time: Duration) {
   @now += time
   now = @now
   @talks.retain(talk => now < talk.last_heard + talk.timeout())
+  @free_unused_ports()
+}
+
+fn Model.free_unused_ports(edit self) {
+  used = Set.of(@talks.map(talk => talk.port) + @forwards.keys())
+  @holds.retain(hold => used.has(hold.port))
 }
 
 fn Model.find(self, kind: Kind, host: Endpoint, peer: Endpoint) -> Int? {
@@ -107,18 +140,69 @@ fn Model.find(self, kind: Kind, host: Endpoint, peer: Endpoint) -> Int? {
 }
 
 fn Model.owner(self, kind: Kind, port: u16) -> Endpoint? {
-  @talks.first_where(talk => talk.kind == kind and talk.port == port)?.host
+  @holds.keys().first_where(hold => hold.kind == kind and hold.port == port)?.host
 }
 
-fn Model.ports(self) -> Set<u16> { Set.of(@talks.map(talk => talk.port)) }
+fn Model.port_of(self, kind: Kind, host: Endpoint) -> u16? {
+  @holds.keys().first_where(hold => hold.kind == kind and hold.host == host)?.port
+}
+
+fn Model.free_ports(self) -> List<u16> {
+  List
+    .filled_by(port_count, i => u16(first_port + i))
+    .filter(port => @holds.all(hold => hold.port != port))
+}
+
+fn Model.clients_of(self, port: u16) -> Int {
+  @talks.count(talk => talk.is_client and talk.port == port)
+}
+
+fn Model.add_forward(edit self, wanted: Forward) -> BadForward? {
+  if not hosts.has(wanted.server) { return :not_a_host }
+
+  needed = holds_of(wanted)
+  present = @holds.keys().filter(hold => hold.port == wanted.public_port)
+  if not present.is_empty() and Set.of(present) != Set.of(needed) { return :port_taken }
+  if needed.any(hold => @port_of(hold.kind, hold.host) is some(port) and port != hold.port) {
+    return :server_has_port
+  }
+
+  @holds.extend(needed)
+  @forwards[wanted.public_port] = wanted
+  none
+}
+
+fn Model.remove_forward(edit self, port: u16) -> Bool {
+  was_there = @forwards.swap_remove(port) is not none
+  @free_unused_ports()
+  was_there
+}
 
 fn Model.count_against(self, host: Addr) -> Int {
   @talks.count(talk => talk.is_started_by_host and talk.host.address == host)
 }
 
 fn Model.incoming(edit self, letter: Letter) -> Letter fails Refusal {
-  host = @owner(letter.kind, letter.to.port) else fail :no_conversation
-  index = @find(letter.kind, host, letter.from) else fail :no_conversation
+  port = letter.to.port
+  host = @owner(letter.kind, port) else fail :no_conversation
+  index = @find(letter.kind, host, letter.from) else {
+    limit = @forwards.get(port)?.client_limit else fail :no_conversation
+    if not letter.can_start() { fail :no_conversation }
+    if @clients_of(port) + 1 > limit { fail :port_at_limit }
+    if @talks.size + 1 > @capacity { fail :table_full }
+
+    @talks.push(Talk {
+      kind: letter.kind,
+      host,
+      port,
+      peer: letter.from,
+      is_started_by_host: false,
+      is_client: true,
+    })
+
+    @talks.size - 1
+  }
+
   @talks[index].hear(letter, false, @now)
   Letter { ..letter, to: host }
 }
@@ -131,7 +215,7 @@ fn Model.outgoing(edit self, letter: Letter, picked_port: u16) -> Letter fails R
   }
 
   if @find(kind, letter.from, letter.to) is none {
-    if letter.is_error or (kind is :tcp and not letter.is_opening()) { fail :no_conversation }
+    if not letter.can_start() { fail :no_conversation }
     if @host_limit is some(limit) and @count_against(letter.from.address) + 1 > limit {
       fail :host_at_limit
     }
@@ -139,9 +223,10 @@ fn Model.outgoing(edit self, letter: Letter, picked_port: u16) -> Letter fails R
     other = if receiver == letter.from { none } else { receiver }
     if @talks.size + (if other is none { 1 } else { 2 }) > @capacity { fail :table_full }
 
-    port = @talks.first_where(talk => talk.kind == kind and talk.host == letter.from)?.port else {
-      if @ports().size == port_count { fail :out_of_ports }
-      expect first_port <= picked_port < first_port + port_count and not @ports().has(picked_port)
+    port = @port_of(kind, letter.from) else {
+      if @free_ports().is_empty() { fail :out_of_ports }
+      expect @free_ports().has(picked_port)
+      @holds.add(Hold { kind, host: letter.from, port: picked_port })
       picked_port
     }
 
@@ -195,6 +280,41 @@ fn random_letter(edit rng: random.Rng, model: Model, is_outgoing: Bool) -> Lette
   Letter { kind, from, to, flags, is_error }
 }
 
+// Adds or removes a forward, on a port in the range or the one after it.
+fn change_a_forward(edit gateway: Gateway, edit model: Model, edit rng: random.Rng) {
+  gateway.advance_to(model.now)
+  port = u16(first_port + rng.below(port_count + 1))
+  if rng.below(3) == 0 {
+    was_removed = {
+      gateway.remove_forward(port)
+      true
+    } catch _ {
+      false
+    }
+
+    expect was_removed == model.remove_forward(port)
+    return
+  }
+
+  // Half the time, the server is one that holds the port already.
+  anyone = if rng.below(10) == 0 { peers[0] } else { hosts[rng.below(3)] }
+  to = if rng.below(2) == 0 {
+    anyone
+  } else {
+    model.owner(:tcp, port) else model.owner(:udp, port) else anyone
+  }
+
+  wanted = forward(Protocols.all[rng.below(3)], port, to, 1 + rng.below(3))
+  objection: BadForward? = {
+    gateway.add_forward(wanted)
+    none
+  } catch reason {
+    reason
+  }
+
+  expect objection == model.add_forward(wanted)
+}
+
 type Room = Int where 1 <= it <= 8
 type Limit = Int where 1 <= it <= 4
 
@@ -206,7 +326,16 @@ test "it agrees when hosts have a limit too" (seed: u64, capacity: Room, host_li
   compare_with_model(seed, capacity, host_limit)
 }
 
-fn compare_with_model(seed: u64, capacity: Room, host_limit: HostLimit?) {
+test "it agrees as forwards come and go" (seed: u64, capacity: Room, host_limit: Limit?) {
+  compare_with_model(seed, capacity, host_limit, has_forwards: true)
+}
+
+fn compare_with_model(
+  seed: u64,
+  capacity: Room,
+  host_limit: HostLimit?,
+  has_forwards: Bool = false,
+) {
   last_port = first_port + port_count - 1
   var gateway = Gateway.new(Config {
     ..config(),
@@ -222,13 +351,14 @@ fn compare_with_model(seed: u64, capacity: Room, host_limit: HostLimit?) {
   for _ in 0..400 {
     if rng.below(6) == 0 { model.wait(rng.below(4) * 1s) }
     if rng.below(50) == 0 { model.wait(rng.below(22) * 1s) }
+    if has_forwards and rng.below(5) == 0 { change_a_forward(edit gateway, edit model, edit rng) }
 
     // Now and then, a packet comes with a time that has already passed.
     is_late = rng.below(10) == 0
     if is_late { gateway.advance_to(model.now) }
     now = if is_late { model.now - rng.below(10) * 1s } else { model.now }
 
-    is_outgoing = rng.below(3) > 0
+    is_outgoing = rng.below(if has_forwards { 2 } else { 3 }) > 0
     letter = random_letter(edit rng, model, is_outgoing)
     var bytes = letter.bytes(is_outgoing)
     outcome = pass(edit gateway, edit bytes, is_outgoing, now)
@@ -250,6 +380,10 @@ fn compare_with_model(seed: u64, capacity: Room, host_limit: HostLimit?) {
     }
 
     expect gateway.conversation_count() == model.talks.size
-    expect gateway.free_port_count() == port_count - model.ports().size
+    expect gateway.free_port_count() == model.free_ports().size
+    for port in u16(first_port)..=u16(first_port + port_count) {
+      expect gateway.forward_at(port) == model.forwards.get(port)
+        .map(found => ForwardStatus { forward: found, client_count: model.clients_of(port) })
+    }
   }
 }
