@@ -245,6 +245,7 @@ pub fn Tables.add_forward(edit self, port: Port, server: Holder, limit: ClientLi
   }
 
   @client_limits[port] = limit
+  proof idle_ports_count_for_nothing(old self, @mappings)
 }
 
 // The server keeps the port if it has any conversations.
@@ -259,6 +260,7 @@ pub fn Tables.remove_forward(edit self, port: u16) fails NotForwarded {
   if @client_limits[port] is none { fail NotForwarded { public_port: port } }
   @client_limits[port] = none
   @mappings.release(port)
+  proof idle_ports_count_for_nothing(old self, @mappings)
 }
 
 // Returns a conversation and its public port.
@@ -419,6 +421,7 @@ inline fn Tables.start_on(edit self, key: Key, starter: Starter) -> Id {
   @mappings.share(key.public_port)
   id = @conversations.add(key, starter)
   proof recount(old self, @mappings, @conversations, key)
+  prove @client_counts[key.public_port] <= (old @conversations).size
   if starter is :client { @client_counts[key.public_port] += 1 }
   id
 }

@@ -20,6 +20,25 @@ proof fn starters_hold_ports(before: Tables, mappings: Mappings) {
   }
 }
 
+// A port that has no conversations can change hands without changing any count.
+proof fn idle_ports_count_for_nothing(before: Tables, mappings: Mappings) {
+  spec conversations = before.conversations
+
+  require every key: Key {
+    account_in(mappings, conversations, key) == account_in(before.mappings, conversations, key)
+  }
+
+  claim every account: Account {
+    count_in(mappings, conversations, account) == count_in(before.mappings, conversations, account)
+  } by {
+    count_same(
+      conversations.ids.keys(),
+      key => account_in(before.mappings, conversations, key) == account,
+      key => account_in(mappings, conversations, key) == account,
+    )
+  }
+}
+
 // If only one conversation has come, gone or changed, only its account's count can differ.
 proof fn recount(before: Tables, mappings: Mappings, conversations: Conversations, key: Key) {
   spec was = account_in(before.mappings, before.conversations, key)
@@ -78,7 +97,17 @@ proof fn count_without_key(ids: SpecMap<Key, Id>, key: Key, counts: fn(Key) -> B
   require ids.has(key)
   claim ids.without(key).keys().count(counts) == ids.keys().count(counts) - Int(counts(key))
 
-  prove is_permutation(ids.without(key).keys() + [key], ids.keys())
+  spec keys = ids.keys()
+  spec at = map_index(ids.entry_list(), key)
+  spec last = keys.size - 1
+  prove 0 <= at <= last and keys[at] == key
 
-  count_join(ids.without(key).keys(), [key], counts)
+  // The last key moves into the gap.
+  spec moved = keys.with_item_at(at, keys[last])
+  prove ids.without(key).keys().size == last
+  prove every i in 0..last { ids.without(key).keys()[i] == moved[i] }
+  prove ids.without(key).keys() == moved[..last]
+  prove moved == moved[..last] + [keys[last]]
+  count_with(keys, at, keys[last], counts)
+  count_join(moved[..last], [keys[last]], counts)
 }
