@@ -167,6 +167,10 @@ pub spec fn Mappings.port_on(self, host: u32) -> u16? {
   u16(try @slots.find_where(slot => slot.users > 0 and slot.holder.endpoint.address == host))
 }
 
+pub proof fn Mappings.gives_one_port(self, owner: Owner, port: u16, other: u16) {
+  claim if @is_owned_by(port, owner) and @is_owned_by(other, owner) { port == other }
+}
+
 // No port is ever lost: the ports only run out when all of them are held.
 pub proof fn Mappings.runs_out_when_all_are_held(self) {
   claim if @free_count == 0 {

@@ -5,12 +5,15 @@
 part of nat
 
 // A host's packet goes out, and then any others pass in both directions, even if they fill the
-// gateway. The peer's answer still comes back to that host, addressed to the port that it used.
+// gateway, and any forward is added and any removed. The peer's answer still comes back to that
+// host, addressed to the port that it used.
 fn answer_finds_its_host(
   take gateway: Gateway,
   question: [u8],
   take from_neighbor: List<u8>,
   take from_stranger: List<u8>,
+  added: Forward,
+  removed: u16,
   answer: [u8],
   now: Duration,
 ) -> ProofOnly<Bool> {
@@ -38,6 +41,10 @@ fn answer_finds_its_host(
   prove gateway.tables.get(key)?.owner == asker and now <= gateway.now
   preview(gateway, now)
   _ = gateway.from_outside(edit from_stranger, now) catch _ {}
+  prove gateway.tables.get(key)?.owner == asker and now <= gateway.now
+  gateway.add_forward(added) catch _ {}
+  prove gateway.tables.get(key)?.owner == asker and now <= gateway.now
+  gateway.remove_forward(removed) catch _ {}
   prove gateway.tables.get(key)?.owner == asker and now <= gateway.now
   preview(gateway, now)
   host: Addr? = gateway.from_outside(edit delivered, now) catch _ { none }
@@ -76,13 +83,84 @@ fn senders_are_told_apart(
   prove second_seen.address == gateway.addresses.public
 
   // Nobody holds two ports. Without this step, the proof takes a long search.
-  prove if sender_of(first) == sender_of(second) { first_seen.port == second_seen.port }
+  proof gateway.tables.mappings.gives_one_port(sender_of(first), first_seen.port, second_seen.port)
 
   spec has_both = gateway.tables.mappings.holder_of(first_seen.port)?.protocols == :tcp_and_udp
   spec is_one_sender = wire.endpoint_at(first, :source) == wire.endpoint_at(second, :source)
     and (wire.protocol_of(first) == wire.protocol_of(second)
       or (has_both and wire.protocol_of(second) is :tcp | :udp))
   proof_only(is_one_sender == (first_seen == second_seen))
+}
+
+// A packet that belongs to no conversation only gets in through a forward that the caller can look
+// up. It reaches just that server, leaves the port within its limit, and uses no host's share. If
+// it's refused for the limit, the port has reached it.
+fn stranger_needs_a_forward(take gateway: Gateway, packet: [u8], now: Duration) -> ProofOnly<Bool> {
+  claim result
+
+  gateway.advance_to(now)
+  spec before = gateway
+  spec from = wire.endpoint_at(packet, :source)
+  spec port = wire.endpoint_at(packet, :destination).port
+  spec protocol = wire.protocol_of(packet)
+
+  var delivered = copy packet
+  preview(gateway, now)
+  host = gateway.from_outside(edit delivered, now) catch refusal {
+    return proof_only(
+      refusal is not :port_at_limit
+        or (before.forward_at(port) is some(full)
+          and full.client_count >= full.forward.client_limit)
+    )
+  }
+
+  spec to = wire.endpoint_at(delivered, :destination)
+  proof_only(
+    before.tables.get(Key.new(protocol, port, from)) is not none
+      or (before.forward_at(port) is some(was)
+        and gateway.forward_at(port) is some(now_is)
+        and not wire.is_error(packet)
+        and (protocol, was.forward.protocols) is (:tcp, :tcp | :both) | (:udp, :udp | :both)
+        and host == was.forward.server.address
+        and host == :v4(to.address)
+        and to.port == was.forward.server.port
+        and now_is.client_count == was.client_count + 1
+        and now_is.client_count <= was.forward.client_limit
+        and every address: u32 {
+          gateway.tables.count_against(address) == before.tables.count_against(address)
+        })
+  )
+}
+
+// Once a forward is added, it's what a lookup finds, however much later that is. Its server sends
+// from its port in each of its protocols, and nobody else does.
+fn server_sends_from_its_port(
+  take gateway: Gateway,
+  forward: Forward,
+  packet: [u8],
+  now: Duration,
+) -> ProofOnly<Bool> {
+  claim result
+
+  gateway.add_forward(forward) catch _ { return proof_only(true) }
+  var sent = copy packet
+  preview(gateway, now)
+  _ = gateway.from_inside(edit sent, now) catch _ { return proof_only(true) }
+  spec port = wire.endpoint_at(sent, :source).port
+  prove gateway.has_forward(forward)
+  prove gateway.tables.mappings.is_owned_by(port, sender_of(packet))
+
+  spec from = wire.endpoint_at(packet, :source)
+  spec is_from_server = forward.server.address == :v4(from.address)
+    and forward.server.port == from.port
+    and (wire.protocol_of(packet), forward.protocols) is (:tcp, :tcp | :both) | (:udp, :udp | :both)
+  prove is_from_server
+    == gateway.tables.mappings.is_owned_by(forward.public_port, sender_of(packet))
+  proof gateway.tables.mappings.gives_one_port(sender_of(packet), port, forward.public_port)
+
+  found = gateway.forward_at(forward.public_port)
+  prove found?.forward == forward
+  proof_only(found?.forward == forward and is_from_server == (port == forward.public_port))
 }
 
 // A caller can only use the claims that mention `at_time` if it knows that the call there returns.
