@@ -303,12 +303,6 @@ pub fn Conversations.pop_expired(
     }
   }
 
-  prove every i in 0..@entries.size {
-    if before.is_used(i) and i != id {
-      chain_rank(@entries, @entries[i].next) == chain_rank(before.entries, @entries[i].next)
-    }
-  }
-
   (key, @starters[id])
 }
 

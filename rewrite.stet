@@ -81,7 +81,6 @@ inline fn set_in_headers(edit bytes: [u8], headers: Headers, end: End, to: Endpo
   proof sum_splits_at(bytes, headers.ip_size)
   address_growth = set_address(edit bytes[..headers.ip_size], end, to.address)
   growth = set_port(edit bytes[headers.ip_size..], headers.message, end, to.port, address_growth)
-  proof sum_splits_at(bytes, headers.ip_size)
   growth
 }
 

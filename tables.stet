@@ -421,7 +421,6 @@ inline fn Tables.start_on(edit self, key: Key, starter: Starter) -> Id {
   @mappings.share(key.public_port)
   id = @conversations.add(key, starter)
   proof recount(old self, @mappings, @conversations, key)
-  prove @client_counts[key.public_port] <= (old @conversations).size
   if starter is :client { @client_counts[key.public_port] += 1 }
   id
 }

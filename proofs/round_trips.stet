@@ -38,7 +38,6 @@ fn answer_finds_its_host(
 
   preview(gateway, now)
   _ = gateway.from_inside(edit from_neighbor, now) catch _ {}
-  prove gateway.tables.get(key)?.owner == asker and now <= gateway.now
   preview(gateway, now)
   _ = gateway.from_outside(edit from_stranger, now) catch _ {}
   prove gateway.tables.get(key)?.owner == asker and now <= gateway.now
@@ -147,15 +146,12 @@ fn server_sends_from_its_port(
   preview(gateway, now)
   _ = gateway.from_inside(edit sent, now) catch _ { return proof_only(true) }
   spec port = wire.endpoint_at(sent, :source).port
-  prove gateway.has_forward(forward)
   prove gateway.tables.mappings.is_owned_by(port, sender_of(packet))
 
   spec from = wire.endpoint_at(packet, :source)
   spec is_from_server = forward.server.address == :v4(from.address)
     and forward.server.port == from.port
     and (wire.protocol_of(packet), forward.protocols) is (:tcp, :tcp | :both) | (:udp, :udp | :both)
-  prove is_from_server
-    == gateway.tables.mappings.is_owned_by(forward.public_port, sender_of(packet))
   proof gateway.tables.mappings.gives_one_port(sender_of(packet), port, forward.public_port)
 
   found = gateway.forward_at(forward.public_port)

@@ -13,10 +13,6 @@ proof fn starters_hold_ports(before: Tables, mappings: Mappings) {
     if before.count_against(host) > 0 { mappings.port_on(host) is not none }
   } by {
     unfold count_in(before.mappings, before.conversations, :host(host))
-    count_range(
-      before.conversations.ids.keys(),
-      key => account_in(before.mappings, before.conversations, key) == :host(host),
-    )
   }
 }
 
@@ -30,12 +26,6 @@ proof fn idle_ports_count_for_nothing(before: Tables, mappings: Mappings) {
 
   claim every account: Account {
     count_in(mappings, conversations, account) == count_in(before.mappings, conversations, account)
-  } by {
-    count_same(
-      conversations.ids.keys(),
-      key => account_in(before.mappings, conversations, key) == account,
-      key => account_in(mappings, conversations, key) == account,
-    )
   }
 }
 
@@ -107,7 +97,4 @@ proof fn count_without_key(ids: SpecMap<Key, Id>, key: Key, counts: fn(Key) -> B
   prove ids.without(key).keys().size == last
   prove every i in 0..last { ids.without(key).keys()[i] == moved[i] }
   prove ids.without(key).keys() == moved[..last]
-  prove moved == moved[..last] + [keys[last]]
-  count_with(keys, at, keys[last], counts)
-  count_join(moved[..last], [keys[last]], counts)
 }
