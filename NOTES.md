@@ -36,6 +36,7 @@ None.
 - A conversation that an outside peer starts is a client of its port until it expires, in whatever phase, even if the forward is removed and added again. It counts once toward the capacity, and against no host. A conversation that the server or a looping neighbor started is never a client, whoever reopens it.
 - A packet that would start a client is refused as `port_at_limit` if the port has its limit of clients or more. That reason comes before a full table, and after every other.
 - Adding a forward fails with the first that applies of `not_a_host`, `port_taken` (it's held, other than by this server in exactly these protocols) and `server_has_port` (another one, in one of these protocols). An IPv6 server is `not_a_host`. Adding a forward again sets its limit, and its clients stay.
+- A `Forward` can't be built with a port of 0 or a limit below 1. That's the caller's mistake, as a `first_port` of 0 is, and not a reason that adding gives. Looking up or removing port 0 finds no forward.
 - Removing a forward stops new clients. Its conversations carry on, and a closed one can still be reopened before it expires. The server keeps the port, in the same protocols, until it has no conversations left.
 - Adding, removing and looking up a forward don't move the time. They go by the latest that the gateway has been given.
 - A ping to the public address is refused, from either side. The caller can answer it.

@@ -2,7 +2,8 @@
 An address translating gateway, which lets many simulated hosts share one public IPv4 address. It
 rewrites TCP, UDP and pings in place, in both directions, and patches their checksums without reading
 a payload. It also translates the packet that's quoted in an ICMP error, and loops traffic back between
-inside hosts. It does no input or output: you give it each packet and the time.
+inside hosts. Ports can be forwarded to inside servers. It does no input or output: you give it each
+packet and the time.
 
 Add it to your project with `stet add PATH/TO/THIS/FOLDER local/nat`. Then:
 
@@ -76,15 +77,74 @@ neighbors can still reach it.
 The gateway knows a host only by its packets' source address, so **the limit can't stop a host that
 forges its neighbors' addresses.** That host can use up their shares, and fill the table.
 
-A limit takes up to 26 more bytes for each public port, which is 1.4 MB for the default range. That
-doesn't depend on the limit or on the size of the inside network. A host's count is in a hash table,
-which is only used when a conversation would start, and when one expires.
+A limit takes 1.4 MB more. That doesn't depend on the limit, the range of ports or the size of the
+inside network. A host's count is in a hash table, which is only used when a conversation would start,
+and when one expires.
+
+## Forwarding a port
+A *forward* lets outside peers start conversations with an inside server, by a datagram or a SYN. Those
+conversations are the port's *clients*. You can add and remove forwards while the gateway runs:
+
+```stet
+import addr { Endpoint }
+import local/nat { Config, Forward, Gateway }
+import local/nat/craft
+
+fn main() {
+  public_address = addr.parse("203.0.113.1") else panic("not an address")
+  inside = addr.parse_net("10.0.0.0/24") else panic("not a network")
+  server = addr.parse_endpoint("10.0.0.5:8080") else panic("not an endpoint")
+  visitor = addr.parse_endpoint("198.51.100.7:4000") else panic("not an endpoint")
+
+  seed = Random.bytes(8).load_le64(0)
+  var gateway = Gateway.new(Config { public_address, inside, seed })
+  gateway.add_forward(Forward { public_port: 80, server, protocols: :tcp, client_limit: 5000 })
+
+  var opening = craft.tcp(visitor, Endpoint { address: public_address, port: 80 }, craft.syn)
+  receiver = gateway.from_outside(edit opening, now: 0s) catch refusal {
+    Console.print("drop the SYN: {refusal}")
+    return
+  }
+
+  Console.print("send the SYN to {receiver}")
+  if gateway.forward_at(80) is some(status) {
+    Console.print("port 80 has {status.client_count} of {status.forward.client_limit} clients")
+  }
+
+  gateway.remove_forward(80)  // The visitor's connection carries on.
+}
+```
+
+The protocols are `:tcp`, `:udp` or `:both`, and both ports are from 1 to 65535. The public one may be
+outside the configured range. The server holds it while the forward stands, and all that the server
+sends in those protocols leaves from there. It sees each client's own address and port.
+
+`add_forward` fails with a `BadForward` (forwards.stet) if the server isn't an inside host, if the port
+is held other than by this server in exactly these protocols, or if the server holds another port in
+one of them. So add a forward before its server sends anything. Adding it again sets its limit. These
+calls don't take a time, so call `advance_to(now)` first if conversations may have expired.
+
+**Removing a forward cuts nobody off.** It only stops new clients. Conversations carry on, and the
+server keeps the port until it has none left. A client that keeps sending can stay for as long as it
+likes, and keep the port from going to another server. A lower limit cuts nobody off either.
+
+### Choosing a client limit
+A packet that would start one client too many is refused as `port_at_limit`. A client counts until it
+expires, so **closed and half-open connections count too,** by default for 4 minutes after their last
+packet. An answered UDP question counts for 5. So allow for the clients that are active at once, plus
+all that come and go within that timeout. A web site with 200 open connections and 20 short ones a
+second needs 200 + 20 × 240 = 5,000.
+
+Clients count toward the capacity, and against no host's limit. Keep the sum of the client limits well
+below the capacity, so that a flood from outside leaves room for the inside hosts. A flood of SYNs can
+still fill its own port, and keep new clients out. What the server starts isn't a client, and nor is a
+neighbor that loops to the port. Those count against the host that started them.
 
 ## Speed
-`Gateway.new` takes all the memory that's needed: up to 49 bytes for each conversation, and 1.4 MB for
-the ports. These are nanoseconds for each packet on one core of a cloud Xeon, with the table full and
-the conversations in a random order. To measure yours, run `stet build bench/main.stet -o tmp/bench`,
-and then tmp/bench.
+`Gateway.new` takes all the memory that's needed: up to 49 bytes for each conversation, and 2.2 MB for
+the ports and their forwards, whatever the range. These are nanoseconds for each packet on one core of
+a cloud Xeon, with the table full and the conversations in a random order. To measure yours, run `stet
+build bench/main.stet -o tmp/bench`, and then tmp/bench.
 
 | Conversations | Outgoing | Incoming | Refused as full |
 |-:|-:|-:|-:|
@@ -92,7 +152,8 @@ and then tmp/bench.
 | 64,512 | 100 | 70 | 65 |
 | 1,000,000 | 300 | 200 | 150 |
 
-A limit adds up to about 50 ns to starting a conversation, refusing one or ending one.
+A limit adds up to about 50 ns to starting a conversation, refusing one or ending one. A client's
+packets cost about the same as any others, whether one port is forwarded or all of them are.
 
 A call first ends the conversations that have expired, at 50 to 130 ns each. To spread that work over a
 lull, call `advance_to(now)`.
@@ -101,13 +162,22 @@ lull, call `advance_to(now)`.
 The claims on `from_inside` and `from_outside` are about the bytes that go in and come out, for any
 bytes, at any time, after any earlier calls.
 - **Who's let in.** A well-formed packet from an outside host is accepted if and only if it's for the
-  public address, and belongs to a conversation that's going on: the same public port, protocol, peer
-  address and peer port. An error may come from any outside host, and has to quote a packet of that
-  conversation. Only a packet from the inside starts one.
+  public address, and either belongs to a conversation that's going on or starts a client. To belong,
+  it needs the same public port, protocol, peer address and peer port. An error may come from any
+  outside host, and has to quote a packet of that conversation.
+- **Clients.** A stranger gets in only by a datagram or a SYN, through a forward that stands, in one of
+  its protocols, and reaches only its server. Such a packet is refused only if the port has its limit
+  of clients or more, or else if the table is full, and no other packet is given `port_at_limit`. It
+  adds one to its port's clients, and nothing to any host's count. No other packet adds a client. The
+  count that you look up is the number of conversations going on that outside peers started there.
+- **Forwards.** Adding one fails just when one of the three reasons applies, names the first, and then
+  changes nothing. Removing one fails just when there is none. Neither call ends, redirects or prolongs
+  a conversation, or touches another port. A forward stays as it was added until you change it,
+  whatever packets come. Its server sends from its port in its protocols, and nobody else does.
 - **Who gets it.** A packet that's let in or looped back is readdressed to the inside endpoint that
   owns its port, and that's the host that you're told to send it to. One that goes out or is looped back
-  comes from the public address, and from a port in the configured range that its sender owns. That
-  includes the address and port in an error's quote. No other byte changes, apart from checksums.
+  comes from the public address, and from a port that its sender owns. That includes the address and
+  port in an error's quote. No other byte changes, apart from checksums.
 - **Who's a host.** No packet is let in or looped back to the first or last address of an inside network
   of four or more. Its other addresses are all hosts, apart from 0.x.x.x, loopback and those from
   224.0.0.0 up. A gateway that's made has a possible host, and a network refused as `no_hosts` has none.
@@ -115,17 +185,19 @@ bytes, at any time, after any earlier calls.
   or ICMP's. That includes those in a quote. Every sum keeps its value, so a quote that's cut short or
   padded is patched just as the whole packet would be, if it has both bytes of the checksum. A UDP
   datagram without a checksum isn't given one.
-- **Ports.** Two inside endpoints never hold the same port, and none holds two. A port is held, by the
-  same owner, for just as long as a conversation uses it. So its next owner inherits no conversation.
+- **Ports.** Two inside endpoints never hold the same port, and none holds two. A server that holds
+  its port for both TCP and UDP counts as one. A port is held, by the same owner, for just as long as a
+  conversation or a forward uses it. So its next owner inherits no conversation. A port that's picked
+  for a host is always in the configured range.
 - **A full table.** A well-formed packet from an inside host that belongs to a conversation is always
   accepted. One that can start a conversation is only refused if its host is at the limit, if there's no
-  room for it, or if its sender has no port and all are held. The refusal names the first of those that
-  applies, and no other packet is given one of those reasons. A refused packet is left as it was, and
-  changes nothing beyond the expiry that its time brings.
+  room for it, or if its sender has no port and none is free. The refusal names the first of those that
+  applies, and no other packet from the inside is given one of those reasons. A refused packet, from
+  either side, is left as it was, and changes nothing beyond the expiry that its time brings.
 - **The limit.** A host's count is the number of conversations going on that it started. It's never over
-  the limit, and a host that's below the limit is never refused because of it. A packet that starts a
-  conversation adds one to its sender's count. No packet adds to a neighbor's, and one that belongs to a
-  conversation, such as a SYN that reopens it, adds to nobody's.
+  the limit, and a host that's below the limit is never refused because of it. An inside host's packet
+  that starts a conversation adds one to its sender's count. No packet adds to a neighbor's, and one
+  that belongs to a conversation, such as a SYN that reopens it, adds to nobody's.
 - **Expiry.** A conversation ends when it has been quiet for the timeout of its phase (its row in the
   table above), and not before or after. A packet restarts only its own conversation's timer, for both
   hosts if it's looped, and an error restarts none.
@@ -134,7 +206,8 @@ bytes, at any time, after any earlier calls.
   FIN. An open TCP connection stays open until there's a reset or a FIN from both sides, and either
   closes it. Only the side that sent a reset can take it back, and nothing takes back the two FINs,
   short of a SYN that starts the handshake again. NOTES.md says which FINs count.
-- **No crashes.** The gateway never panics, and translating a packet always ends and never allocates.
+- **No crashes.** The gateway never panics, and translating a packet, or adding or removing a forward,
+  always ends and never allocates.
 
 ### Where the proofs stop
 - They take three files as definitions: wire.stet for what a packet says and when it's well formed,
@@ -150,7 +223,8 @@ bytes, at any time, after any earlier calls.
 
 ## What's only tested
 - The three jobs above, including the finer rules of TCP's phases, and the default timeouts.
-- Which `Refusal` is given, apart from `host_at_limit`, `table_full` and `out_of_ports`.
+- Which `Refusal` is given, apart from `host_at_limit`, `port_at_limit`, `table_full` and
+  `out_of_ports`.
 - Which configs are refused for a reason other than `no_hosts`, and which reason comes first.
 - `conversation_count` and `free_port_count`.
 - That the seed decides the ports, and that consecutive addresses spread over the hash tables. Nothing
