@@ -115,3 +115,18 @@ test "a gateway that couldn't work isn't made" {
     expect Gateway.new(Config { ..config(), public_address: wrong }) fails :bad_public_address
   }
 }
+
+// The ports were recorded before the config had `keeps_ports`.
+test "by default, a seed picks the ports that it always has" {
+  var gateway = Gateway.new(config())
+  packets = [
+    udp(ann, server),
+    udp(bob, server),
+    tcp(ann, server, syn),
+    echo_request(ann, server.address),
+  ]
+
+  expect packets.map(packet => send(edit gateway, packet).port) == [10_817, 59_681, 30_269, 54_039]
+  expect packets.map(packet => send(edit gateway, packet, 2m).port)
+    == [35_968, 16_936, 30_269, 22_684]
+}
