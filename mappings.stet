@@ -56,7 +56,8 @@ pub type Mappings {
   hasher: Hasher,
   first: Port,  // The range that ports are picked from
   last: Port,
-  free: List<Port>,  // Only the first free_count of these are free.
+  pub readonly keeps_ports: Bool,  // Whether an owner gets its own number when that's free
+  free: List<Port>,                // Only the first free_count of these are free.
   pub readonly free_count: Size,
   dice: Dice,
 }
@@ -180,7 +181,12 @@ pub proof fn Mappings.runs_out_when_all_are_held(self) {
   }
 }
 
-pub fn Mappings.new(first: Port, last: Port, take dice: Dice) -> Mappings {
+pub fn Mappings.new(
+  first: Port,
+  last: Port,
+  take dice: Dice,
+  keeps_ports: Bool = false,
+) -> Mappings {
   require first <= last
   claim result.first_port() == first and result.last_port() == last
   claim every port: u16 { result.users_of(port) == 0 }
@@ -204,6 +210,7 @@ pub fn Mappings.new(first: Port, last: Port, take dice: Dice) -> Mappings {
     hasher,
     first,
     last,
+    keeps_ports,
     free: List.filled_by(count, i => Port(Int(first) + i)),
     free_count: count,
     dice,
@@ -213,6 +220,10 @@ pub fn Mappings.new(first: Port, last: Port, take dice: Dice) -> Mappings {
 pub inline fn Mappings.holder_of(self, port: u16) -> Holder? {
   slot = try @slots.get(port)
   if slot.users > 0 { slot.holder } else { none }
+}
+
+inline fn Mappings.is_free(self, port: u16) -> Bool {
+  @first <= port <= @last and @holder_of(port) is none
 }
 
 pub inline fn Mappings.owner_of(self, port: u16, protocol: Protocol) -> Owner? {
@@ -251,8 +262,8 @@ pub fn Mappings.has_port_for(self, holder: Holder) -> Bool {
   )
 }
 
-// Gives a free port to an owner that has none, for its first conversation. The port is picked at
-// random, which makes a reply harder to forge (RFC 6056).
+// Gives a free port to an owner that has none, for its first conversation. Unless the owner keeps
+// its own number, the port is picked at random, which makes a reply harder to forge (RFC 6056).
 pub fn Mappings.open(edit self, owner: Owner) -> u16 {
   require @free_count > 0
   proved require not @has_owner(owner)
@@ -260,7 +271,13 @@ pub fn Mappings.open(edit self, owner: Owner) -> u16 {
   claim (old self).holder_of(result) is none and @holder_of(result) == Holder.of(owner)
   claim every other: u16 { other == result or @is_as_in(old self, other) }
 
-  port = @free[Int(@dice.roll() % u64(@free_count))]
+  own = owner.endpoint.port
+  port = if @keeps_ports and @is_free(own) {
+    own
+  } else {
+    @free[Int(@dice.roll() % u64(@free_count))]
+  }
+
   @open_at(port, Holder.of(owner))
   port
 }

@@ -56,6 +56,9 @@ pub data Config {
   timeouts: Timeouts = Timeouts {},
   // The most conversations at once that one inside address may have started
   host_limit: HostLimit? = none,
+  // Whether an inside endpoint gets its own port number, if that's in the range and nobody holds
+  // it. Such ports are easier for a forger to guess than random ones.
+  keeps_ports: Bool = false,
 }
 
 // Where to send a packet that came from the inside.
@@ -119,7 +122,7 @@ pub fn Gateway.new(config: Config) -> Gateway fails BadConfig {
   var dice = Dice.new(config.seed)
   addresses = Addresses.new(config.public_address, config.inside)
   conversations = Conversations.new(config.capacity, dice.roll())
-  mappings = Mappings.new(config.first_port, config.last_port, dice)
+  mappings = Mappings.new(config.first_port, config.last_port, dice, config.keeps_ports)
 
   // A host only has a count while it holds a port, so the network's size doesn't matter. Nor does
   // the range, since a forward can give a host any port.
