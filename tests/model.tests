@@ -1,6 +1,6 @@
 // Runs the gateway beside a plain model, which is a list of conversations that's searched from the
 // start. It's written from README.md and NOTES.md, and only learns from the gateway which free port
-// was picked. Every packet that comes out has to equal one that's built from scratch.
+// was picked at random. Every packet that comes out has to equal one that's built from scratch.
 import addr { Addr, Endpoint }
 import random
 import ../craft { ack, fin, rst, syn }
@@ -10,7 +10,8 @@ import ../nat {
   Timeouts,
 }
 
-const hosts = ["10.0.0.2:1", "10.0.0.2:2", "10.0.0.3:1"].map(text => at(text))
+// Two hosts want the same number, and one's number is just past the range.
+const hosts = ["10.0.0.2:100", "10.0.0.2:103", "10.0.0.3:100", "10.0.0.3:102"].map(text => at(text))
 const peers = ["192.0.2.7:1", "192.0.2.7:2", "192.0.2.8:1"].map(text => at(text))
 const first_port = 100
 const port_count = 3
@@ -117,6 +118,7 @@ fn holds_of(wanted: Forward) -> List<Hold> {
 data Model {
   capacity: Int,
   host_limit: Int?,
+  keeps_ports: Bool,
   talks: List<Talk> = [],
   forwards: Map<u16, Forward> = Map(),
   holds: Set<Hold> = Set(),
@@ -225,9 +227,11 @@ fn Model.outgoing(edit self, letter: Letter, picked_port: u16) -> Letter fails R
 
     port = @port_of(kind, letter.from) else {
       if @free_ports().is_empty() { fail :out_of_ports }
-      expect @free_ports().has(picked_port)
-      @holds.add(Hold { kind, host: letter.from, port: picked_port })
-      picked_port
+      is_kept = @keeps_ports and @free_ports().has(letter.from.port)
+      given = if is_kept { letter.from.port } else { picked_port }
+      expect @free_ports().has(given)
+      @holds.add(Hold { kind, host: letter.from, port: given })
+      given
     }
 
     @talks.push(Talk { kind, host: letter.from, port, peer: letter.to, is_started_by_host: true })
@@ -276,7 +280,7 @@ fn random_letter(edit rng: random.Rng, model: Model, is_outgoing: Bool) -> Lette
   mapped = public(u16(first_port + rng.below(port_count + 1)))
   var peer = if is_outgoing and rng.below(3) == 0 { mapped } else { peers[rng.below(3)] }
   if kind is :ping { peer.port = 0 }
-  (from, to) = if is_outgoing { (hosts[rng.below(3)], peer) } else { (peer, mapped) }
+  (from, to) = if is_outgoing { (hosts[rng.below(hosts.size)], peer) } else { (peer, mapped) }
   Letter { kind, from, to, flags, is_error }
 }
 
@@ -297,7 +301,7 @@ fn change_a_forward(edit gateway: Gateway, edit model: Model, edit rng: random.R
   }
 
   // Half the time, the server is one that holds the port already.
-  anyone = if rng.below(10) == 0 { peers[0] } else { hosts[rng.below(3)] }
+  anyone = if rng.below(10) == 0 { peers[0] } else { hosts[rng.below(hosts.size)] }
   to = if rng.below(2) == 0 {
     anyone
   } else {
@@ -330,11 +334,16 @@ test "it agrees as forwards come and go" (seed: u64, capacity: Room, host_limit:
   compare_with_model(seed, capacity, host_limit, has_forwards: true)
 }
 
+test "it agrees when hosts keep their ports" (seed: u64, capacity: Room, host_limit: Limit?) {
+  compare_with_model(seed, capacity, host_limit, has_forwards: each(false, true), keeps_ports: true)
+}
+
 fn compare_with_model(
   seed: u64,
   capacity: Room,
   host_limit: HostLimit?,
   has_forwards: Bool = false,
+  keeps_ports: Bool = false,
 ) {
   last_port = first_port + port_count - 1
   var gateway = Gateway.new(Config {
@@ -345,9 +354,10 @@ fn compare_with_model(
     capacity,
     timeouts,
     host_limit,
+    keeps_ports,
   })
 
-  var model = Model { capacity, host_limit }, rng = random.new(seed)
+  var model = Model { capacity, host_limit, keeps_ports }, rng = random.new(seed)
   for _ in 0..400 {
     if rng.below(6) == 0 { model.wait(rng.below(4) * 1s) }
     if rng.below(50) == 0 { model.wait(rng.below(22) * 1s) }
