@@ -2,7 +2,7 @@
 // first, as if it had just arrived, and the conversations take turns in a random order.
 import addr { Endpoint }
 import craft
-import nat { Config, Forward, Gateway, HostLimit }
+import nat { Config, Forward, Gateway }
 import random
 
 const public_address = addr.parse("203.0.113.1") else panic("not an address")
@@ -12,10 +12,22 @@ const packet_count = 4_000_000
 
 fn main() {
   Console.print("conversations     start       out        in    refuse    expire  (ns each)")
-  for count in [1000, 64_512, 1_000_000] { measure(count, none) }
+  for count in [1000, 64_512, 1_000_000] { measure(config(count), host_on_port_5000) }
 
   Console.print("with a limit for each host")
-  for count in [1000, 64_512, 1_000_000] { measure(count, 1000) }
+  for count in [1000, 64_512, 1_000_000] {
+    measure(Config { ..config(count), host_limit: 1000 }, host_on_port_5000)
+  }
+
+  Console.print("keeping ports, where each host has its own number")
+  for count in [1000, 64_512, 1_000_000] {
+    measure(Config { ..config(count), keeps_ports: true }, host_with_own_port)
+  }
+
+  Console.print("keeping ports, where every host wants the same number")
+  for count in [1000, 64_512, 1_000_000] {
+    measure(Config { ..config(count), keeps_ports: true }, host_on_port_5000)
+  }
 
   for forward_count in [1, 65_535] {
     Console.print("as clients of {forward_count.with_noun("forward", "forwards")}")
@@ -23,8 +35,11 @@ fn main() {
   }
 }
 
-fn measure(count: Int, host_limit: HostLimit?) {
-  var gateway = Gateway.new(Config { public_address, inside, seed: 1, capacity: count, host_limit })
+fn config(capacity: Int) -> Config { Config { public_address, inside, seed: 1, capacity } }
+
+fn measure(settings: Config, host: fn(Int) -> Endpoint) {
+  count = settings.capacity
+  var gateway = Gateway.new(settings)
 
   var openings = List<u8>()
   for n in 0..count { openings.extend(craft.tcp(host(n), peer(n), craft.syn)) }
@@ -59,7 +74,7 @@ fn measure(count: Int, host_limit: HostLimit?) {
 
 // The same, where peers start every conversation and are spread evenly over the forwards.
 fn measure_clients(count: Int, forward_count: Int) {
-  var gateway = Gateway.new(Config { public_address, inside, seed: 1, capacity: count })
+  var gateway = Gateway.new(config(count))
   forwards = List.filled_by(forward_count, n => Forward {
     public_port: u16(n + 1),
     server: Endpoint { address: :v4(u32(0x0a00_0001 + n)), port: 8080 },
@@ -109,8 +124,13 @@ fn print_row(count: Int, times: [F64]) {
 }
 
 // Once every port is held, each host starts several conversations.
-fn host(n: Int) -> Endpoint {
+fn host_on_port_5000(n: Int) -> Endpoint {
   Endpoint { address: :v4(u32(0x0a00_0001 + n % 64_512)), port: 5000 }
+}
+
+// The numbers jump about the range, and cover all of it.
+fn host_with_own_port(n: Int) -> Endpoint {
+  Endpoint { ..host_on_port_5000(n), port: u16(1024 + n * 40_009 % 64_512) }
 }
 
 fn peer(n: Int) -> Endpoint { Endpoint { address: :v4(u32(0x2000_0000 + n)), port: 443 } }
