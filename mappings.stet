@@ -100,6 +100,7 @@ pub type Mappings {
   claim every method {
     @first_port() == (old self).first_port() and @last_port() == (old self).last_port()
   }
+  claim every method { @keeps_ports == old @keeps_ports }
 
 spec fn rank_of(slots: [Slot], port: Int) -> Int { slots.get(port)?.rank.value else 0 }
 
@@ -134,6 +135,14 @@ pub spec fn Mappings.is_owned_by(self, port: u16, owner: Owner) -> Bool {
 
 pub spec fn Mappings.has_owner(self, owner: Owner) -> Bool {
   any port: u16 { @is_owned_by(port, owner) }
+}
+
+// Whether an owner needs a port, and has to be given its own number.
+pub spec fn Mappings.owes_own_port(self, owner: Owner) -> Bool {
+  @keeps_ports
+    and not @has_owner(owner)
+    and @first_port() <= owner.endpoint.port <= @last_port()
+    and @users_of(owner.endpoint.port) == 0
 }
 
 // Whether this endpoint holds a port in any of these protocols.
@@ -189,6 +198,7 @@ pub fn Mappings.new(
 ) -> Mappings {
   require first <= last
   claim result.first_port() == first and result.last_port() == last
+  claim result.keeps_ports == keeps_ports
   claim every port: u16 { result.users_of(port) == 0 }
 
   count = Int(last) - Int(first) + 1
@@ -269,6 +279,7 @@ pub fn Mappings.open(edit self, owner: Owner) -> u16 {
   proved require not @has_owner(owner)
   claim @first_port() <= result <= @last_port() and @users_of(result) == 1
   claim (old self).holder_of(result) is none and @holder_of(result) == Holder.of(owner)
+  claim if (old self).owes_own_port(owner) { result == owner.endpoint.port }
   claim every other: u16 { other == result or @is_as_in(old self, other) }
 
   own = owner.endpoint.port

@@ -12,6 +12,7 @@ spec fn Gateway.is_set_up_by(self, config: Config) -> Bool {
     and config.host_limit == @tables.host_limit()
     and config.first_port == @tables.mappings.first_port()
     and config.last_port == @tables.mappings.last_port()
+    and config.keeps_ports == @tables.mappings.keeps_ports
 }
 
 spec fn is_carried(forward: Forward, protocol: Protocol) -> Bool {
@@ -187,6 +188,7 @@ spec fn Gateway.has_passed_on(
 ) -> Bool {
   @is_sent_on(before, sent, bytes, route)
     and all_still_verify(sent, bytes)
+    and before.keeps_port_if_owed(sent, bytes)
     and @has_noted_outgoing(before, sent, wire.endpoint_at(bytes, :source).port)
     and @tables.keeps_owners_of(before.tables, sender_of(sent))
     and @tables.has_charged(before.tables, before.starter_of(sent))
@@ -220,6 +222,12 @@ spec fn Gateway.is_sent_on(self, before: Gateway, sent: [u8], bytes: [u8], route
     } else {
       route is :outside and wire.is_readdressed(sent, bytes, :source, seen)
     }
+}
+
+// Whether a packet from the inside still has its sender's own number, if the sender was owed that.
+spec fn Gateway.keeps_port_if_owed(self, sent: [u8], bytes: [u8]) -> Bool {
+  not @tables.mappings.owes_own_port(sender_of(sent))
+    or wire.endpoint_at(bytes, :source).port == wire.endpoint_at(sent, :source).port
 }
 
 // A conversation's activity after a packet from this side

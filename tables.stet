@@ -78,6 +78,7 @@ pub spec fn Tables.has_limits_of(self, before: Tables) -> Bool {
     and @host_limit() == before.host_limit()
     and @mappings.first_port() == before.mappings.first_port()
     and @mappings.last_port() == before.mappings.last_port()
+    and @mappings.keeps_ports == before.mappings.keeps_ports
 }
 
 pub spec fn Tables.host_limit(self) -> HostLimit? { @quotas?.limit }
@@ -296,6 +297,7 @@ pub inline fn Tables.start(edit self, owner: Owner, peer: Endpoint) -> (u16, Id)
 
   claim if fails { identical(self, old self) }
   claim @keeps_owners_of(old self, owner)
+  claim if succeeds and (old @mappings).owes_own_port(owner) { result.0 == owner.endpoint.port }
   claim if succeeds { @has_charged(old self, :host(owner.endpoint.address)) }
   claim if succeeds {
     key = Key.new(owner.protocol, result.0, peer)
@@ -347,6 +349,7 @@ pub fn Tables.start_both(edit self, sender: Owner, receiver: Owner, target: Endp
 
   claim if fails { identical(self, old self) }
   claim @keeps_owners_of(old self, sender) and @has_twins(target.address)
+  claim if succeeds and (old @mappings).owes_own_port(sender) { result.0 == sender.endpoint.port }
   claim if succeeds { @has_charged(old self, :host(sender.endpoint.address)) }
   claim if succeeds {
     key = Key.new(sender.protocol, result.0, target)
