@@ -101,6 +101,14 @@ pub type Gateway {
   claim every pub method except [add_forward, remove_forward] {
     every port: u16 { @tables.forwards_as_in(old @tables, port) }
   }
+  // Only a forward gives anyone a port outside the range.
+  claim every pub method except [add_forward] {
+    every port: u16 {
+      @tables.mappings.first_port() <= port <= @tables.mappings.last_port()
+        or @tables.mappings.holder_of(port) is none
+        or @tables.mappings.holder_of(port) == (old @tables).mappings.holder_of(port)
+    }
+  }
   claim every method {
     @addresses == old @addresses
       and @timeouts == old @timeouts

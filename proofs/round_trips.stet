@@ -159,6 +159,32 @@ fn server_sends_from_its_port(
   proof_only(found?.forward == forward and is_from_server == (port == forward.public_port))
 }
 
+// While any conversation of an endpoint's is going on, all that the endpoint sends leaves from that
+// conversation's port, even if its own number has come free.
+fn talker_stays_on_its_port(
+  take gateway: Gateway,
+  conversation: Key,
+  packet: [u8],
+  now: Duration,
+) -> ProofOnly<Bool> {
+  claim result
+
+  gateway.advance_to(now)
+  spec sender = Owner {
+    protocol: wire.protocol_of(packet),
+    endpoint: wire.endpoint_at(packet, :source),
+  }
+
+  spec is_talking = gateway.tables.get(conversation)?.owner == sender
+
+  var sent = copy packet
+  preview(gateway, now)
+  _ = gateway.from_inside(edit sent, now) catch _ { return proof_only(true) }
+  spec port = wire.endpoint_at(sent, :source).port
+  proof gateway.tables.mappings.gives_one_port(sender, port, conversation.public_port)
+  proof_only(not is_talking or port == conversation.public_port)
+}
+
 // A caller can only use the claims that mention `at_time` if it knows that the call there returns.
 // Making that call on a copy shows that it does.
 inline fn preview(gateway: Gateway, now: Duration) {
