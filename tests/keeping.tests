@@ -135,3 +135,14 @@ test "an endpoint doesn't move to its own number until its conversations have en
   expect gateway.free_port_count() == 64_511
   expect send(edit gateway, udp(bob, yan), 240s) == public(5000)
 }
+
+test "numbers outside the range get the random ports that they would without the setting" (
+  seed: u64,
+) {
+  var keeping = Gateway.new(settings(seed))
+  var plain = Gateway.new(Config { ..settings(seed), keeps_ports: false })
+  for port in [u16(0), 1, 80, 1023] {
+    packet = udp(on_port(ann, port), xia)
+    expect send(edit keeping, packet) == send(edit plain, packet)
+  }
+}
