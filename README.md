@@ -43,10 +43,10 @@ Both calls fail with a `Refusal` (refusal.stet) if the packet should be dropped.
 for simulated hosts. `stet run demo/main.stet` shows an error, a looped packet and a full gateway too.
 
 ## How it behaves
-An inside endpoint gets one public port, picked at random, and uses it for every peer. Its traffic with
-one peer is a *conversation*, and from outside only that peer can answer. The port is freed when its
-last conversation expires. By default there's room for 65,536 conversations on ports 1024 to 65535.
-`Config` can change those numbers, and these:
+An inside endpoint gets one public port, by default a random one, and uses it for every peer. Its
+traffic with one peer is a *conversation*, and from outside only that peer can answer. The port is freed
+when its last conversation expires. By default there's room for 65,536 conversations on ports 1024 to
+65535. `Config` can change those numbers, and these:
 
 | A conversation that's | Expires after a silence of |
 |-|-|
@@ -60,6 +60,24 @@ last conversation expires. By default there's room for 65,536 conversations on p
 Fragments are refused, so reassemble them first. The gateway doesn't lower a TTL or send errors of its
 own. In an inside network of four or more addresses, the first and the last aren't hosts, and their
 packets are refused. NOTES.md has the finer rules.
+
+## Keeping hosts' port numbers
+Many real gateways change only the address, so that 10.0.0.2:5000 is seen as 203.0.113.1:5000. To do
+that for TCP, UDP and pings' identifiers, including looped packets:
+
+```stet
+var gateway = Gateway.new(Config { public_address, inside, seed, keeps_ports: true })
+```
+
+An endpoint that needs a port then gets its own number, if that's in the configured range and nobody
+holds it. Otherwise it gets a random free port. The protocols share one range, so if two hosts send from
+5000, or one does by both TCP and UDP, **only the first keeps the number.** An endpoint that already
+holds a port, such as a forward's server, goes on using that one, even if its own number is free.
+
+A kept port is counted and freed like any other, and lets no stranger in. But **kept ports are easier
+for a forger to guess,** and a secret seed doesn't hide them. Someone who forges a peer's address only
+needs the right ports to get a packet in, so leave the setting off if hosts rely on the gateway to
+hide theirs.
 
 ## Limiting each host
 By default, one host can take every conversation. To leave room for its neighbors, give a limit of 1 or
@@ -153,7 +171,8 @@ build bench/main.stet -o tmp/bench`, and then tmp/bench.
 | 1,000,000 | 300 | 200 | 150 |
 
 A limit adds up to about 50 ns to starting a conversation, refusing one or ending one. A client's
-packets cost about the same as any others, whether one port is forwarded or all of them are.
+packets cost about the same as any others, whether one port is forwarded or all of them are. Starting a
+conversation takes about as long with `keeps_ports` as without, however many ports are held.
 
 A call first ends the conversations that have expired, at 50 to 130 ns each. To spread that work over a
 lull, call `advance_to(now)`.
@@ -187,8 +206,11 @@ bytes, at any time, after any earlier calls.
   datagram without a checksum isn't given one.
 - **Ports.** Two inside endpoints never hold the same port, and none holds two. A server that holds
   its port for both TCP and UDP counts as one. A port is held, by the same owner, for just as long as a
-  conversation or a forward uses it. So its next owner inherits no conversation. A port that's picked
-  for a host is always in the configured range.
+  conversation or a forward uses it. So its next owner inherits no conversation. An endpoint's port
+  never changes while it has a conversation, and only a forward gives anyone a port outside the range.
+- **Kept ports.** With `keeps_ports`, an endpoint that holds no port sends from its own number whenever
+  that's in the range and nobody holds it. Everything else in this list holds with the setting on or
+  off, so it brings no new reason to refuse a packet, and lets no stranger in.
 - **A full table.** A well-formed packet from an inside host that belongs to a conversation is always
   accepted. One that can start a conversation is only refused if its host is at the limit, if there's no
   room for it, or if its sender has no port and none is free. The refusal names the first of those that
@@ -227,8 +249,9 @@ bytes, at any time, after any earlier calls.
   `out_of_ports`.
 - Which configs are refused for a reason other than `no_hosts`, and which reason comes first.
 - `conversation_count` and `free_port_count`.
-- That the seed decides the ports, and that consecutive addresses spread over the hash tables. Nothing
-  checks that ports are hard to guess.
+- That the seed decides the ports that aren't kept, and that without `keeps_ports` it picks the ones
+  that it always has. Nothing checks that they're hard to guess.
+- That consecutive addresses spread over the hash tables.
 - That `craft` builds the right bytes.
 
 The tests run the gateway beside a plain model, and compare each packet that comes out with one that's
