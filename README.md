@@ -178,64 +178,75 @@ A call first ends the conversations that have expired, at 50 to 130 ns each. To 
 lull, call `advance_to(now)`.
 
 ## What's proved
-The claims on `from_inside` and `from_outside` are about the bytes that go in and come out, for any
-bytes, at any time, after any earlier calls.
+These rules hold for any bytes, at any time, after any earlier calls, with `keeps_ports` on or off.
+
+An *endpoint* here is a protocol, an address and a port, so 10.0.0.2:5000 is one endpoint in TCP and
+another in UDP. The exception is a server that holds its port for both. A packet is *well formed* if
+it's a whole TCP segment, UDP datagram or ping, or an error about one, and isn't a fragment or source
+routed. The gateway believes a packet's addresses, and checks neither checksums nor TCP's sequence
+numbers. So **the rules treat a forged or damaged packet like a real one.**
+
 - **Who's let in.** A well-formed packet from an outside host is accepted if and only if it's for the
   public address, and either belongs to a conversation that's going on or starts a client. To belong,
   it needs the same public port, protocol, peer address and peer port. An error may come from any
   outside host, and has to quote a packet of that conversation.
-- **Clients.** A stranger gets in only by a datagram or a SYN, through a forward that stands, in one of
-  its protocols, and reaches only its server. Such a packet is refused only if the port has its limit
-  of clients or more, or else if the table is full, and no other packet is given `port_at_limit`. It
-  adds one to its port's clients, and nothing to any host's count. No other packet adds a client. The
-  count that you look up is the number of conversations going on that outside peers started there.
-- **Forwards.** Adding one fails just when one of the three reasons applies, names the first, and then
-  changes nothing. Removing one fails just when there is none. Neither call ends, redirects or prolongs
-  a conversation, or touches another port. A forward stays as it was added until you change it,
-  whatever packets come. Its server sends from its port in its protocols, and nobody else does.
+- **Clients.** A stranger starts a client only by a datagram or a SYN to a port that's forwarded in that
+  protocol, and reaches only its server. Such a packet is refused only if the port has its limit of
+  clients or more, or else if the table is full. No other packet is given `port_at_limit`. A port's
+  count is the number of conversations going on that outside peers started there, and none of those
+  counts against a host.
+- **Forwards.** Adding one fails just when the server isn't a host, the port is taken or the server has
+  another. It names the first of those reasons, and changes nothing. Removing one fails just when there
+  is none. Neither call ends, redirects or prolongs a conversation, or touches another port. A forward
+  stays as it was added until you change it, whatever packets come. Its server sends from its port in
+  its protocols, and nobody else does.
 - **Who gets it.** A packet that's let in or looped back is readdressed to the inside endpoint that
-  owns its port, and that's the host that you're told to send it to. One that goes out or is looped back
-  comes from the public address, and from a port that its sender owns. That includes the address and
-  port in an error's quote. No other byte changes, apart from checksums.
+  holds its port, and that's the host that you're told to send it to. One that goes out or is looped
+  back comes from the public address, and from a port that its sender holds. An error's quote is
+  rewritten to match. No other byte changes, apart from checksums.
 - **Who's a host.** No packet is let in or looped back to the first or last address of an inside network
   of four or more. Its other addresses are all hosts, apart from 0.x.x.x, loopback and those from
   224.0.0.0 up. A gateway that's made has a possible host, and a network refused as `no_hosts` has none.
 - **Checksums.** Every one that verified before verifies afterward: the IP header's, and TCP's, UDP's
-  or ICMP's. That includes those in a quote. Every sum keeps its value, so a quote that's cut short or
-  padded is patched just as the whole packet would be, if it has both bytes of the checksum. A UDP
-  datagram without a checksum isn't given one.
-- **Ports.** Two inside endpoints never hold the same port, and none holds two. A server that holds
-  its port for both TCP and UDP counts as one. A port is held, by the same owner, for just as long as a
-  conversation or a forward uses it. So its next owner inherits no conversation. An endpoint's port
-  never changes while it has a conversation, and only a forward gives anyone a port outside the range.
+  or ICMP's. That includes those in an error's quote. If the quote is cut short or padded, each whole
+  checksum in it is patched as it would be in the whole packet. A UDP datagram without a checksum isn't
+  given one.
+- **Ports.** Two inside endpoints never hold the same port, and none holds two. A port stays with its
+  endpoint for just as long as a conversation or a forward uses it, so the next to hold it inherits no
+  conversation. A peer's late answer can still reach that next endpoint, if it has written to the same
+  peer. An endpoint's port never changes while it has a conversation, and only a forward gives anyone a
+  port outside the range.
 - **Kept ports.** With `keeps_ports`, an endpoint that holds no port sends from its own number whenever
-  that's in the range and nobody holds it. Everything else in this list holds with the setting on or
-  off, so it brings no new reason to refuse a packet, and lets no stranger in.
+  that's in the range and nobody holds it. The setting brings no new reason to refuse a packet, and
+  lets no stranger in.
 - **A full table.** A well-formed packet from an inside host that belongs to a conversation is always
   accepted. One that can start a conversation is only refused if its host is at the limit, if there's no
-  room for it, or if its sender has no port and none is free. The refusal names the first of those that
-  applies, and no other packet from the inside is given one of those reasons. A refused packet, from
-  either side, is left as it was, and changes nothing beyond the expiry that its time brings.
-- **The limit.** A host's count is the number of conversations going on that it started. It's never over
-  the limit, and a host that's below the limit is never refused because of it. An inside host's packet
-  that starts a conversation adds one to its sender's count. No packet adds to a neighbor's, and one
-  that belongs to a conversation, such as a SYN that reopens it, adds to nobody's.
-- **Expiry.** A conversation ends when it has been quiet for the timeout of its phase (its row in the
-  table above), and not before or after. A packet restarts only its own conversation's timer, for both
-  hosts if it's looped, and an error restarts none.
+  room for it, or if its sender has no port and none is free. A looped one needs room for two, unless
+  an endpoint writes to itself. The refusal names the first of those reasons that applies, and no other
+  packet from the inside is given one of them.
+- **Refusals.** A refused packet, from either side, is left as it was. The call only moves the time on,
+  and ends the conversations that have expired by then.
+- **The host limit.** A host's count is the number of conversations going on that it started. It's never
+  over the limit, and a host that's below the limit is never refused because of it. No packet adds to a
+  neighbor's count. One that belongs to a conversation, such as a SYN that reopens it, adds to nobody's.
+- **Expiry.** A conversation ends when it has been quiet for the timeout of its *phase* (its row in the
+  table of timeouts), and not before or after. A packet restarts only its own conversation's timer, for
+  both hosts if it's looped, and an error restarts none.
 - **Phases.** A conversation isn't answered or open until both of its sides have sent something. A
   datagram from each makes it answered, and an ACK from each opens it, unless there's been a reset or a
-  FIN. An open TCP connection stays open until there's a reset or a FIN from both sides, and either
-  closes it. Only the side that sent a reset can take it back, and nothing takes back the two FINs,
-  short of a SYN that starts the handshake again. NOTES.md says which FINs count.
-- **No crashes.** The gateway never panics, and translating a packet, or adding or removing a forward,
+  FIN.
+- **Closing.** An open TCP connection stays open until a reset, or a FIN from both sides, closes it.
+  NOTES.md says which FINs count. After both FINs, it stays closed until a SYN starts the handshake
+  again. After a reset, it isn't open again until the side that sent the reset sends more. That it keeps
+  a closed connection's timeout in the meantime is only tested.
+- **No crashes.** The gateway never panics. Translating a packet, or adding or removing a forward,
   always ends and never allocates.
 
 ### Where the proofs stop
 - They take three files as definitions: wire.stet for what a packet says and when it's well formed,
   checksums.stet for what verifies, and rules.stet for what the gateway should do.
-- They use the gateway's own code to say which addresses are outside, which timeout a phase has, and
-  which phase a packet leads to. Beyond **Phases** above, those three are only tested.
+- They rely on the gateway's own code in the first three jobs under "What's only tested", so a mistake
+  there could pass them.
 - They take it that a `Net` has no bits set after its prefix, as Stet's `addr` package makes sure.
 - They don't limit how long a call takes, or cover `Gateway.new` running out of memory.
 - Some indexes are still checked at run time, though they're proved to be in range. `stet add` also
@@ -244,7 +255,10 @@ bytes, at any time, after any earlier calls.
   the lines `must not panic` and `must terminate`.
 
 ## What's only tested
-- The three jobs above, including the finer rules of TCP's phases, and the default timeouts.
+- Which addresses count as outside.
+- Which of the config's timeouts each phase gets, and their defaults.
+- Which phase a packet leads to, beyond what **Phases** and **Closing** say.
+- That a new gateway's time starts at 0.
 - Which `Refusal` is given, apart from `host_at_limit`, `port_at_limit`, `table_full` and
   `out_of_ports`.
 - Which configs are refused for a reason other than `no_hosts`, and which reason comes first.
