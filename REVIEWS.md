@@ -27,3 +27,25 @@ NOTES.md's two open questions still stand. A's second protocol, and B after A, e
 Two slips, made together in a scratch copy, left every claim proved. README.md now lists both rules as only tested. The committed code is right in both.
 - After a reset, the other side's next ACK gives the connection the handshake's timeout in place of the closed one. A test in behavior.tests catches it.
 - A new gateway's time starts at 1 hour, so its first conversations outlast their timeouts.
+
+## 2027-01-07, at 7401691
+**No bug found.** This review looked where the one above didn't, again through separate programs that added the package. It didn't go over what README.md calls proved.
+
+### What was tried
+- Two home gateways behind a carrier's, with 200,000 packets that each matched one built from scratch in Python. They included loops from home to home, and errors in both directions that had RFC 4884 extensions or quoted a first fragment.
+- 24,000 runs of two honest TCP endpoints with sequence numbers, which connect, get refused, close and reuse their ports. With no faults, or with loss alone, each connection got the right timeout. When packets also came late or twice, 279 of 12,000 didn't. See 8 and 9.
+- Eight regular patterns of addresses and ports, such as scans, with 1,000 seeds each. No seed took more than about 3 times its pattern's median, with slow runs timed again.
+- Memory, in full tables of up to 16,777,217 conversations. It matches README.md, with a host limit or without.
+- A busy gateway and a copy of it give the same answers. A caller of every method can prove `never panics`, `terminates` and `never allocates`.
+
+### For the owner to decide
+These go on from the list above, with its names, and are worst first. Each was seen, and each follows README.md or NOTES.md. Cases 8 and 9 need no forger.
+
+8. **A late FIN from an earlier connection cuts off a live one.** A and X close a connection at 0 s, and open another on the same ports at 1 s. A copy of X's old FIN comes at 2 s. They talk until 600 s, when A sends its FIN and waits for the answer. Only A has closed, which should allow 124 minutes, but X's answer at 840 s is refused. Without the copy it arrives. A late reset from a refused attempt also cuts the timeout, as in 3.
+9. **A late SYN keeps a closed connection for 124 minutes.** Port 80 is forwarded with a limit of 1. X connects and sends its FIN at 0 s, a copy of its SYN comes at 1 s, and the server's FIN follows at 2 s. Both sides have closed, but another client is refused as `port_at_limit` until 7,442 s. Without the copy it gets in at 242 s.
+10. **One wrong time stops all expiry.** The capacity is 2, and A has an open connection. One call is given the time since 1970 by mistake, with a packet that's refused as `malformed`. That ends A's connection, and every later time counts as no time passing. A sends two datagrams to different peers, and a year later B is still refused as `table_full`. No call reports the gateway's time or sets it back.
+11. **With kept ports, any host can stand in for a server.** While port 8080 isn't forwarded, as just after a removal, 10.0.0.3 sends X a SYN from 8080. Forwarding the port now fails as `port_taken`. A's SYN to P:8080 reaches 10.0.0.3, and so does X's, from the port that was written to. With random ports a host can't choose which one it gets.
+12. **A restart with the same seed gives one host's answer to another,** even without kept ports. With seed 1, A's datagram to X leaves from P:10817. The gateway is made again, and B's leaves from P:10817 too, so X's answer to A reaches B.
+13. **A host that knows the seed can stall the gateway.** With seed 1 and kept ports, A writes to 65,536 peers that were chosen for that seed. That takes 6 s, and the one call that expires them takes 6 s more. With seed 2 the times are 16 ms and 2 ms. `Config` says to keep the seed secret, but README.md only warns that ports can be guessed.
+14. **Two hosts' large datagrams can't be told apart once they're fragmented.** A and B each send X 2,000 bytes with IP identifier 7. Both leave with the same addresses, protocol and identifier, so X could mix their fragments. `craft` gives every packet identifier 0.
+15. **An upstream router's errors are lost if its address is in the inside network.** With 10.0.0.0/8 inside, "fragmentation needed" from 10.200.0.1 outside is refused as `bad_source`, so A never learns to send less. So is one that the caller builds from P about a packet that has been translated.
