@@ -185,6 +185,57 @@ fn talker_stays_on_its_port(
   proof_only(not is_talking or port == conversation.public_port)
 }
 
+// Until 2 minutes after a conversation expires, no other host keeps its port's number, unless no
+// other port is free.
+fn neighbor_waits_after_expiry(
+  take gateway: Gateway,
+  conversation: Key,
+  packet: [u8],
+  now: Duration,
+) -> ProofOnly<Bool> {
+  claim result
+
+  spec before = gateway
+  gateway.advance_to(now)
+  spec has_choice = gateway.tables.mappings.keeps_ports and gateway.free_port_count() > 1
+
+  var sent = copy packet
+  preview(gateway, now)
+  _ = gateway.from_inside(edit sent, now) catch _ { return proof_only(true) }
+  proof_only(
+    not (has_choice
+      and before.tables.get(conversation) is some(earlier)
+      and earlier.activity.phase is some(phase)
+      and gateway.now < earlier.activity.last_active + before.timeouts.of_phase(phase) + 2m
+      and is_kept_by_neighbor(conversation.public_port, earlier.owner.endpoint, packet, sent))
+  )
+}
+
+// The same, until 2 minutes after a forward is removed.
+fn neighbor_waits_after_removal(
+  take gateway: Gateway,
+  port: u16,
+  packet: [u8],
+  now: Duration,
+) -> ProofOnly<Bool> {
+  claim result
+
+  spec before = gateway
+  gateway.remove_forward(port) catch _ { return proof_only(true) }
+  gateway.advance_to(now)
+  spec has_choice = gateway.tables.mappings.keeps_ports and gateway.free_port_count() > 1
+
+  var sent = copy packet
+  preview(gateway, now)
+  _ = gateway.from_inside(edit sent, now) catch _ { return proof_only(true) }
+  proof_only(
+    not (has_choice
+      and before.tables.mappings.holder_of(port) is some(server)
+      and gateway.now < before.now + 2m
+      and is_kept_by_neighbor(port, server.endpoint, packet, sent))
+  )
+}
+
 // A caller can only use the claims that mention `at_time` if it knows that the call there returns.
 // Making that call on a copy shows that it does.
 inline fn preview(gateway: Gateway, now: Duration) {
@@ -197,4 +248,11 @@ spec fn is_answer_to(sent: [u8], answer: [u8]) -> Bool {
     and wire.protocol_of(answer) == wire.protocol_of(sent)
     and wire.has_endpoint(answer, :source, wire.endpoint_at(sent, :destination))
     and wire.has_endpoint(answer, :destination, wire.endpoint_at(sent, :source))
+}
+
+spec fn is_kept_by_neighbor(port: u16, last_holder: Endpoint, packet: [u8], sent: [u8]) -> Bool {
+  from = wire.endpoint_at(packet, :source)
+  from.address != last_holder.address
+    and from.port == port
+    and wire.endpoint_at(sent, :source).port == port
 }

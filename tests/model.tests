@@ -16,13 +16,16 @@ const peers = ["192.0.2.7:1", "192.0.2.7:2", "192.0.2.8:1"].map(text => at(text)
 const first_port = 100
 const port_count = 3
 
+// Time passes in steps of this size, so that a port's rest is about as long as a timeout.
+const tick = 20s
+
 const timeouts = Timeouts {
-  udp_unanswered: 3s,
-  udp_answered: 6s,
-  ping: 2s,
-  tcp_opening: 4s,
-  tcp_open: 20s,
-  tcp_closed: 5s,
+  udp_unanswered: 3 * tick,
+  udp_answered: 6 * tick,
+  ping: 2 * tick,
+  tcp_opening: 4 * tick,
+  tcp_open: 20 * tick,
+  tcp_closed: 5 * tick,
 }
 
 type Kind = udp | tcp | ping
@@ -62,10 +65,10 @@ data Talk {
 fn Talk.is_closed(self) -> Bool { @finished.size == 2 or not @reset_by.is_empty() }
 
 fn Talk.timeout(self) -> Duration {
-  match @kind {
-    :ping => 2s
-    :udp => if @spoke.size == 2 { 6s } else { 3s }
-    :tcp => if @is_closed() { 5s } else if @spoke.size == 2 { 20s } else { 4s }
+  tick * match @kind {
+    :ping => 2
+    :udp => if @spoke.size == 2 { 6 } else { 3 }
+    :tcp => if @is_closed() { 5 } else if @spoke.size == 2 { 20 } else { 4 }
   }
 }
 
@@ -122,18 +125,26 @@ data Model {
   talks: List<Talk> = [],
   forwards: Map<u16, Forward> = Map(),
   holds: Set<Hold> = Set(),
+  last_freed: Map<u16, (Addr, Duration)> = Map(),  // Who let each port go, and when
   now: Duration = 0s,
 }
 
-fn Model.wait(edit self, time: Duration) {
-  @now += time
-  now = @now
-  @talks.retain(talk => now < talk.last_heard + talk.timeout())
-  @free_unused_ports()
+// Unlike the gateway, the model sees each expiry as it happens.
+fn Model.wait(edit self, ticks: Int) {
+  for _ in 0..ticks {
+    @now += tick
+    now = @now
+    @talks.retain(talk => now < talk.last_heard + talk.timeout())
+    @free_unused_ports()
+  }
 }
 
 fn Model.free_unused_ports(edit self) {
   used = Set.of(@talks.map(talk => talk.port) + @forwards.keys())
+  for hold in @holds {
+    if not used.has(hold.port) { @last_freed[hold.port] = (hold.host.address, @now) }
+  }
+
   @holds.retain(hold => used.has(hold.port))
 }
 
@@ -153,6 +164,18 @@ fn Model.free_ports(self) -> List<u16> {
   List
     .filled_by(port_count, i => u16(first_port + i))
     .filter(port => @holds.all(hold => hold.port != port))
+}
+
+// The ports that an endpoint may be given
+fn Model.choices_for(self, sender: Endpoint) -> List<u16> {
+  free = @free_ports()
+  if not @keeps_ports or not free.has(sender.port) { return free }
+
+  others = free.filter(port => port != sender.port)
+  is_resting = @last_freed.get(sender.port) is some((host, since))
+    and host != sender.address
+    and @now < since + 2m
+  if is_resting and not others.is_empty() { others } else { [sender.port] }
 }
 
 fn Model.clients_of(self, port: u16) -> Int {
@@ -227,11 +250,9 @@ fn Model.outgoing(edit self, letter: Letter, picked_port: u16) -> Letter fails R
 
     port = @port_of(kind, letter.from) else {
       if @free_ports().is_empty() { fail :out_of_ports }
-      is_kept = @keeps_ports and @free_ports().has(letter.from.port)
-      given = if is_kept { letter.from.port } else { picked_port }
-      expect @free_ports().has(given)
-      @holds.add(Hold { kind, host: letter.from, port: given })
-      given
+      expect @choices_for(letter.from).has(picked_port)
+      @holds.add(Hold { kind, host: letter.from, port: picked_port })
+      picked_port
     }
 
     @talks.push(Talk { kind, host: letter.from, port, peer: letter.to, is_started_by_host: true })
@@ -359,14 +380,14 @@ fn compare_with_model(
 
   var model = Model { capacity, host_limit, keeps_ports }, rng = random.new(seed)
   for _ in 0..400 {
-    if rng.below(6) == 0 { model.wait(rng.below(4) * 1s) }
-    if rng.below(50) == 0 { model.wait(rng.below(22) * 1s) }
+    if rng.below(6) == 0 { model.wait(rng.below(4)) }
+    if rng.below(50) == 0 { model.wait(rng.below(22)) }
     if has_forwards and rng.below(5) == 0 { change_a_forward(edit gateway, edit model, edit rng) }
 
     // Now and then, a packet comes with a time that has already passed.
     is_late = rng.below(10) == 0
     if is_late { gateway.advance_to(model.now) }
-    now = if is_late { model.now - rng.below(10) * 1s } else { model.now }
+    now = if is_late { model.now - rng.below(10) * tick } else { model.now }
 
     is_outgoing = rng.below(if has_forwards { 2 } else { 3 }) > 0
     letter = random_letter(edit rng, model, is_outgoing)
