@@ -1,9 +1,5 @@
 # Notes
 
-## Open questions
-- **With `keeps_ports`, what does an endpoint get if its own number is already held?** The ticket doesn't say, and read literally it would give 10.0.0.2:5000 and 10.0.0.3:5000 the same port. Rule 1 outranks that, rule 15 forbids moving the holder, and the setting may bring no new refusal. So for now the newcomer gets a random free port.
-- **Should one host keep the same number in both TCP and UDP?** Many real gateways let it. Here those are two endpoints, and the protocols share one range of ports, so for now only the first to send keeps the number. A forward for both protocols gives it to both.
-
 ## Rules that must always hold
 1. Two inside endpoints never hold the same public port at once.
 2. A reply, or an error about a packet, reaches only the host that owns its mapping, and only if it belongs to one of that host's conversations.
@@ -20,14 +16,17 @@
 13. Without `keeps_ports`, which is the default, every answer is as it was before that setting existed, down to the ports that a seed picks.
 14. Only a forward gives anyone a port outside the range.
 15. An endpoint's public port never changes while it has a conversation.
+16. With `keeps_ports`, a sender that needs a port never gets its own number while that's resting from another host, unless no other port is free.
+17. No packet is refused because a port is resting.
 
 ## Other rules
 - An inside endpoint is a protocol, an address and a port. A ping's identifier counts as its port. The server of a forward for both TCP and UDP is one endpoint for as long as it holds that port, though a peer's TCP and UDP conversations with it are separate.
 - TCP, UDP and pings share one range of ports, so "the same public port" means the same number, whatever the protocol.
-- With `keeps_ports`, an endpoint that needs a public port gets its own number, if that's in the range and nobody holds it. Otherwise it gets a random free port, which may be a number that another endpoint wants later. The setting brings no new reason to refuse a packet.
+- With `keeps_ports`, an endpoint that needs a public port gets its own number, if that's in the range, nobody holds it and it isn't resting from another host. Otherwise it gets a random free port, which may be a number that another endpoint wants later. The setting brings no new reason to refuse a packet.
+- A host that sends from one number by both TCP and UDP keeps it only in the first. A forward for both protocols gives it to both.
 - An endpoint that holds a port goes on using it, even if its own number comes free. It tries for that again once it has let the port go.
 - An outside stranger can't use a port that a host was given for its own conversations, kept or random, unless it's made a forward. An inside host can reach any mapped port.
-- A freed port can be used again at once, since any conversation that it had has been quiet for a whole timeout.
+- Without `keeps_ports`, a freed port can be picked again at once. With it, a port rests for 2 minutes from the expiry or removal that frees it, however late the gateway learns of an expiry. It rests from its last holder alone, so a port that's forwarded or picked during a rest starts a new one when it's freed again.
 - An inside host starts a conversation with a UDP datagram, a TCP SYN or a ping's request. An outside peer starts one only through a forward, with a datagram or a SYN. Other TCP segments are refused once their conversation has expired.
 - Any packet of a conversation, from either side, restarts its timer, so a peer's packets alone can keep one going, even a closed one. An ICMP error doesn't restart it, and never ends one.
 - TCP's sequence numbers aren't checked. So a reset only shortens the timeout, and is forgotten if the side that sent it carries on. If both sides sent one, both have to carry on.

@@ -74,6 +74,13 @@ holds it. Otherwise it gets a random free port. The protocols share one range, s
 5000, or one does by both TCP and UDP, **only the first keeps the number.** An endpoint that already
 holds a port, such as a forward's server, goes on using that one, even if its own number is free.
 
+A port *rests* for 2 minutes from the expiry or removal that frees it, so that the next host to send
+from that number doesn't get late answers to the last. The host that held it can keep the number at
+once. Another host gets a different random free port, unless no other is free. A resting port still
+counts as free, and can be forwarded, or picked at random for an endpoint with another number. **An
+answer that comes after the rest can still go astray,** and so can one to a port that was given out
+during it. It reaches the port's new holder, if that has written to the same peer.
+
 A kept port is counted and freed like any other, and lets no stranger in. But **kept ports are easier
 for a forger to guess,** and a secret seed doesn't hide them. Someone who forges a peer's address only
 needs the right ports to get a packet in, so leave the setting off if hosts rely on the gateway to
@@ -160,7 +167,7 @@ neighbor that loops to the port. Those count against the host that started them.
 
 ## Speed
 `Gateway.new` takes all the memory that's needed: up to 49 bytes for each conversation, and 2.2 MB for
-the ports and their forwards, whatever the range. These are nanoseconds for each packet on one core of
+the ports and their forwards, whatever the range, or 3.3 MB with `keeps_ports`. These are nanoseconds for each packet on one core of
 a cloud Xeon, with the table full and the conversations in a random order. To measure yours, run `stet
 build bench/main.stet -o tmp/bench`, and then tmp/bench.
 
@@ -217,8 +224,12 @@ numbers. So **the rules treat a forged or damaged packet like a real one.**
   peer. An endpoint's port never changes while it has a conversation, and only a forward gives anyone a
   port outside the range.
 - **Kept ports.** With `keeps_ports`, an endpoint that holds no port sends from its own number whenever
-  that's in the range and nobody holds it. The setting brings no new reason to refuse a packet, and
-  lets no stranger in.
+  that's in the range, nobody holds it and it isn't resting from another host. The setting brings no
+  new reason to refuse a packet, and lets no stranger in.
+- **Resting ports.** With `keeps_ports`, for 2 minutes after a conversation expires or a forward is
+  removed, another host that sends from that port's number gets a different port, unless no other is
+  free. That holds as long as the port has had no other holder since. A rest lasts no longer than that,
+  and no packet is refused for one.
 - **A full table.** A well-formed packet from an inside host that belongs to a conversation is always
   accepted. One that can start a conversation is only refused if its host is at the limit, if there's no
   room for it, or if its sender has no port and none is free. A looped one needs room for two, unless

@@ -234,25 +234,26 @@ pub inline fn Conversations.record(
 }
 
 // Removes a conversation in this phase that has been quiet for its whole timeout, if there is one,
-// and returns its key and its starter.
+// and returns its key, its starter and the time when it expired.
 pub fn Conversations.pop_expired(
   edit self,
   phase: Phase,
   timeout: Duration,
   now: Duration,
-) -> (Key, Starter)? {
-  claim if result is some((key, starter)) {
+) -> (Key, Starter, Duration)? {
+  claim if result is some((key, starter, expired_at)) {
     (old self).get(key) is some(ended)
       and ended.phase == phase
       and ended.starter == starter
       and now - ended.last_active >= timeout
+      and expired_at == ended.last_active + timeout
       and identical(@ids, (old @ids).without(key))
       and every other: Key { other == key or @get(other) == (old self).get(other) }
   }
 
   claim every port: u16 {
     @count_on(port)
-      == (old self).count_on(port) - Int(result is some((key, _)) and key.public_port == port)
+      == (old self).count_on(port) - Int(result is some((key, _, _)) and key.public_port == port)
   }
 
   claim if result is none {
@@ -303,7 +304,7 @@ pub fn Conversations.pop_expired(
     }
   }
 
-  (key, @starters[id])
+  (key, @starters[id], @entries[id].last_active + timeout)
 }
 
 // Returns a time before which nothing can expire, whatever packets come from now on.

@@ -30,9 +30,10 @@ test "the table agrees with a map of deadlines" (steps: List<Step>, multiplier: 
       :wait(seconds) => {
         now += seconds * 1s
         for phase in Phase.all {
-          while table.pop_expired(phase, timeouts.of_phase(phase), now) is some((key, starter)) {
+          while table.pop_expired(phase, timeouts.of_phase(phase), now)
+              is some((key, starter, expired_at)) {
             expect model.swap_remove(key) is some(plain)
-              and plain.deadline <= now
+              and plain.deadline == expired_at <= now
               and plain.starter == starter
           }
         }

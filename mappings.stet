@@ -137,12 +137,18 @@ pub spec fn Mappings.has_owner(self, owner: Owner) -> Bool {
   any port: u16 { @is_owned_by(port, owner) }
 }
 
-// Whether an owner needs a port, and has to be given its own number.
-pub spec fn Mappings.owes_own_port(self, owner: Owner) -> Bool {
+// Whether an owner needs a port, and its own number is there to be kept.
+spec fn Mappings.can_keep_own_port(self, owner: Owner) -> Bool {
   @keeps_ports
     and not @has_owner(owner)
     and @first_port() <= owner.endpoint.port <= @last_port()
     and @users_of(owner.endpoint.port) == 0
+}
+
+// An owner that can keep its own number does, except if that's resting and another port is free.
+pub spec fn Mappings.is_right_port(self, port: u16, owner: Owner, is_own_resting: Bool) -> Bool {
+  not @can_keep_own_port(owner)
+    or (port != owner.endpoint.port) == (is_own_resting and @free_count > 1)
 }
 
 // Whether this endpoint holds a port in any of these protocols.
@@ -274,19 +280,24 @@ pub fn Mappings.has_port_for(self, holder: Holder) -> Bool {
 
 // Gives a free port to an owner that has none, for its first conversation. Unless the owner keeps
 // its own number, the port is picked at random, which makes a reply harder to forge (RFC 6056).
-pub fn Mappings.open(edit self, owner: Owner) -> u16 {
+// If that number is resting, the owner only gets it as the last free port.
+pub fn Mappings.open(edit self, owner: Owner, is_own_resting: Bool = false) -> u16 {
   require @free_count > 0
   proved require not @has_owner(owner)
   claim @first_port() <= result <= @last_port() and @users_of(result) == 1
   claim (old self).holder_of(result) is none and @holder_of(result) == Holder.of(owner)
-  claim if (old self).owes_own_port(owner) { result == owner.endpoint.port }
+  claim (old self).is_right_port(result, owner, is_own_resting)
   claim every other: u16 { other == result or @is_as_in(old self, other) }
 
   own = owner.endpoint.port
-  port = if @keeps_ports and @is_free(own) {
-    own
-  } else {
+  port = if not @keeps_ports or not @is_free(own) {
     @free[Int(@dice.roll() % u64(@free_count))]
+  } else if is_own_resting and @free_count > 1 {
+    // The last free port is drawn in place of the owner's.
+    drawn = @free[Int(@dice.roll() % u64(@free_count - 1))]
+    if drawn == own { @free[@free_count - 1] } else { drawn }
+  } else {
+    own
   }
 
   @open_at(port, Holder.of(owner))

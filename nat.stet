@@ -57,7 +57,8 @@ pub data Config {
   // The most conversations at once that one inside address may have started
   host_limit: HostLimit? = none,
   // Whether an inside endpoint gets its own port number, if that's in the range and nobody holds
-  // it. Such ports are easier for a forger to guess than random ones.
+  // it. A freed port rests for 2 minutes before another host can keep it. Kept ports are easier
+  // for a forger to guess than random ones.
   keeps_ports: Bool = false,
 }
 
@@ -88,6 +89,10 @@ pub type Gateway {
         and not has_expired(activity, @timeouts, @now)
         and @next_expiry <= activity.last_active + @timeouts.of_phase(phase)
     }
+  }
+  // No port has more than 2 minutes left to rest.
+  claim every port: u16 {
+    if @tables.rest_of(port) is some(rest) { rest.until <= @now + 2m }
   }
   // No call ends a conversation before its time, or gives its port to someone else.
   claim every pub method {
@@ -201,6 +206,7 @@ pub inline fn Gateway.advance_to(edit self, now: Duration) {
     @tables.get(key) == (old @tables).unexpired(key, @timeouts, @now)
   }
 
+  claim @tables.has_rested_ports_of(old @tables, @timeouts)
   claim if now <= old @now { identical(@tables, old @tables) }
   claim never panics
   claim terminates
@@ -238,12 +244,16 @@ pub fn Gateway.remove_forward(edit self, public_port: u16) fails NotForwarded {
   claim fails == ((old @tables).client_limit(public_port) is none)
   claim if fails { identical(self, old self) }
   claim @tables.client_limit(public_port) is none
+  claim if succeeds and (old @tables).mappings.holder_of(public_port) is some(server) {
+    @tables.rests_after(public_port, server.endpoint.address, @now)
+  }
+
   claim @now == old @now and @tables.differs_only_in_forward(old @tables, public_port)
   claim never allocates
   claim never panics
   claim terminates
 
-  @tables.remove_forward(public_port)
+  @tables.remove_forward(public_port, @now)
 }
 
 // Returns a port's forward, with its clients as of the latest time that the gateway was given.
@@ -294,7 +304,7 @@ inline fn Gateway.translate_outgoing(edit self, edit bytes: [u8], packet: Packet
 
   (port, id) = @tables.conversation_of(sender, headers.destination) else {
     if not can_start_conversation(packet) { fail :no_conversation }
-    @tables.start(sender, headers.destination)
+    @tables.start(sender, headers.destination, @now)
   }
 
   @tables.record(id, packet, :inside, @now)
@@ -351,7 +361,7 @@ fn Gateway.loop_back(edit self, edit bytes: [u8], packet: Packet, sender: Owner)
   receiver = @receiver_of(packet) else fail :no_conversation
   (port, id) = @tables.conversation_of(sender, target) else {
     if not can_start_conversation(packet) { fail :no_conversation }
-    @tables.start_both(sender, receiver, target)
+    @tables.start_both(sender, receiver, target, @now)
   }
 
   @tables.record_looped(Key.new(sender.protocol, port, target), id, packet, @now)

@@ -175,6 +175,7 @@ spec fn Gateway.has_let_in(self, before: Gateway, sent: [u8], bytes: [u8], host:
     and @has_noted_incoming(before, sent)
     and (is_new or identical(@tables.mappings, before.tables.mappings))
     and @tables.has_holders_of(before.tables)
+    and identical(@tables.rests, before.tables.rests)
     and @tables.has_charged(before.tables, if is_new { :port(key.public_port) } else { none })
 }
 
@@ -188,7 +189,8 @@ spec fn Gateway.has_passed_on(
 ) -> Bool {
   @is_sent_on(before, sent, bytes, route)
     and all_still_verify(sent, bytes)
-    and before.keeps_port_if_owed(sent, bytes)
+    and before.tables.is_right_port(wire.endpoint_at(bytes, :source).port, sender_of(sent), @now)
+    and identical(@tables.rests, before.tables.rests)
     and @has_noted_outgoing(before, sent, wire.endpoint_at(bytes, :source).port)
     and @tables.keeps_owners_of(before.tables, sender_of(sent))
     and @tables.has_charged(before.tables, before.starter_of(sent))
@@ -222,12 +224,6 @@ spec fn Gateway.is_sent_on(self, before: Gateway, sent: [u8], bytes: [u8], route
     } else {
       route is :outside and wire.is_readdressed(sent, bytes, :source, seen)
     }
-}
-
-// Whether a packet from the inside still has its sender's own number, if the sender was owed that.
-spec fn Gateway.keeps_port_if_owed(self, sent: [u8], bytes: [u8]) -> Bool {
-  not @tables.mappings.owes_own_port(sender_of(sent))
-    or wire.endpoint_at(bytes, :source).port == wire.endpoint_at(sent, :source).port
 }
 
 // A conversation's activity after a packet from this side

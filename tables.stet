@@ -11,16 +11,19 @@ import ./mappings { Holder, Mappings, Owner, Port, max_port }
 import ./packet { Endpoint, Packet, Protocol }
 import ./quotas { HostLimit, Quotas }
 import ./refusal { Refusal }
+import ./rests { Rest, Rests }
 
 pub type Tables {
   pub readonly mappings: Mappings,
   pub readonly conversations: Conversations,
   quotas: Quotas?,  // Nothing is counted if there's no limit.
+  pub readonly rests: Rests?,
   // Indexed by port. One that has a limit is forwarded, and its holder is the server.
   client_limits: List<ClientLimit?>,
   client_counts: List<u32>,  // Indexed by port too. Clients outlast a forward that's removed.
 }
   claim @client_limits.size == max_port + 1 and @client_counts.size == max_port + 1
+  claim (@rests is not none) == @mappings.keeps_ports
   // So a port that's free has no conversation left from its last owner.
   claim every port: u16 {
     @mappings.users_of(port) == @conversations.count_on(port) + Int(@client_limit(port) is not none)
@@ -43,6 +46,7 @@ pub type Tables {
     }
   }
   claim every method { @has_limits_of(old self) }
+  claim every method except [remove_forward, expire, expire_one] { identical(@rests, old @rests) }
 
 pub spec data Conversation { owner: Owner, activity: Activity }
 
@@ -147,6 +151,51 @@ pub spec fn Tables.keeps_owners_of(self, before: Tables, newcomer: Owner) -> Boo
   }
 }
 
+pub spec fn Tables.rest_of(self, port: u16) -> Rest? { @rests?.of_port(port) }
+
+// Whether a port rests from this host until at least 2 minutes after this time, if ports are kept.
+pub spec fn Tables.rests_after(self, port: u16, host: u32, time: Duration) -> Bool {
+  if @rest_of(port) is some(rest) { rest.host == host and rest.until >= time + 2m } else { true }
+}
+
+// Whether this port may go to an owner now, as far as keeping its own number goes.
+pub spec fn Tables.is_right_port(self, port: u16, owner: Owner, now: Duration) -> Bool {
+  is_own_resting = @rest_of(owner.endpoint.port) is some(rest)
+    and rest.host != owner.endpoint.address
+    and now < rest.until
+  @mappings.is_right_port(port, owner, is_own_resting)
+}
+
+// Whether the port of each conversation that has gone rests from its expiry. A rest changes only
+// to name the port's holder, and to last until 2 minutes after a later expiry.
+pub spec fn Tables.has_rested_ports_of(self, before: Tables, timeouts: Timeouts) -> Bool {
+  (every key: Key {
+    if before.get(key) is some(ended)
+        and ended.activity.phase is some(phase)
+        and @get(key) is none {
+      @rests_after(
+        key.public_port,
+        ended.owner.endpoint.address,
+        expiry_of(ended.activity, phase, timeouts),
+      )
+    }
+  })
+    and every port: u16 {
+      @rest_of(port) == before.rest_of(port)
+        or (@rest_of(port) is some(rest)
+          and before.rest_of(port) is some(earlier)
+          and rest.until >= earlier.until
+          and before.mappings.holder_of(port)?.endpoint.address == rest.host
+          and (rest.until == earlier.until or any key: Key {
+            key.public_port == port
+              and @get(key) is none
+              and before.get(key) is some(ended)
+              and ended.activity.phase is some(phase)
+              and rest.until == expiry_of(ended.activity, phase, timeouts) + 2m
+          }))
+    }
+}
+
 // Whether a port's forward, or its lack of one, is as it was.
 pub spec fn Tables.forwards_as_in(self, before: Tables, port: u16) -> Bool {
   @client_limit(port) == before.client_limit(port)
@@ -162,12 +211,17 @@ pub spec fn Tables.differs_only_in_forward(self, before: Tables, port: u16) -> B
     and every other: u16 {
       other == port
         or (@client_limit(other) == before.client_limit(other)
+          and @rest_of(other) == before.rest_of(other)
           and @mappings.holder_of(other) == before.mappings.holder_of(other))
     }
 }
 
 pub spec fn has_expired(activity: Activity, timeouts: Timeouts, now: Duration) -> Bool {
   activity.phase is some(phase) and now - activity.last_active >= timeouts.of_phase(phase)
+}
+
+spec fn expiry_of(activity: Activity, phase: Phase, timeouts: Timeouts) -> Duration {
+  activity.last_active + timeouts.of_phase(phase)
 }
 
 pub spec fn Tables.unexpired(self, key: Key, timeouts: Timeouts, now: Duration) -> Conversation? {
@@ -203,10 +257,12 @@ pub fn Tables.new(
   }
 
   claim every port: u16 { result.client_limit(port) is none }
+  claim every port: u16 { (result.rest_of(port)?.until else 0s) == 0s }
 
   client_limits = List<ClientLimit?>.filled(Int(max_port) + 1, none)
   client_counts = List.filled(Int(max_port) + 1, u32(0))
-  Tables { mappings, conversations, quotas, client_limits, client_counts }
+  rests: Rests? = if mappings.keeps_ports { Rests.new() } else { none }
+  Tables { mappings, conversations, quotas, rests, client_limits, client_counts }
 }
 
 // Returns none unless the port is forwarded.
@@ -250,17 +306,24 @@ pub fn Tables.add_forward(edit self, port: Port, server: Holder, limit: ClientLi
 }
 
 // The server keeps the port if it has any conversations.
-pub fn Tables.remove_forward(edit self, port: u16) fails NotForwarded {
+pub fn Tables.remove_forward(edit self, port: u16, now: Duration) fails NotForwarded {
   claim fails == ((old self).client_limit(port) is none)
   claim if fails { identical(self, old self) }
   claim @client_limit(port) is none and @differs_only_in_forward(old self, port)
   claim @mappings.holder_of(port)
     == if @conversations.count_on(port) > 0 { (old @mappings).holder_of(port) } else { none }
+  claim if succeeds and (old @mappings).holder_of(port) is some(server) {
+    @rest_of(port) == (old self).rest_of(port)
+      .map(rest => Rest { host: server.endpoint.address, until: max(rest.until, now + 2m) })
+  }
+
   claim terminates
 
   if @client_limits[port] is none { fail NotForwarded { public_port: port } }
+  server = @mappings.holder_of(port) else panic("a forward's port is held")
   @client_limits[port] = none
   @mappings.release(port)
+  if edit @rests is some(rests) { rests.begin(port, server.endpoint.address, now) }
   proof idle_ports_count_for_nothing(old self, @mappings)
 }
 
@@ -283,7 +346,8 @@ inline fn Tables.is_at_limit(self, host: u32) -> Bool {
 }
 
 // Starts a conversation, on the port that its owner already holds if there is one (RFC 4787).
-pub inline fn Tables.start(edit self, owner: Owner, peer: Endpoint) -> (u16, Id) fails Refusal {
+pub inline fn Tables.start(edit self, owner: Owner, peer: Endpoint, now: Duration) -> (u16, Id)
+    fails Refusal {
   proved require not @has_conversation(owner, peer)
   claim if (old self).has_used_its_share(owner.endpoint.address) {
     fails :host_at_limit
@@ -297,7 +361,7 @@ pub inline fn Tables.start(edit self, owner: Owner, peer: Endpoint) -> (u16, Id)
 
   claim if fails { identical(self, old self) }
   claim @keeps_owners_of(old self, owner)
-  claim if succeeds and (old @mappings).owes_own_port(owner) { result.0 == owner.endpoint.port }
+  claim if succeeds { (old self).is_right_port(result.0, owner, now) }
   claim if succeeds { @has_charged(old self, :host(owner.endpoint.address)) }
   claim if succeeds {
     key = Key.new(owner.protocol, result.0, peer)
@@ -316,7 +380,7 @@ pub inline fn Tables.start(edit self, owner: Owner, peer: Endpoint) -> (u16, Id)
     held
   } else {
     if @mappings.free_count == 0 { fail :out_of_ports }
-    @mappings.open(owner)
+    @mappings.open(owner, is_own_resting: @rests is some(rests) and rests.holds_off(owner, now))
   }
 
   id = @conversations.add(Key.new(owner.protocol, port, peer), :owner)
@@ -332,8 +396,13 @@ pub inline fn Tables.start(edit self, owner: Owner, peer: Endpoint) -> (u16, Id)
 
 // Starts a looped conversation for both of its hosts or for neither, and returns the sender's. An
 // endpoint that writes to itself needs only one.
-pub fn Tables.start_both(edit self, sender: Owner, receiver: Owner, target: Endpoint) -> (u16, Id)
-    fails Refusal {
+pub fn Tables.start_both(
+  edit self,
+  sender: Owner,
+  receiver: Owner,
+  target: Endpoint,
+  now: Duration,
+) -> (u16, Id) fails Refusal {
   proved require not @has_conversation(sender, target) and @has_twins(target.address)
   proved require @mappings.is_owned_by(target.port, receiver)
     and sender.protocol == receiver.protocol
@@ -349,7 +418,7 @@ pub fn Tables.start_both(edit self, sender: Owner, receiver: Owner, target: Endp
 
   claim if fails { identical(self, old self) }
   claim @keeps_owners_of(old self, sender) and @has_twins(target.address)
-  claim if succeeds and (old @mappings).owes_own_port(sender) { result.0 == sender.endpoint.port }
+  claim if succeeds { (old self).is_right_port(result.0, sender, now) }
   claim if succeeds { @has_charged(old self, :host(sender.endpoint.address)) }
   claim if succeeds {
     key = Key.new(sender.protocol, result.0, target)
@@ -364,11 +433,11 @@ pub fn Tables.start_both(edit self, sender: Owner, receiver: Owner, target: Endp
       }
   }
 
-  if sender == receiver { return @start(sender, target) }
+  if sender == receiver { return @start(sender, target, now) }
   if @is_at_limit(sender.endpoint.address) { fail :host_at_limit }
   if @conversations.size + 2 > @conversations.capacity { fail :table_full }
 
-  (port, id) = @start(sender, target)
+  (port, id) = @start(sender, target, now)
   senders_endpoint = Endpoint { address: target.address, port }
   _ = @start_on(Key.new(receiver.protocol, target.port, senders_endpoint), :neighbor)
   (port, id)
@@ -501,13 +570,14 @@ proof fn same_packet_keeps_mirror(
 // Ends just the conversations that have expired, and frees each port that has no other use.
 pub fn Tables.expire(edit self, timeouts: Timeouts, now: Duration) {
   claim every key: Key { @get(key) == (old self).unexpired(key, timeouts, now) }
-  claim @is_thinned_from(old self, timeouts, now)
+  claim @is_thinned_from(old self, timeouts, now) and @has_rested_ports_of(old self, timeouts)
   claim terminates
 
   for done, phase in Phase.all {
     while @expire_one(phase, timeouts, now) {
       invariant @is_thinned_from(old self, timeouts, now)
         and @has_none_expired_before(done, timeouts, now)
+      invariant @has_rested_ports_of(old self, timeouts)
       decreases @conversations.size
     }
   }
@@ -515,7 +585,7 @@ pub fn Tables.expire(edit self, timeouts: Timeouts, now: Duration) {
 
 // Returns false if no conversation in this phase has expired.
 inline fn Tables.expire_one(edit self, phase: Phase, timeouts: Timeouts, now: Duration) -> Bool {
-  claim @is_thinned_from(old self, timeouts, now)
+  claim @is_thinned_from(old self, timeouts, now) and @has_rested_ports_of(old self, timeouts)
   claim @conversations.size == old @conversations.size - Int(result)
   claim result or every key: Key {
     if @conversations.get(key) is some(activity) and activity.phase == phase {
@@ -523,10 +593,13 @@ inline fn Tables.expire_one(edit self, phase: Phase, timeouts: Timeouts, now: Du
     }
   }
 
-  (key, starter) =
+  (key, starter, expired_at) =
     @conversations.pop_expired(phase, timeouts.of_phase(phase), now) else return false
   holder = @mappings.holder_of(key.public_port) else panic("a conversation's port is held")
   @mappings.release(key.public_port)
+  if edit @rests is some(rests) {
+    rests.begin(key.public_port, holder.endpoint.address, expired_at)
+  }
 
   // The conversations that are left keep their ports held.
   prove every other: Key {

@@ -198,16 +198,38 @@ fn neighbor_waits_after_expiry(
   spec before = gateway
   gateway.advance_to(now)
   spec has_choice = gateway.tables.mappings.keeps_ports and gateway.free_port_count() > 1
+  spec found = gateway
+  spec port = conversation.public_port
+  prove if before.tables.get(conversation) is some(earlier)
+      and earlier.activity.phase is some(phase) {
+    if found.tables.mappings.holder_of(port) is some(holder) {
+      holder.endpoint == earlier.owner.endpoint
+    } else {
+      found.tables.rests_after(
+        port,
+        earlier.owner.endpoint.address,
+        earlier.activity.last_active + before.timeouts.of_phase(phase),
+      )
+    }
+  }
 
   var sent = copy packet
   preview(gateway, now)
   _ = gateway.from_inside(edit sent, now) catch _ { return proof_only(true) }
+  prove gateway.now == found.now
+  proof only_the_holder_keeps_a_resting_port(
+    found.tables,
+    gateway.tables,
+    sender_of(packet),
+    wire.endpoint_at(sent, :source).port,
+    found.now,
+  )
   proof_only(
     not (has_choice
       and before.tables.get(conversation) is some(earlier)
       and earlier.activity.phase is some(phase)
       and gateway.now < earlier.activity.last_active + before.timeouts.of_phase(phase) + 2m
-      and is_kept_by_neighbor(conversation.public_port, earlier.owner.endpoint, packet, sent))
+      and is_kept_by_neighbor(port, earlier.owner.endpoint, packet, sent))
   )
 }
 
@@ -224,16 +246,49 @@ fn neighbor_waits_after_removal(
   gateway.remove_forward(port) catch _ { return proof_only(true) }
   gateway.advance_to(now)
   spec has_choice = gateway.tables.mappings.keeps_ports and gateway.free_port_count() > 1
+  spec found = gateway
+  prove before.tables.mappings.holder_of(port) is some(server)
+    and found.tables.rests_after(port, server.endpoint.address, before.now)
+    and (found.tables.mappings.holder_of(port) else server) == server
 
   var sent = copy packet
   preview(gateway, now)
   _ = gateway.from_inside(edit sent, now) catch _ { return proof_only(true) }
+  prove gateway.now == found.now
+  proof only_the_holder_keeps_a_resting_port(
+    found.tables,
+    gateway.tables,
+    sender_of(packet),
+    wire.endpoint_at(sent, :source).port,
+    found.now,
+  )
   proof_only(
     not (has_choice
       and before.tables.mappings.holder_of(port) is some(server)
       and gateway.now < before.now + 2m
       and is_kept_by_neighbor(port, server.endpoint, packet, sent))
   )
+}
+
+proof fn only_the_holder_keeps_a_resting_port(
+  before: Tables,
+  after: Tables,
+  sender: Owner,
+  port: u16,
+  now: Duration,
+) {
+  require after.mappings.is_owned_by(port, sender) and after.keeps_owners_of(before, sender)
+  require after.has_limits_of(before) and before.is_right_port(port, sender, now)
+  claim if before.mappings.holder_of(port) is some(holder) {
+    holder.endpoint == sender.endpoint
+  } else if before.mappings.keeps_ports
+      and before.mappings.free_count > 1
+      and port == sender.endpoint.port {
+    before.rest_of(port) is some(rest)
+      and (rest.host == sender.endpoint.address or now >= rest.until)
+  }
+
+  prove before.mappings.holder_of(port) is not none or not before.mappings.has_owner(sender)
 }
 
 // A caller can only use the claims that mention `at_time` if it knows that the call there returns.
