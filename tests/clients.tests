@@ -1,6 +1,6 @@
 // Outside peers that start conversations through a forward.
 import addr { Endpoint }
-import ../craft { ack, echo_reply, icmp_error, rst, syn, tcp, udp }
+import ../craft { ack, echo_reply, fin, icmp_error, rst, syn, tcp, udp }
 import ../helpers {
   ann, at, bob, config, endpoint, forward, incoming, looped, net, outgoing, public, public_address,
   send,
@@ -170,6 +170,64 @@ test "a closed client still counts, and reopening it doesn't start another" {
   gateway.add_forward(forward(:tcp, 80, web, 1))
   expect incoming(edit gateway, tcp(yan, public(80), syn), 249s) fails :port_at_limit
   expect incoming(edit gateway, tcp(yan, public(80), syn), 250s) succeeds
+}
+
+// Xia has connected and closed, and Yan has only sent a SYN.
+fn after_removal(seed: u64) -> Gateway {
+  var gateway = Gateway.new(Config { ..settings(), seed })
+  gateway.add_forward(forward(:tcp, 80, web, 5))
+  _ = incoming(edit gateway, tcp(xia, public(80), syn))
+  _ = send(edit gateway, tcp(web, xia, syn | ack))
+  _ = incoming(edit gateway, tcp(xia, public(80), ack))
+  _ = incoming(edit gateway, tcp(xia, public(80), fin | ack))
+  _ = send(edit gateway, tcp(web, xia, fin | ack))
+  _ = incoming(edit gateway, tcp(yan, public(80), syn))
+  gateway.remove_forward(80)
+  gateway
+}
+
+test "once a forward is removed, a client can finish its handshake but not start another" (
+  seed: u64,
+) {
+  var gateway = after_removal(seed)
+  expect incoming(edit gateway, tcp(yan, public(80), syn), 100s) == tcp(yan, web, syn)
+  expect send(edit gateway, tcp(web, yan, syn | ack), 100s) == public(80)
+  expect incoming(edit gateway, tcp(yan, public(80), ack), 100s) == tcp(yan, web, ack)
+  expect incoming(edit gateway, tcp(yan, public(80), syn), 100s) fails :no_conversation
+  expect incoming(edit gateway, tcp(yan, public(80), ack), 100s) == tcp(yan, web, ack)
+  expect incoming(edit gateway, tcp(xia, public(80), ack), 200s) == tcp(xia, web, ack)
+
+  var opening = tcp(xia, public(80), syn)
+  expect gateway.from_outside(edit opening, 400s) fails :no_conversation
+  expect opening == tcp(xia, public(80), syn)
+
+  var restored = copy gateway
+  restored.add_forward(forward(:tcp, 80, web, 5))
+  expect incoming(edit restored, opening, 400s) == tcp(xia, web, syn)
+
+  gateway.advance_to(439s)
+  expect gateway.conversation_count() == 2
+  gateway.advance_to(440s)
+  expect gateway.conversation_count() == 1
+}
+
+test "other flags don't get a client's SYN past a removed forward, unless one is ACK" {
+  var gateway = after_removal(1)
+  flags = syn | each(fin, rst, 0xc0)
+  expect incoming(edit gateway, tcp(xia, public(80), flags)) fails :no_conversation
+  expect incoming(edit gateway, tcp(xia, public(80), flags | ack)) succeeds
+}
+
+test "a peer can reopen what the server started, even once the forward is removed" (seed: u64) {
+  var gateway = Gateway.new(Config { ..settings(), seed })
+  gateway.add_forward(forward(:tcp, 80, web, 5))
+  _ = send(edit gateway, tcp(web, xia, syn))
+  _ = incoming(edit gateway, tcp(xia, public(80), syn | ack))
+  _ = send(edit gateway, tcp(web, xia, ack))
+  _ = send(edit gateway, tcp(web, xia, fin | ack))
+  _ = incoming(edit gateway, tcp(xia, public(80), fin | ack))
+  gateway.remove_forward(80)
+  expect incoming(edit gateway, tcp(xia, public(80), syn), 1s) == tcp(xia, web, syn)
 }
 
 test "the client limit comes after every reason but a full table" {
