@@ -187,6 +187,15 @@ pub fn Gateway.from_outside(edit self, edit bytes: [u8], now: Duration) -> Addr 
     before.is_honest_to_peer(refusal, sent) and bytes == sent and identical(self, before)
   }
 
+  // Without a forward, a client can only ask for the connection that it's still opening.
+  spec key = key_in(sent, :destination)
+  claim if succeeds
+      and wire.tcp_flags_of(sent) & 0x12 == 0x02
+      and before.tables.client_limit(key.public_port) is none {
+    before.tables.get(key) is some(going_on)
+      and (going_on.activity.starter is not :client or going_on.activity.phase == :tcp_opening)
+  }
+
   claim never fails :host_at_limit | :out_of_ports
   claim never allocates
   claim never panics

@@ -64,6 +64,8 @@ data Talk {
 
 fn Talk.is_closed(self) -> Bool { @finished.size == 2 or not @reset_by.is_empty() }
 
+fn Talk.is_in_handshake(self) -> Bool { not @is_closed() and @spoke.size < 2 }
+
 fn Talk.timeout(self) -> Duration {
   tick * match @kind {
     :ping => 2
@@ -74,6 +76,10 @@ fn Talk.timeout(self) -> Duration {
 
 // The flags other than these four make no difference.
 fn Letter.is_opening(self) -> Bool { @flags & (fin | syn | rst | ack) == syn }
+
+fn Letter.is_syn_without_ack(self) -> Bool {
+  @kind is :tcp and not @is_error and @flags & (syn | ack) == syn
+}
 
 fn Letter.can_start(self) -> Bool { not @is_error and (@kind is not :tcp or @is_opening()) }
 
@@ -228,7 +234,15 @@ fn Model.incoming(edit self, letter: Letter) -> Letter fails Refusal {
     @talks.size - 1
   }
 
-  @talks[index].hear(letter, false, @now)
+  edit talk = @talks[index]
+  if talk.is_client
+      and not @forwards.has(port)
+      and letter.is_syn_without_ack()
+      and not talk.is_in_handshake() {
+    fail :no_conversation
+  }
+
+  talk.hear(letter, false, @now)
   Letter { ..letter, to: host }
 }
 
