@@ -18,6 +18,7 @@
 15. An endpoint's public port never changes while it has a conversation.
 16. With `keeps_ports`, a sender that needs a port never gets its own number while that's resting from another host, unless no other port is free.
 17. No packet is refused because a port is resting.
+18. While a port has no forward, no client gets a SYN without ACK in, except during its handshake.
 
 ## Other rules
 - An inside endpoint is a protocol, an address and a port. A ping's identifier counts as its port. The server of a forward for both TCP and UDP is one endpoint for as long as it holds that port, though a peer's TCP and UDP conversations with it are separate.
@@ -42,7 +43,7 @@
 - A packet that would start a client is refused as `port_at_limit` if the port has its limit of clients or more. That reason comes before a full table, and after every other.
 - Adding a forward fails with the first that applies of `not_a_host`, `port_taken` (it's held, other than by this server in exactly these protocols) and `server_has_port` (another one, in one of these protocols). An IPv6 server is `not_a_host`. Adding a forward again sets its limit, and its clients stay.
 - A `Forward` can't be built with a port of 0 or a limit below 1. That's the caller's mistake, as a `first_port` of 0 is, and not a reason that adding gives. Looking up or removing port 0 finds no forward.
-- Removing a forward stops new clients. Its conversations carry on, and a closed one can still be reopened before it expires. The server keeps the port, in the same protocols, until it has no conversations left.
+- Removing a forward stops new clients. Its conversations carry on, but a client's SYN without ACK is refused as `no_conversation`, whatever its other flags, unless that conversation has the handshake's timeout. So only the server can reopen a client's closed connection. The server keeps the port, in the same protocols, until it has no conversations left.
 - Adding, removing and looking up a forward don't move the time. They go by the latest that the gateway has been given.
 - A ping to the public address is refused, from either side. The caller can answer it.
 - The errors that are translated are "destination unreachable", "time exceeded" and "parameter problem". One has to be addressed to the sender of the packet that it quotes, and quote at least 8 bytes after that packet's IP header. Other ICMP messages, apart from pings, are refused.

@@ -149,9 +149,11 @@ is held other than by this server in exactly these protocols, or if the server h
 one of them. So add a forward before its server sends anything. Adding it again sets its limit. These
 calls don't take a time, so call `advance_to(now)` first if conversations may have expired.
 
-**Removing a forward cuts nobody off.** It only stops new clients. Conversations carry on, and the
-server keeps the port until it has none left. A client that keeps sending can stay for as long as it
-likes, and keep the port from going to another server. A lower limit cuts nobody off either.
+**Removing a forward cuts nobody off.** It stops new clients, and new connections by those that it has:
+a client's SYN without ACK is refused as `no_conversation`, unless it's still in its handshake.
+Conversations carry on, and the server keeps the port until it has none left. A client that keeps
+sending can stay for as long as it likes, and keep the port from going to another server. A lower limit
+cuts nobody off either.
 
 ### Choosing a client limit
 A packet that would start one client too many is refused as `port_at_limit`. A client counts until it
@@ -196,7 +198,8 @@ numbers. So **the rules treat a forged or damaged packet like a real one.**
 - **Who's let in.** A well-formed packet from an outside host is accepted if and only if it's for the
   public address, and either belongs to a conversation that's going on or starts a client. To belong,
   it needs the same public port, protocol, peer address and peer port. An error may come from any
-  outside host, and has to quote a packet of that conversation.
+  outside host, and has to quote a packet of that conversation. There's one exception: while a port has
+  no forward, a client's SYN without ACK gets in only during its handshake.
 - **Clients.** A stranger starts a client only by a datagram or a SYN to a port that's forwarded in that
   protocol, and reaches only its server. Such a packet is refused only if the port has its limit of
   clients or more, or else if the table is full. No other packet is given `port_at_limit`. A port's

@@ -69,6 +69,9 @@ pub fn can_start_conversation(packet: Packet) -> Bool {
   not packet.is_error() and (packet.headers.message is not :tcp or is_opening(packet.tcp_flags))
 }
 
+// Some hosts take such a segment as a request to connect, whatever other flags it has.
+pub inline fn is_syn_without_ack(packet: Packet) -> Bool { packet.tcp_flags & (syn | ack) == syn }
+
 // Whether a TCP segment asks for a new connection.
 inline fn is_opening(flags: u8) -> Bool { flags & (fin | syn | rst | ack) == syn }
 
@@ -82,6 +85,8 @@ pub inline fn History.record(edit self, protocol: Protocol, from: Side, tcp_flag
     :udp => result == if other is :silent { Phase.udp_unanswered } else { :udp_answered }
     :tcp => result is :tcp_opening | :tcp_open | :tcp_closed
   }
+
+  claim if protocol is :tcp { (result is :tcp_opening) == @is_in_handshake() }
 
   // One side can't earn a long timeout by itself, whatever it sends.
   claim if other is :silent {
@@ -181,6 +186,8 @@ inline fn History.record_segment(edit self, from: Side, flags: u8) {
   if flags & ack == 0 { return }
   if flags & fin != 0 { progress = :finished } else if progress is :silent { progress = :talking }
 }
+
+pub inline fn History.is_in_handshake(self) -> Bool { not @is_closed() and not @is_mutual() }
 
 inline fn History.is_mutual(self) -> Bool { @inside is not :silent and @outside is not :silent }
 

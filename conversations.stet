@@ -171,6 +171,14 @@ pub inline fn Conversations.find(self, key: Key) -> Id? {
   none
 }
 
+pub fn Conversations.is_client_past_handshake(self, id: Id) -> Bool {
+  proved require @ids.get(@key_of(id)) == id
+  claim @get(@key_of(id)) is some(activity)
+    and result == (activity.starter is :client and not activity.history.is_in_handshake())
+
+  @starters[id] is :client and not @entries[id].history.is_in_handshake()
+}
+
 // Adds a conversation that isn't in the table. It's in no ring, and so can't expire, until its
 // first packet is recorded.
 pub fn Conversations.add(edit self, key: Key, starter: Starter) -> Id {

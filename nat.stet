@@ -17,7 +17,7 @@ part rules, proofs/round_trips
 
 import addr { Addr, Net }
 import ./addresses { Addresses, Place }
-import ./behavior { History, Phase, Side, can_start_conversation }
+import ./behavior { History, Phase, Side, can_start_conversation, is_syn_without_ack }
 import ./checksums { all_still_verify }
 import ./conversations { Activity, Conversations, Key, Starter }
 import ./forwards
@@ -80,11 +80,14 @@ pub type Gateway {
       @addresses.place_of(holder.endpoint.address) is :inside
     }
   }
-  // No conversation is overdue, and none will be before the tables are next looked over.
+  // Each conversation has a phase. None is overdue, or will be before the tables are next looked
+  // over.
   claim every phase: Phase { @next_expiry <= @now + @timeouts.of_phase(phase) }
   claim every key: Key {
     if @tables.conversations.get(key) is some(activity) {
       activity.phase is some(phase)
+        and (key.protocol is not :tcp
+          or (phase is :tcp_opening) == activity.history.is_in_handshake())
         and activity.last_active <= @now
         and not has_expired(activity, @timeouts, @now)
         and @next_expiry <= activity.last_active + @timeouts.of_phase(phase)
@@ -247,8 +250,8 @@ pub fn Gateway.add_forward(edit self, forward: Forward) fails BadForward {
   @tables.add_forward(forward.public_port, server, forward.client_limit)
 }
 
-// Stops new clients, and cuts nobody off. The server keeps the port until it has no conversations
-// left.
+// Stops new clients, and new connections by those that it has, but cuts nobody off. The server
+// keeps the port until it has no conversations left.
 pub fn Gateway.remove_forward(edit self, public_port: u16) fails NotForwarded {
   claim fails == ((old @tables).client_limit(public_port) is none)
   claim if fails { identical(self, old self) }
@@ -340,7 +343,16 @@ inline fn Gateway.translate_incoming(edit self, edit bytes: [u8], packet: Packet
 
   owner = @receiver_of(packet) else fail :no_conversation
   key = Key.new(owner.protocol, headers.destination.port, headers.source)
-  id = @tables.conversations.find(key) else {
+  id = if @tables.conversations.find(key) is some(found) {
+    // A client needs the forward for each new connection, even between the same ports.
+    if is_syn_without_ack(packet)
+        and @tables.client_limit(key.public_port) is none
+        and @tables.conversations.is_client_past_handshake(found) {
+      fail :no_conversation
+    }
+
+    found
+  } else {
     if not can_start_conversation(packet) { fail :no_conversation }
     @tables.start_client(key)
   }

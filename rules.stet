@@ -105,13 +105,25 @@ spec fn Gateway.lets_in(self, bytes: [u8]) -> Bool {
   @lets_in_given_room(bytes) and @shortage_for_peer(bytes) is none
 }
 
-// Whether a packet from outside is either part of a conversation or fit to start a client.
+// Whether a packet from outside is fit either to carry on a conversation or to start a client.
 spec fn Gateway.lets_in_given_room(self, bytes: [u8]) -> Bool {
   key = key_in(bytes, :destination)
   @is_sent_from(bytes, :outside)
     and @addressee_of(bytes) is not none
     and (@tables.get(key) is not none
       or (can_start(bytes) and @tables.client_limit(key.public_port) is not none))
+    and not @reconnects_without_forward(bytes)
+}
+
+// Whether this is a SYN without ACK from a client whose handshake is over, to a port that's no
+// longer forwarded.
+spec fn Gateway.reconnects_without_forward(self, bytes: [u8]) -> Bool {
+  key = key_in(bytes, :destination)
+  wire.tcp_flags_of(bytes) & 0x12 == 0x02
+    and @tables.client_limit(key.public_port) is none
+    and @tables.get(key) is some(going_on)
+    and going_on.activity.starter is :client
+    and going_on.activity.phase != :tcp_opening
 }
 
 // What's lacking for a packet from outside. One that's part of a conversation lacks nothing.

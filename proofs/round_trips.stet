@@ -6,7 +6,8 @@ part of nat
 
 // A host's packet goes out, and then any others pass in both directions, even if they fill the
 // gateway, and any forward is added and any removed. The peer's answer still comes back to that
-// host, addressed to the port that it used.
+// host, addressed to the port that it used. The exception is a SYN without ACK from a client whose
+// forward is gone and whose handshake is over.
 fn answer_finds_its_host(
   take gateway: Gateway,
   question: [u8],
@@ -32,6 +33,11 @@ fn answer_finds_its_host(
     wire.endpoint_at(sent, :source).port,
     wire.endpoint_at(question, :destination),
   )
+
+  // Without these two steps, the proof opens the code of from_inside, and gets lost there.
+  prove gateway.tables.mappings.is_owned_by(key.public_port, asker)
+  prove gateway.tables.get(key) is not none
+
   prove gateway.tables.get(key)?.owner == asker and now <= gateway.now
   prove gateway.addresses.place_of(key.peer_address) is :outside
   prove wire.endpoint_at(sent, :source).address == gateway.addresses.public
@@ -45,12 +51,28 @@ fn answer_finds_its_host(
   prove gateway.tables.get(key)?.owner == asker and now <= gateway.now
   gateway.remove_forward(removed) catch _ {}
   prove gateway.tables.get(key)?.owner == asker and now <= gateway.now
+  spec is_shut_out = wire.tcp_flags_of(answer) & 0x12 == 0x02
+    and gateway.tables.client_limit(key.public_port) is none
+    and gateway.tables.get(key) is some(going_on)
+    and going_on.activity.starter is :client
+    and going_on.activity.phase != :tcp_opening
+  prove gateway.addresses.place_of(key.peer_address) is :outside
+  prove wire.endpoint_at(sent, :source).address == gateway.addresses.public
+  prove if is_answer_to(sent, answer) { key_in(answer, :destination) == key }
+  prove if is_answer_to(sent, answer) { gateway.addressee_of(answer) == asker }
+  prove if is_answer_to(sent, answer) { is_shut_out or gateway.lets_in(answer) }
+  spec found = gateway
+
   preview(gateway, now)
   host: Addr? = gateway.from_outside(edit delivered, now) catch _ { none }
+  prove if is_answer_to(sent, answer) and not is_shut_out {
+    host is some(to) and found.is_delivered(answer, delivered, to)
+  }
 
   spec asked_from = wire.endpoint_at(question, :source)
   proof_only(
     not is_answer_to(sent, answer)
+      or is_shut_out
       or (host == :v4(asked_from.address)
         and wire.has_endpoint(delivered, :destination, asked_from))
   )

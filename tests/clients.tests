@@ -160,10 +160,12 @@ test "a closed client still counts, and reopening it doesn't start another" {
   _ = send(edit gateway, tcp(web, xia, rst))
   expect incoming(edit gateway, tcp(yan, public(80), syn)) fails :port_at_limit
 
-  gateway.remove_forward(80)
   if each(true, false) {
     expect incoming(edit gateway, tcp(xia, public(80), syn), 10s) == tcp(xia, web, syn)
+    gateway.remove_forward(80)
   } else {
+    gateway.remove_forward(80)
+    expect incoming(edit gateway, tcp(xia, public(80), syn), 10s) fails :no_conversation
     expect send(edit gateway, tcp(web, xia, syn), 10s) == public(80)
   }
 
