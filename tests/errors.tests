@@ -1,8 +1,10 @@
+import addr { Addr }
 import ../craft { Trouble, checksum, echo_reply, echo_request, icmp_error, ipv4, syn, tcp, udp }
 import ../helpers {
-  ann, bob, config, incoming, ip, other_server, outgoing, public_address, send, server,
+  ann, at, bob, config, incoming, ip, looped, other_server, outgoing, public, public_address, send,
+  server,
 }
-import ../nat { Gateway }
+import ../nat { Config, Gateway }
 
 const router = ip("192.0.2.254")
 const inside_router = ip("10.0.0.1")
@@ -14,6 +16,13 @@ fn error_for_gateway(quote: [u8]) -> List<u8> {
 fn with_word(take bytes: List<u8>, at: Int, word: u16) -> List<u8> {
   bytes.store_be16(at, word)
   bytes
+}
+
+// The MTU is 1,400.
+fn too_large(from: Addr, to: Addr, quote: [u8], options: [u8] = []) -> List<u8> {
+  var body = concat([[3, 4, 0, 0, 0, 0, 0x05, 0x78], quote])
+  body.store_be16(2, checksum(body))
+  ipv4(from, to, 1, body, options)
 }
 
 test "a returning error quotes what the host sent, however much of it the router kept" {
@@ -108,10 +117,33 @@ test "a quote has to hold the ports of a packet that the error's receiver sent" 
 // Path MTU discovery depends on this.
 test "a 'fragmentation needed' error keeps its MTU, behind IP options too" {
   var gateway = Gateway.new(config())
-  var body = concat([[3, 4, 0, 0, 0, 0, 0x05, 0x78], outgoing(edit gateway, udp(ann, server))])
-  body.store_be16(2, checksum(body))
-
-  delivered = incoming(edit gateway, ipv4(router, public_address, 1, body, options: [1, 1, 1, 0]))
+  sent = outgoing(edit gateway, udp(ann, server))
+  delivered = incoming(edit gateway, too_large(router, public_address, sent, options: [1, 1, 1, 0]))
   expect checksum(delivered[..24]) == 0 and checksum(delivered[24..]) == 0
   expect delivered.load_be16(30) == 1400 and delivered[32..] == udp(ann, server)
+}
+
+test "an upstream router's error arrives, even from an address in the inside network" (seed: u64) {
+  var gateway = Gateway.new(Config { ..config(), seed })
+  upstream = ip("10.200.0.1")
+  xia = at("198.51.100.7:4000")
+  as_ann = send(edit gateway, udp(ann, xia))
+  as_bob = public(looped(edit gateway, udp(bob, as_ann), ann.address).load_be16(20))
+
+  for from in [upstream, public_address] {
+    expect incoming(edit gateway, too_large(from, public_address, udp(as_ann, xia)))
+      == too_large(from, ann.address, udp(ann, xia))
+  }
+
+  for packet in [
+    too_large(ip("10.255.255.255"), public_address, udp(as_ann, xia)),
+    too_large(ip("127.0.0.1"), public_address, udp(as_ann, xia)),
+    too_large(upstream, public_address, udp(as_bob, as_ann)),
+    udp(at("10.200.0.1:4000"), as_ann),
+  ] {
+    expect incoming(edit gateway, packet) fails :bad_source
+  }
+
+  unsent = udp(as_ann, at("198.51.100.8:4000"))
+  expect incoming(edit gateway, too_large(upstream, public_address, unsent)) fails :no_conversation
 }
