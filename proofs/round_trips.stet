@@ -78,6 +78,35 @@ fn answer_finds_its_host(
   )
 }
 
+// An error about a packet of a conversation with an outside peer reaches that conversation's host,
+// and still says who sent it, whatever address the router on the way has, if a host can have it.
+fn error_finds_its_host(take gateway: Gateway, error: [u8], now: Duration) -> ProofOnly<Bool> {
+  claim result
+
+  gateway.advance_to(now)
+  spec before = gateway
+  spec router = wire.outer_address(error, :source)
+  spec peer = wire.endpoint_at(error, :source)
+  spec seen = wire.endpoint_at(error, :destination)
+
+  var delivered = copy error
+  preview(gateway, now)
+  host: Addr? = gateway.from_outside(edit delivered, now) catch _ { none }
+  proof_only(
+    if wire.is_supported(error)
+        and wire.is_error(error)
+        and before.addresses.place_of(router) is not :nowhere
+        and before.addresses.place_of(peer.address) is :outside
+        and seen.address == before.addresses.public
+        and before.tables.get(Key.new(wire.protocol_of(error), seen.port, peer)) is some(quoted) {
+      host == :v4(quoted.owner.endpoint.address)
+        and wire.outer_address(delivered, :source) == router
+    } else {
+      true
+    }
+  )
+}
+
 // Two inside endpoints never look like one to those they write to, and one never looks like two.
 // A server that holds its port for both TCP and UDP is one endpoint.
 fn senders_are_told_apart(
