@@ -48,7 +48,7 @@
 - A ping to the public address is refused, from either side. The caller can answer it.
 - The errors that are translated are "destination unreachable", "time exceeded" and "parameter problem". One has to be addressed to the sender of the packet that it quotes, and quote at least 8 bytes after that packet's IP header. Other ICMP messages, apart from pings, are refused.
 - An error from the inside leaves with the public address, even if an inside router sent it.
-- A packet from the inside has to come from the inside network, and not be for it. One from the outside mustn't come from the inside network or the public address. Neither address may be 0.x.x.x, loopback, multicast, 255.255.255.255 or in 240.0.0.0/4.
+- A packet from the inside has to come from the inside network, and not be for it. One from the outside mustn't come from the inside network or the public address, unless it's an error, and an error that quotes a packet to either is refused as a bad source. Neither address may be 0.x.x.x, loopback, multicast, 255.255.255.255 or in 240.0.0.0/4.
 - In an inside network of four or more addresses, the first and the last aren't hosts. A packet from either, an error included, is refused as a bad source, and so is an inside router's error about a packet to either. In a /31 or a /32, every address is a host. The public address can't be anywhere in the inside network.
 - A gateway isn't made if no address in its inside network can be a host, as in 127.0.0.0/8. Any other fault of the config is reported before that one, which is `no_hosts`.
 - Fragments are refused, as only the first one has ports.

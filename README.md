@@ -59,7 +59,9 @@ when its last conversation expires. By default there's room for 65,536 conversat
 
 Fragments are refused, so reassemble them first. The gateway doesn't lower a TTL or send errors of its
 own. In an inside network of four or more addresses, the first and the last aren't hosts, and their
-packets are refused. NOTES.md has the finer rules.
+packets are refused. An error from outside may come from the public address, or from any that an inside
+host could have, as a provider's router may. It keeps that source, and has to quote a packet of a
+conversation with an outside peer. NOTES.md has the finer rules.
 
 ## Keeping hosts' port numbers
 Many real gateways change only the address, so that 10.0.0.2:5000 is seen as 203.0.113.1:5000. To do
@@ -197,9 +199,10 @@ numbers. So **the rules treat a forged or damaged packet like a real one.**
 
 - **Who's let in.** A well-formed packet from an outside host is accepted if and only if it's for the
   public address, and either belongs to a conversation that's going on or starts a client. To belong,
-  it needs the same public port, protocol, peer address and peer port. An error may come from any
-  outside host, and has to quote a packet of that conversation. There's one exception: while a port has
-  no forward, a client's SYN without ACK gets in only during its handshake.
+  it needs the same public port, protocol, peer address and peer port. There's one exception: while a
+  port has no forward, a client's SYN without ACK gets in only during its handshake. An error has to
+  quote a packet of a conversation with an outside peer. It may come from any outside host, the public
+  address or an inside host's, and keeps that source. Nothing else gets in from those last two.
 - **Clients.** A stranger starts a client only by a datagram or a SYN to a port that's forwarded in that
   protocol, and reaches only its server. Such a packet is refused only if the port has its limit of
   clients or more, or else if the table is full. No other packet is given `port_at_limit`. A port's

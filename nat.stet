@@ -16,7 +16,7 @@ must not panic
 part rules, proofs/round_trips
 
 import addr { Addr, Net }
-import ./addresses { Addresses, Place }
+import ./addresses { Addresses }
 import ./behavior { History, Phase, Side, can_start_conversation, is_syn_without_ack }
 import ./checksums { all_still_verify }
 import ./conversations { Activity, Conversations, Key, Starter }
@@ -304,7 +304,7 @@ inline fn Gateway.translate_outgoing(edit self, edit bytes: [u8], packet: Packet
   claim if succeeds { @has_passed_on(old self, sent, bytes, result) }
 
   headers = packet.headers
-  if not @comes_from(packet, :inside) { fail :bad_source }
+  if not @comes_from_inside(packet) { fail :bad_source }
   bound_for = @addresses.place_of(headers.destination.address)
   if bound_for is :inside | :nowhere { fail :bad_destination }
 
@@ -338,7 +338,7 @@ inline fn Gateway.translate_incoming(edit self, edit bytes: [u8], packet: Packet
   claim if succeeds { @has_let_in(old self, sent, bytes, :v4(result)) }
 
   headers = packet.headers
-  if not @comes_from(packet, :outside) { fail :bad_source }
+  if not @comes_from_outside(packet) { fail :bad_source }
   if headers.destination.address != @addresses.public { fail :bad_destination }
 
   owner = @receiver_of(packet) else fail :no_conversation
@@ -368,7 +368,7 @@ fn Gateway.loop_back(edit self, edit bytes: [u8], packet: Packet, sender: Owner)
     fails Refusal {
   require packet.size <= bytes.size
   proved require packet.is_read_from(bytes) and sender == sender_of(bytes)
-  proved require @is_sent_from(bytes, :inside) and wire.has_port(bytes, :source)
+  proved require @is_sent_from_inside(bytes) and wire.has_port(bytes, :source)
   proved require packet.headers.destination.address == @addresses.public
   spec sent = old bytes
   claim succeeds == (old self).lets_out(sent)
@@ -398,9 +398,16 @@ inline fn Gateway.public_endpoint(self, port: u16) -> Endpoint {
   Endpoint { address: @addresses.public, port }
 }
 
-inline fn Gateway.comes_from(self, packet: Packet, place: Place) -> Bool {
-  @addresses.place_of(packet.sender) == place
-    and @addresses.place_of(packet.headers.source.address) == place
+inline fn Gateway.comes_from_inside(self, packet: Packet) -> Bool {
+  @addresses.place_of(packet.sender) is :inside
+    and @addresses.place_of(packet.headers.source.address) is :inside
+}
+
+// A provider's routers may use the same private addresses as the inside network, and the caller may
+// send an error from the public address. So it's an error's quote that has to name an outside peer.
+inline fn Gateway.comes_from_outside(self, packet: Packet) -> Bool {
+  @addresses.place_of(packet.sender) is not :nowhere
+    and @addresses.place_of(packet.headers.source.address) is :outside
 }
 
 // Returns the owner of the public port that a packet is for, if it uses the packet's protocol. No

@@ -63,10 +63,17 @@ spec fn Gateway.at_time(self, now: Duration) -> Gateway {
   later
 }
 
-spec fn Gateway.is_sent_from(self, bytes: [u8], place: Place) -> Bool {
+spec fn Gateway.is_sent_from_inside(self, bytes: [u8]) -> Bool {
   wire.is_supported(bytes)
-    and @addresses.place_of(wire.outer_address(bytes, :source)) == place
-    and @addresses.place_of(wire.endpoint_at(bytes, :source).address) == place
+    and @addresses.place_of(wire.outer_address(bytes, :source)) is :inside
+    and @addresses.place_of(wire.endpoint_at(bytes, :source).address) is :inside
+}
+
+spec fn Gateway.is_sent_from_outside(self, bytes: [u8]) -> Bool {
+  place = @addresses.place_of(wire.outer_address(bytes, :source))
+  wire.is_supported(bytes)
+    and (place is :outside or (wire.is_error(bytes) and place is :inside | :gateway))
+    and @addresses.place_of(wire.endpoint_at(bytes, :source).address) is :outside
 }
 
 spec fn Gateway.is_for_everyone(self, bytes: [u8]) -> Bool {
@@ -108,7 +115,7 @@ spec fn Gateway.lets_in(self, bytes: [u8]) -> Bool {
 // Whether a packet from outside is fit either to carry on a conversation or to start a client.
 spec fn Gateway.lets_in_given_room(self, bytes: [u8]) -> Bool {
   key = key_in(bytes, :destination)
-  @is_sent_from(bytes, :outside)
+  @is_sent_from_outside(bytes)
     and @addressee_of(bytes) is not none
     and (@tables.get(key) is not none
       or (can_start(bytes) and @tables.client_limit(key.public_port) is not none))
@@ -145,7 +152,7 @@ spec fn Gateway.lets_out(self, bytes: [u8]) -> Bool {
 // Whether a packet from the inside is either part of a conversation or fit to start one.
 spec fn Gateway.lets_out_given_room(self, bytes: [u8]) -> Bool {
   to = wire.endpoint_at(bytes, :destination)
-  @is_sent_from(bytes, :inside)
+  @is_sent_from_inside(bytes)
     and wire.has_port(bytes, :source)
     and (@addresses.place_of(to.address) is :outside or @addressee_of(bytes) is not none)
     and (can_start(bytes) or @tables.has_conversation(sender_of(bytes), to))

@@ -88,13 +88,13 @@ test "an error has to be about a conversation, and neither starts nor prolongs o
   expect incoming(edit gateway, error, 120s) fails :no_conversation
 }
 
-test "an error's sender has to be on the side that it came from" {
+test "an error from the inside has to have an inside sender, and one from outside may" {
   var gateway = Gateway.new(config())
   seen = send(edit gateway, udp(ann, server))
   expect incoming(
     edit gateway,
     icmp_error(inside_router, public_address, :time_exceeded, udp(seen, server)),
-  ) fails :bad_source
+  ) == icmp_error(inside_router, ann.address, :time_exceeded, udp(ann, server))
   expect outgoing(
     edit gateway,
     icmp_error(router, server.address, :time_exceeded, udp(server, ann)),
