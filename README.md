@@ -40,7 +40,9 @@ fn main() {
 ```
 
 Both calls fail with a `Refusal` (refusal.stet) if the packet should be dropped. `craft` builds packets
-for simulated hosts. `stet run demo/main.stet` shows an error, a looped packet and a full gateway too.
+for simulated hosts. A segment's numbers are 0 unless you give them, as in `craft.tcp(host, server,
+craft.ack, sequence: 1001, acknowledgment: 9001)`. `stet run demo/main.stet` shows an error, a looped
+packet and a full gateway too.
 
 ## How it behaves
 An inside endpoint gets one public port, by default a random one, and uses it for every peer. Its

@@ -46,10 +46,17 @@ pub fn udp(from: Endpoint, to: Endpoint, payload: [u8] = []) -> List<u8> fails U
   ipv4(from.address, to.address, 17, body)
 }
 
-pub fn tcp(from: Endpoint, to: Endpoint, flags: u8, payload: [u8] = []) -> List<u8>
-    fails Unbuildable {
+pub fn tcp(
+  from: Endpoint,
+  to: Endpoint,
+  flags: u8,
+  payload: [u8] = [],
+  sequence: u32 = 0,
+  acknowledgment: u32 = 0,
+) -> List<u8> fails Unbuildable {
   var body = port_pair(from, to)
-  body.put_be64(0)  // The sequence and acknowledgment numbers
+  body.put_be32(sequence)
+  body.put_be32(acknowledgment)
   body.extend([0x50, flags, 0xff, 0xff, 0, 0, 0, 0])
   body.extend(payload)
   body.store_be16(16, checksum(pseudo_header(from.address, to.address, 6, body.size) + body))

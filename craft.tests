@@ -15,6 +15,8 @@ test "packets are laid out as the RFCs say" {
     == "4500001f00000000401146920a000002c633640713880035000bf37b616263"
   expect codec.hex(tcp(from, to, syn))
     == "4500002800000000400646940a000002c63364071388003500000000000000005002ffff67e90000"
+  expect codec.hex(tcp(from, to, ack, "abc", sequence: 0x0102_0304, acknowledgment: 0xfffe_fdfc))
+    == "4500002b00000000400646910a000002c63364071388003501020304fffefdfc5010ffffa1730000616263"
   expect codec.hex(echo_request(from, to.address, "abc"))
     == "4500001f00000000400146a20a000002c63364070800201513880000616263"
 }
