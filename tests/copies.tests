@@ -1,9 +1,11 @@
 // Late copies of TCP segments, among connections that have real sequence numbers.
 import addr { Endpoint }
-import ../craft { ack, fin, syn, tcp }
-import ../helpers { ann, at, config, incoming, net, outgoing, public }
-import ../nat { Config, Gateway }
+import random
+import ../craft { ack, fin, rst, syn, tcp }
+import ../helpers { ann, at, config, forward, incoming, net, outgoing, public }
+import ../nat { Config, Gateway, Timeouts }
 
+const web = at("10.0.0.5:8080")
 const xia = at("198.51.100.7:4000")
 
 fn settings(seed: u64) -> Config { Config { ..config(), inside: net("10.0.0.0/24"), seed } }
@@ -73,4 +75,115 @@ test "a late FIN from an earlier connection doesn't cut off a live one" (seed: u
   link.carry([second.send(:host, fin | ack), second.send(:peer, ack)], 600s)
   link.carry([second.send(:peer, fin | ack, 1), second.send(:host, ack)], 840s)
   link.expect_to_end_at(1080s)
+}
+
+// The rest of these tests draw their connections. Each compares a conversation with one that has no
+// copies to mislead the gateway, and whose numbers are all 0, as in model.tests.
+
+// Either side can connect, and each phase has its own timeout.
+fn forwarded_link() -> Link {
+  timeouts = Timeouts { tcp_opening: 1m, tcp_closed: 2m, tcp_open: 3m }
+  var gateway = Gateway.new(Config { ..settings(1), capacity: 1, timeouts })
+  gateway.add_forward(forward(:tcp, 80, web, 1))
+  Link { gateway, host: web }
+}
+
+// Returns how long a conversation of these segments lasts, and leaves the gateway empty.
+fn Link.timeout_after(edit self, segments: [Segment], edit now: Duration) -> Duration {
+  started = now
+  @carry(segments, now)
+  while @gateway.conversation_count() > 0 {
+    now += 1m
+    @gateway.advance_to(now)
+  }
+
+  now - started
+}
+
+fn without_numbers(segments: [Segment]) -> List<Segment> {
+  segments.map(segment => Segment { ..segment, sequence: 0, acknowledgment: 0 })
+}
+
+// A whole connection. In a long one, each segment of data stands for up to 512 MB before it.
+fn Connection.draw(take self, edit rng: random.Rng, is_long: Bool = false) -> List<Segment> {
+  var segments = @handshake(Side.all[rng.below(2)])
+  for _ in 0..rng.below(5) {
+    from = Side.all[rng.below(2)]
+    if is_long { @next[Int(from)] +%= u32(rng.below((1 << 29) - 100)) }
+    segments.push(@send(from, ack, rng.below(20)))
+  }
+
+  closer = Side.all[rng.below(2)]
+  other = closer.other()
+  segments + match rng.below(4) {
+    0 => [@send(closer, rst | ack)]
+    1 => [@send(closer, fin | ack), @send(other, fin | ack), @send(closer, ack)]
+    2 => [
+      @send(closer, fin | ack, 3),
+      @send(other, ack, 5),
+      @send(other, fin | ack, 2),
+      @send(closer, ack),
+    ]
+    else => {
+      // The FINs cross.
+      var unaware = copy self
+      crossing = unaware.send(other, fin | ack)
+      first = @send(closer, fin | ack)
+      @next[Int(other)] +%= 1
+      [first, crossing, @send(closer, ack), @send(other, ack)]
+    }
+  }
+}
+
+fn any_numbers(edit rng: random.Rng) -> Connection {
+  Connection { next: [u32(rng.below(1 << 32)), u32(rng.below(1 << 32))] }
+}
+
+// Numbers that are ahead of these or behind them, by enough to tell the connections apart
+fn Connection.unlike(self, edit rng: random.Rng) -> Connection {
+  var next = @next
+  for edit number in next {
+    distance = u32(1000 + rng.below(1 << (1 + rng.below(31))))
+    number = if rng.below(2) == 0 { number +% distance } else { number -% distance }
+  }
+
+  Connection { next }
+}
+
+// Stops a connection anywhere after its first few segments.
+fn cut(segments: [Segment], at_least: Int, edit rng: random.Rng) -> List<Segment> {
+  copy segments[..at_least + rng.below(segments.size - at_least + 1)]
+}
+
+test "without copies, a connection's numbers make no difference to it" (seed: u64) {
+  var link = forwarded_link(), rng = random.new(seed), now = 0s
+  for _ in 0..20 {
+    first = any_numbers(edit rng)
+    second = if rng.below(2) == 0 { first } else { any_numbers(edit rng) }
+    segments = cut(first.draw(edit rng, is_long: rng.below(2) == 0), 3, edit rng)
+      + cut(second.draw(edit rng, is_long: rng.below(2) == 0), 2, edit rng)
+    expect link.timeout_after(segments, edit now)
+      == link.timeout_after(without_numbers(segments), edit now)
+  }
+}
+
+test "an earlier connection's FINs and data count for no more than ACKs" (seed: u64) {
+  var link = forwarded_link(), rng = random.new(seed), now = 0s
+  for _ in 0..20 {
+    numbers = any_numbers(edit rng)
+    earlier = cut(numbers.draw(edit rng), 3, edit rng)
+    late = earlier.filter(segment => segment.flags & (syn | rst) == 0)
+    var segments = earlier + cut(numbers.unlike(edit rng).draw(edit rng), 2, edit rng)
+    var plain = without_numbers(segments)
+
+    // The new connection's numbers are known from its second segment on.
+    for _ in 0..=rng.below(4) {
+      place = earlier.size + 2 + rng.below(segments.size - earlier.size - 1)
+      stray = late[rng.below(late.size)]
+      segments.insert(place, stray)
+      plain.insert(place, Segment { from: stray.from, flags: ack })
+    }
+
+    expect link.timeout_after(segments, edit now) == link.timeout_after(plain, edit now)
+  }
 }
