@@ -17,7 +17,7 @@
 14. Only a forward gives anyone a port outside the range.
 15. An endpoint's public port never changes while it has a conversation.
 16. With `keeps_ports`, a sender that needs a port never gets its own number while that's resting from another host, unless no other port is free.
-17. No packet is refused because a port is resting.
+17. No packet is refused because a port is resting, or for its own sequence numbers.
 18. While a port has no forward, no client gets a SYN without ACK in, except during its handshake.
 
 ## Other rules
@@ -30,8 +30,8 @@
 - Without `keeps_ports`, a freed port can be picked again at once. With it, a port rests for 2 minutes from the expiry or removal that frees it, however late the gateway learns of an expiry. It rests from its last holder alone, so a port that's forwarded or picked during a rest starts a new one when it's freed again.
 - An inside host starts a conversation with a UDP datagram, a TCP SYN or a ping's request. An outside peer starts one only through a forward, with a datagram or a SYN. Other TCP segments are refused once their conversation has expired.
 - Any packet of a conversation, from either side, restarts its timer, so a peer's packets alone can keep one going, even a closed one. An ICMP error doesn't restart it, and never ends one.
-- TCP's sequence numbers aren't checked. So a reset only shortens the timeout, and is forgotten if the side that sent it carries on. If both sides sent one, both have to carry on.
-- A SYN without ACK, FIN or RST, from either side, starts a closed conversation afresh. Nothing else reopens one that has had a FIN from both sides. Until then, any SYN cancels its own side's FIN, which may have been an earlier connection's. A FIN without an ACK doesn't count.
+- A reset's sequence number isn't checked. So a reset only shortens the timeout, and is forgotten if the side that sent it carries on. If both sides sent one, both have to carry on.
+- A SYN without ACK, FIN or RST, from either side, starts a closed conversation afresh. Nothing else reopens one that has had a FIN from both sides. Until then, any SYN cancels its own side's FIN, which may have been an earlier connection's. A FIN without an ACK doesn't count, and one that's taken for a copy counts as an ACK.
 - A looped conversation counts twice toward the capacity, once for each host, unless an endpoint writes to itself. Each host sees the other's public endpoint.
 - The config may limit the conversations of each host, to 1 or more. By default there's no limit. A host is an inside address, with all its protocols and ports together.
 - A conversation counts against the host that started it until it expires, in whatever phase. A looped one counts once, against its starter alone.

@@ -65,6 +65,18 @@ packets are refused. An error from outside may come from the public address, or 
 host could have, as a provider's router may. It keeps that source, and has to quote a packet of a
 conversation with an outside peer. NOTES.md has the finer rules.
 
+### Late copies of TCP segments
+The gateway remembers the sequence numbers of each side's latest SYN and FIN, and takes a segment for a
+late copy if its number is an old one. That's a FIN that's numbered before its side's SYN, or that
+repeats the FIN of that side's connection before. A copy is delivered and restarts the timer, but closes
+nothing. Resets aren't checked, and a connection whose numbers are all 0 has no copies.
+
+The numbers can't always tell, since they wrap. "Before" means by up to 2 GB, so:
+- A real FIN looks old if its side has sent 2 to 4 GB (or 6 to 8, and so on), or after a stray SYN with a
+  later number. The closed connection then keeps the 124 minutes.
+- An old FIN still counts if it's numbered after the new SYN, and isn't the last that its side sent in
+  this conversation. That takes a host whose connections don't start from rising numbers.
+
 ## Keeping hosts' port numbers
 Many real gateways change only the address, so that 10.0.0.2:5000 is seen as 203.0.113.1:5000. To do
 that for TCP, UDP and pings' identifiers, including looped packets:
@@ -172,7 +184,7 @@ still fill its own port, and keep new clients out. What the server starts isn't 
 neighbor that loops to the port. Those count against the host that started them.
 
 ## Speed
-`Gateway.new` takes all the memory that's needed: up to 49 bytes for each conversation, and 2.2 MB for
+`Gateway.new` takes all the memory that's needed: up to 67 bytes for each conversation, and 2.2 MB for
 the ports and their forwards, whatever the range, or 3.3 MB with `keeps_ports`. These are nanoseconds for each packet on one core of
 a cloud Xeon, with the table full and the conversations in a random order. To measure yours, run `stet
 build bench/main.stet -o tmp/bench`, and then tmp/bench.
@@ -196,7 +208,7 @@ These rules hold for any bytes, at any time, after any earlier calls, with `keep
 An *endpoint* here is a protocol, an address and a port, so 10.0.0.2:5000 is one endpoint in TCP and
 another in UDP. The exception is a server that holds its port for both. A packet is *well formed* if
 it's a whole TCP segment, UDP datagram or ping, or an error about one, and isn't a fragment or source
-routed. The gateway believes a packet's addresses, and checks neither checksums nor TCP's sequence
+routed. The gateway believes a packet's addresses, and refuses none for its checksums or its sequence
 numbers. So **the rules treat a forged or damaged packet like a real one.**
 
 - **Who's let in.** A well-formed packet from an outside host is accepted if and only if it's for the
@@ -258,6 +270,8 @@ numbers. So **the rules treat a forged or damaged packet like a real one.**
   NOTES.md says which FINs count. After both FINs, it stays closed until a SYN starts the handshake
   again. After a reset, it isn't open again until the side that sent the reset sends more. That it keeps
   a closed connection's timeout in the meantime is only tested.
+- **Copies.** A FIN that's up to 2 GB before its side's latest SYN counts only as an ACK. Sequence
+  numbers that are all 0 change nothing.
 - **No crashes.** The gateway never panics. Translating a packet, or adding or removing a forward,
   always ends and never allocates.
 

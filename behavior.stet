@@ -35,7 +35,7 @@ internal fn Timeouts.of_phase(self, phase: Phase) -> Timeout {
 // In TCP, a side is silent until it has acknowledged something.
 type Progress = silent | talking | finished
 
-// Sequence numbers aren't followed, so a reset may be forged. It therefore only shortens the
+// A reset's sequence number isn't checked, so it may be forged. It therefore only shortens the
 // timeout, and is forgotten if the side that seemed to send it carries on (RFC 7857).
 table Resets | by_inside: Bool | by_outside: Bool {
   neither    | false           | false
@@ -60,17 +60,19 @@ pub fn History.new() -> History {
   History {}
 }
 
-const fin: u8 = 0x01
-const syn: u8 = 0x02
-const rst: u8 = 0x04
-const ack: u8 = 0x10
+pub const fin: u8 = 0x01
+pub const syn: u8 = 0x02
+pub const rst: u8 = 0x04
+pub const ack: u8 = 0x10
 
 pub fn can_start_conversation(packet: Packet) -> Bool {
-  not packet.is_error() and (packet.headers.message is not :tcp or is_opening(packet.tcp_flags))
+  not packet.is_error() and (packet.headers.message is not :tcp or is_opening(packet.segment.flags))
 }
 
 // Some hosts take such a segment as a request to connect, whatever other flags it has.
-pub inline fn is_syn_without_ack(packet: Packet) -> Bool { packet.tcp_flags & (syn | ack) == syn }
+pub inline fn is_syn_without_ack(packet: Packet) -> Bool {
+  packet.segment.flags & (syn | ack) == syn
+}
 
 // Whether a TCP segment asks for a new connection.
 inline fn is_opening(flags: u8) -> Bool { flags & (fin | syn | rst | ack) == syn }
@@ -188,6 +190,10 @@ inline fn History.record_segment(edit self, from: Side, flags: u8) {
 }
 
 pub inline fn History.is_in_handshake(self) -> Bool { not @is_closed() and not @is_mutual() }
+
+pub inline fn History.has_finished(self, side: Side) -> Bool {
+  (if side is :inside { @inside } else { @outside }) is :finished
+}
 
 inline fn History.is_mutual(self) -> Bool { @inside is not :silent and @outside is not :silent }
 

@@ -8,8 +8,9 @@
 part proofs/conversations
 
 import ./behavior { History, Phase, Side, Timeouts }
+import ./copies { Numbers }
 import ./hashing { Hasher, Rank }
-import ./packet { Endpoint, Protocol }
+import ./packet { Endpoint, Protocol, Segment }
 
 // The limit keeps every link within 32 bits.
 pub type Capacity = Int where 1 <= it <= 1 << 30
@@ -47,20 +48,29 @@ type Entry {
 }
 
 // What the table holds for a conversation. It has no phase until its first packet is recorded.
-pub spec data Activity { phase: Phase?, history: History, last_active: Duration, starter: Starter }
+pub spec data Activity {
+  phase: Phase?,
+  history: History,
+  numbers: Numbers,
+  last_active: Duration,
+  starter: Starter,
+}
 
 pub type Conversations {
   pub readonly capacity: Capacity,
   pub readonly size: Size,
   entries: List<Entry>,
-  starters: List<Starter>,  // One for each entry. They're kept apart because an Entry is full.
+  // One of each for each entry. They're kept apart because an Entry is full, and few packets need
+  // them.
+  starters: List<Starter>,
+  numbers: List<Numbers>,
   buckets: List<Id>,
   hasher: Hasher,
   first_vacant: Id,
   pub readonly ids: ProofOnly<SpecMap<Key, Id>>,  // Where each conversation is
 }
   claim @entries.size == anchor_count + @capacity and @buckets.size == @hasher.bucket_count()
-  claim @starters.size == @entries.size
+  claim @starters.size == @entries.size and @numbers.size == @entries.size
   claim @size == @ids.size() and @size <= @capacity
   claim every key, id in @ids {
     anchor_count <= id < @entries.size and @entries[id].key == key
@@ -80,7 +90,14 @@ pub spec fn Conversations.get(self, key: Key) -> Activity? {
   id = try @ids.get(key)
   entry = try @entries.get(id)
   starter = try @starters.get(id)
-  Activity { phase: entry.phase, history: entry.history, last_active: entry.last_active, starter }
+  numbers = try @numbers.get(id)
+  Activity {
+    phase: entry.phase,
+    history: entry.history,
+    numbers,
+    last_active: entry.last_active,
+    starter,
+  }
 }
 
 pub spec fn Conversations.count_on(self, port: u16) -> Int {
@@ -106,12 +123,12 @@ pub spec fn Activity.after_packet(
   self,
   protocol: Protocol,
   from: Side,
-  tcp_flags: u8,
+  segment: Segment,
   now: Duration,
 ) -> Activity {
-  var history = @history
-  phase = history.record(protocol, from, tcp_flags)
-  Activity { phase, history, last_active: now, starter: @starter }
+  var history = @history, numbers = @numbers
+  phase = numbers.record(edit history, protocol, from, segment)
+  Activity { phase, history, numbers, last_active: now, starter: @starter }
 }
 
 pub fn Conversations.new(capacity: Capacity, random: u64) -> Conversations {
@@ -125,6 +142,7 @@ pub fn Conversations.new(capacity: Capacity, random: u64) -> Conversations {
     size: 0,
     entries,
     starters: List.filled(entries.size, Starter.owner),
+    numbers: List.filled(entries.size, Numbers.new()),
     buckets,
     hasher,
     first_vacant: u32(anchor_count),
@@ -186,7 +204,7 @@ pub fn Conversations.add(edit self, key: Key, starter: Starter) -> Id {
   proved require not @ids.has(key)
   claim identical(@ids, (old @ids).with_entry(key, result))
   claim @get(key) is some(added) and added.phase is none and added.history == History.new()
-  claim @get(key)?.starter == starter
+  claim @get(key)?.starter == starter and @get(key)?.numbers == Numbers.new()
   claim every other: Key { other == key or @get(other) == (old self).get(other) }
   claim every port: u16 {
     @count_on(port) == (old self).count_on(port) + Int(port == key.public_port)
@@ -205,6 +223,7 @@ pub fn Conversations.add(edit self, key: Key, starter: Starter) -> Id {
   entry.history = History.new()
   entry.chain_rank = rank
   @starters[id] = starter
+  @numbers[id] = Numbers.new()
   @buckets[bucket] = id
   @size += 1
   @ids = proof_only(@ids.with_entry(key, id))
@@ -217,7 +236,7 @@ pub inline fn Conversations.record(
   id: Id,
   protocol: Protocol,
   from: Side,
-  tcp_flags: u8,
+  segment: Segment,
   now: Duration,
 ) {
   proved require @ids.get(@key_of(id)) == id
@@ -227,7 +246,7 @@ pub inline fn Conversations.record(
     if (old self).get(key) is some(before) {
       @get(key)
         == if @ids.get(key) == id {
-          before.after_packet(protocol, from, tcp_flags, now)
+          before.after_packet(protocol, from, segment, now)
         } else {
           before
         }
@@ -236,7 +255,7 @@ pub inline fn Conversations.record(
 
   leave_ring(edit @entries, id)
   edit entry = @entries[id]
-  phase = entry.history.record(protocol, from, tcp_flags)
+  phase = @numbers[id].record(edit entry.history, protocol, from, segment)
   entry.last_active = now
   join_ring(edit @entries, id, phase)
 }

@@ -21,7 +21,7 @@ test "the table agrees with a map of deadlines" (steps: List<Step>, multiplier: 
     match step {
       :packet(n, from, starter) => if model.has(numbered(n)) or model.size < 4 {
         id = table.find(numbered(n)) else table.add(numbered(n), starter)
-        table.record(id, :udp, from, 0, now)
+        table.record(id, :udp, from, Segment {}, now)
 
         edit plain = model.get_or_insert(numbered(n), Plain { starter })
         plain.senders.add(from)

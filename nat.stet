@@ -20,6 +20,7 @@ import ./addresses { Addresses }
 import ./behavior { History, Phase, Side, can_start_conversation, is_syn_without_ack }
 import ./checksums { all_still_verify }
 import ./conversations { Activity, Conversations, Key, Starter }
+import ./copies { Numbers }
 import ./forwards
 import ./hashing { Dice }
 import ./mappings { Holder, Mappings, Owner, max_port }

@@ -36,6 +36,9 @@ const min_tcp_header_size = 20
 // A ping's identifier counts as the port of the host that asks, and the other host's port is 0.
 pub data Headers { message: Message, source: Endpoint, destination: Endpoint, ip_size: HeaderSize }
 
+// What a TCP header says of its connection. It's all 0 for any other packet.
+pub data Segment { flags: u8 = 0, sequence: u32 = 0, acknowledgment: u32 = 0 }
+
 // An ICMP error's own header, which comes between its IP header and the packet that it quotes.
 pub const error_header_size = 8
 
@@ -46,7 +49,7 @@ pub data Packet {
   headers: Headers,
   sender: u32,  // This differs from the source's address only in an error from a router on the way.
   quote_at: Size = 0,  // Where an error's quote starts, or 0 if this isn't an error
-  tcp_flags: u8 = 0,
+  segment: Segment = Segment {},
 }
   where quote_at + headers.ip_size + min_body_size <= size,
     quote_at == 0 or quote_at >= 20 + error_header_size
@@ -74,7 +77,13 @@ pub inline fn parse(bytes: [u8]) -> Packet fails Refusal {
   sender = headers.source.address
   if headers.message is not :tcp { return Packet { size, headers, sender } }
   if size < ip_size + min_tcp_header_size { fail :malformed }
-  Packet { size, headers, sender, tcp_flags: bytes[ip_size + 13] }
+  segment = Segment {
+    flags: bytes[ip_size + 13],
+    sequence: bytes.load_be32(ip_size + 4),
+    acknowledgment: bytes.load_be32(ip_size + 8),
+  }
+
+  Packet { size, headers, sender, segment }
 }
 
 // The quote may be cut short, and may be of a first fragment, since that has the ports.
@@ -197,7 +206,7 @@ pub spec fn Packet.describes(self, bytes: [u8]) -> Bool {
     and (@headers.message is :echo_reply) != wire.has_port(bytes, :source)
     and (@headers.message is :echo_request) != wire.has_port(bytes, :destination)
     and @sender == wire.outer_address(bytes, :source)
-    and @tcp_flags == wire.tcp_flags_of(bytes)
+    and @segment == wire.segment_of(bytes)
     and @is_error() == wire.is_error(bytes)
 }
 

@@ -24,8 +24,9 @@ test "a datagram's endpoints are found, and padding after it is left out" {
   }
 }
 
-test "a segment's flags are found" {
-  expect parse(craft.tcp(from, to, craft.syn | craft.ack)).tcp_flags == 0x12
+test "a segment's flags and numbers are found" {
+  bytes = craft.tcp(from, to, craft.syn | craft.ack, sequence: 9000, acknowledgment: 1001)
+  expect parse(bytes).segment == Segment { flags: 0x12, sequence: 9000, acknowledgment: 1001 }
 }
 
 test "a ping's identifier is the port of the host that asks" {

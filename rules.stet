@@ -248,13 +248,18 @@ spec fn Gateway.is_sent_on(self, before: Gateway, sent: [u8], bytes: [u8], route
 // A conversation's activity after a packet from this side
 spec fn Gateway.heard(self, activity: Activity, bytes: [u8], from: Side) -> Activity {
   if wire.is_error(bytes) { return activity }
-  activity.after_packet(wire.protocol_of(bytes), from, wire.tcp_flags_of(bytes), @now)
+  activity.after_packet(wire.protocol_of(bytes), from, wire.segment_of(bytes), @now)
 }
 
 // A conversation's activity so far, or a blank one if it's only now being started.
 spec fn Gateway.activity_of(self, key: Key, starter: Starter) -> Activity {
-  @tables.get(key)?.activity
-    else Activity { phase: none, history: History.new(), last_active: 0s, starter }
+  @tables.get(key)?.activity else Activity {
+    phase: none,
+    history: History.new(),
+    numbers: Numbers.new(),
+    last_active: 0s,
+    starter,
+  }
 }
 
 // Whether a packet from outside has counted toward its own conversation, and touched no other.

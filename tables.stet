@@ -6,9 +6,10 @@ part proofs/tables
 
 import ./behavior { History, Phase, Side, Timeouts }
 import ./conversations { Activity, Conversations, Id, Key, Starter }
+import ./copies { Numbers }
 import ./forwards { BadForward, ClientLimit, NotForwarded, can_be_server }
 import ./mappings { Holder, Mappings, Owner, Port, max_port }
-import ./packet { Endpoint, Packet, Protocol }
+import ./packet { Endpoint, Packet, Protocol, Segment }
 import ./quotas { HostLimit, Quotas }
 import ./refusal { Refusal }
 import ./rests { Rest, Rests }
@@ -54,7 +55,7 @@ pub spec fn Conversation.after(self, packet: Packet, from: Side, now: Duration) 
   if packet.is_error() { return self }
 
   protocol = packet.headers.message.protocol()
-  Conversation { ..self, activity: @activity.after_packet(protocol, from, packet.tcp_flags, now) }
+  Conversation { ..self, activity: @activity.after_packet(protocol, from, packet.segment, now) }
 }
 
 pub spec fn Tables.get(self, key: Key) -> Conversation? {
@@ -71,6 +72,7 @@ pub spec fn Tables.has_new(self, key: Key, owner: Owner, starter: Starter) -> Bo
     and added.activity.starter == starter
     and added.activity.phase is none
     and added.activity.history == History.new()
+    and added.activity.numbers == Numbers.new()
 }
 
 pub spec fn Tables.has_conversation(self, owner: Owner, peer: Endpoint) -> Bool {
@@ -242,6 +244,7 @@ pub spec fn Tables.has_twins(self, public_address: u32) -> Bool {
         and twin.activity.phase == own.activity.phase
         and (own.activity.phase is none or twin.activity.last_active == own.activity.last_active)
         and twin.activity.history.mirrors(own.activity.history)
+        and twin.activity.numbers.mirror(own.activity.numbers)
     }
   }
 }
@@ -508,7 +511,7 @@ pub inline fn Tables.record(edit self, id: Id, packet: Packet, from: Side, now: 
   claim @has_charged(old self, none)
 
   if packet.is_error() { return }
-  @conversations.record(id, packet.headers.message.protocol(), from, packet.tcp_flags, now)
+  @conversations.record(id, packet.headers.message.protocol(), from, packet.segment, now)
   proof recount(old self, @mappings, @conversations, key)
 }
 
@@ -544,7 +547,7 @@ pub inline fn Tables.record_looped(edit self, key: Key, id: Id, packet: Packet, 
       senders.activity,
       receivers.activity,
       packet.headers.message.protocol(),
-      packet.tcp_flags,
+      packet.segment,
       now,
     )
   }
@@ -557,13 +560,16 @@ proof fn same_packet_keeps_mirror(
   senders: Activity,
   receivers: Activity,
   protocol: Protocol,
-  flags: u8,
+  segment: Segment,
   now: Duration,
 ) {
-  spec sent = senders.after_packet(protocol, :inside, flags, now)
-  spec received = receivers.after_packet(protocol, :outside, flags, now)
-  claim if receivers.history.mirrors(senders.history) {
-    received.phase == sent.phase and received.history.mirrors(sent.history)
+  spec sent = senders.after_packet(protocol, :inside, segment, now)
+  spec received = receivers.after_packet(protocol, :outside, segment, now)
+  claim if receivers.history.mirrors(senders.history)
+      and receivers.numbers.mirror(senders.numbers) {
+    received.phase == sent.phase
+      and received.history.mirrors(sent.history)
+      and received.numbers.mirror(sent.numbers)
   }
 }
 

@@ -4,7 +4,7 @@
 // A packet's *subject* is the IP packet that names its conversation. That's the packet itself, or
 // for an ICMP error, the one that it quotes, which went the other way.
 
-import ./packet { End, Endpoint, Protocol }
+import ./packet { End, Endpoint, Protocol, Segment }
 
 pub spec fn byte_at(bytes: [u8], at: Int) -> u8 {
   if 0 <= at < bytes.size { bytes[at] } else { 0 }
@@ -14,7 +14,7 @@ pub spec fn word_at(bytes: [u8], at: Int) -> u16 {
   if 0 <= at <= bytes.size - 2 { bytes.load_be16(at) } else { 0 }
 }
 
-pub spec fn address_at(bytes: [u8], at: Int) -> u32 {
+pub spec fn long_at(bytes: [u8], at: Int) -> u32 {
   if 0 <= at <= bytes.size - 4 { bytes.load_be32(at) } else { 0 }
 }
 
@@ -46,9 +46,18 @@ pub spec fn tcp_flags_of(bytes: [u8]) -> u8 {
   if byte_at(bytes, 9) == 6 { byte_at(bytes, body_at(bytes, 0) + 13) } else { 0 }
 }
 
+pub spec fn segment_of(bytes: [u8]) -> Segment {
+  if byte_at(bytes, 9) != 6 { return Segment {} }
+  Segment {
+    flags: tcp_flags_of(bytes),
+    sequence: long_at(bytes, body_at(bytes, 0) + 4),
+    acknowledgment: long_at(bytes, body_at(bytes, 0) + 8),
+  }
+}
+
 // The address that routers go by
 pub spec fn outer_address(bytes: [u8], end: End) -> u32 {
-  address_at(bytes, if end is :source { 12 } else { 16 })
+  long_at(bytes, if end is :source { 12 } else { 16 })
 }
 
 spec fn is_subjects_source(bytes: [u8], end: End) -> Bool { (end is :source) != is_error(bytes) }
@@ -71,7 +80,7 @@ spec fn port_at(bytes: [u8], end: End) -> Int {
 // Which end of its conversation a packet comes from, or goes to
 pub spec fn endpoint_at(bytes: [u8], end: End) -> Endpoint {
   Endpoint {
-    address: address_at(bytes, subject_address_at(bytes, end)),
+    address: long_at(bytes, subject_address_at(bytes, end)),
     port: if has_port(bytes, end) { word_at(bytes, port_at(bytes, end)) } else { 0 },
   }
 }

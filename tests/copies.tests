@@ -77,6 +77,26 @@ test "a late FIN from an earlier connection doesn't cut off a live one" (seed: u
   link.expect_to_end_at(1080s)
 }
 
+test "a FIN that's numbered before its SYN is old, even if the gateway never saw its connection" {
+  var link = Link { gateway: Gateway.new(settings(1)), host: ann }
+  var connection = Connection { next: [500_000, 700_000] }
+  link.carry(connection.handshake(:host))
+  behind = u32(each(1, 691_000, 1 << 31))
+  link.carry([Segment { from: :peer, flags: fin | ack, sequence: 700_000 -% behind }])
+  link.carry([connection.send(:host, fin | ack)])
+  link.expect_to_end_at(124m)
+}
+
+test "a FIN counts up to 2 GB after its SYN, and past that the connection keeps the longer timeout" {
+  var link = Link { gateway: Gateway.new(settings(1)), host: ann }
+  var connection = Connection { next: [1000, 9000] }
+  link.carry(connection.handshake(:host))
+  (sent, timeout) = each((u32(0x7fff_fffe), 4m), (u32(0x7fff_ffff), 124m))
+  connection.next[0] += sent
+  link.carry([connection.send(:host, fin | ack), connection.send(:peer, fin | ack)])
+  link.expect_to_end_at(timeout)
+}
+
 // The rest of these tests draw their connections. Each compares a conversation with one that has no
 // copies to mislead the gateway, and whose numbers are all 0, as in model.tests.
 
