@@ -7,6 +7,7 @@ import ../nat { Config, Gateway, Timeouts }
 
 const web = at("10.0.0.5:8080")
 const xia = at("198.51.100.7:4000")
+const yan = at("198.51.100.8:4000")
 
 fn settings(seed: u64) -> Config { Config { ..config(), inside: net("10.0.0.0/24"), seed } }
 
@@ -95,6 +96,58 @@ test "a FIN counts up to 2 GB after its SYN, and past that the connection keeps 
   connection.next[0] += sent
   link.carry([connection.send(:host, fin | ack), connection.send(:peer, fin | ack)])
   link.expect_to_end_at(timeout)
+}
+
+// Xia has port 80's only place, and has sent a FIN. This returns her SYN too.
+fn half_closed_client(seed: u64, edit connection: Connection) -> (Link, Segment) {
+  var link = Link { gateway: Gateway.new(settings(seed)), host: web }
+  link.gateway.add_forward(forward(:tcp, 80, web, 1))
+  handshake = connection.handshake(:peer)
+  link.carry(handshake + [connection.send(:peer, fin | ack)])
+  (link, handshake[0])
+}
+
+fn Link.expect_room_for_yan_at(edit self, now: Duration) {
+  expect incoming(edit @gateway, tcp(yan, public(80), syn), now - 1s) fails :port_at_limit
+  expect incoming(edit @gateway, tcp(yan, public(80), syn), now) == tcp(yan, web, syn)
+}
+
+test "a late SYN doesn't keep a closed connection's place for hours" (seed: u64) {
+  var connection = Connection { next: [9000, each(u32(1000), 0, 0xffff_ffff)] }
+  var (link, opening) = half_closed_client(seed, edit connection)
+  link.carry([opening], 1s)
+  link.carry([connection.send(:host, fin | ack), connection.send(:peer, ack)], 2s)
+  link.expect_room_for_yan_at(242s)
+}
+
+test "a new connection doesn't inherit the last one's FIN, whatever its numbers" (seed: u64) {
+  var first = Connection { next: [9000, 1000] }
+  var (link, _) = half_closed_client(seed, edit first)
+  var second = Connection {
+    next: each([u32(700_000), 500_000], [700, 500], [700_000, 1000], [9000, 1000]),
+  }
+
+  link.carry(second.handshake(:peer), 1s)
+  link.carry([second.send(:host, fin | ack), second.send(:peer, ack)], 2s)
+  link.expect_room_for_yan_at(7442s)
+}
+
+test "with every number 0, a second SYN is a new connection" (seed: u64) {
+  var link = Link { gateway: Gateway.new(settings(seed)), host: web }
+  link.gateway.add_forward(forward(:tcp, 80, web, 1))
+  var connection = Connection { next: [0, 0] }
+  link.carry(without_numbers(connection.handshake(:peer) + [connection.send(:peer, fin | ack)]))
+  link.carry([Segment { from: :peer, flags: syn }], 1s)
+  link.carry(without_numbers([connection.send(:host, fin | ack), connection.send(:peer, ack)]), 2s)
+  link.expect_room_for_yan_at(7442s)
+}
+
+test "a copy restarts the timer" {
+  var connection = Connection { next: [9000, 1000] }
+  var (link, opening) = half_closed_client(1, edit connection)
+  link.carry([connection.send(:host, fin | ack)])
+  link.carry([each(opening, Segment { from: :peer, flags: fin | ack, sequence: 7 })], 100s)
+  link.expect_to_end_at(340s)
 }
 
 // The rest of these tests draw their connections. Each compares a conversation with one that has no
