@@ -260,3 +260,20 @@ test "an earlier connection's FINs and data count for no more than ACKs" (seed: 
     expect link.timeout_after(segments, edit now) == link.timeout_after(plain, edit now)
   }
 }
+
+test "copies of either side's SYN change nothing, wherever they come before a reset" (seed: u64) {
+  var link = forwarded_link(), rng = random.new(seed), now = 0s
+  for _ in 0..20 {
+    var segments = cut(any_numbers(edit rng).draw(edit rng), 3, edit rng)
+    var plain = without_numbers(segments)
+    stray = segments[rng.below(2)]
+    for _ in 0..=rng.below(3) {
+      last_place = segments.find_where(segment => segment.flags & rst != 0) else segments.size
+      place = 2 + rng.below(last_place - 1)
+      segments.insert(place, stray)
+      plain.insert(place, Segment { from: stray.from, flags: stray.flags & ~syn })
+    }
+
+    expect link.timeout_after(segments, edit now) == link.timeout_after(plain, edit now)
+  }
+}
