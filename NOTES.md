@@ -31,7 +31,7 @@
 - An inside host starts a conversation with a UDP datagram, a TCP SYN or a ping's request. An outside peer starts one only through a forward, with a datagram or a SYN. Other TCP segments are refused once their conversation has expired.
 - Any packet of a conversation, from either side, restarts its timer, so a peer's packets alone can keep one going, even a closed one. An ICMP error doesn't restart it, and never ends one.
 - A reset's sequence number isn't checked. So a reset only shortens the timeout, and is forgotten if the side that sent it carries on. If both sides sent one, both have to carry on.
-- A SYN without ACK, FIN or RST, from either side, starts a closed conversation afresh. Nothing else reopens one that has had a FIN from both sides. Until then, any SYN cancels its own side's FIN, which may have been an earlier connection's. A FIN without an ACK doesn't count, and one that's taken for a copy counts as an ACK.
+- A SYN without ACK, FIN or RST, from either side, starts a closed conversation afresh. Nothing else reopens one that has had a FIN from both sides. Until then, any SYN cancels its own side's FIN, which may have been an earlier connection's. A SYN that's taken for a copy does neither, though after a reset none is. A FIN without an ACK doesn't count, and one that's taken for a copy counts as an ACK.
 - A looped conversation counts twice toward the capacity, once for each host, unless an endpoint writes to itself. Each host sees the other's public endpoint.
 - The config may limit the conversations of each host, to 1 or more. By default there's no limit. A host is an inside address, with all its protocols and ports together.
 - A conversation counts against the host that started it until it expires, in whatever phase. A looped one counts once, against its starter alone.

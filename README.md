@@ -67,15 +67,22 @@ conversation with an outside peer. NOTES.md has the finer rules.
 
 ### Late copies of TCP segments
 The gateway remembers the sequence numbers of each side's latest SYN and FIN, and takes a segment for a
-late copy if its number is an old one. That's a FIN that's numbered before its side's SYN, or that
-repeats the FIN of that side's connection before. A copy is delivered and restarts the timer, but closes
-nothing. Resets aren't checked, and a connection whose numbers are all 0 has no copies.
+late copy if its number is an old one. That's a SYN that repeats its side's latest, or a FIN that comes
+before that SYN or repeats the FIN of the connection before. A copy is delivered and restarts the timer,
+but neither closes a connection nor reopens one. Resets aren't checked, and a connection whose numbers
+are all 0 has no copies.
 
-The numbers can't always tell, since they wrap. "Before" means by up to 2 GB, so:
-- A real FIN looks old if its side has sent 2 to 4 GB (or 6 to 8, and so on), or after a stray SYN with a
-  later number. The closed connection then keeps the 124 minutes.
-- An old FIN still counts if it's numbered after the new SYN, and isn't the last that its side sent in
-  this conversation. That takes a host whose connections don't start from rising numbers.
+**The numbers can't always tell.** They wrap, so "before" means by up to 2 GB. A closed connection still
+gets the longer timeout, of 124 minutes, in these cases:
+- A side's FIN comes 2 to 4 GB after its SYN (or 6 to 8, and so on), and so looks old.
+- A SYN comes from an earlier connection than its side's latest, and so looks new. It cancels its side's
+  FIN, or may make the next one look old.
+- Copies of both a SYN and its answer come, in that order. They look like a new connection that starts
+  from the same numbers.
+
+And an old FIN still counts, and so can cut a connection short, if it's numbered after its side's latest
+SYN and isn't the last FIN that the conversation has had from that side. That takes a stray SYN as well,
+or a host whose connections don't start from rising numbers.
 
 ## Keeping hosts' port numbers
 Many real gateways change only the address, so that 10.0.0.2:5000 is seen as 203.0.113.1:5000. To do
@@ -184,7 +191,7 @@ still fill its own port, and keep new clients out. What the server starts isn't 
 neighbor that loops to the port. Those count against the host that started them.
 
 ## Speed
-`Gateway.new` takes all the memory that's needed: up to 67 bytes for each conversation, and 2.2 MB for
+`Gateway.new` takes all the memory that's needed: up to 69 bytes for each conversation, and 2.2 MB for
 the ports and their forwards, whatever the range, or 3.3 MB with `keeps_ports`. These are nanoseconds for each packet on one core of
 a cloud Xeon, with the table full and the conversations in a random order. To measure yours, run `stet
 build bench/main.stet -o tmp/bench`, and then tmp/bench.
@@ -248,8 +255,8 @@ numbers. So **the rules treat a forged or damaged packet like a real one.**
   new reason to refuse a packet, and lets no stranger in.
 - **Resting ports.** With `keeps_ports`, for 2 minutes after a conversation expires or a forward is
   removed, another host that sends from that port's number gets a different port, unless no other is
-  free. That holds as long as the port has had no other holder since. A rest lasts no longer than that,
-  and no packet is refused for one.
+  free. That holds as long as the port has had no other holder since. No rest has more than 2 minutes to
+  run, only an expiry or a removal starts one, and no packet is refused for one.
 - **A full table.** A well-formed packet from an inside host that belongs to a conversation is always
   accepted. One that can start a conversation is only refused if its host is at the limit, if there's no
   room for it, or if its sender has no port and none is free. A looped one needs room for two, unless
@@ -267,11 +274,13 @@ numbers. So **the rules treat a forged or damaged packet like a real one.**
   datagram from each makes it answered, and an ACK from each opens it, unless there's been a reset or a
   FIN.
 - **Closing.** An open TCP connection stays open until a reset, or a FIN from both sides, closes it.
-  NOTES.md says which FINs count. After both FINs, it stays closed until a SYN starts the handshake
-  again. After a reset, it isn't open again until the side that sent the reset sends more. That it keeps
+  NOTES.md says which FINs count. After both FINs, it stays closed until a SYN, or the answer to one,
+  starts the handshake again. After a reset, it isn't open again until the side that sent the reset sends more. That it keeps
   a closed connection's timeout in the meantime is only tested.
 - **Copies.** A FIN that's up to 2 GB before its side's latest SYN counts only as an ACK. Sequence
-  numbers that are all 0 change nothing.
+  numbers make no difference to a reset, to a segment that's neither a SYN nor a FIN, or to a connection
+  where they're all 0. The other copies are told by the FINs and requests that the gateway remembers,
+  and that it remembers the right ones is only tested.
 - **No crashes.** The gateway never panics. Translating a packet, or adding or removing a forward,
   always ends and never allocates.
 
@@ -290,8 +299,8 @@ numbers. So **the rules treat a forged or damaged packet like a real one.**
 ## What's only tested
 - Which addresses count as outside.
 - Which of the config's timeouts each phase gets, and their defaults.
-- Which phase a packet leads to, beyond what **Phases** and **Closing** say.
-- That a new gateway's time starts at 0.
+- Which phase a packet leads to, beyond what **Phases**, **Closing** and **Copies** say.
+- That a new gateway's time starts at 0, with no port resting.
 - Which `Refusal` is given, apart from `host_at_limit`, `port_at_limit`, `table_full` and
   `out_of_ports`.
 - Which configs are refused for a reason other than `no_hosts`, and which reason comes first.

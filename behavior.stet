@@ -6,6 +6,10 @@ import ./packet { Packet, Protocol }
 
 pub type Side = inside | outside
 
+pub inline fn Side.other(self) -> Side {
+  if self is :inside { :outside } else { :inside }
+}
+
 pub type Phase = udp_unanswered | udp_answered | ping | tcp_opening | tcp_open | tcp_closed
 
 pub type Timeout = Duration where it > 0s
@@ -75,12 +79,12 @@ pub inline fn is_syn_without_ack(packet: Packet) -> Bool {
 }
 
 // Whether a TCP segment asks for a new connection.
-inline fn is_opening(flags: u8) -> Bool { flags & (fin | syn | rst | ack) == syn }
+pub inline fn is_opening(flags: u8) -> Bool { flags & (fin | syn | rst | ack) == syn }
 
 // Takes note of a packet, and returns the phase that it leaves the conversation in.
 pub inline fn History.record(edit self, protocol: Protocol, from: Side, tcp_flags: u8) -> Phase {
   spec own = (old self).progress_of(from)
-  spec other_side = if from is :inside { Side.outside } else { :inside }
+  spec other_side = from.other()
   spec other = (old self).progress_of(other_side)
   claim match protocol {
     :icmp => result is :ping
@@ -197,7 +201,7 @@ pub inline fn History.has_finished(self, side: Side) -> Bool {
 
 inline fn History.is_mutual(self) -> Bool { @inside is not :silent and @outside is not :silent }
 
-inline fn History.is_reset(self) -> Bool { @resets.by_inside or @resets.by_outside }
+pub inline fn History.is_reset(self) -> Bool { @resets.by_inside or @resets.by_outside }
 
 inline fn History.is_finished(self) -> Bool { @inside is :finished and @outside is :finished }
 

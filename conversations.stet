@@ -126,6 +126,12 @@ pub spec fn Activity.after_packet(
   segment: Segment,
   now: Duration,
 ) -> Activity {
+  opaque
+
+  claim result.last_active == now and result.starter == @starter
+  claim result.phase is some(phase)
+    and (protocol is not :tcp or (phase is :tcp_opening) == result.history.is_in_handshake())
+
   var history = @history, numbers = @numbers
   phase = numbers.record(edit history, protocol, from, segment)
   Activity { phase, history, numbers, last_active: now, starter: @starter }
