@@ -4,7 +4,7 @@
 import addr { Addr, Endpoint }
 import random
 import ../craft { ack, fin, rst, syn }
-import ../helpers { at, config, forward, public, public_address }
+import ../helpers { at, config, forward, ip, public, public_address }
 import ../nat {
   BadForward, Config, Forward, ForwardStatus, Gateway, HostLimit, Protocols, Refusal, Route,
   Timeouts,
@@ -13,6 +13,7 @@ import ../nat {
 // Two hosts want the same number, and one's number is just past the range.
 const hosts = ["10.0.0.2:100", "10.0.0.2:103", "10.0.0.3:100", "10.0.0.3:102"].map(text => at(text))
 const peers = ["192.0.2.7:1", "192.0.2.7:2", "192.0.2.8:1"].map(text => at(text))
+const routers = ["192.0.2.254", "10.0.0.2", "10.200.0.1", "203.0.113.1"].map(text => ip(text))
 const first_port = 100
 const port_count = 3
 
@@ -30,19 +31,28 @@ const timeouts = Timeouts {
 
 type Kind = udp | tcp | ping
 
-// One packet. If it's an error, it's about a packet that went from `to` to `from`.
-data Letter { kind: Kind, from: Endpoint, to: Endpoint, flags: u8, is_error: Bool }
+// One packet. If it's an error, it's about a packet that went from `to` to `from`, and a router may
+// have sent it in place of `from`.
+data Letter {
+  kind: Kind,
+  from: Endpoint,
+  to: Endpoint,
+  flags: u8,
+  is_error: Bool,
+  sequence: u32 = 0,
+  router: Addr? = none,
+}
 
 // A ping is a request as it goes out, and a reply as it comes in.
 fn Letter.bytes(self, is_outgoing: Bool) -> List<u8> {
   if @is_error {
     quote = Letter { ..self, from: @to, to: @from, is_error: false }.bytes(not is_outgoing)
-    return craft.icmp_error(@from.address, @to.address, :host_unreachable, quote)
+    return craft.icmp_error(@router else @from.address, @to.address, :host_unreachable, quote)
   }
 
   match @kind {
     :udp => craft.udp(@from, @to, "abc")
-    :tcp => craft.tcp(@from, @to, @flags, "abc")
+    :tcp => craft.tcp(@from, @to, @flags, "abc", @sequence)
     :ping if is_outgoing => craft.echo_request(@from, @to.address, "abc")
     :ping => craft.echo_reply(@from.address, @to, "abc")
   }
@@ -60,6 +70,10 @@ data Talk {
   spoke: Set<Bool> = Set(),
   finished: Set<Bool> = Set(),
   reset_by: Set<Bool> = Set(),
+  syn_numbers: Map<Bool, u32> = Map(),
+  fin_numbers: Map<Bool, u32> = Map(),
+  renumbered: Set<Bool> = Set(),      // Its SYN's number has changed since its FIN.
+  requests: Map<Bool, Bool> = Map(),  // Those with no answer yet, and whether each seemed a copy
 }
 
 fn Talk.is_closed(self) -> Bool { @finished.size == 2 or not @reset_by.is_empty() }
@@ -85,30 +99,55 @@ fn Letter.can_start(self) -> Bool { not @is_error and (@kind is not :tcp or @is_
 
 fn Talk.hear(edit self, letter: Letter, side: Bool, now: Duration) {
   if letter.is_error { return }
-  flags = letter.flags
-  if @kind is not :tcp {
-    @spoke.add(side)
-  } else if flags & rst != 0 {
-    @reset_by.add(side)
-  } else {
-    if letter.is_opening() and @is_closed() {
-      self = Talk {
-        kind: @kind,
-        host: @host,
-        port: @port,
-        peer: @peer,
-        is_started_by_host: @is_started_by_host,
-        is_client: @is_client,
-      }
-    }
+  if @kind is :tcp { @hear_flags(@flags_that_count(letter, side), side) } else { @spoke.add(side) }
+  @last_heard = now
+}
 
-    _ = @reset_by.swap_remove(side)
-    if flags & syn != 0 and @finished.size < 2 { _ = @finished.swap_remove(side) }
-    if flags & ack != 0 { @spoke.add(side) }
-    if flags & fin != 0 and flags & ack != 0 { @finished.add(side) }
+fn Talk.hear_flags(edit self, flags: u8, side: Bool) {
+  if flags & rst != 0 {
+    @reset_by.add(side)
+    return
   }
 
-  @last_heard = now
+  if flags & (fin | syn | ack) == syn and @is_closed() {
+    self = Talk { ..self, spoke: Set(), finished: Set(), reset_by: Set() }
+  }
+
+  _ = @reset_by.swap_remove(side)
+  if flags & syn != 0 and @finished.size < 2 { _ = @finished.swap_remove(side) }
+  if flags & ack != 0 { @spoke.add(side) }
+  if flags & fin != 0 and flags & ack != 0 { @finished.add(side) }
+}
+
+// A copy's SYN or FIN doesn't count.
+fn Talk.flags_that_count(edit self, letter: Letter, side: Bool) -> u8 {
+  flags = letter.flags
+  number = letter.sequence
+  start = @syn_numbers.get(side) else 0
+  last_fin = @fin_numbers.get(side)
+  if flags & rst != 0 {
+    _ = @requests.swap_remove(side)
+  } else if flags & syn != 0 {
+    answered = if flags & (fin | ack) == ack { @requests.swap_remove(not side) } else { none }
+    if answered == true { @hear_flags(syn, not side) }
+
+    has_ended = @finished.has(side) and not @renumbered.has(side) and (last_fin else start) != start
+    is_copy = number == start and has_ended and answered is none and @reset_by.is_empty()
+    if letter.is_opening() { @requests[side] = is_copy }
+    if is_copy { return flags & ~syn }
+    if number != start { @renumbered.add(side) }
+    @syn_numbers[side] = number
+  } else if flags & fin != 0
+      and number != start
+      and (1 <= start -% number <= 1 << 31 or (@renumbered.has(side) and last_fin == number)) {
+    return flags & ~fin
+  } else if flags & (fin | ack) == fin | ack and not @finished.has(side) {
+    @fin_numbers[side] = number
+    _ = @renumbered.swap_remove(side)
+    _ = @requests.swap_remove(side)
+  }
+
+  flags
 }
 
 // A port, and one of the protocols in which a host holds it
@@ -373,12 +412,17 @@ test "it agrees when hosts keep their ports" (seed: u64, capacity: Room, host_li
   compare_with_model(seed, capacity, host_limit, has_forwards: each(false, true), keeps_ports: true)
 }
 
+test "it agrees when segments have sequence numbers" (seed: u64, capacity: Room) {
+  compare_with_model(seed, capacity, none, has_forwards: true, numbers: [0, 9, 0x8000_0005])
+}
+
 fn compare_with_model(
   seed: u64,
   capacity: Room,
   host_limit: HostLimit?,
   has_forwards: Bool = false,
   keeps_ports: Bool = false,
+  numbers: [u32] = [0],
 ) {
   last_port = first_port + port_count - 1
   var gateway = Gateway.new(Config {
@@ -404,7 +448,10 @@ fn compare_with_model(
     now = if is_late { model.now - rng.below(10) * tick } else { model.now }
 
     is_outgoing = rng.below(if has_forwards { 2 } else { 3 }) > 0
-    letter = random_letter(edit rng, model, is_outgoing)
+    var letter = random_letter(edit rng, model, is_outgoing)
+    letter.sequence = numbers[rng.below(numbers.size)]
+    if not is_outgoing and rng.below(2) == 0 { letter.router = routers[rng.below(routers.size)] }
+
     var bytes = letter.bytes(is_outgoing)
     outcome = pass(edit gateway, edit bytes, is_outgoing, now)
 

@@ -87,3 +87,16 @@ test "any other free port may be picked, and so may a resting one for another nu
   expect in_its_place.keys().sorted() == [4999, 5001]
   expect for_another.keys().sorted() == [4999, 5000, 5001]
 }
+
+test "every port can rest at once, and nobody is refused for it" {
+  set_time_limit(120s)
+
+  var gateway = Gateway.new(settings(1))
+  for port in u16(1024)..=65_535 { _ = send(edit gateway, udp(Endpoint { ..ann, port }, xia)) }
+  for port in u16(1024)..=65_535 {
+    seen = send(edit gateway, udp(Endpoint { ..bob, port }, xia), 120s)
+    expect seen.port != port or gateway.free_port_count() == 0
+  }
+
+  expect gateway.conversation_count() == 64_512 and gateway.free_port_count() == 0
+}
