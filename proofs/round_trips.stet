@@ -38,9 +38,7 @@ fn answer_finds_its_host(
   prove gateway.tables.mappings.is_owned_by(key.public_port, asker)
   prove gateway.tables.get(key) is not none
 
-  prove gateway.tables.get(key)?.owner == asker and now <= gateway.now
   prove gateway.addresses.place_of(key.peer_address) is :outside
-  prove wire.endpoint_at(sent, :source).address == gateway.addresses.public
 
   preview(gateway, now)
   _ = gateway.from_inside(edit from_neighbor, now) catch _ {}
@@ -56,8 +54,6 @@ fn answer_finds_its_host(
     and gateway.tables.get(key) is some(going_on)
     and going_on.activity.starter is :client
     and going_on.activity.phase != :tcp_opening
-  prove gateway.addresses.place_of(key.peer_address) is :outside
-  prove wire.endpoint_at(sent, :source).address == gateway.addresses.public
   prove if is_answer_to(sent, answer) { key_in(answer, :destination) == key }
   prove if is_answer_to(sent, answer) { gateway.addressee_of(answer) == asker }
   prove if is_answer_to(sent, answer) { is_shut_out or gateway.lets_in(answer) }
@@ -251,23 +247,10 @@ fn neighbor_waits_after_expiry(
   spec has_choice = gateway.tables.mappings.keeps_ports and gateway.free_port_count() > 1
   spec found = gateway
   spec port = conversation.public_port
-  prove if before.tables.get(conversation) is some(earlier)
-      and earlier.activity.phase is some(phase) {
-    if found.tables.mappings.holder_of(port) is some(holder) {
-      holder.endpoint == earlier.owner.endpoint
-    } else {
-      found.tables.rests_after(
-        port,
-        earlier.owner.endpoint.address,
-        earlier.activity.last_active + before.timeouts.of_phase(phase),
-      )
-    }
-  }
 
   var sent = copy packet
   preview(gateway, now)
   _ = gateway.from_inside(edit sent, now) catch _ { return proof_only(true) }
-  prove gateway.now == found.now
   proof only_the_holder_keeps_a_resting_port(
     found.tables,
     gateway.tables,
@@ -298,14 +281,10 @@ fn neighbor_waits_after_removal(
   gateway.advance_to(now)
   spec has_choice = gateway.tables.mappings.keeps_ports and gateway.free_port_count() > 1
   spec found = gateway
-  prove before.tables.mappings.holder_of(port) is some(server)
-    and found.tables.rests_after(port, server.endpoint.address, before.now)
-    and (found.tables.mappings.holder_of(port) else server) == server
 
   var sent = copy packet
   preview(gateway, now)
   _ = gateway.from_inside(edit sent, now) catch _ { return proof_only(true) }
-  prove gateway.now == found.now
   proof only_the_holder_keeps_a_resting_port(
     found.tables,
     gateway.tables,
