@@ -241,6 +241,7 @@ pub fn Gateway.add_forward(edit self, forward: Forward) fails BadForward {
   }
 
   claim if succeeds { @has_forward(forward) }
+  claim identical(@tables.rests, old @tables.rests)
   claim @now == old @now and @tables.differs_only_in_forward(old @tables, forward.public_port)
   claim never allocates
   claim never panics
