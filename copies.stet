@@ -76,26 +76,38 @@ pub inline fn Numbers.record(
   }
 
   var flags = segment.flags
-  if flags & (syn | fin | rst) != 0 {
-    is_answering = is_accepting(flags) and @settle(edit history, protocol, from.other())
-    has_finished = history.has_finished(from)
-    edit sender = if from is :inside { @inside } else { @outside }
-    if flags & rst != 0 {
-      sender.request = :settled
-    } else if flags & syn != 0 {
-      can_be_old = has_finished and not is_answering and not history.is_reset()
-      is_copy = can_be_old and sender.is_old_syn(segment.sequence)
-      sender.note_syn(segment, is_copy)
-      if is_copy { flags &= ~syn }
-    } else if sender.is_old_fin(segment.sequence) {
-      flags &= ~fin
-    } else if flags & ack != 0 and not has_finished {
-      sender.last_fin = :current(segment.sequence)
-      sender.request = :settled
-    }
+  if flags & (syn | fin | rst) != 0 { flags = @screen(edit history, protocol, from, segment) }
+  history.record(protocol, from, flags)
+}
+
+// Takes note of a SYN, a FIN or a reset, and returns the flags that count. If this is inlined,
+// every packet loads and stores the numbers, which costs a quarter more in a large table.
+fn Numbers.screen(
+  edit self,
+  edit history: History,
+  protocol: Protocol,
+  from: Side,
+  segment: Segment,
+) -> u8 {
+  flags = segment.flags
+  is_answering = is_accepting(flags) and @settle(edit history, protocol, from.other())
+  has_finished = history.has_finished(from)
+  edit sender = if from is :inside { @inside } else { @outside }
+  if flags & rst != 0 {
+    sender.request = :settled
+  } else if flags & syn != 0 {
+    can_be_old = has_finished and not is_answering and not history.is_reset()
+    is_copy = can_be_old and sender.is_old_syn(segment.sequence)
+    sender.note_syn(segment, is_copy)
+    if is_copy { return flags & ~syn }
+  } else if sender.is_old_fin(segment.sequence) {
+    return flags & ~fin
+  } else if flags & ack != 0 and not has_finished {
+    sender.last_fin = :current(segment.sequence)
+    sender.request = :settled
   }
 
-  history.record(protocol, from, flags)
+  flags
 }
 
 // Whether a TCP segment agrees to a new connection.

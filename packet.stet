@@ -37,7 +37,7 @@ const min_tcp_header_size = 20
 pub data Headers { message: Message, source: Endpoint, destination: Endpoint, ip_size: HeaderSize }
 
 // What a TCP header says of its connection. It's all 0 for any other packet.
-pub data Segment { flags: u8 = 0, sequence: u32 = 0, acknowledgment: u32 = 0 }
+pub data Segment { flags: u8 = 0, sequence: u32 = 0 }
 
 // An ICMP error's own header, which comes between its IP header and the packet that it quotes.
 pub const error_header_size = 8
@@ -77,12 +77,7 @@ pub inline fn parse(bytes: [u8]) -> Packet fails Refusal {
   sender = headers.source.address
   if headers.message is not :tcp { return Packet { size, headers, sender } }
   if size < ip_size + min_tcp_header_size { fail :malformed }
-  segment = Segment {
-    flags: bytes[ip_size + 13],
-    sequence: bytes.load_be32(ip_size + 4),
-    acknowledgment: bytes.load_be32(ip_size + 8),
-  }
-
+  segment = Segment { flags: bytes[ip_size + 13], sequence: bytes.load_be32(ip_size + 4) }
   Packet { size, headers, sender, segment }
 }
 

@@ -24,9 +24,9 @@ test "a datagram's endpoints are found, and padding after it is left out" {
   }
 }
 
-test "a segment's flags and numbers are found" {
+test "a segment's flags and sequence number are found" {
   bytes = craft.tcp(from, to, craft.syn | craft.ack, sequence: 9000, acknowledgment: 1001)
-  expect parse(bytes).segment == Segment { flags: 0x12, sequence: 9000, acknowledgment: 1001 }
+  expect parse(bytes).segment == Segment { flags: 0x12, sequence: 9000 }
 }
 
 test "a ping's identifier is the port of the host that asks" {

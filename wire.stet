@@ -48,11 +48,7 @@ pub spec fn tcp_flags_of(bytes: [u8]) -> u8 {
 
 pub spec fn segment_of(bytes: [u8]) -> Segment {
   if byte_at(bytes, 9) != 6 { return Segment {} }
-  Segment {
-    flags: tcp_flags_of(bytes),
-    sequence: long_at(bytes, body_at(bytes, 0) + 4),
-    acknowledgment: long_at(bytes, body_at(bytes, 0) + 8),
-  }
+  Segment { flags: tcp_flags_of(bytes), sequence: long_at(bytes, body_at(bytes, 0) + 4) }
 }
 
 // The address that routers go by
