@@ -13,7 +13,7 @@
 10. A stranger gets in only through a forward that stands, in one of its protocols, and reaches only its server.
 11. No new client takes a port past its limit or uses up a host's share, and none is refused for the limit while the port is below it.
 12. Adding or removing a forward never ends, redirects or prolongs a conversation.
-13. Without `keeps_ports`, which is the default, every answer is as it was before that setting existed, down to the ports that a seed picks.
+13. Without `keeps_ports`, which is the default, no port is kept or rests, and a seed picks the ports that it did before that setting existed.
 14. Only a forward gives anyone a port outside the range.
 15. An endpoint's public port never changes while it has a conversation.
 16. With `keeps_ports`, a sender that needs a port never gets its own number while that's resting from another host, unless no other port is free.
@@ -31,7 +31,7 @@
 - An inside host starts a conversation with a UDP datagram, a TCP SYN or a ping's request. An outside peer starts one only through a forward, with a datagram or a SYN. Other TCP segments are refused once their conversation has expired.
 - Any packet of a conversation, from either side, restarts its timer, so a peer's packets alone can keep one going, even a closed one. An ICMP error doesn't restart it, and never ends one.
 - A reset's sequence number isn't checked. So a reset only shortens the timeout, and is forgotten if the side that sent it carries on. If both sides sent one, both have to carry on.
-- A SYN without ACK, FIN or RST, from either side, starts a closed conversation afresh. Nothing else reopens one that has had a FIN from both sides. Until then, any SYN cancels its own side's FIN, which may have been an earlier connection's. A SYN that's taken for a copy does neither, though after a reset none is. A FIN without an ACK doesn't count, and one that's taken for a copy counts as an ACK.
+- A SYN without ACK, FIN or RST, from either side, starts a closed conversation afresh. Only such a SYN reopens one that has had a FIN from both sides. Until then, any SYN cancels its own side's FIN, which may have been an earlier connection's. A SYN that's taken for a copy does neither, unless it's a request and the other side answers it. No SYN is taken for a copy while a reset stands, or if it answers the other side's. A FIN without an ACK doesn't count, and one that's taken for a copy counts as an ACK.
 - A looped conversation counts twice toward the capacity, once for each host, unless an endpoint writes to itself. Each host sees the other's public endpoint.
 - The config may limit the conversations of each host, to 1 or more. By default there's no limit. A host is an inside address, with all its protocols and ports together.
 - A conversation counts against the host that started it until it expires, in whatever phase. A looped one counts once, against its starter alone.
@@ -43,7 +43,7 @@
 - A packet that would start a client is refused as `port_at_limit` if the port has its limit of clients or more. That reason comes before a full table, and after every other.
 - Adding a forward fails with the first that applies of `not_a_host`, `port_taken` (it's held, other than by this server in exactly these protocols) and `server_has_port` (another one, in one of these protocols). An IPv6 server is `not_a_host`. Adding a forward again sets its limit, and its clients stay.
 - A `Forward` can't be built with a port of 0 or a limit below 1. That's the caller's mistake, as a `first_port` of 0 is, and not a reason that adding gives. Looking up or removing port 0 finds no forward.
-- Removing a forward stops new clients. Its conversations carry on, but a client's SYN without ACK is refused as `no_conversation`, whatever its other flags, unless that conversation has the handshake's timeout. So only the server can reopen a client's closed connection. The server keeps the port, in the same protocols, until it has no conversations left.
+- Removing a forward stops new clients. Its conversations carry on, but a client's SYN without ACK is refused as `no_conversation`, whatever its other flags, unless that conversation is in its handshake: a side has yet to acknowledge anything, and no reset stands. So a client can't start a new connection, though the server can. The server keeps the port, in the same protocols, until it has no conversations left.
 - Adding, removing and looking up a forward don't move the time. They go by the latest that the gateway has been given.
 - A ping to the public address is refused, from either side. The caller can answer it.
 - The errors that are translated are "destination unreachable", "time exceeded" and "parameter problem". One has to be addressed to the sender of the packet that it quotes, and quote at least 8 bytes after that packet's IP header. Other ICMP messages, apart from pings, are refused.

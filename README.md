@@ -191,10 +191,10 @@ still fill its own port, and keep new clients out. What the server starts isn't 
 neighbor that loops to the port. Those count against the host that started them.
 
 ## Speed
-`Gateway.new` takes all the memory that's needed: up to 69 bytes for each conversation, and 2.2 MB for
-the ports and their forwards, whatever the range, or 3.3 MB with `keeps_ports`. These are nanoseconds for each packet on one core of
-a cloud Xeon, with the table full and the conversations in a random order. To measure yours, run `stet
-build bench/main.stet -o tmp/bench`, and then tmp/bench.
+`Gateway.new` takes all the memory that's needed: up to 73 bytes for each conversation, and 2.2 MB for
+the ports and their forwards, whatever the range. `keeps_ports` takes about 1 MB more. These are
+nanoseconds for each packet on one core of a cloud Xeon, with the table full and the conversations in a
+random order. To measure yours, run `stet build bench/main.stet -o tmp/bench`, and then tmp/bench.
 
 | Conversations | Outgoing | Incoming | Refused as full |
 |-:|-:|-:|-:|
@@ -275,8 +275,8 @@ numbers. So **the rules treat a forged or damaged packet like a real one.**
   FIN.
 - **Closing.** An open TCP connection stays open until a reset, or a FIN from both sides, closes it.
   NOTES.md says which FINs count. After both FINs, it stays closed until a SYN, or the answer to one,
-  starts the handshake again. After a reset, it isn't open again until the side that sent the reset sends more. That it keeps
-  a closed connection's timeout in the meantime is only tested.
+  starts the handshake again. After a reset, it isn't open again until the side that sent the reset
+  sends more. That it keeps a closed connection's timeout in the meantime is only tested.
 - **Copies.** A FIN that's up to 2 GB before its side's latest SYN counts only as an ACK. Sequence
   numbers make no difference to a reset, to a segment that's neither a SYN nor a FIN, or to a connection
   where they're all 0. The other copies are told by the FINs and requests that the gateway remembers,
