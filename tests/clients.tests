@@ -174,6 +174,18 @@ test "a closed client still counts, and reopening it doesn't start another" {
   expect incoming(edit gateway, tcp(yan, public(80), syn), 250s) succeeds
 }
 
+test "a server that repeats its answer after a reset leaves its client open" (seed: u64) {
+  var gateway = Gateway.new(Config { ..settings(), seed })
+  gateway.add_forward(forward(:tcp, 80, web, 1))
+  _ = incoming(edit gateway, tcp(xia, public(80), syn))
+  _ = send(edit gateway, tcp(web, xia, syn | ack))
+  _ = incoming(edit gateway, tcp(xia, public(80), ack))
+  _ = send(edit gateway, tcp(web, xia, rst))
+  _ = send(edit gateway, tcp(web, xia, syn | ack), 1s)
+  expect incoming(edit gateway, tcp(yan, public(80), syn), 7440s) fails :port_at_limit
+  expect incoming(edit gateway, tcp(yan, public(80), syn), 7441s) == tcp(yan, web, syn)
+}
+
 // Xia has connected and closed, and Yan has only sent a SYN.
 fn after_removal(seed: u64) -> Gateway {
   var gateway = Gateway.new(Config { ..settings(), seed })

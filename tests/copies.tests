@@ -98,6 +98,38 @@ test "a FIN counts up to 2 GB after its SYN, and past that the connection keeps 
   link.expect_to_end_at(timeout)
 }
 
+// Ann has connected with 1,000 and 9,000, and closed. This returns that connection's segments too.
+fn after_first_connection(seed: u64) -> (Link, List<Segment>) {
+  var link = Link { gateway: Gateway.new(settings(seed)), host: ann }
+  var first = Connection { next: [1000, 9000] }
+  segments = first.handshake(:host)
+    + [first.send(:host, fin | ack), first.send(:peer, fin | ack), first.send(:host, ack)]
+  link.carry(segments)
+  (link, segments)
+}
+
+test "an old FIN counts if both connections start from the same numbers" (seed: u64) {
+  var (link, earlier) = after_first_connection(seed)
+  var second = Connection { next: [1000, 9000] }
+  link.carry(second.handshake(:host), 1s)
+  peers_fin = earlier[4]
+  has_copy = each(true, false)
+  if has_copy { link.carry([peers_fin], 2s) }
+  link.carry([second.send(:host, fin | ack)], 3s)
+  link.expect_to_end_at(if has_copy { 243s } else { 7443s })
+}
+
+test "an earlier connection's SYN looks new, and cancels its side's FIN" (seed: u64) {
+  var (link, earlier) = after_first_connection(seed)
+  var second = Connection { next: [500_000, 700_000] }
+  link.carry(second.handshake(:host) + [second.send(:host, fin | ack)], 1s)
+  hosts_syn = earlier[0]
+  has_copy = each(true, false)
+  if has_copy { link.carry([hosts_syn], 2s) }
+  link.carry([second.send(:peer, fin | ack)], 3s)
+  link.expect_to_end_at(if has_copy { 7443s } else { 243s })
+}
+
 // Xia has port 80's only place, and has sent a FIN. This returns her SYN too.
 fn half_closed_client(seed: u64, edit connection: Connection) -> (Link, Segment) {
   var link = Link { gateway: Gateway.new(settings(seed)), host: web }

@@ -1,8 +1,8 @@
 import addr { Addr }
 import ../craft { Trouble, checksum, echo_reply, echo_request, icmp_error, ipv4, syn, tcp, udp }
 import ../helpers {
-  ann, at, bob, config, incoming, ip, looped, other_server, outgoing, public, public_address, send,
-  server,
+  ann, at, bob, config, incoming, ip, looped, net, other_server, outgoing, public, public_address,
+  send, server,
 }
 import ../nat { Config, Gateway }
 
@@ -71,6 +71,19 @@ test "an error from the inside shows no inside address" {
   error = icmp_error(each(ann.address, inside_router), server.address, :host_unreachable, delivered)
   expect outgoing(edit gateway, error)
     == icmp_error(public_address, server.address, :host_unreachable, reply)
+}
+
+test "a host can send an error about a neighbor's traffic, but only a host's" (seed: u64) {
+  var gateway = Gateway.new(Config { ..config(), inside: net("10.0.0.0/24"), seed })
+  xia = at("198.51.100.7:4000")
+  as_ann = send(edit gateway, udp(ann, xia))
+  about_ann = icmp_error(bob.address, xia.address, :port_unreachable, udp(xia, ann))
+  expect outgoing(edit gateway, about_ann)
+    == icmp_error(public_address, xia.address, :port_unreachable, udp(xia, as_ann))
+
+  to_everyone = udp(xia, at("10.0.0.255:5000"))
+  about_nobody = icmp_error(bob.address, xia.address, :port_unreachable, to_everyone)
+  expect outgoing(edit gateway, about_nobody) fails :bad_source
 }
 
 test "an error has to be about a conversation, and neither starts nor prolongs one" {

@@ -1,5 +1,7 @@
 import ../craft { ack, echo_reply, echo_request, fin, rst, syn, tcp, udp }
-import ../helpers { ann, bob, config, incoming, other_server, outgoing, public, send, server }
+import ../helpers {
+  ann, at, bob, config, incoming, net, other_server, outgoing, public, send, server,
+}
 import ../nat { Config, Gateway, Timeouts }
 
 // With one port, a test knows which it will get.
@@ -97,6 +99,16 @@ test "an earlier time counts as no time passing" {
   gateway.advance_to(10m)
   _ = send(edit gateway, udp(ann, server), each(1m, -1m))
   expect_to_end_at(gateway, 12m)
+}
+
+test "even a refused packet's time stops expiry until the clock catches up" (seed: u64) {
+  var gateway = Gateway.new(Config { ..config(), inside: net("10.0.0.0/24"), seed, capacity: 1 })
+  xia = at("198.51.100.7:4000")
+  whole = udp(ann, xia)
+  expect outgoing(edit gateway, whole[..whole.size - 1], 1_000_000s) fails :malformed
+  expect send(edit gateway, whole, 0s) succeeds
+  expect outgoing(edit gateway, udp(bob, xia), 1_000_119s) fails :table_full
+  expect send(edit gateway, udp(bob, xia), 1_000_120s) succeeds
 }
 
 test "a timeout can be as long as there is, and the time as late" {

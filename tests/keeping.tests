@@ -70,6 +70,16 @@ test "a forward's server uses the forward's port for as long as it holds it" (se
   expect send(edit gateway, udp(web, xia), 239s) == public(8080)
 }
 
+test "a host that keeps a number stops it being forwarded until it lets it go" (seed: u64) {
+  var gateway = Gateway.new(settings(seed))
+  expect send(edit gateway, tcp(on_port(bob, 8080), xia, syn)) == public(8080)
+  gateway.advance_to(239s)
+  expect gateway.add_forward(forward(:tcp, 8080, web, 5)) fails :port_taken
+  gateway.advance_to(240s)
+  gateway.add_forward(forward(:tcp, 8080, web, 5))
+  expect incoming(edit gateway, tcp(xia, public(8080), syn), 240s) == tcp(xia, web, syn)
+}
+
 test "a packet that's refused for the host limit doesn't take its number" (seed: u64) {
   var gateway = Gateway.new(Config { ..settings(seed), host_limit: 1 })
   expect send(edit gateway, udp(ann, xia)) == public(5000)

@@ -40,6 +40,19 @@ test "a host at its limit still sends and gets errors" {
     == icmp_error(public_address, server.address, :port_unreachable, udp(server, seen))
 }
 
+test "a peer alone can keep a host at its limit" (seed: u64) {
+  var gateway = Gateway.new(Config { ..limited(1), seed })
+  xia = at("198.51.100.7:4000")
+  yan = at("198.51.100.8:4000")
+  seen = send(edit gateway, udp(ann, xia))
+  for now in [100s, 390s] {
+    expect incoming(edit gateway, udp(xia, seen), now) == udp(xia, ann)
+  }
+
+  expect outgoing(edit gateway, udp(ann, yan), 689s) fails :host_at_limit
+  expect send(edit gateway, udp(ann, yan), 690s) succeeds
+}
+
 test "a looped conversation counts against its starter alone" {
   var gateway = Gateway.new(limited(1))
   as_ann = send(edit gateway, udp(ann, server))

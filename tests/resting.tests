@@ -58,6 +58,15 @@ test "a port rests from its forward's removal, and can be forwarded meanwhile" (
   }
 }
 
+test "a port rests from its last holder alone" (seed: u64) {
+  var gateway = after_anns_datagram(settings(seed))
+  gateway.advance_to(120s)
+  gateway.add_forward(forward(:udp, 5000, bob, 5))
+  gateway.remove_forward(5000)
+  sender = each(ann, bob)
+  expect (send(edit gateway, udp(sender, xia), 121s) == public(5000)) == (sender == bob)
+}
+
 test "a port rests from the last of the conversations that expire in one call" (seed: u64) {
   var gateway = after_anns_datagram(settings(seed))
   _ = incoming(edit gateway, udp(xia, public(5000)))
