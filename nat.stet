@@ -318,7 +318,7 @@ inline fn Gateway.translate_outgoing(edit self, edit bytes: [u8], packet: Packet
 
   (port, id) = @tables.conversation_of(sender, headers.destination) else {
     if not can_start_conversation(packet) { fail :no_conversation }
-    @tables.start(sender, headers.destination, @now)
+    @tables.start_outgoing(sender, headers.destination, @now)
   }
 
   @tables.record(id, packet, :inside, @now)
@@ -384,7 +384,7 @@ fn Gateway.loop_back(edit self, edit bytes: [u8], packet: Packet, sender: Owner)
   receiver = @receiver_of(packet) else fail :no_conversation
   (port, id) = @tables.conversation_of(sender, target) else {
     if not can_start_conversation(packet) { fail :no_conversation }
-    @tables.start_both(sender, receiver, target, @now)
+    @tables.start_looped(sender, receiver, target, @now)
   }
 
   @tables.record_looped(Key.new(sender.protocol, port, target), id, packet, @now)

@@ -1,7 +1,27 @@
-// What keeps the count of each host and port equal to the conversations that count against it.
-// These take the tables one by one, since they're used while those are out of step.
+// The lemmas that the tables' claims need.
 
 part of tables
+
+// The two halves of a looped conversation stay alike, since each sees every packet.
+proof fn same_packet_keeps_mirror(
+  senders: Activity,
+  receivers: Activity,
+  protocol: Protocol,
+  segment: Segment,
+  now: Duration,
+) {
+  spec sent = senders.after_packet(protocol, :inside, segment, now)
+  spec received = receivers.after_packet(protocol, :outside, segment, now)
+  claim if receivers.history.mirrors(senders.history)
+      and receivers.numbers.mirror(senders.numbers) {
+    received.phase == sent.phase
+      and received.history.mirrors(sent.history)
+      and received.numbers.mirror(sent.numbers)
+  }
+}
+
+// The rest keep the count of each host and port equal to the conversations that count against it.
+// They take the tables one by one, since they're used while those are out of step.
 
 proof fn starters_hold_ports(before: Tables, mappings: Mappings) {
   require every port: u16 {
