@@ -1,9 +1,10 @@
-// What a caller says to forward a public port to an inside server, and what it's told.
+// Forwards, which open a public port to an inside server's clients: what a caller says and is told,
+// and what the gateway remembers of each.
 
 must not panic
 
 import addr
-import ./mappings { Holder, Port, ProtocolSet }
+import ./mappings { Holder, Port, ProtocolSet, max_port }
 import ./packet { Endpoint }
 
 pub type ClientLimit = Int where it >= 1
@@ -63,4 +64,38 @@ internal fn Forward.of(public_port: Port, holder: Holder, client_limit: ClientLi
 
   server = addr.Endpoint { address: :v4(holder.endpoint.address), port: holder.endpoint.port }
   Forward { public_port, server, protocols, client_limit }
+}
+
+// A port is forwarded if it has a limit, and its holder in the mappings is then the server. Clients
+// outlast a forward that's removed, so a port with no limit can still have a count.
+type Clients { limit: ClientLimit?, count: u32 }
+
+pub type Forwards { by_port: List<Clients> }
+  claim @by_port.size == max_port + 1
+
+pub fn Forwards.new() -> Forwards {
+  claim every port: u16 { result.limit_of(port) is none and result.count_of(port) == 0 }
+
+  Forwards { by_port: List.filled(Int(max_port) + 1, Clients { limit: none, count: 0 }) }
+}
+
+// Returns none unless the port is forwarded.
+pub inline fn Forwards.limit_of(self, port: u16) -> ClientLimit? { @by_port[port].limit }
+
+pub inline fn Forwards.count_of(self, port: u16) -> Size { @by_port[port].count }
+
+pub inline fn Forwards.set_limit(edit self, port: u16, limit: ClientLimit?) {
+  @by_port[port].limit = limit
+}
+
+pub inline fn Forwards.add_client(edit self, port: u16) {
+  proved require @count_of(port) < u32.max_value()
+
+  @by_port[port].count += 1
+}
+
+pub inline fn Forwards.remove_client(edit self, port: u16) {
+  proved require @count_of(port) > 0
+
+  @by_port[port].count -= 1
 }

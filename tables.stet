@@ -8,7 +8,7 @@ part tables/terms, proofs/tables
 import ./behavior { History, Phase, Side, Timeouts }
 import ./conversations { Activity, Conversations, Id, Key, Starter }
 import ./copies { Numbers }
-import ./forwards { BadForward, ClientLimit, NotForwarded, can_be_server }
+import ./forwards { BadForward, ClientLimit, Forwards, NotForwarded, can_be_server }
 import ./mappings { Holder, Mappings, Owner, Port, max_port }
 import ./packet { Endpoint, Packet, Protocol, Segment }
 import ./quotas { HostLimit, Quotas }
@@ -20,11 +20,8 @@ pub type Tables {
   pub readonly conversations: Conversations,
   quotas: Quotas?,  // Nothing is counted if there's no limit.
   pub readonly rests: Rests?,
-  // Indexed by port. One that has a limit is forwarded, and its holder is the server.
-  client_limits: List<ClientLimit?>,
-  client_counts: List<u32>,  // Indexed by port too. Clients outlast a forward that's removed.
+  forwards: Forwards,
 }
-  claim @client_limits.size == max_port + 1 and @client_counts.size == max_port + 1
   claim (@rests is not none) == @mappings.keeps_ports
   // So a port that's free has no conversation left from its last owner.
   claim every port: u16 {
@@ -40,7 +37,7 @@ pub type Tables {
       @mappings.owner_of(key.public_port, key.protocol) is not none
     }
   }
-  claim every port: u16 { @client_counts[port] == @clients_of(port) }
+  claim every port: u16 { @forwards.count_of(port) == @clients_of(port) }
   // The quotas' counts are the true ones, and none is over the limit.
   claim if @quotas is some(quotas) {
     quotas.max_hosts() == max_port and every host: u32 {
@@ -63,10 +60,8 @@ pub fn Tables.new(
   claim every port: u16 { result.client_limit(port) is none }
   claim every port: u16 { (result.rest_of(port)?.until else 0s) == 0s }
 
-  client_limits = List<ClientLimit?>.filled(Int(max_port) + 1, none)
-  client_counts = List.filled(Int(max_port) + 1, u32(0))
   rests: Rests? = if mappings.keeps_ports { Rests.new() } else { none }
-  Tables { mappings, conversations, quotas, rests, client_limits, client_counts }
+  Tables { mappings, conversations, quotas, rests, forwards: Forwards.new() }
 }
 
 // Returns a conversation and its public port.

@@ -45,7 +45,7 @@ inline fn Tables.expire_one(edit self, phase: Phase, timeouts: Timeouts, now: Du
   match starter {
     :owner => if edit @quotas is some(quotas) { quotas.release(holder.endpoint.address) }
     :neighbor => {}
-    :client => @client_counts[key.public_port] -= 1
+    :client => @forwards.remove_client(key.public_port)
   }
 
   true

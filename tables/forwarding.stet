@@ -3,12 +3,12 @@
 part of tables
 
 // Returns none unless the port is forwarded.
-pub inline fn Tables.client_limit(self, port: u16) -> ClientLimit? { try @client_limits.get(port) }
+pub inline fn Tables.client_limit(self, port: u16) -> ClientLimit? { @forwards.limit_of(port) }
 
 pub fn Tables.client_count(self, port: u16) -> Size {
   claim result == @clients_of(port)
 
-  @client_counts[port]
+  @forwards.count_of(port)
 }
 
 // Forwards a port, or sets the limit of the forward that it has.
@@ -32,13 +32,13 @@ pub fn Tables.add_forward(edit self, port: Port, server: Holder, limit: ClientLi
 
   if @mappings.holder_of(port) is some(holder) {
     if holder != server { fail :port_taken }
-    if @client_limits[port] is none { @mappings.share(port) }
+    if @client_limit(port) is none { @mappings.share(port) }
   } else {
     if @mappings.has_port_for(server) { fail :server_has_port }
     @mappings.open_at(port, server)
   }
 
-  @client_limits[port] = limit
+  @forwards.set_limit(port, limit)
   proof idle_ports_count_for_nothing(old self, @mappings)
 }
 
@@ -56,9 +56,9 @@ pub fn Tables.remove_forward(edit self, port: u16, now: Duration) fails NotForwa
 
   claim terminates
 
-  if @client_limits[port] is none { fail NotForwarded { public_port: port } }
+  if @client_limit(port) is none { fail NotForwarded { public_port: port } }
   server = @mappings.holder_of(port) else panic("a forward's port is held")
-  @client_limits[port] = none
+  @forwards.set_limit(port, none)
   @mappings.release(port)
   if edit @rests is some(rests) { rests.begin(port, server.endpoint.address, now) }
   proof idle_ports_count_for_nothing(old self, @mappings)

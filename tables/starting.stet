@@ -136,8 +136,8 @@ pub fn Tables.start_client(edit self, key: Key) -> Id fails Refusal {
       and every other: Key { other == key or @get(other) == (old self).get(other) }
   }
 
-  limit = @client_limits[key.public_port] else fail :no_conversation
-  if @client_counts[key.public_port] >= limit { fail :port_at_limit }
+  limit = @client_limit(key.public_port) else fail :no_conversation
+  if @forwards.count_of(key.public_port) >= limit { fail :port_at_limit }
   if @conversations.size == @conversations.capacity { fail :table_full }
   @start_incoming(key, :client)
 }
@@ -160,6 +160,6 @@ inline fn Tables.start_incoming(edit self, key: Key, starter: Starter) -> Id {
   @mappings.share(key.public_port)
   id = @conversations.add(key, starter)
   proof recount(old self, @mappings, @conversations, key)
-  if starter is :client { @client_counts[key.public_port] += 1 }
+  if starter is :client { @forwards.add_client(key.public_port) }
   id
 }
