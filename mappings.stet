@@ -56,8 +56,7 @@ pub type Mappings {
   hasher: Hasher,
   first: Port,  // The range that ports are picked from
   last: Port,
-  pub readonly keeps_ports: Bool,  // Whether an owner gets its own number when that's free
-  free: List<Port>,                // Only the first free_count of these are free.
+  free: List<Port>,  // Only the first free_count of these are free.
   pub readonly free_count: Size,
   dice: Dice,
 }
@@ -100,7 +99,6 @@ pub type Mappings {
   claim every method {
     @first_port() == (old self).first_port() and @last_port() == (old self).last_port()
   }
-  claim every method { @keeps_ports == old @keeps_ports }
 
 spec fn rank_of(slots: [Slot], port: Int) -> Int { slots.get(port)?.rank.value else 0 }
 
@@ -129,26 +127,16 @@ pub spec fn Mappings.is_as_in(self, earlier: Mappings, port: u16) -> Bool {
   @holder_of(port) == earlier.holder_of(port) and @users_of(port) == earlier.users_of(port)
 }
 
+spec fn Mappings.differs_only_in_dice(self, earlier: Mappings) -> Bool {
+  identical(self, Mappings { ..earlier, dice: @dice })
+}
+
 pub spec fn Mappings.is_owned_by(self, port: u16, owner: Owner) -> Bool {
   @owner_of(port, owner.protocol) == owner
 }
 
 pub spec fn Mappings.has_owner(self, owner: Owner) -> Bool {
   any port: u16 { @is_owned_by(port, owner) }
-}
-
-// Whether an owner needs a port, and its own number is there to be kept.
-spec fn Mappings.can_keep_own_port(self, owner: Owner) -> Bool {
-  @keeps_ports
-    and not @has_owner(owner)
-    and @first_port() <= owner.endpoint.port <= @last_port()
-    and @users_of(owner.endpoint.port) == 0
-}
-
-// An owner that can keep its own number does, except if that's resting and another port is free.
-pub spec fn Mappings.is_right_port(self, port: u16, owner: Owner, is_own_resting: Bool) -> Bool {
-  not @can_keep_own_port(owner)
-    or (port != owner.endpoint.port) == (is_own_resting and @free_count > 1)
 }
 
 // Whether this endpoint holds a port in any of these protocols.
@@ -196,15 +184,9 @@ pub proof fn Mappings.runs_out_when_all_are_held(self) {
   }
 }
 
-pub fn Mappings.new(
-  first: Port,
-  last: Port,
-  take dice: Dice,
-  keeps_ports: Bool = false,
-) -> Mappings {
+pub fn Mappings.new(first: Port, last: Port, take dice: Dice) -> Mappings {
   require first <= last
   claim result.first_port() == first and result.last_port() == last
-  claim result.keeps_ports == keeps_ports
   claim every port: u16 { result.users_of(port) == 0 }
 
   count = Int(last) - Int(first) + 1
@@ -226,7 +208,6 @@ pub fn Mappings.new(
     hasher,
     first,
     last,
-    keeps_ports,
     free: List.filled_by(count, i => Port(Int(first) + i)),
     free_count: count,
     dice,
@@ -238,7 +219,7 @@ pub inline fn Mappings.holder_of(self, port: u16) -> Holder? {
   if slot.users > 0 { slot.holder } else { none }
 }
 
-inline fn Mappings.is_free(self, port: u16) -> Bool {
+pub inline fn Mappings.is_free(self, port: u16) -> Bool {
   @first <= port <= @last and @holder_of(port) is none
 }
 
@@ -278,30 +259,21 @@ pub fn Mappings.has_port_for(self, holder: Holder) -> Bool {
   )
 }
 
-// Gives a free port to an owner that has none, for its first conversation. Unless the owner keeps
-// its own number, the port is picked at random, which makes a reply harder to forge (RFC 6056).
-// If that number is resting, the owner only gets it as the last free port.
-pub fn Mappings.open(edit self, owner: Owner, is_own_resting: Bool = false) -> u16 {
+// Picks a free port at random, which makes a reply harder to forge (RFC 6056).
+pub inline fn Mappings.draw_port(edit self) -> Port {
   require @free_count > 0
-  proved require not @has_owner(owner)
-  claim @first_port() <= result <= @last_port() and @users_of(result) == 1
-  claim (old self).holder_of(result) is none and @holder_of(result) == Holder.of(owner)
-  claim (old self).is_right_port(result, owner, is_own_resting)
-  claim every other: u16 { other == result or @is_as_in(old self, other) }
+  claim @is_free(result) and @differs_only_in_dice(old self)
 
-  own = owner.endpoint.port
-  port = if not @keeps_ports or not @is_free(own) {
-    @free[Int(@dice.roll() % u64(@free_count))]
-  } else if is_own_resting and @free_count > 1 {
-    // The last free port is drawn in place of the owner's.
-    drawn = @free[Int(@dice.roll() % u64(@free_count - 1))]
-    if drawn == own { @free[@free_count - 1] } else { drawn }
-  } else {
-    own
-  }
+  @free[Int(@dice.roll() % u64(@free_count))]
+}
 
-  @open_at(port, Holder.of(owner))
-  port
+// The same, among all the free ports but one. The last of them is drawn in that one's place.
+pub inline fn Mappings.draw_port_except(edit self, excluded: u16) -> Port {
+  require @free_count > 1
+  claim @is_free(result) and result != excluded and @differs_only_in_dice(old self)
+
+  drawn = @free[Int(@dice.roll() % u64(@free_count - 1))]
+  if drawn == excluded { @free[@free_count - 1] } else { drawn }
 }
 
 // Gives a port that nobody holds to a holder that has none, for its first user. The port may be

@@ -5,6 +5,12 @@ fn numbered(n: Int) -> Owner {
   Owner { protocol: Protocol.all[n % 3], endpoint: Endpoint { address: u32(n / 3), port: 80 } }
 }
 
+fn Mappings.open(edit self, owner: Owner) -> u16 {
+  port = @draw_port()
+  @open_at(port, Holder.of(owner))
+  port
+}
+
 // A real table has so many buckets that a few owners would seldom share one.
 fn crowded(first: Port, last: Port, seed: u64) -> Mappings {
   var dice = Dice.new(seed)

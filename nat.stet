@@ -23,6 +23,7 @@ import ./conversations { Activity, Conversations, Key, Starter }
 import ./copies { Numbers }
 import ./forwards
 import ./hashing { Dice }
+import ./keeping { end_of_rest }
 import ./mappings { Holder, Mappings, Owner, max_port }
 import ./packet { End, Endpoint, Packet, Protocol, parse }
 import ./quotas { Quotas }
@@ -94,9 +95,9 @@ pub type Gateway {
         and @next_expiry <= activity.last_active + @timeouts.of_phase(phase)
     }
   }
-  // No port has more than 2 minutes left to rest.
+  // No port has more than one whole rest to go.
   claim every port: u16 {
-    if @tables.rest_of(port) is some(rest) { rest.until <= @now + 2m }
+    if @tables.rest_of(port) is some(rest) { rest.until <= end_of_rest(@now) }
   }
   // No call ends a conversation before its time, or gives its port to someone else.
   claim every pub method {
@@ -139,12 +140,12 @@ pub fn Gateway.new(config: Config) -> Gateway fails BadConfig {
   var dice = Dice.new(config.seed)
   addresses = Addresses.new(config.public_address, config.inside)
   conversations = Conversations.new(config.capacity, dice.roll())
-  mappings = Mappings.new(config.first_port, config.last_port, dice, config.keeps_ports)
+  mappings = Mappings.new(config.first_port, config.last_port, dice)
 
   // A host only has a count while it holds a port, so the network's size doesn't matter. Nor does
   // the range, since a forward can give a host any port.
   host_quotas = config.host_limit.map(limit => Quotas.new(limit, max_port, dice))
-  tables = Tables.new(mappings, conversations, host_quotas)
+  tables = Tables.new(mappings, conversations, host_quotas, config.keeps_ports)
   Gateway { addresses, timeouts: config.timeouts, tables }
 }
 
@@ -241,7 +242,7 @@ pub fn Gateway.add_forward(edit self, forward: Forward) fails BadForward {
   }
 
   claim if succeeds { @has_forward(forward) }
-  claim identical(@tables.rests, old @tables.rests)
+  claim identical(@tables.keeping, old @tables.keeping)
   claim @now == old @now and @tables.differs_only_in_forward(old @tables, forward.public_port)
   claim never allocates
   claim never panics

@@ -79,7 +79,8 @@ pub fn Quotas.charge(edit self, host: u32) {
   if @counts.port_of(as_owner(host)) is some(slot) {
     @counts.share(slot)
   } else {
-    _ = @counts.open(as_owner(host))
+    slot = @counts.draw_port()
+    @counts.open_at(slot, Holder.of(as_owner(host)))
   }
 }
 

@@ -12,7 +12,7 @@ spec fn Gateway.is_set_up_by(self, config: Config) -> Bool {
     and config.host_limit == @tables.host_limit()
     and config.first_port == @tables.mappings.first_port()
     and config.last_port == @tables.mappings.last_port()
-    and config.keeps_ports == @tables.mappings.keeps_ports
+    and config.keeps_ports == @tables.keeping.is_on()
 }
 
 spec fn is_carried(forward: Forward, protocol: Protocol) -> Bool {
@@ -194,7 +194,7 @@ spec fn Gateway.has_let_in(self, before: Gateway, sent: [u8], bytes: [u8], host:
     and @has_noted_incoming(before, sent)
     and (is_new or identical(@tables.mappings, before.tables.mappings))
     and @tables.has_holders_of(before.tables)
-    and identical(@tables.rests, before.tables.rests)
+    and identical(@tables.keeping, before.tables.keeping)
     and @tables.has_charged(before.tables, if is_new { :port(key.public_port) } else { none })
 }
 
@@ -206,11 +206,12 @@ spec fn Gateway.has_passed_on(
   bytes: [u8],
   route: Route,
 ) -> Bool {
+  port = wire.endpoint_at(bytes, :source).port
   @is_sent_on(before, sent, bytes, route)
     and all_still_verify(sent, bytes)
-    and before.tables.is_right_port(wire.endpoint_at(bytes, :source).port, sender_of(sent), @now)
-    and identical(@tables.rests, before.tables.rests)
-    and @has_noted_outgoing(before, sent, wire.endpoint_at(bytes, :source).port)
+    and before.tables.keeping.allows(before.tables.mappings, port, sender_of(sent), @now)
+    and identical(@tables.keeping, before.tables.keeping)
+    and @has_noted_outgoing(before, sent, port)
     and @tables.keeps_owners_of(before.tables, sender_of(sent))
     and @tables.has_charged(before.tables, before.starter_of(sent))
 }

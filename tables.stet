@@ -13,16 +13,15 @@ import ./mappings { Holder, Mappings, Owner, Port, max_port }
 import ./packet { Endpoint, Packet, Protocol, Segment }
 import ./quotas { HostLimit, Quotas }
 import ./refusal { Refusal }
-import ./rests { Rest, Rests }
+import ./keeping { Keeping, Rest, end_of_rest }
 
 pub type Tables {
   pub readonly mappings: Mappings,
   pub readonly conversations: Conversations,
   quotas: Quotas?,  // Nothing is counted if there's no limit.
-  pub readonly rests: Rests?,
+  pub readonly keeping: Keeping,
   forwards: Forwards,
 }
-  claim (@rests is not none) == @mappings.keeps_ports
   // So a port that's free has no conversation left from its last owner.
   claim every port: u16 {
     @mappings.users_of(port) == @conversations.count_on(port) + Int(@client_limit(port) is not none)
@@ -45,12 +44,15 @@ pub type Tables {
     }
   }
   claim every method { @has_limits_of(old self) }
-  claim every method except [remove_forward, expire, expire_one] { identical(@rests, old @rests) }
+  claim every method except [remove_forward, expire, expire_one] {
+    identical(@keeping, old @keeping)
+  }
 
 pub fn Tables.new(
   take mappings: Mappings,
   take conversations: Conversations,
   take quotas: Quotas?,
+  keeps_ports: Bool,
 ) -> Tables {
   proved require conversations.ids.is_empty() and every port: u16 { mappings.users_of(port) == 0 }
   proved require if quotas is some(given) {
@@ -60,8 +62,8 @@ pub fn Tables.new(
   claim every port: u16 { result.client_limit(port) is none }
   claim every port: u16 { (result.rest_of(port)?.until else 0s) == 0s }
 
-  rests: Rests? = if mappings.keeps_ports { Rests.new() } else { none }
-  Tables { mappings, conversations, quotas, rests, forwards: Forwards.new() }
+  keeping = Keeping.new(keeps_ports)
+  Tables { mappings, conversations, quotas, keeping, forwards: Forwards.new() }
 }
 
 // Returns a conversation and its public port.

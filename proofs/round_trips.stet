@@ -232,7 +232,7 @@ fn talker_stays_on_its_port(
   proof_only(not is_talking or port == conversation.public_port)
 }
 
-// Until 2 minutes after a conversation expires, no other host keeps its port's number, unless no
+// For a whole rest after a conversation expires, no other host keeps its port's number, unless no
 // other port is free.
 fn neighbor_waits_after_expiry(
   take gateway: Gateway,
@@ -244,7 +244,7 @@ fn neighbor_waits_after_expiry(
 
   spec before = gateway
   gateway.advance_to(now)
-  spec has_choice = gateway.tables.mappings.keeps_ports and gateway.free_port_count() > 1
+  spec has_choice = gateway.tables.keeping.is_on() and gateway.free_port_count() > 1
   spec found = gateway
   spec port = conversation.public_port
 
@@ -262,12 +262,12 @@ fn neighbor_waits_after_expiry(
     not (has_choice
       and before.tables.get(conversation) is some(earlier)
       and earlier.activity.phase is some(phase)
-      and gateway.now < earlier.activity.last_active + before.timeouts.of_phase(phase) + 2m
+      and gateway.now < end_of_rest(earlier.activity.last_active + before.timeouts.of_phase(phase))
       and is_kept_by_neighbor(port, earlier.owner.endpoint, packet, sent))
   )
 }
 
-// The same, until 2 minutes after a forward is removed.
+// The same, after a forward is removed.
 fn neighbor_waits_after_removal(
   take gateway: Gateway,
   port: u16,
@@ -279,7 +279,7 @@ fn neighbor_waits_after_removal(
   spec before = gateway
   gateway.remove_forward(port) catch _ { return proof_only(true) }
   gateway.advance_to(now)
-  spec has_choice = gateway.tables.mappings.keeps_ports and gateway.free_port_count() > 1
+  spec has_choice = gateway.tables.keeping.is_on() and gateway.free_port_count() > 1
   spec found = gateway
 
   var sent = copy packet
@@ -295,7 +295,7 @@ fn neighbor_waits_after_removal(
   proof_only(
     not (has_choice
       and before.tables.mappings.holder_of(port) is some(server)
-      and gateway.now < before.now + 2m
+      and gateway.now < end_of_rest(before.now)
       and is_kept_by_neighbor(port, server.endpoint, packet, sent))
   )
 }
@@ -308,10 +308,10 @@ proof fn only_the_holder_keeps_a_resting_port(
   now: Duration,
 ) {
   require after.mappings.is_owned_by(port, sender) and after.keeps_owners_of(before, sender)
-  require after.has_limits_of(before) and before.is_right_port(port, sender, now)
+  require after.has_limits_of(before) and before.keeping.allows(before.mappings, port, sender, now)
   claim if before.mappings.holder_of(port) is some(holder) {
     holder.endpoint == sender.endpoint
-  } else if before.mappings.keeps_ports
+  } else if before.keeping.is_on()
       and before.mappings.free_count > 1
       and port == sender.endpoint.port {
     before.rest_of(port) is some(rest)

@@ -30,11 +30,7 @@ inline fn Tables.expire_one(edit self, phase: Phase, timeouts: Timeouts, now: Du
 
   (key, starter, expired_at) =
     @conversations.pop_expired(phase, timeouts.of_phase(phase), now) else return false
-  holder = @mappings.holder_of(key.public_port) else panic("a conversation's port is held")
-  @mappings.release(key.public_port)
-  if edit @rests is some(rests) {
-    rests.begin(key.public_port, holder.endpoint.address, expired_at)
-  }
+  host = @keeping.release_port(edit @mappings, key.public_port, expired_at)
 
   // The conversations that are left keep their ports held.
   prove every other: Key {
@@ -43,7 +39,7 @@ inline fn Tables.expire_one(edit self, phase: Phase, timeouts: Timeouts, now: Du
 
   proof recount(old self, @mappings, @conversations, key)
   match starter {
-    :owner => if edit @quotas is some(quotas) { quotas.release(holder.endpoint.address) }
+    :owner => if edit @quotas is some(quotas) { quotas.release(host) }
     :neighbor => {}
     :client => @forwards.remove_client(key.public_port)
   }

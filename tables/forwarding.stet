@@ -51,15 +51,13 @@ pub fn Tables.remove_forward(edit self, port: u16, now: Duration) fails NotForwa
     == if @conversations.count_on(port) > 0 { (old @mappings).holder_of(port) } else { none }
   claim if succeeds and (old @mappings).holder_of(port) is some(server) {
     @rest_of(port) == (old self).rest_of(port)
-      .map(rest => Rest { host: server.endpoint.address, until: max(rest.until, now + 2m) })
+      .map(rest => Rest { host: server.endpoint.address, until: max(rest.until, end_of_rest(now)) })
   }
 
   claim terminates
 
   if @client_limit(port) is none { fail NotForwarded { public_port: port } }
-  server = @mappings.holder_of(port) else panic("a forward's port is held")
   @forwards.set_limit(port, none)
-  @mappings.release(port)
-  if edit @rests is some(rests) { rests.begin(port, server.endpoint.address, now) }
+  _ = @keeping.release_port(edit @mappings, port, now)
   proof idle_ports_count_for_nothing(old self, @mappings)
 }

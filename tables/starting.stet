@@ -28,7 +28,7 @@ pub inline fn Tables.start_outgoing(
 
   claim if fails { identical(self, old self) }
   claim @keeps_owners_of(old self, owner)
-  claim if succeeds { (old self).is_right_port(result.0, owner, now) }
+  claim if succeeds { @keeping.allows(old @mappings, result.0, owner, now) }
   claim if succeeds { @has_charged(old self, :host(owner.endpoint.address)) }
   claim if succeeds {
     key = Key.new(owner.protocol, result.0, peer)
@@ -47,7 +47,7 @@ pub inline fn Tables.start_outgoing(
     held
   } else {
     if @mappings.free_count == 0 { fail :out_of_ports }
-    @mappings.open(owner, is_own_resting: @rests is some(rests) and rests.holds_off(owner, now))
+    @keeping.open_port(edit @mappings, owner, now)
   }
 
   id = @conversations.add(Key.new(owner.protocol, port, peer), :owner)
@@ -85,7 +85,7 @@ pub fn Tables.start_looped(
 
   claim if fails { identical(self, old self) }
   claim @keeps_owners_of(old self, sender) and @has_twins(target.address)
-  claim if succeeds { (old self).is_right_port(result.0, sender, now) }
+  claim if succeeds { @keeping.allows(old @mappings, result.0, sender, now) }
   claim if succeeds { @has_charged(old self, :host(sender.endpoint.address)) }
   claim if succeeds {
     key = Key.new(sender.protocol, result.0, target)

@@ -37,7 +37,7 @@ pub spec fn Tables.has_limits_of(self, before: Tables) -> Bool {
     and @host_limit() == before.host_limit()
     and @mappings.first_port() == before.mappings.first_port()
     and @mappings.last_port() == before.mappings.last_port()
-    and @mappings.keeps_ports == before.mappings.keeps_ports
+    and @keeping.is_on() == before.keeping.is_on()
 }
 
 pub spec fn Tables.host_limit(self) -> HostLimit? { @quotas?.limit }
@@ -106,23 +106,19 @@ pub spec fn Tables.keeps_owners_of(self, before: Tables, newcomer: Owner) -> Boo
   }
 }
 
-pub spec fn Tables.rest_of(self, port: u16) -> Rest? { @rests?.of_port(port) }
+pub spec fn Tables.rest_of(self, port: u16) -> Rest? { @keeping.rest_of(port) }
 
-// Whether a port rests from this host until at least 2 minutes after this time, if ports are kept.
+// Whether a port rests from this host for at least a whole rest after this time, if ports are kept.
 pub spec fn Tables.rests_after(self, port: u16, host: u32, time: Duration) -> Bool {
-  if @rest_of(port) is some(rest) { rest.host == host and rest.until >= time + 2m } else { true }
-}
-
-// Whether this port may go to an owner now, as far as keeping its own number goes.
-pub spec fn Tables.is_right_port(self, port: u16, owner: Owner, now: Duration) -> Bool {
-  is_own_resting = @rest_of(owner.endpoint.port) is some(rest)
-    and rest.host != owner.endpoint.address
-    and now < rest.until
-  @mappings.is_right_port(port, owner, is_own_resting)
+  if @rest_of(port) is some(rest) {
+    rest.host == host and rest.until >= end_of_rest(time)
+  } else {
+    true
+  }
 }
 
 // Whether the port of each conversation that has gone rests from its expiry. A rest changes only
-// to name the port's holder, and to last until 2 minutes after a later expiry.
+// to name the port's holder, and to last a whole rest after a later expiry.
 pub spec fn Tables.has_rested_ports_of(self, before: Tables, timeouts: Timeouts) -> Bool {
   (every key: Key {
     if before.get(key) is some(ended)
@@ -146,7 +142,7 @@ pub spec fn Tables.has_rested_ports_of(self, before: Tables, timeouts: Timeouts)
               and @get(key) is none
               and before.get(key) is some(ended)
               and ended.activity.phase is some(phase)
-              and rest.until == expiry_of(ended.activity, phase, timeouts) + 2m
+              and rest.until == end_of_rest(expiry_of(ended.activity, phase, timeouts))
           }))
     }
 }
