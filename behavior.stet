@@ -3,6 +3,7 @@
 must not panic
 
 import ./packet { Packet, Protocol }
+import ./wire { has_ack, has_fin, has_rst, has_syn, is_request }
 
 pub type Side = inside | outside
 
@@ -75,24 +76,32 @@ pub fn can_start_conversation(packet: Packet) -> Bool {
 
 // Some hosts take such a segment as a request to connect, whatever other flags it has.
 pub inline fn is_syn_without_ack(packet: Packet) -> Bool {
+  claim result == wire.is_syn_without_ack(packet.segment.flags)
+
   packet.segment.flags & (syn | ack) == syn
 }
 
 // Whether a TCP segment asks for a new connection.
-pub inline fn is_opening(flags: u8) -> Bool { flags & (fin | syn | rst | ack) == syn }
+pub inline fn is_opening(flags: u8) -> Bool {
+  claim result == is_request(flags)
+
+  flags & (fin | syn | rst | ack) == syn
+}
 
 // Takes note of a packet, and returns the phase that it leaves the conversation in.
 pub inline fn History.record(edit self, protocol: Protocol, from: Side, tcp_flags: u8) -> Phase {
   spec own = (old self).progress_of(from)
   spec other_side = from.other()
   spec other = (old self).progress_of(other_side)
+  spec is_tcp = protocol is :tcp
+  spec acknowledges = is_tcp and has_ack(tcp_flags) and not has_rst(tcp_flags)
   claim match protocol {
     :icmp => result is :ping
     :udp => result == if other is :silent { Phase.udp_unanswered } else { :udp_answered }
     :tcp => result is :tcp_opening | :tcp_open | :tcp_closed
   }
 
-  claim if protocol is :tcp { (result is :tcp_opening) == @is_in_handshake() }
+  claim if is_tcp { (result is :tcp_opening) == @is_in_handshake() }
 
   // One side can't earn a long timeout by itself, whatever it sends.
   claim if other is :silent {
@@ -100,11 +109,11 @@ pub inline fn History.record(edit self, protocol: Protocol, from: Side, tcp_flag
   }
 
   // Both sides together do earn it, by a datagram or an ACK from each.
-  claim if protocol is :tcp and tcp_flags & 0x14 == 0x10 and other is :talking {
+  claim if acknowledges and other is :talking {
     result is :tcp_open or (old self).is_reset_by(other_side)
   }
 
-  claim if protocol is :tcp and tcp_flags & 0x14 == 0x10 { @progress_of(from) is not :silent }
+  claim if acknowledges { @progress_of(from) is not :silent }
   claim if protocol is :udp { @progress_of(from) is :talking }
   claim every side: Side {
     if @progress_of(side) is :silent {
@@ -113,12 +122,9 @@ pub inline fn History.record(edit self, protocol: Protocol, from: Side, tcp_flag
   }
 
   // An open connection keeps its long timeout until there's a reset, or a FIN from both sides.
-  claim if protocol is :tcp
-      and own is not :silent
-      and other is not :silent
-      and not (old self).is_reset() {
+  claim if is_tcp and own is not :silent and other is not :silent and not (old self).is_reset() {
     is_ended =
-      tcp_flags & 0x04 != 0 or (other is :finished and (own is :finished or tcp_flags & 0x01 != 0))
+      has_rst(tcp_flags) or (other is :finished and (own is :finished or has_fin(tcp_flags)))
     is_ended or result is :tcp_open
   }
 
@@ -128,32 +134,32 @@ pub inline fn History.record(edit self, protocol: Protocol, from: Side, tcp_flag
 
   claim every side: Side {
     if @progress_of(side) is :finished {
-      (old self).progress_of(side) is :finished or (side == from and tcp_flags & 0x01 != 0)
+      (old self).progress_of(side) is :finished or (side == from and has_fin(tcp_flags))
     }
   }
 
-  claim if protocol is :tcp and tcp_flags & 0x04 != 0 { result is :tcp_closed }
+  claim if is_tcp and has_rst(tcp_flags) { result is :tcp_closed }
 
   // A reset stands until its own side carries on. All that the other side can do is to start again,
   // as if it had never been answered.
-  claim if protocol is :tcp { @is_reset_by(from) == (tcp_flags & 0x04 != 0) }
+  claim if is_tcp { @is_reset_by(from) == has_rst(tcp_flags) }
   claim if (old self).is_reset_by(other_side) {
     @is_reset_by(other_side) or @progress_of(other_side) is :silent
   }
 
   // The second side's FIN closes a connection. After that, only a request for a new one changes its
   // phase, and both sides then have to acknowledge something again.
-  claim if protocol is :tcp and tcp_flags & 0x15 == 0x11 {
+  claim if acknowledges and has_fin(tcp_flags) {
     @progress_of(from) is :finished and (other is not :finished or result is :tcp_closed)
   }
 
-  claim @progress_of(other_side) == other or (tcp_flags & 0x17 == 0x02 and self == History.new())
-  claim if protocol is :tcp and own is :finished and tcp_flags & 0x02 == 0 {
+  claim @progress_of(other_side) == other or (is_request(tcp_flags) and self == History.new())
+  claim if is_tcp and own is :finished and not has_syn(tcp_flags) {
     @progress_of(from) is :finished
   }
 
-  claim if protocol is :tcp and own is :finished and other is :finished {
-    if tcp_flags & 0x17 == 0x02 {
+  claim if is_tcp and own is :finished and other is :finished {
+    if is_request(tcp_flags) {
       result is :tcp_opening and self == History.new()
     } else {
       result is :tcp_closed and @progress_of(from) is :finished

@@ -6,6 +6,7 @@ must not panic
 
 import ./behavior { History, Phase, Side, ack, fin, is_opening, rst, syn }
 import ./packet { Protocol, Segment }
+import ./wire { has_fin, has_rst, has_syn, is_acceptance, syn_alone, without_fin }
 
 // The number of a side's latest FIN, and whether that came before its latest SYN
 type LastFin = unsent | current(u32) | earlier(u32)
@@ -34,8 +35,8 @@ pub inline fn Numbers.record(
 ) -> Phase {
   spec own = (old self).sender(from)
   spec unscreened = heard(old history, protocol, from, segment.flags)
-  spec is_syn = segment.flags & 0x06 == 0x02
-  spec is_fin = segment.flags & 0x07 == 0x01
+  spec is_syn = has_syn(segment.flags) and not has_rst(segment.flags)
+  spec is_fin = has_fin(segment.flags) and not has_syn(segment.flags) and not has_rst(segment.flags)
   spec behind = (Int(own.syn_number) - Int(segment.sequence)).floor_mod(1 << 32)
   claim @sender(from).syn_number == if is_syn { segment.sequence } else { own.syn_number }
   claim @sender(from.other()).syn_number == (old self).sender(from.other()).syn_number
@@ -49,7 +50,7 @@ pub inline fn Numbers.record(
   // A FIN counts unless it's up to 2 GB before its side's SYN, or ended an earlier connection.
   claim if is_fin {
     if behind != 0 and (behind <= 1 << 31 or own.last_fin == :earlier(segment.sequence)) {
-      (history, result) == heard(old history, protocol, from, segment.flags & 0xfe)
+      (history, result) == heard(old history, protocol, from, without_fin(segment.flags))
     } else {
       (history, result) == unscreened
     }
@@ -58,7 +59,7 @@ pub inline fn Numbers.record(
   // A SYN counts unless it repeats that of a side that has finished since. An answer always counts,
   // and so then does the request that it answers.
   spec others_request = (old self).sender(from.other()).request
-  spec is_answer = segment.flags & 0x17 == 0x12 and others_request is not :settled
+  spec is_answer = is_acceptance(segment.flags) and others_request is not :settled
   spec is_repeat = behind == 0
     and (old history).has_finished(from)
     and own.last_fin is :current(ended)
@@ -71,7 +72,7 @@ pub inline fn Numbers.record(
   }
 
   claim if is_withheld {
-    asked = heard(old history, protocol, from.other(), 0x02).0
+    asked = heard(old history, protocol, from.other(), syn_alone()).0
     (history, result) == heard(asked, protocol, from, segment.flags)
   }
 

@@ -195,7 +195,7 @@ pub fn Gateway.from_outside(edit self, edit bytes: [u8], now: Duration) -> Addr 
   // Without a forward, a client can only ask for the connection that it's still opening.
   spec key = key_in(sent, :destination)
   claim if succeeds
-      and wire.tcp_flags_of(sent) & 0x12 == 0x02
+      and wire.is_syn_without_ack(wire.tcp_flags_of(sent))
       and before.tables.client_limit(key.public_port) is none {
     before.tables.get(key) is some(going_on)
       and (going_on.activity.starter is not :client or going_on.activity.phase == :tcp_opening)

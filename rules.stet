@@ -104,8 +104,8 @@ spec fn Gateway.addressee_of(self, bytes: [u8]) -> Owner? {
 }
 
 spec fn can_start(bytes: [u8]) -> Bool {
-  is_syn = wire.tcp_flags_of(bytes) & 0x17 == 0x02
-  not wire.is_error(bytes) and (wire.protocol_of(bytes) is not :tcp or is_syn)
+  is_request = wire.is_request(wire.tcp_flags_of(bytes))
+  not wire.is_error(bytes) and (wire.protocol_of(bytes) is not :tcp or is_request)
 }
 
 spec fn Gateway.lets_in(self, bytes: [u8]) -> Bool {
@@ -126,7 +126,7 @@ spec fn Gateway.lets_in_given_room(self, bytes: [u8]) -> Bool {
 // longer forwarded.
 spec fn Gateway.reconnects_without_forward(self, bytes: [u8]) -> Bool {
   key = key_in(bytes, :destination)
-  wire.tcp_flags_of(bytes) & 0x12 == 0x02
+  wire.is_syn_without_ack(wire.tcp_flags_of(bytes))
     and @tables.client_limit(key.public_port) is none
     and @tables.get(key) is some(going_on)
     and going_on.activity.starter is :client

@@ -46,6 +46,30 @@ pub spec fn tcp_flags_of(bytes: [u8]) -> u8 {
   if byte_at(bytes, 9) == 6 { byte_at(bytes, body_at(bytes, 0) + 13) } else { 0 }
 }
 
+pub spec fn has_fin(flags: u8) -> Bool { flags & 0x01 != 0 }
+
+pub spec fn has_syn(flags: u8) -> Bool { flags & 0x02 != 0 }
+
+pub spec fn has_rst(flags: u8) -> Bool { flags & 0x04 != 0 }
+
+pub spec fn has_ack(flags: u8) -> Bool { flags & 0x10 != 0 }
+
+pub spec fn without_fin(flags: u8) -> u8 { flags & 0xfe }
+
+pub spec fn syn_alone() -> u8 { 0x02 }
+
+pub spec fn is_syn_without_ack(flags: u8) -> Bool { has_syn(flags) and not has_ack(flags) }
+
+// The first segment of a handshake
+pub spec fn is_request(flags: u8) -> Bool {
+  is_syn_without_ack(flags) and not has_fin(flags) and not has_rst(flags)
+}
+
+// The second segment of a handshake
+pub spec fn is_acceptance(flags: u8) -> Bool {
+  has_syn(flags) and has_ack(flags) and not has_fin(flags) and not has_rst(flags)
+}
+
 pub spec fn segment_of(bytes: [u8]) -> Segment {
   if byte_at(bytes, 9) != 6 { return Segment {} }
   Segment { flags: tcp_flags_of(bytes), sequence: long_at(bytes, body_at(bytes, 0) + 4) }

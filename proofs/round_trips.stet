@@ -49,7 +49,7 @@ fn answer_finds_its_host(
   prove gateway.tables.get(key)?.owner == asker and now <= gateway.now
   gateway.remove_forward(removed) catch _ {}
   prove gateway.tables.get(key)?.owner == asker and now <= gateway.now
-  spec is_shut_out = wire.tcp_flags_of(answer) & 0x12 == 0x02
+  spec is_shut_out = wire.is_syn_without_ack(wire.tcp_flags_of(answer))
     and gateway.tables.client_limit(key.public_port) is none
     and gateway.tables.get(key) is some(going_on)
     and going_on.activity.starter is :client
