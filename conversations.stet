@@ -8,7 +8,7 @@
 part proofs/conversations
 
 import ./behavior { History, Phase, Side, Timeouts }
-import ./copies { Numbers }
+import ./copies { CopyFilter, follow_packet }
 import ./hashing { Hasher, Rank }
 import ./packet { Endpoint, Protocol, Segment }
 
@@ -51,7 +51,7 @@ type Entry {
 pub spec data Activity {
   phase: Phase?,
   history: History,
-  numbers: Numbers,
+  filter: CopyFilter,
   last_active: Duration,
   starter: Starter,
 }
@@ -63,14 +63,14 @@ pub type Conversations {
   // One of each for each entry. They're kept apart because an Entry is full, and few packets need
   // them.
   starters: List<Starter>,
-  numbers: List<Numbers>,
+  filters: List<CopyFilter>,
   buckets: List<Id>,
   hasher: Hasher,
   first_vacant: Id,
   pub readonly ids: ProofOnly<SpecMap<Key, Id>>,  // Where each conversation is
 }
   claim @entries.size == anchor_count + @capacity and @buckets.size == @hasher.bucket_count()
-  claim @starters.size == @entries.size and @numbers.size == @entries.size
+  claim @starters.size == @entries.size and @filters.size == @entries.size
   claim @size == @ids.size() and @size <= @capacity
   claim every key, id in @ids {
     anchor_count <= id < @entries.size and @entries[id].key == key
@@ -90,11 +90,11 @@ pub spec fn Conversations.get(self, key: Key) -> Activity? {
   id = try @ids.get(key)
   entry = try @entries.get(id)
   starter = try @starters.get(id)
-  numbers = try @numbers.get(id)
+  filter = try @filters.get(id)
   Activity {
     phase: entry.phase,
     history: entry.history,
-    numbers,
+    filter,
     last_active: entry.last_active,
     starter,
   }
@@ -132,9 +132,9 @@ pub spec fn Activity.after_packet(
   claim result.phase is some(phase)
     and (protocol is not :tcp or (phase is :tcp_opening) == result.history.is_in_handshake())
 
-  var history = @history, numbers = @numbers
-  phase = numbers.record(edit history, protocol, from, segment)
-  Activity { phase, history, numbers, last_active: now, starter: @starter }
+  var history = @history, filter = @filter
+  phase = follow_packet(edit history, edit filter, protocol, from, segment)
+  Activity { phase, history, filter, last_active: now, starter: @starter }
 }
 
 pub fn Conversations.new(capacity: Capacity, random: u64) -> Conversations {
@@ -148,7 +148,7 @@ pub fn Conversations.new(capacity: Capacity, random: u64) -> Conversations {
     size: 0,
     entries,
     starters: List.filled(entries.size, Starter.owner),
-    numbers: List.filled(entries.size, Numbers.new()),
+    filters: List.filled(entries.size, CopyFilter.new()),
     buckets,
     hasher,
     first_vacant: u32(anchor_count),
@@ -210,7 +210,7 @@ pub fn Conversations.add(edit self, key: Key, starter: Starter) -> Id {
   proved require not @ids.has(key)
   claim identical(@ids, (old @ids).with_entry(key, result))
   claim @get(key) is some(added) and added.phase is none and added.history == History.new()
-  claim @get(key)?.starter == starter and @get(key)?.numbers == Numbers.new()
+  claim @get(key)?.starter == starter and @get(key)?.filter == CopyFilter.new()
   claim every other: Key { other == key or @get(other) == (old self).get(other) }
   claim every port: u16 {
     @count_on(port) == (old self).count_on(port) + Int(port == key.public_port)
@@ -229,7 +229,7 @@ pub fn Conversations.add(edit self, key: Key, starter: Starter) -> Id {
   entry.history = History.new()
   entry.chain_rank = rank
   @starters[id] = starter
-  @numbers[id] = Numbers.new()
+  @filters[id] = CopyFilter.new()
   @buckets[bucket] = id
   @size += 1
   @ids = proof_only(@ids.with_entry(key, id))
@@ -261,7 +261,7 @@ pub inline fn Conversations.record(
 
   leave_ring(edit @entries, id)
   edit entry = @entries[id]
-  phase = @numbers[id].record(edit entry.history, protocol, from, segment)
+  phase = follow_packet(edit entry.history, edit @filters[id], protocol, from, segment)
   entry.last_active = now
   join_ring(edit @entries, id, phase)
 }

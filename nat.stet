@@ -20,7 +20,7 @@ import ./addresses { Addresses }
 import ./behavior { History, Phase, Side, can_start_conversation, is_syn_without_ack }
 import ./checksums { all_still_verify }
 import ./conversations { Activity, Conversations, Key, Starter }
-import ./copies { Numbers }
+import ./copies { CopyFilter }
 import ./forwards
 import ./hashing { Dice }
 import ./keeping { end_of_rest }

@@ -257,7 +257,7 @@ spec fn Gateway.activity_of(self, key: Key, starter: Starter) -> Activity {
   @tables.get(key)?.activity else Activity {
     phase: none,
     history: History.new(),
-    numbers: Numbers.new(),
+    filter: CopyFilter.new(),
     last_active: 0s,
     starter,
   }

@@ -7,7 +7,7 @@ part tables/terms, proofs/tables
 
 import ./behavior { History, Phase, Side, Timeouts }
 import ./conversations { Activity, Conversations, Id, Key, Starter }
-import ./copies { Numbers }
+import ./copies { CopyFilter }
 import ./forwards { BadForward, ClientLimit, Forwards, NotForwarded, can_be_server }
 import ./mappings { Holder, Mappings, Owner, Port, max_port }
 import ./packet { Endpoint, Packet, Protocol, Segment }

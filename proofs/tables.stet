@@ -12,11 +12,10 @@ proof fn same_packet_keeps_mirror(
 ) {
   spec sent = senders.after_packet(protocol, :inside, segment, now)
   spec received = receivers.after_packet(protocol, :outside, segment, now)
-  claim if receivers.history.mirrors(senders.history)
-      and receivers.numbers.mirror(senders.numbers) {
+  claim if receivers.history.mirrors(senders.history) and receivers.filter.mirrors(senders.filter) {
     received.phase == sent.phase
       and received.history.mirrors(sent.history)
-      and received.numbers.mirror(sent.numbers)
+      and received.filter.mirrors(sent.filter)
   }
 }
 

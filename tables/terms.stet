@@ -25,7 +25,7 @@ pub spec fn Tables.has_new(self, key: Key, owner: Owner, starter: Starter) -> Bo
     and added.activity.starter == starter
     and added.activity.phase is none
     and added.activity.history == History.new()
-    and added.activity.numbers == Numbers.new()
+    and added.activity.filter == CopyFilter.new()
 }
 
 pub spec fn Tables.has_conversation(self, owner: Owner, peer: Endpoint) -> Bool {
@@ -193,7 +193,7 @@ pub spec fn Tables.has_twins(self, public_address: u32) -> Bool {
         and twin.activity.phase == own.activity.phase
         and (own.activity.phase is none or twin.activity.last_active == own.activity.last_active)
         and twin.activity.history.mirrors(own.activity.history)
-        and twin.activity.numbers.mirror(own.activity.numbers)
+        and twin.activity.filter.mirrors(own.activity.filter)
     }
   }
 }
