@@ -19,7 +19,7 @@ import addr { Addr, Net }
 import ./addresses { Addresses }
 import ./behavior { History, Phase, Side, can_start_conversation, is_syn_without_ack }
 import ./checksums { all_still_verify }
-import ./conversations { Activity, Conversations, Key, Starter }
+import ./conversations { Activity, Conversations, Id, Key, Starter }
 import ./copies { CopyFilter }
 import ./forwards
 import ./hashing { Dice }
@@ -346,16 +346,10 @@ inline fn Gateway.translate_incoming(edit self, edit bytes: [u8], packet: Packet
 
   owner = @receiver_of(packet) else fail :no_conversation
   key = Key.new(owner.protocol, headers.destination.port, headers.source)
-  id = if @tables.conversations.find(key) is some(found) {
-    // A client needs the forward for each new connection, even between the same ports.
-    if is_syn_without_ack(packet)
-        and @tables.client_limit(key.public_port) is none
-        and @tables.conversations.is_client_past_handshake(found) {
-      fail :no_conversation
-    }
+  found = @tables.conversations.find(key)
+  if found is some(id) and @is_unforwarded_reconnection(packet, id) { fail :no_conversation }
 
-    found
-  } else {
+  id = found else {
     if not can_start_conversation(packet) { fail :no_conversation }
     @tables.start_client(key)
   }
@@ -411,6 +405,16 @@ inline fn Gateway.comes_from_inside(self, packet: Packet) -> Bool {
 inline fn Gateway.comes_from_outside(self, packet: Packet) -> Bool {
   @addresses.place_of(packet.sender) is not :nowhere
     and @addresses.place_of(packet.headers.source.address) is :outside
+}
+
+// A client needs the forward for each new connection, even between the same ports. The id is that
+// of the packet's conversation.
+inline fn Gateway.is_unforwarded_reconnection(self, packet: Packet, id: Id) -> Bool {
+  proved require @tables.conversations.ids.get(@tables.conversations.key_of(id)) == id
+
+  is_syn_without_ack(packet)
+    and @tables.client_limit(packet.headers.destination.port) is none
+    and @tables.conversations.is_client_past_handshake(id)
 }
 
 // Returns the owner of the public port that a packet is for, if it uses the packet's protocol. No
