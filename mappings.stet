@@ -121,7 +121,7 @@ pub spec fn Mappings.first_port(self) -> Int { @first }
 
 pub spec fn Mappings.last_port(self) -> Int { @last }
 
-pub fn Mappings.users_of(self, port: u16) -> Int { @slots.get(port)?.users else 0 }
+pub spec fn Mappings.users_of(self, port: u16) -> Int { @slots.get(port)?.users else 0 }
 
 pub spec fn Mappings.is_as_in(self, earlier: Mappings, port: u16) -> Bool {
   @holder_of(port) == earlier.holder_of(port) and @users_of(port) == earlier.users_of(port)
@@ -142,33 +142,6 @@ pub spec fn Mappings.has_owner(self, owner: Owner) -> Bool {
 // Whether this endpoint holds a port in any of these protocols.
 pub spec fn Mappings.overlaps(self, holder: Holder) -> Bool {
   any port: u16 { @holder_of(port) is some(other) and other.overlaps(holder) }
-}
-
-// The number of users of an owner's port, or 0 if it has none
-pub spec fn Mappings.uses_by(self, owner: Owner) -> Int {
-  opaque
-
-  claim every port: u16 {
-    if @is_owned_by(port, owner) { result == @users_of(port) }
-  }
-
-  claim if @has_owner(owner) { result > 0 } else { result == 0 }
-
-  port = @slots.find_where(slot => slot.users > 0 and slot.holder.includes(owner)) else return 0
-  @users_of(u16(port))
-}
-
-// One of the ports that a host's endpoints hold
-pub spec fn Mappings.port_on(self, host: u32) -> u16? {
-  opaque
-
-  claim every port: u16 {
-    if @holder_of(port)?.endpoint.address == host { result is not none }
-  }
-
-  claim if result is some(port) { port >= 1 and @holder_of(port)?.endpoint.address == host }
-
-  u16(try @slots.find_where(slot => slot.users > 0 and slot.holder.endpoint.address == host))
 }
 
 pub proof fn Mappings.gives_one_port(self, owner: Owner, port: u16, other: u16) {

@@ -144,7 +144,7 @@ pub fn Gateway.new(config: Config) -> Gateway fails BadConfig {
 
   // A host only has a count while it holds a port, so the network's size doesn't matter. Nor does
   // the range, since a forward can give a host any port.
-  host_quotas = config.host_limit.map(limit => Quotas.new(limit, max_port, dice))
+  host_quotas = config.host_limit.map(limit => Quotas.new(limit, max_port, dice.roll()))
   tables = Tables.new(mappings, conversations, host_quotas, config.keeps_ports)
   Gateway { addresses, timeouts: config.timeouts, tables }
 }

@@ -1,72 +1,68 @@
-// Counts each host's conversations against a limit, in a fixed table.
+// Counts each host's conversations against a limit, in a fixed hash table. A host has a slot there
+// for just as long as its count is above 0.
 
-import ./hashing { Dice }
-import ./mappings { Holder, Mappings, Owner, Port, max_port }
-import ./packet { Endpoint }
+part proofs/quotas
+
+import ./hashing { Hasher, Rank }
 
 pub type HostLimit = Int where it >= 1
 
-// A table of mappings already finds an owner by its hash, counts its uses, and forgets it after the
-// last. So each host is an owner in one of those, whose ports are only the numbers of its slots.
-pub type Quotas { pub readonly limit: HostLimit, counts: Mappings }
-  claim @counts.first_port() == 1
-  claim every slot: u16 {
-    if @counts.holder_of(slot) is some(holder) {
-      holder == Holder.of(as_owner(holder.endpoint.address))
-    }
-  }
+// Slot 0 is never used, so it can end a chain.
+const no_slot: u16 = 0
+
+type Slot { host: u32, count: u32, next_in_bucket: u16, rank: ProofOnly<Rank> }
+
+pub type Quotas {
+  pub readonly limit: HostLimit,
+  slots: List<Slot>,
+  buckets: List<u16>,
+  hasher: Hasher,
+  vacant: List<u16>,  // Only the first vacant_count of these are vacant.
+  vacant_count: Size,
+  pub readonly hosts: ProofOnly<SpecMap<u32, u16>>,  // The slot of each host that has one
+}
+  claim @slots.size == @vacant.size + 1 and @buckets.size == @hasher.bucket_count()
+  claim @vacant_count + @hosts.size() == @vacant.size
+  claim @has_slots_for_hosts()
+  claim @has_vacant_list()
+  claim @has_chains()
   claim every method {
     @limit == old @limit and @max_hosts() == (old self).max_hosts()
   }
 
-pub spec fn Quotas.charged_to(self, host: u32) -> Int { @counts.uses_by(as_owner(host)) }
+pub spec fn Quotas.charged_to(self, host: u32) -> Int {
+  if @hosts.get(host) is some(id) { @slots.get(id)?.count else 0 } else { 0 }
+}
 
 // The most hosts that can have a count at once
-pub spec fn Quotas.max_hosts(self) -> Int { @counts.last_port() }
+pub spec fn Quotas.max_hosts(self) -> Int { @vacant.size }
 
 pub spec fn Quotas.has_slot_for(self, host: u32) -> Bool {
-  @charged_to(host) > 0 or @counts.free_count > 0
+  @hosts.has(host) or @hosts.size() < @max_hosts()
 }
 
-// With a slot for each port that there is, hosts that all hold one can't run out of slots.
-pub proof fn Quotas.fits_port_holders(self, mappings: Mappings, newcomer: u32) {
-  require @max_hosts() == max_port
-  require mappings.port_on(newcomer) is not none
-  require every host: u32 {
-    if @charged_to(host) > 0 { mappings.port_on(host) is not none }
-  }
-
-  claim @has_slot_for(newcomer)
-
-  if not @has_slot_for(newcomer) {
-    // Each slot then has a host of its own, and with the newcomer those outnumber the ports.
-    @counts.runs_out_when_all_are_held()
-
-    // Slot 0 is never held, so it stands for the newcomer.
-    pigeonhole_in_range(
-      range_list(0, @max_hosts() + 1),
-      slot => Int(mappings.port_on(@host_in(slot) else newcomer) else 0),
-      1,
-      max_port + 1,
-    )
-  }
-}
-
-spec fn Quotas.host_in(self, slot: Int) -> u32? {
-  if 0 <= slot <= 0xffff { @counts.holder_of(u16(slot))?.endpoint.address } else { none }
-}
-
-pub fn Quotas.new(limit: HostLimit, max_hosts: Port, take dice: Dice) -> Quotas {
+pub fn Quotas.new(limit: HostLimit, max_hosts: u16, random: u64) -> Quotas {
+  require max_hosts >= 1
   claim result.limit == limit and result.max_hosts() == max_hosts
   claim every host: u32 { result.charged_to(host) == 0 }
 
-  Quotas { limit, counts: Mappings.new(1, max_hosts, dice) }
+  hasher = Hasher.new(max_hosts, random)
+  unused = Slot { host: 0, count: 0, next_in_bucket: no_slot, rank: proof_only(Rank { value: 0 }) }
+  Quotas {
+    limit,
+    slots: List.filled(Int(max_hosts) + 1, unused),
+    buckets: List.filled(hasher.bucket_count(), no_slot),
+    hasher,
+    vacant: List.filled_by(max_hosts, i => u16(i + 1)),
+    vacant_count: max_hosts,
+    hosts: proof_only(SpecMap<u32, u16>()),
+  }
 }
 
 pub fn Quotas.count_of(self, host: u32) -> Int {
   claim result == @charged_to(host)
 
-  if @counts.port_of(as_owner(host)) is some(slot) { @counts.users_of(slot) } else { 0 }
+  if @slot_of(host) is some(id) { @slots[id].count } else { 0 }
 }
 
 // Counts another conversation against a host.
@@ -76,12 +72,7 @@ pub fn Quotas.charge(edit self, host: u32) {
     @charged_to(other) == (old self).charged_to(other) + Int(other == host)
   }
 
-  if @counts.port_of(as_owner(host)) is some(slot) {
-    @counts.share(slot)
-  } else {
-    slot = @counts.draw_port()
-    @counts.open_at(slot, Holder.of(as_owner(host)))
-  }
+  if @slot_of(host) is some(id) { @slots[id].count += 1 } else { @add(host) }
 }
 
 // Counts one conversation fewer.
@@ -91,11 +82,70 @@ pub fn Quotas.release(edit self, host: u32) {
     @charged_to(other) == (old self).charged_to(other) - Int(other == host)
   }
 
-  slot = @counts.port_of(as_owner(host)) else panic("a host with a conversation has a count")
-  @counts.release(slot)
+  id = @slot_of(host) else panic("a host with a conversation has a count")
+  if @slots[id].count > 1 { @slots[id].count -= 1 } else { @remove(host, id) }
 }
 
-// All of a host's protocols and ports count together, so they're the same for everyone here.
-inline fn as_owner(host: u32) -> Owner {
-  Owner { protocol: :udp, endpoint: Endpoint { address: host, port: 0 } }
+inline fn Quotas.slot_of(self, host: u32) -> u16? {
+  claim result == @hosts.get(host)
+  claim terminates
+
+  var id = @buckets[@hasher.bucket(host)]
+  while id != no_slot {
+    invariant @is_link_in(id, @hasher.bucket(host))
+    invariant if @hosts.get(host) is some(wanted) { @rank_of(wanted) <= @rank_of(id) }
+    decreases @rank_of(id)
+
+    if @slots[id].host == host { return id }
+    id = @slots[id].next_in_bucket
+  }
+
+  none
+}
+
+// Gives a host a slot, with a count of 1.
+inline fn Quotas.add(edit self, host: u32) {
+  proved require not @hosts.has(host) and @vacant_count > 0
+  claim every other: u32 {
+    @charged_to(other) == if other == host { 1 } else { (old self).charged_to(other) }
+  }
+
+  bucket = @hasher.bucket(host)
+  next_in_bucket = @buckets[bucket]
+  rank: ProofOnly<Rank> = proof_only(Rank { value: @rank_of(next_in_bucket) + 1 })
+  @vacant_count -= 1
+  id = @vacant[@vacant_count]
+  @slots[id] = Slot { host, count: 1, next_in_bucket, rank }
+  @buckets[bucket] = id
+  @hosts = proof_only(@hosts.with_entry(host, id))
+}
+
+// Takes a host's slot out of its chain, and makes it vacant.
+inline fn Quotas.remove(edit self, host: u32, id: u16) {
+  proved require @hosts.get(host) == id
+  claim every other: u32 {
+    @charged_to(other) == if other == host { 0 } else { (old self).charged_to(other) }
+  }
+
+  claim terminates
+
+  bucket = @hasher.bucket(host)
+  var before = @buckets[bucket]
+  if before == id {
+    @buckets[bucket] = @slots[id].next_in_bucket
+  } else {
+    while @slots[before].next_in_bucket != id {
+      invariant @is_link_in(before, bucket) and @rank_of(before) > @rank_of(id)
+      decreases @rank_of(before)
+
+      before = @slots[before].next_in_bucket
+    }
+
+    @slots[before].next_in_bucket = @slots[id].next_in_bucket
+  }
+
+  @slots[id].count = 0
+  @vacant[@vacant_count] = id
+  @vacant_count += 1
+  @hosts = proof_only(@hosts.without(host))
 }

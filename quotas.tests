@@ -9,7 +9,7 @@ test "the counts agree with a list that has an item for each charge" (
   steps: List<Step>,
   seed: u64,
 ) {
-  var quotas = Quotas.new(3, 4, Dice.new(seed)), charges = List<Int>()
+  var quotas = Quotas.new(3, 4, seed), charges = List<Int>()
   for step in steps {
     match step {
       :charge(n) => if charges.count(host => host == n) < 3 and Set.of(charges + [n]).size <= 4 {

@@ -22,6 +22,42 @@ proof fn same_packet_keeps_mirror(
 // The rest keep the count of each host and port equal to the conversations that count against it.
 // They take the tables one by one, since they're used while those are out of step.
 
+// One of the ports that a host's endpoints hold
+spec fn port_on(mappings: Mappings, host: u32) -> Int? {
+  opaque
+
+  claim every port: u16 {
+    if mappings.holder_of(port)?.endpoint.address == host { result is not none }
+  }
+
+  claim if result is some(port) {
+    1 <= port <= max_port and mappings.holder_of(u16(port))?.endpoint.address == host
+  }
+
+  range_list(0, max_port + 1)
+    .find_where(port => mappings.holder_of(u16.wrap(port))?.endpoint.address == host)
+}
+
+// With a slot for each port that there is, hosts that all hold one can't run out of slots.
+proof fn port_holders_fit(quotas: Quotas, mappings: Mappings, newcomer: u32) {
+  require quotas.max_hosts() == max_port
+  require port_on(mappings, newcomer) is not none
+  require every host: u32 {
+    if quotas.charged_to(host) > 0 { port_on(mappings, host) is not none }
+  }
+
+  claim quotas.has_slot_for(newcomer)
+
+  if not quotas.hosts.has(newcomer) {
+    pigeonhole_in_range(
+      quotas.hosts.with_entry(newcomer, 0).keys(),
+      host => port_on(mappings, host) else 0,
+      1,
+      max_port + 1,
+    )
+  }
+}
+
 proof fn starters_hold_ports(before: Tables, mappings: Mappings) {
   require every port: u16 {
     before.mappings.holder_of(port) is none
@@ -29,7 +65,7 @@ proof fn starters_hold_ports(before: Tables, mappings: Mappings) {
   }
 
   claim every host: u32 {
-    if before.count_against(host) > 0 { mappings.port_on(host) is not none }
+    if before.count_against(host) > 0 { port_on(mappings, host) is not none }
   } by {
     unfold count_in(before.mappings, before.conversations, :host(host))
   }

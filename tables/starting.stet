@@ -54,7 +54,7 @@ pub inline fn Tables.start_outgoing(
   proof recount(old self, @mappings, @conversations, Key.new(owner.protocol, port, peer))
   proof starters_hold_ports(old self, @mappings)
   if edit @quotas is some(quotas) {
-    proof quotas.fits_port_holders(@mappings, owner.endpoint.address)
+    proof port_holders_fit(quotas, @mappings, owner.endpoint.address)
     quotas.charge(owner.endpoint.address)
   }
 
