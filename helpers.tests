@@ -31,12 +31,6 @@ pub fn forward(
   Forward { public_port, server: to, protocols, client_limit }
 }
 
-// Sends a packet out, and returns the public endpoint that it then comes from.
-pub fn send(edit gateway: Gateway, take bytes: List<u8>, now: Duration = 0s) -> Endpoint {
-  expect gateway.from_inside(edit bytes, now) == :outside
-  endpoint(bytes.load_be32(12), bytes.load_be16(if bytes[9] == 1 { 24 } else { 20 }))
-}
-
 // These return the packet as it leaves the gateway.
 pub fn outgoing(edit gateway: Gateway, take bytes: List<u8>, now: Duration = 0s) -> List<u8> {
   _ = gateway.from_inside(edit bytes, now)
@@ -58,4 +52,14 @@ pub fn looped(
   route = gateway.from_inside(edit bytes, now)
   expect route == :inside(to)
   bytes
+}
+
+// Like `outgoing`, but the packet has to go outside, and this returns just its public source.
+pub fn outgoing_source(
+  edit gateway: Gateway,
+  take bytes: List<u8>,
+  now: Duration = 0s,
+) -> Endpoint {
+  expect gateway.from_inside(edit bytes, now) == :outside
+  endpoint(bytes.load_be32(12), bytes.load_be16(if bytes[9] == 1 { 24 } else { 20 }))
 }

@@ -2,8 +2,8 @@
 import addr { Endpoint }
 import ../craft { ack, echo_reply, fin, icmp_error, rst, syn, tcp, udp }
 import ../helpers {
-  ann, at, bob, config, endpoint, forward, incoming, looped, net, outgoing, public, public_address,
-  send,
+  ann, at, bob, config, endpoint, forward, incoming, looped, net, outgoing, outgoing_source, public,
+  public_address,
 }
 import ../nat { Config, ForwardStatus, Gateway, NotForwarded }
 
@@ -62,16 +62,16 @@ test "a peer's TCP and UDP conversations with one port are separate clients" {
   expect question == udp(yan, public(53))
 
   expect incoming(edit gateway, question, 120s) == udp(yan, web)
-  expect send(edit gateway, udp(web, yan), 120s) == public(53)
-  expect send(edit gateway, tcp(web, xia, syn | ack), 120s) == public(53)
+  expect outgoing_source(edit gateway, udp(web, yan), 120s) == public(53)
+  expect outgoing_source(edit gateway, tcp(web, xia, syn | ack), 120s) == public(53)
 }
 
 test "clients count against no host, and what inside hosts start aren't clients" {
   var gateway = Gateway.new(Config { ..settings(), host_limit: 1 })
   gateway.add_forward(forward(:udp, 53, web, 1))
   expect incoming(edit gateway, udp(xia, public(53))) == udp(xia, web)
-  expect send(edit gateway, udp(web, xia)) == public(53)
-  expect send(edit gateway, udp(web, yan)) == public(53)
+  expect outgoing_source(edit gateway, udp(web, xia)) == public(53)
+  expect outgoing_source(edit gateway, udp(web, yan)) == public(53)
   expect incoming(edit gateway, udp(yan, public(53))) == udp(yan, web)
   expect outgoing(edit gateway, udp(web, zoe)) fails :host_at_limit
   expect incoming(edit gateway, udp(zoe, public(53))) fails :port_at_limit
@@ -88,7 +88,7 @@ test "the client limit comes before a full table" {
   gateway.add_forward(forward(:udp, 53, web, 1))
   gateway.add_forward(forward(:tcp, 80, web, 5))
   _ = incoming(edit gateway, udp(xia, public(53)))
-  _ = send(edit gateway, udp(ann, xia))
+  _ = outgoing_source(edit gateway, udp(ann, xia))
   expect incoming(edit gateway, udp(yan, public(53))) fails :port_at_limit
   expect incoming(edit gateway, tcp(yan, public(80), syn)) fails :table_full
   expect clients(gateway, 80) == 0
@@ -99,7 +99,7 @@ test "a forward takes a port from the range, or one that its server holds, and g
   var gateway = Gateway.new(Config { ..settings(), first_port: 2000, last_port: 2001 })
   gateway.add_forward(forward(:tcp, 2000, web))
   expect gateway.free_port_count() == 1
-  expect send(edit gateway, udp(ann, xia)) == public(2001)
+  expect outgoing_source(edit gateway, udp(ann, xia)) == public(2001)
   expect outgoing(edit gateway, udp(bob, xia)) fails :out_of_ports
 
   expect gateway.add_forward(forward(:tcp, 2000, at("10.0.0.255:80"))) fails :not_a_host
@@ -114,7 +114,7 @@ test "a forward takes a port from the range, or one that its server holds, and g
   expect clients(gateway, 2001) == 1
 
   gateway.remove_forward(2000)
-  expect send(edit gateway, udp(bob, xia)) == public(2000)
+  expect outgoing_source(edit gateway, udp(bob, xia)) == public(2000)
   expect incoming(edit gateway, udp(yan, public(2000))) fails :no_conversation
 }
 
@@ -122,7 +122,7 @@ test "removing a forward stops new clients, and cuts nobody off" {
   var gateway = Gateway.new(settings())
   gateway.add_forward(forward(:udp, 53, web))
   _ = incoming(edit gateway, udp(xia, public(53)))
-  _ = send(edit gateway, udp(web, xia))
+  _ = outgoing_source(edit gateway, udp(web, xia))
   gateway.remove_forward(53)
   expect gateway.forward_at(53) is none
   expect gateway.remove_forward(53) fails NotForwarded { public_port: 53 }
@@ -135,7 +135,7 @@ test "removing a forward stops new clients, and cuts nobody off" {
   expect gateway.conversation_count() == 0 and gateway.free_port_count() == 64_512
   gateway.add_forward(forward(:udp, 53, ann))
   expect incoming(edit gateway, udp(xia, public(53)), 310s) == udp(xia, ann)
-  expect send(edit gateway, udp(web, xia), 310s).port >= 1024
+  expect outgoing_source(edit gateway, udp(web, xia), 310s).port >= 1024
 }
 
 test "clients still count when their forward is added again with a lower limit" {
@@ -157,7 +157,7 @@ test "a closed client still counts, and reopening it doesn't start another" {
   var gateway = Gateway.new(settings())
   gateway.add_forward(forward(:tcp, 80, web, 1))
   _ = incoming(edit gateway, tcp(xia, public(80), syn))
-  _ = send(edit gateway, tcp(web, xia, rst))
+  _ = outgoing_source(edit gateway, tcp(web, xia, rst))
   expect incoming(edit gateway, tcp(yan, public(80), syn)) fails :port_at_limit
 
   if each(true, false) {
@@ -166,7 +166,7 @@ test "a closed client still counts, and reopening it doesn't start another" {
   } else {
     gateway.remove_forward(80)
     expect incoming(edit gateway, tcp(xia, public(80), syn), 10s) fails :no_conversation
-    expect send(edit gateway, tcp(web, xia, syn), 10s) == public(80)
+    expect outgoing_source(edit gateway, tcp(web, xia, syn), 10s) == public(80)
   }
 
   gateway.add_forward(forward(:tcp, 80, web, 1))
@@ -178,10 +178,10 @@ test "a server that repeats its answer after a reset leaves its client open" (se
   var gateway = Gateway.new(Config { ..settings(), seed })
   gateway.add_forward(forward(:tcp, 80, web, 1))
   _ = incoming(edit gateway, tcp(xia, public(80), syn))
-  _ = send(edit gateway, tcp(web, xia, syn | ack))
+  _ = outgoing_source(edit gateway, tcp(web, xia, syn | ack))
   _ = incoming(edit gateway, tcp(xia, public(80), ack))
-  _ = send(edit gateway, tcp(web, xia, rst))
-  _ = send(edit gateway, tcp(web, xia, syn | ack), 1s)
+  _ = outgoing_source(edit gateway, tcp(web, xia, rst))
+  _ = outgoing_source(edit gateway, tcp(web, xia, syn | ack), 1s)
   expect incoming(edit gateway, tcp(yan, public(80), syn), 7440s) fails :port_at_limit
   expect incoming(edit gateway, tcp(yan, public(80), syn), 7441s) == tcp(yan, web, syn)
 }
@@ -191,10 +191,10 @@ fn after_removal(seed: u64) -> Gateway {
   var gateway = Gateway.new(Config { ..settings(), seed })
   gateway.add_forward(forward(:tcp, 80, web, 5))
   _ = incoming(edit gateway, tcp(xia, public(80), syn))
-  _ = send(edit gateway, tcp(web, xia, syn | ack))
+  _ = outgoing_source(edit gateway, tcp(web, xia, syn | ack))
   _ = incoming(edit gateway, tcp(xia, public(80), ack))
   _ = incoming(edit gateway, tcp(xia, public(80), fin | ack))
-  _ = send(edit gateway, tcp(web, xia, fin | ack))
+  _ = outgoing_source(edit gateway, tcp(web, xia, fin | ack))
   _ = incoming(edit gateway, tcp(yan, public(80), syn))
   gateway.remove_forward(80)
   gateway
@@ -205,7 +205,7 @@ test "once a forward is removed, a client can finish its handshake but not start
 ) {
   var gateway = after_removal(seed)
   expect incoming(edit gateway, tcp(yan, public(80), syn), 100s) == tcp(yan, web, syn)
-  expect send(edit gateway, tcp(web, yan, syn | ack), 100s) == public(80)
+  expect outgoing_source(edit gateway, tcp(web, yan, syn | ack), 100s) == public(80)
   expect incoming(edit gateway, tcp(yan, public(80), ack), 100s) == tcp(yan, web, ack)
   expect incoming(edit gateway, tcp(yan, public(80), syn), 100s) fails :no_conversation
   expect incoming(edit gateway, tcp(yan, public(80), ack), 100s) == tcp(yan, web, ack)
@@ -235,10 +235,10 @@ test "other flags don't get a client's SYN past a removed forward, unless one is
 test "a peer can reopen what the server started, even once the forward is removed" (seed: u64) {
   var gateway = Gateway.new(Config { ..settings(), seed })
   gateway.add_forward(forward(:tcp, 80, web, 5))
-  _ = send(edit gateway, tcp(web, xia, syn))
+  _ = outgoing_source(edit gateway, tcp(web, xia, syn))
   _ = incoming(edit gateway, tcp(xia, public(80), syn | ack))
-  _ = send(edit gateway, tcp(web, xia, ack))
-  _ = send(edit gateway, tcp(web, xia, fin | ack))
+  _ = outgoing_source(edit gateway, tcp(web, xia, ack))
+  _ = outgoing_source(edit gateway, tcp(web, xia, fin | ack))
   _ = incoming(edit gateway, tcp(xia, public(80), fin | ack))
   gateway.remove_forward(80)
   expect incoming(edit gateway, tcp(xia, public(80), syn), 1s) == tcp(xia, web, syn)
@@ -274,10 +274,10 @@ test "a flood of one port leaves room for every other server and host" {
   }
 
   for n in 1..=200 {
-    expect send(edit gateway, tcp(numbered_server(n), xia, syn)) == public(u16(n))
+    expect outgoing_source(edit gateway, tcp(numbered_server(n), xia, syn)) == public(u16(n))
   }
 
-  expect send(edit gateway, udp(at("10.0.0.201:5000"), xia)) == public(2000)
+  expect outgoing_source(edit gateway, udp(at("10.0.0.201:5000"), xia)) == public(2000)
   expect gateway.conversation_count() == 301 and gateway.free_port_count() == 0
 }
 

@@ -1,6 +1,6 @@
 import random
 import ../craft { checksum, echo_reply, echo_request, icmp_error, ipv4, syn, tcp, udp }
-import ../helpers { ann, bob, config, public_address, send, server }
+import ../helpers { ann, bob, config, outgoing_source, public_address, server }
 import ../nat { Gateway }
 
 // Says of the IP header's checksum, and then of the one after it, whether it verifies.
@@ -14,9 +14,9 @@ fn verdicts(bytes: [u8]) -> (Bool, Bool) {
 
 test "a damaged packet is refused untouched, or its checksums verify just if they did" (seed: u64) {
   var gateway = Gateway.new(config()), rng = random.new(seed)
-  by_udp = send(edit gateway, udp(ann, server))
-  by_tcp = send(edit gateway, tcp(ann, server, syn))
-  by_ping = send(edit gateway, echo_request(ann, server.address))
+  by_udp = outgoing_source(edit gateway, udp(ann, server))
+  by_tcp = outgoing_source(edit gateway, tcp(ann, server, syn))
+  by_ping = outgoing_source(edit gateway, echo_request(ann, server.address))
   samples = [
     tcp(ann, server, syn, "abc"),
     udp(bob, by_udp, "abc"),
@@ -51,7 +51,7 @@ test "a damaged packet is refused untouched, or its checksums verify just if the
 
 test "the largest packet is translated" {
   var gateway = Gateway.new(config())
-  seen = send(edit gateway, udp(ann, server))
+  seen = outgoing_source(edit gateway, udp(ann, server))
   payload = List.filled_by(65_507, i => u8(i % 251))
   var bytes = udp(server, seen, payload)
   expect gateway.from_outside(edit bytes, 0s) == ann.address

@@ -1,8 +1,8 @@
 import addr { Addr }
 import ../craft { Trouble, checksum, echo_reply, echo_request, icmp_error, ipv4, syn, tcp, udp }
 import ../helpers {
-  ann, at, bob, config, incoming, ip, looped, net, other_server, outgoing, public, public_address,
-  send, server,
+  ann, at, bob, config, incoming, ip, looped, net, other_server, outgoing, outgoing_source, public,
+  public_address, server,
 }
 import ../nat { Config, Gateway }
 
@@ -61,9 +61,9 @@ test "what follows a quoted packet is left alone" (rest: List<u8>) {
 
 test "an error from the inside shows no inside address" {
   var gateway = Gateway.new(config())
-  by_udp = send(edit gateway, udp(ann, server))
-  by_tcp = send(edit gateway, tcp(ann, server, syn))
-  by_ping = send(edit gateway, echo_request(ann, server.address))
+  by_udp = outgoing_source(edit gateway, udp(ann, server))
+  by_tcp = outgoing_source(edit gateway, tcp(ann, server, syn))
+  by_ping = outgoing_source(edit gateway, echo_request(ann, server.address))
   reply =
     each(udp(server, by_udp, "a"), tcp(server, by_tcp, 0), echo_reply(server.address, by_ping))
 
@@ -76,7 +76,7 @@ test "an error from the inside shows no inside address" {
 test "a host can send an error about a neighbor's traffic, but only a host's" (seed: u64) {
   var gateway = Gateway.new(Config { ..config(), inside: net("10.0.0.0/24"), seed })
   xia = at("198.51.100.7:4000")
-  as_ann = send(edit gateway, udp(ann, xia))
+  as_ann = outgoing_source(edit gateway, udp(ann, xia))
   about_ann = icmp_error(bob.address, xia.address, :port_unreachable, udp(xia, ann))
   expect outgoing(edit gateway, about_ann)
     == icmp_error(public_address, xia.address, :port_unreachable, udp(xia, as_ann))
@@ -88,7 +88,7 @@ test "a host can send an error about a neighbor's traffic, but only a host's" (s
 
 test "an error has to be about a conversation, and neither starts nor prolongs one" {
   var gateway = Gateway.new(config())
-  seen = send(edit gateway, udp(ann, server))
+  seen = outgoing_source(edit gateway, udp(ann, server))
   expect incoming(edit gateway, error_for_gateway(udp(seen, other_server))) fails :no_conversation
   expect incoming(edit gateway, error_for_gateway(tcp(seen, server, syn))) fails :no_conversation
   expect outgoing(
@@ -103,7 +103,7 @@ test "an error has to be about a conversation, and neither starts nor prolongs o
 
 test "an error from the inside has to have an inside sender, and one from outside may" {
   var gateway = Gateway.new(config())
-  seen = send(edit gateway, udp(ann, server))
+  seen = outgoing_source(edit gateway, udp(ann, server))
   expect incoming(
     edit gateway,
     icmp_error(inside_router, public_address, :time_exceeded, udp(seen, server)),
@@ -140,7 +140,7 @@ test "an upstream router's error arrives, even from an address in the inside net
   var gateway = Gateway.new(Config { ..config(), seed })
   upstream = ip("10.200.0.1")
   xia = at("198.51.100.7:4000")
-  as_ann = send(edit gateway, udp(ann, xia))
+  as_ann = outgoing_source(edit gateway, udp(ann, xia))
   as_bob = public(looped(edit gateway, udp(bob, as_ann), ann.address).load_be16(20))
 
   for from in [upstream, public_address] {

@@ -1,7 +1,8 @@
 // Adding and removing forwards, and the ports that they hold.
 import ../craft { echo_request, syn, tcp, udp }
 import ../helpers {
-  ann, at, bob, config, endpoint, forward, incoming, looped, net, outgoing, public, send, server,
+  ann, at, bob, config, endpoint, forward, incoming, looped, net, outgoing, outgoing_source, public,
+  server,
 }
 import ../nat { Config, Gateway, NotForwarded, Protocols }
 
@@ -25,7 +26,7 @@ test "a forward can be looked up until it's removed" {
 
 test "a port that's only held has no forward to find or remove" {
   var gateway = Gateway.new(settings())
-  seen = send(edit gateway, udp(ann, server))
+  seen = outgoing_source(edit gateway, udp(ann, server))
   port = each(0, seen.port)
   expect gateway.forward_at(port) is none
   expect gateway.remove_forward(port) fails NotForwarded { .. }
@@ -36,9 +37,10 @@ test "a server sends from its forward's port, in just the forward's protocols" {
   var gateway = Gateway.new(settings())
   protocols = each(Protocols.all)
   gateway.add_forward(forward(protocols, 53, web))
-  expect (send(edit gateway, tcp(web, server, syn)) == public(53)) == (protocols is not :udp)
-  expect (send(edit gateway, udp(web, server)) == public(53)) == (protocols is not :tcp)
-  expect send(edit gateway, echo_request(web, server.address)).port >= 1024
+  expect (outgoing_source(edit gateway, tcp(web, server, syn)) == public(53))
+    == (protocols is not :udp)
+  expect (outgoing_source(edit gateway, udp(web, server)) == public(53)) == (protocols is not :tcp)
+  expect outgoing_source(edit gateway, echo_request(web, server.address)).port >= 1024
   expect gateway.conversation_count() == 3
 }
 
@@ -86,9 +88,9 @@ test "a server can be added again, or to another port in other protocols" {
 test "a server keeps a removed port, in both protocols, until its last conversation ends" {
   var gateway = Gateway.new(settings())
   gateway.add_forward(forward(:both, 53, web))
-  _ = send(edit gateway, udp(web, server))
+  _ = outgoing_source(edit gateway, udp(web, server))
   gateway.remove_forward(53)
-  expect send(edit gateway, tcp(web, server, syn), 119s) == public(53)
+  expect outgoing_source(edit gateway, tcp(web, server, syn), 119s) == public(53)
 
   gateway.advance_to(358s)
   expect gateway.add_forward(forward(:tcp, 53, web)) fails :port_taken
@@ -101,7 +103,8 @@ test "a port outside the range is never picked, even once it has been freed" {
   port = u16(each(1999, 2001))
   gateway.add_forward(forward(:udp, port, web))
   gateway.remove_forward(port)
-  expect gateway.free_port_count() == 1 and send(edit gateway, udp(ann, server)) == public(2000)
+  expect gateway.free_port_count() == 1
+    and outgoing_source(edit gateway, udp(ann, server)) == public(2000)
   expect outgoing(edit gateway, udp(bob, server)) fails :out_of_ports
 }
 
@@ -112,7 +115,7 @@ test "every port can be forwarded at once, each to a host that has a count" {
   for port in 1..=0xffff {
     host = endpoint(u32(0x0a01_0000 + port), 8080)
     gateway.add_forward(forward(:both, u16(port), host))
-    expect send(edit gateway, udp(host, server)) == public(u16(port))
+    expect outgoing_source(edit gateway, udp(host, server)) == public(u16(port))
     expect outgoing(edit gateway, tcp(host, server, syn)) fails :host_at_limit
   }
 

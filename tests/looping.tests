@@ -1,21 +1,22 @@
 import ../craft { ack, echo_request, icmp_error, syn, tcp, udp }
 import ../helpers {
-  ann, bob, config, incoming, ip, looped, outgoing, public, public_address, send, server,
+  ann, bob, config, incoming, ip, looped, outgoing, outgoing_source, public, public_address, server,
 }
 import ../nat { Config, Gateway }
 
 test "two inside hosts see each other at their public endpoints" {
   var gateway = Gateway.new(config())
-  as_bob = send(edit gateway, udp(bob, server))
+  as_bob = outgoing_source(edit gateway, udp(bob, server))
   call = looped(edit gateway, udp(ann, as_bob, "hi"), bob.address)
   as_ann = public(call.load_be16(20))
-  expect call == udp(as_ann, bob, "hi") and send(edit gateway, udp(ann, server)) == as_ann
+  expect call == udp(as_ann, bob, "hi")
+    and outgoing_source(edit gateway, udp(ann, server)) == as_ann
   expect looped(edit gateway, udp(bob, as_ann, "ho"), ann.address) == udp(as_bob, ann, "ho")
 }
 
 test "a looped TCP connection keeps both of its ports" {
   var gateway = Gateway.new(config())
-  as_bob = send(edit gateway, tcp(bob, server, syn))
+  as_bob = outgoing_source(edit gateway, tcp(bob, server, syn))
   expect outgoing(edit gateway, tcp(ann, as_bob, ack)) fails :no_conversation
   as_ann = public(looped(edit gateway, tcp(ann, as_bob, syn), bob.address).load_be16(20))
   _ = looped(edit gateway, tcp(bob, as_ann, syn | ack), ann.address)
@@ -26,7 +27,7 @@ test "a looped TCP connection keeps both of its ports" {
 
 test "an error about a looped packet is looped too, and can't come from outside" {
   var gateway = Gateway.new(config())
-  as_bob = send(edit gateway, udp(bob, server))
+  as_bob = outgoing_source(edit gateway, udp(bob, server))
   call = looped(edit gateway, udp(ann, as_bob, "hi"), bob.address)
   error = icmp_error(bob.address, public_address, :port_unreachable, call)
   expect looped(edit gateway, error, ann.address)
@@ -39,13 +40,13 @@ test "an error about a looped packet is looped too, and can't come from outside"
 
 test "an endpoint can write to itself" {
   var gateway = Gateway.new(Config { ..config(), capacity: 2 })
-  as_ann = send(edit gateway, udp(ann, server))
+  as_ann = outgoing_source(edit gateway, udp(ann, server))
   expect looped(edit gateway, udp(ann, as_ann), ann.address) == udp(as_ann, ann)
 }
 
 test "a packet that no host would get takes no port" {
   var gateway = Gateway.new(config())
-  as_bob = send(edit gateway, udp(bob, server))
+  as_bob = outgoing_source(edit gateway, udp(bob, server))
   stray = each(
     udp(ann, public(as_bob.port ^ 1)),
     tcp(ann, as_bob, syn),
@@ -57,7 +58,7 @@ test "a packet that no host would get takes no port" {
 
 test "a looped conversation starts only if there's room for both of its hosts" {
   var gateway = Gateway.new(Config { ..config(), capacity: 2 })
-  as_bob = send(edit gateway, udp(bob, server))
+  as_bob = outgoing_source(edit gateway, udp(bob, server))
   expect outgoing(edit gateway, udp(ann, as_bob)) fails :table_full
   expect gateway.conversation_count() == 1 and gateway.free_port_count() == 64_511
 }

@@ -1,6 +1,6 @@
 // Which addresses of an inside network are hosts.
 import ../craft { icmp_error, udp }
-import ../helpers { ann, at, config, incoming, ip, net, outgoing, send, server }
+import ../helpers { ann, at, config, incoming, ip, net, outgoing, outgoing_source, server }
 import ../nat { Config, Gateway }
 
 fn gateway_for(inside: Str) -> Gateway { Gateway.new(Config { ..config(), inside: net(inside) }) }
@@ -12,26 +12,26 @@ test "a network's first and last addresses can't send, so nothing is addressed t
   expect outgoing(edit gateway, datagram_from("10.0.0.255")) fails :bad_source
   expect outgoing(edit gateway, datagram_from("10.0.0.0")) fails :bad_source
   expect gateway.conversation_count() == 0 and gateway.free_port_count() == 64_512
-  expect send(edit gateway, datagram_from("10.0.0.1")) succeeds
-  expect send(edit gateway, datagram_from("10.0.0.254")) succeeds
+  expect outgoing_source(edit gateway, datagram_from("10.0.0.1")) succeeds
+  expect outgoing_source(edit gateway, datagram_from("10.0.0.254")) succeeds
 }
 
 test "the network's size decides which addresses are its first and last" {
   var gateway = gateway_for("10.0.0.0/16")
-  expect send(edit gateway, datagram_from("10.0.0.255")) succeeds
-  expect send(edit gateway, datagram_from("10.0.1.0")) succeeds
+  expect outgoing_source(edit gateway, datagram_from("10.0.0.255")) succeeds
+  expect outgoing_source(edit gateway, datagram_from("10.0.1.0")) succeeds
   expect outgoing(edit gateway, datagram_from("10.0.255.255")) fails :bad_source
 }
 
 test "every address is a host only in a network of fewer than four" {
   var four = gateway_for("10.0.0.4/30"), fewer = gateway_for(each("10.0.0.6/31", "10.0.0.7/32"))
   expect outgoing(edit four, datagram_from("10.0.0.7")) fails :bad_source
-  expect send(edit fewer, datagram_from("10.0.0.7")) succeeds
+  expect outgoing_source(edit fewer, datagram_from("10.0.0.7")) succeeds
 }
 
 test "an error can't come from a network's first or last address" {
   var gateway = gateway_for("10.0.0.0/24")
-  seen = send(edit gateway, udp(ann, server))
+  seen = outgoing_source(edit gateway, udp(ann, server))
   answer = incoming(edit gateway, udp(server, seen))
   forged = icmp_error(ip(each("10.0.0.255", "10.0.0.0")), server.address, :time_exceeded, answer)
   expect outgoing(edit gateway, forged) fails :bad_source
@@ -42,7 +42,7 @@ test "an error can't come from a network's first or last address" {
 
 test "a network's first and last addresses aren't outside it either" {
   var gateway = gateway_for("10.0.0.0/24")
-  seen = send(edit gateway, udp(ann, server))
+  seen = outgoing_source(edit gateway, udp(ann, server))
   end = at(each("10.0.0.0:53", "10.0.0.255:53"))
   expect outgoing(edit gateway, udp(ann, end)) fails :bad_destination
   expect incoming(edit gateway, udp(end, seen)) fails :bad_source
@@ -60,7 +60,7 @@ test "an inside network that can have no hosts is refused" {
 
 test "an inside network that can have some hosts is accepted" {
   var gateway = gateway_for(each("126.0.0.0/7", "0.0.0.0/1"))
-  expect send(edit gateway, datagram_from("126.0.0.1")) succeeds
+  expect outgoing_source(edit gateway, datagram_from("126.0.0.1")) succeeds
 }
 
 test "any other fault of a config comes before its lack of hosts" {

@@ -1,7 +1,7 @@
 // With kept ports, a port that has been freed rests before another host can keep it.
 import addr { Endpoint }
 import ../craft { syn, tcp, udp }
-import ../helpers { ann, at, bob, config, forward, incoming, looped, net, public, send }
+import ../helpers { ann, at, bob, config, forward, incoming, looped, net, outgoing_source, public }
 import ../nat { Config, Gateway }
 
 const web = at("10.0.0.5:8080")
@@ -15,13 +15,13 @@ fn settings(seed: u64) -> Config {
 // Ann holds port 5000 until 120 s.
 fn after_anns_datagram(chosen: Config) -> Gateway {
   var gateway = Gateway.new(chosen)
-  expect send(edit gateway, udp(ann, xia)) == public(5000)
+  expect outgoing_source(edit gateway, udp(ann, xia)) == public(5000)
   gateway
 }
 
 test "a late answer to one host doesn't reach the next that sends from its number" (seed: u64) {
   var gateway = after_anns_datagram(settings(seed))
-  expect send(edit gateway, udp(bob, xia), 120s) != public(5000)
+  expect outgoing_source(edit gateway, udp(bob, xia), 120s) != public(5000)
   expect incoming(edit gateway, udp(xia, public(5000)), 121s) fails :no_conversation
 }
 
@@ -29,20 +29,21 @@ test "a port rests for 2 minutes from its expiry, whenever that's noticed" (seed
   var gateway = after_anns_datagram(settings(seed))
   gateway.advance_to(each(0s, 120s, 200s))
   now = each(239s, 240s - 1us, 240s)
-  expect (send(edit gateway, udp(bob, xia), now) == public(5000)) == (now == 240s)
+  expect (outgoing_source(edit gateway, udp(bob, xia), now) == public(5000)) == (now == 240s)
 }
 
 test "the host that held a port keeps that number at once, in any protocol" (seed: u64) {
   var gateway = after_anns_datagram(settings(seed))
-  expect send(edit gateway, each(udp(ann, xia), tcp(ann, xia, syn)), 120s) == public(5000)
+  expect outgoing_source(edit gateway, each(udp(ann, xia), tcp(ann, xia, syn)), 120s)
+    == public(5000)
 }
 
 test "a resting port counts as free, and is given out if no other is" (seed: u64) {
   var gateway = after_anns_datagram(Config { ..settings(seed), first_port: 5000, last_port: 5001 })
   gateway.advance_to(120s)
   expect gateway.free_port_count() == 2
-  expect send(edit gateway, udp(bob, xia), 120s) == public(5001)
-  expect send(edit gateway, udp(at("10.0.0.4:5000"), xia), 120s) == public(5000)
+  expect outgoing_source(edit gateway, udp(bob, xia), 120s) == public(5001)
+  expect outgoing_source(edit gateway, udp(at("10.0.0.4:5000"), xia), 120s) == public(5000)
 }
 
 test "a port rests from its forward's removal, and can be forwarded meanwhile" (seed: u64) {
@@ -51,10 +52,10 @@ test "a port rests from its forward's removal, and can be forwarded meanwhile" (
   gateway.advance_to(10s)
   gateway.remove_forward(5000)
   if each(true, false) {
-    expect send(edit gateway, udp(bob, xia), 129s) != public(5000)
+    expect outgoing_source(edit gateway, udp(bob, xia), 129s) != public(5000)
     expect gateway.add_forward(forward(:udp, 5000, ann)) succeeds
   } else {
-    expect send(edit gateway, udp(bob, xia), 130s) == public(5000)
+    expect outgoing_source(edit gateway, udp(bob, xia), 130s) == public(5000)
   }
 }
 
@@ -64,7 +65,7 @@ test "a port rests from its last holder alone" (seed: u64) {
   gateway.add_forward(forward(:udp, 5000, bob, 5))
   gateway.remove_forward(5000)
   sender = each(ann, bob)
-  expect (send(edit gateway, udp(sender, xia), 121s) == public(5000)) == (sender == bob)
+  expect (outgoing_source(edit gateway, udp(sender, xia), 121s) == public(5000)) == (sender == bob)
 }
 
 test "a port rests from the last of the conversations that expire in one call" (seed: u64) {
@@ -73,9 +74,10 @@ test "a port rests from the last of the conversations that expire in one call" (
 
   // The answered conversation ends at 300 s, and this one before it or after.
   (sent_at, freed_at) = each((170s, 300s), (190s, 310s))
-  _ = send(edit gateway, udp(ann, yan), sent_at)
+  _ = outgoing_source(edit gateway, udp(ann, yan), sent_at)
   rested = each(119s, 120s)
-  expect (send(edit gateway, udp(bob, xia), freed_at + rested) == public(5000)) == (rested == 120s)
+  expect (outgoing_source(edit gateway, udp(bob, xia), freed_at + rested) == public(5000))
+    == (rested == 120s)
 }
 
 test "a looped packet doesn't keep a resting port either" (seed: u64) {
@@ -89,8 +91,8 @@ test "any other free port may be picked, and so may a resting one for another nu
   for seed in u64(0)..20 {
     gateway = after_anns_datagram(Config { ..settings(seed), first_port: 4999, last_port: 5001 })
     var first = copy gateway, second = copy gateway
-    in_its_place.add(send(edit first, udp(bob, xia), 120s).port)
-    for_another.add(send(edit second, udp(Endpoint { ..bob, port: 80 }, xia), 120s).port)
+    in_its_place.add(outgoing_source(edit first, udp(bob, xia), 120s).port)
+    for_another.add(outgoing_source(edit second, udp(Endpoint { ..bob, port: 80 }, xia), 120s).port)
   }
 
   expect in_its_place.keys().sorted() == [4999, 5001]
@@ -101,9 +103,12 @@ test "every port can rest at once, and nobody is refused for it" {
   set_time_limit(120s)
 
   var gateway = Gateway.new(settings(1))
-  for port in u16(1024)..=65_535 { _ = send(edit gateway, udp(Endpoint { ..ann, port }, xia)) }
   for port in u16(1024)..=65_535 {
-    seen = send(edit gateway, udp(Endpoint { ..bob, port }, xia), 120s)
+    _ = outgoing_source(edit gateway, udp(Endpoint { ..ann, port }, xia))
+  }
+
+  for port in u16(1024)..=65_535 {
+    seen = outgoing_source(edit gateway, udp(Endpoint { ..bob, port }, xia), 120s)
     expect seen.port != port or gateway.free_port_count() == 0
   }
 

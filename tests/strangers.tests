@@ -4,7 +4,8 @@
 import addr { Endpoint }
 import ../craft { icmp_error, syn, tcp, udp }
 import ../helpers {
-  ann, bob, config, endpoint, incoming, other_server, outgoing, public_address, send, server,
+  ann, bob, config, endpoint, incoming, other_server, outgoing, outgoing_source, public_address,
+  server,
 }
 import ../nat { Config, Gateway }
 
@@ -18,7 +19,7 @@ fn near_misses(to: Endpoint, address_bits: Int) -> List<Endpoint> {
 test "a stranger who differs from the peer in one bit isn't let in" (seed: u64) {
   var gateway = Gateway.new(Config { ..config(), seed, first_port: 9, last_port: 9, capacity: 1 })
   peer = endpoint(0x2233_6407, 53)
-  seen = send(edit gateway, udp(ann, peer))
+  seen = outgoing_source(edit gateway, udp(ann, peer))
   for stranger in near_misses(peer, 32) {
     expect incoming(edit gateway, udp(stranger, seen)) fails :no_conversation
 
@@ -31,19 +32,19 @@ test "a stranger who differs from the peer in one bit isn't let in" (seed: u64) 
 
 test "a host that differs from a port's owner in one bit can't use that port" (seed: u64) {
   var gateway = Gateway.new(Config { ..config(), seed, first_port: 9, last_port: 9, capacity: 2 })
-  seen = send(edit gateway, udp(bob, server))
+  seen = outgoing_source(edit gateway, udp(bob, server))
   for neighbor in near_misses(bob, 24) {
     expect outgoing(edit gateway, udp(neighbor, server)) fails :out_of_ports
   }
 
   expect outgoing(edit gateway, tcp(bob, server, syn)) fails :out_of_ports
-  expect send(edit gateway, udp(bob, server)) == seen
+  expect outgoing_source(edit gateway, udp(bob, server)) == seen
 }
 
 test "a peer can't reach a port whose owner didn't write to it" (seed: u64) {
   var gateway = Gateway.new(Config { ..config(), seed, first_port: 8, last_port: 9, capacity: 2 })
-  as_ann = send(edit gateway, udp(ann, server))
-  as_bob = send(edit gateway, udp(bob, other_server))
+  as_ann = outgoing_source(edit gateway, udp(ann, server))
+  as_bob = outgoing_source(edit gateway, udp(bob, other_server))
   expect incoming(edit gateway, udp(other_server, as_ann)) fails :no_conversation
   expect incoming(edit gateway, udp(server, as_bob)) fails :no_conversation
 }
