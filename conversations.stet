@@ -9,8 +9,9 @@ part proofs/conversations
 
 import ./behavior { History, Phase, Side, Timeouts }
 import ./copies { CopyFilter, follow_packet }
-import ./hashing { Hasher, Rank }
+import ./hashing { Hasher }
 import ./packet { Endpoint, Protocol, Segment }
+import ./ranks { Rank }
 
 // The limit keeps every link within 32 bits.
 pub type Capacity = Int where 1 <= it <= 1 << 30

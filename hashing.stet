@@ -26,10 +26,6 @@ pub inline fn Hasher.bucket(self, key: u64) -> Size {
   Int(((spread ^ (spread >> 32)) *% @multiplier) >> @shift)
 }
 
-// An item's position in a linked list, for proofs. Links go in order of rank and skip no item, so a
-// walk along them ends, and meets every item on its way.
-pub spec data Rank { value: Int }
-
 // Random numbers that the seed repeats, and that can't be guessed from the earlier ones.
 pub type Dice { key: [u8; 16], rolls: u64 = 0 }
 

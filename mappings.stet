@@ -1,8 +1,9 @@
 // The two-way table between inside endpoints and public ports. A port's holder is kept in its
 // own slot, and a hash table that's chained through those slots leads from an owner to its port.
 
-import ./hashing { Dice, Hasher, Rank }
+import ./hashing { Dice, Hasher }
 import ./packet { Endpoint, Protocol }
+import ./ranks { Rank }
 
 // Port 0 is reserved, and here it ends a chain.
 pub type Port = u16 where it >= 1

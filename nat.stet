@@ -157,10 +157,10 @@ pub fn Gateway.from_inside(edit self, edit bytes: [u8], now: Duration) -> Route 
   spec sent = old bytes
   claim @now == before.now
   claim succeeds == before.lets_out(sent)
-  claim if succeeds { @has_passed_on(before, sent, bytes, result) }
+  claim if succeeds { @has_let_out(before, sent, bytes, result) }
   claim if succeeds and result is :inside(_) { not @is_for_everyone(bytes) }
   claim if fails refusal {
-    before.is_honest(refusal, sent) and bytes == sent and identical(self, before)
+    before.is_honest_about_outgoing(refusal, sent) and bytes == sent and identical(self, before)
   }
 
   // The limit never stops an error, or a host that's below it.
@@ -189,7 +189,7 @@ pub fn Gateway.from_outside(edit self, edit bytes: [u8], now: Duration) -> Addr 
   claim if succeeds { @has_let_in(before, sent, bytes, result) }
   claim if succeeds { not @is_for_everyone(bytes) }
   claim if fails refusal {
-    before.is_honest_to_peer(refusal, sent) and bytes == sent and identical(self, before)
+    before.is_honest_about_incoming(refusal, sent) and bytes == sent and identical(self, before)
   }
 
   // Without a forward, a client can only ask for the connection that it's still opening.
@@ -301,10 +301,12 @@ inline fn Gateway.translate_outgoing(edit self, edit bytes: [u8], packet: Packet
   spec sent = old bytes
   claim succeeds == (old self).lets_out(sent)
   claim if fails refusal {
-    (old self).is_honest(refusal, sent) and bytes == sent and identical(self, old self)
+    (old self).is_honest_about_outgoing(refusal, sent)
+      and bytes == sent
+      and identical(self, old self)
   }
 
-  claim if succeeds { @has_passed_on(old self, sent, bytes, result) }
+  claim if succeeds { @has_let_out(old self, sent, bytes, result) }
 
   headers = packet.headers
   if not @comes_from_inside(packet) { fail :bad_source }
@@ -335,7 +337,9 @@ inline fn Gateway.translate_incoming(edit self, edit bytes: [u8], packet: Packet
   claim succeeds == (old self).lets_in(sent)
   claim never fails :host_at_limit | :out_of_ports
   claim if fails refusal {
-    (old self).is_honest_to_peer(refusal, sent) and bytes == sent and identical(self, old self)
+    (old self).is_honest_about_incoming(refusal, sent)
+      and bytes == sent
+      and identical(self, old self)
   }
 
   claim if succeeds { @has_let_in(old self, sent, bytes, :v4(result)) }
@@ -370,10 +374,12 @@ fn Gateway.loop_back(edit self, edit bytes: [u8], packet: Packet, sender: Owner)
   spec sent = old bytes
   claim succeeds == (old self).lets_out(sent)
   claim if fails refusal {
-    (old self).is_honest(refusal, sent) and bytes == sent and identical(self, old self)
+    (old self).is_honest_about_outgoing(refusal, sent)
+      and bytes == sent
+      and identical(self, old self)
   }
 
-  claim if succeeds { @has_passed_on(old self, sent, bytes, :inside(:v4(result))) }
+  claim if succeeds { @has_let_out(old self, sent, bytes, :inside(:v4(result))) }
 
   target = packet.headers.destination
   receiver = @receiver_of(packet) else fail :no_conversation

@@ -3,7 +3,8 @@
 
 part proofs/quotas
 
-import ./hashing { Hasher, Rank }
+import ./hashing { Hasher }
+import ./ranks { Rank }
 
 pub type HostLimit = Int where it >= 1
 

@@ -34,7 +34,7 @@ pub inline fn set_both_endpoints(edit bytes: [u8], packet: Packet, from: Endpoin
   proved require packet.lays_out(bytes)
   claim all_still_verify(old bytes, bytes)
   claim if wire.protocol_of(old bytes) is not :icmp {
-    wire.is_forwarded(old bytes, bytes, from, to)
+    wire.is_readdressed_at_both_ends(old bytes, bytes, from, to)
   }
 
   set_endpoint(edit bytes, packet, :source, from)

@@ -109,7 +109,7 @@ spec fn can_start(bytes: [u8]) -> Bool {
 }
 
 spec fn Gateway.lets_in(self, bytes: [u8]) -> Bool {
-  @lets_in_given_room(bytes) and @shortage_for_peer(bytes) is none
+  @lets_in_given_room(bytes) and @incoming_shortage(bytes) is none
 }
 
 // Whether a packet from outside is fit either to carry on a conversation or to start a client.
@@ -134,7 +134,7 @@ spec fn Gateway.reconnects_without_forward(self, bytes: [u8]) -> Bool {
 }
 
 // What's lacking for a packet from outside. One that's part of a conversation lacks nothing.
-spec fn Gateway.shortage_for_peer(self, bytes: [u8]) -> Refusal? {
+spec fn Gateway.incoming_shortage(self, bytes: [u8]) -> Refusal? {
   key = key_in(bytes, :destination)
   if @tables.get(key) is not none { return none }
   if @tables.client_limit(key.public_port) is some(limit)
@@ -146,7 +146,7 @@ spec fn Gateway.shortage_for_peer(self, bytes: [u8]) -> Refusal? {
 }
 
 spec fn Gateway.lets_out(self, bytes: [u8]) -> Bool {
-  @lets_out_given_room(bytes) and @shortage_for(bytes) is none
+  @lets_out_given_room(bytes) and @outgoing_shortage(bytes) is none
 }
 
 // Whether a packet from the inside is either part of a conversation or fit to start one.
@@ -159,7 +159,7 @@ spec fn Gateway.lets_out_given_room(self, bytes: [u8]) -> Bool {
 }
 
 // What's lacking for a packet from the inside. One that's part of a conversation lacks nothing.
-spec fn Gateway.shortage_for(self, bytes: [u8]) -> Refusal? {
+spec fn Gateway.outgoing_shortage(self, bytes: [u8]) -> Refusal? {
   sender = sender_of(bytes)
   if @tables.has_conversation(sender, wire.endpoint_at(bytes, :destination)) { return none }
   if @tables.has_used_its_share(sender.endpoint.address) { return :host_at_limit }
@@ -170,14 +170,14 @@ spec fn Gateway.shortage_for(self, bytes: [u8]) -> Refusal? {
 }
 
 // A refusal blames a shortage just when nothing else is wrong, and then it names the first.
-spec fn Gateway.is_honest(self, refusal: Refusal, bytes: [u8]) -> Bool {
-  if @lets_out_given_room(bytes) { return @shortage_for(bytes) == refusal }
+spec fn Gateway.is_honest_about_outgoing(self, refusal: Refusal, bytes: [u8]) -> Bool {
+  if @lets_out_given_room(bytes) { return @outgoing_shortage(bytes) == refusal }
   not is_shortage(refusal)
 }
 
 // The same, for a packet from outside
-spec fn Gateway.is_honest_to_peer(self, refusal: Refusal, bytes: [u8]) -> Bool {
-  if @lets_in_given_room(bytes) { return @shortage_for_peer(bytes) == refusal }
+spec fn Gateway.is_honest_about_incoming(self, refusal: Refusal, bytes: [u8]) -> Bool {
+  if @lets_in_given_room(bytes) { return @incoming_shortage(bytes) == refusal }
   not is_shortage(refusal)
 }
 
@@ -199,13 +199,7 @@ spec fn Gateway.has_let_in(self, before: Gateway, sent: [u8], bytes: [u8], host:
 }
 
 // All that's true once a packet from the inside has been accepted
-spec fn Gateway.has_passed_on(
-  self,
-  before: Gateway,
-  sent: [u8],
-  bytes: [u8],
-  route: Route,
-) -> Bool {
+spec fn Gateway.has_let_out(self, before: Gateway, sent: [u8], bytes: [u8], route: Route) -> Bool {
   port = wire.endpoint_at(bytes, :source).port
   @is_sent_on(before, sent, bytes, route)
     and all_still_verify(sent, bytes)
@@ -213,11 +207,11 @@ spec fn Gateway.has_passed_on(
     and identical(@tables.keeping, before.tables.keeping)
     and @has_noted_outgoing(before, sent, port)
     and @tables.keeps_owners_of(before.tables, sender_of(sent))
-    and @tables.has_charged(before.tables, before.starter_of(sent))
+    and @tables.has_charged(before.tables, before.outgoing_account(sent))
 }
 
-// A packet's host, unless the packet is part of a conversation already
-spec fn Gateway.starter_of(self, bytes: [u8]) -> Account? {
+// What a packet from the inside is charged to: its host, unless it's part of a conversation already
+spec fn Gateway.outgoing_account(self, bytes: [u8]) -> Account? {
   sender = sender_of(bytes)
   if @tables.has_conversation(sender, wire.endpoint_at(bytes, :destination)) { return none }
   :host(sender.endpoint.address)
@@ -240,7 +234,7 @@ spec fn Gateway.is_sent_on(self, before: Gateway, sent: [u8], bytes: [u8], route
       or before.tables.mappings.is_owned_by(seen.port, sender_of(sent)))
     and if before.addressee_of(sent) is some(receiver) {
       route == :inside(:v4(receiver.endpoint.address))
-        and wire.is_forwarded(sent, bytes, seen, receiver.endpoint)
+        and wire.is_readdressed_at_both_ends(sent, bytes, seen, receiver.endpoint)
     } else {
       route is :outside and wire.is_readdressed(sent, bytes, :source, seen)
     }

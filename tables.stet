@@ -9,11 +9,11 @@ import ./behavior { History, Phase, Side, Timeouts }
 import ./conversations { Activity, Conversations, Id, Key, Starter }
 import ./copies { CopyFilter }
 import ./forwards { BadForward, ClientLimit, Forwards, NotForwarded, can_be_server }
+import ./keeping { Keeping, Rest, end_of_rest }
 import ./mappings { Holder, Mappings, Owner, Port, max_port }
 import ./packet { Endpoint, Packet, Protocol, Segment }
 import ./quotas { HostLimit, Quotas }
 import ./refusal { Refusal }
-import ./keeping { Keeping, Rest, end_of_rest }
 
 pub type Tables {
   pub readonly mappings: Mappings,

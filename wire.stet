@@ -175,7 +175,12 @@ pub spec fn is_readdressed(before: [u8], after: [u8], end: End, to: Endpoint) ->
 }
 
 // The same, for both ends at once.
-pub spec fn is_forwarded(before: [u8], after: [u8], from: Endpoint, to: Endpoint) -> Bool {
+pub spec fn is_readdressed_at_both_ends(
+  before: [u8],
+  after: [u8],
+  from: Endpoint,
+  to: Endpoint,
+) -> Bool {
   has_endpoint(after, :source, from)
     and has_endpoint(after, :destination, to)
     and after.size == before.size

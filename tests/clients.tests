@@ -2,22 +2,17 @@
 import addr { Endpoint }
 import ../craft { ack, echo_reply, fin, icmp_error, rst, syn, tcp, udp }
 import ../helpers {
-  ann, at, bob, config, endpoint, forward, incoming, looped, net, outgoing, outgoing_source, public,
-  public_address,
+  ann, at, bob, endpoint, forward, incoming, looped, outgoing, outgoing_source, public,
+  public_address, small_config, web, xia, yan,
 }
 import ../nat { Config, ForwardStatus, Gateway, NotForwarded }
 
-const web = at("10.0.0.5:8080")
-const xia = at("198.51.100.7:4000")
-const yan = at("198.51.100.8:4000")
 const zoe = at("198.51.100.9:4000")
-
-fn settings() -> Config { Config { ..config(), inside: net("10.0.0.0/24") } }
 
 fn clients(gateway: Gateway, port: u16) -> Int? { gateway.forward_at(port)?.client_count }
 
 test "a stranger gets in by a SYN, and is a client until its conversation expires" {
-  var gateway = Gateway.new(settings())
+  var gateway = Gateway.new(small_config())
   gateway.add_forward(forward(:tcp, 80, web, 10))
   quote = tcp(public(80), xia, ack)
   error = icmp_error(yan.address, public_address, :time_exceeded, quote)
@@ -47,7 +42,7 @@ test "a stranger gets in by a SYN, and is a client until its conversation expire
 }
 
 test "a peer's TCP and UDP conversations with one port are separate clients" {
-  var gateway = Gateway.new(settings())
+  var gateway = Gateway.new(small_config())
   gateway.add_forward(forward(:both, 53, web, 2))
   expect incoming(edit gateway, udp(xia, public(53))) == udp(xia, web)
   expect incoming(edit gateway, tcp(xia, public(53), syn)) == tcp(xia, web, syn)
@@ -67,7 +62,7 @@ test "a peer's TCP and UDP conversations with one port are separate clients" {
 }
 
 test "clients count against no host, and what inside hosts start aren't clients" {
-  var gateway = Gateway.new(Config { ..settings(), host_limit: 1 })
+  var gateway = Gateway.new(small_config(host_limit: 1))
   gateway.add_forward(forward(:udp, 53, web, 1))
   expect incoming(edit gateway, udp(xia, public(53))) == udp(xia, web)
   expect outgoing_source(edit gateway, udp(web, xia)) == public(53)
@@ -84,7 +79,7 @@ test "clients count against no host, and what inside hosts start aren't clients"
 }
 
 test "the client limit comes before a full table" {
-  var gateway = Gateway.new(Config { ..settings(), capacity: 2 })
+  var gateway = Gateway.new(Config { ..small_config(), capacity: 2 })
   gateway.add_forward(forward(:udp, 53, web, 1))
   gateway.add_forward(forward(:tcp, 80, web, 5))
   _ = incoming(edit gateway, udp(xia, public(53)))
@@ -96,7 +91,7 @@ test "the client limit comes before a full table" {
 }
 
 test "a forward takes a port from the range, or one that its server holds, and gives it back" {
-  var gateway = Gateway.new(Config { ..settings(), first_port: 2000, last_port: 2001 })
+  var gateway = Gateway.new(Config { ..small_config(), first_port: 2000, last_port: 2001 })
   gateway.add_forward(forward(:tcp, 2000, web))
   expect gateway.free_port_count() == 1
   expect outgoing_source(edit gateway, udp(ann, xia)) == public(2001)
@@ -119,7 +114,7 @@ test "a forward takes a port from the range, or one that its server holds, and g
 }
 
 test "removing a forward stops new clients, and cuts nobody off" {
-  var gateway = Gateway.new(settings())
+  var gateway = Gateway.new(small_config())
   gateway.add_forward(forward(:udp, 53, web))
   _ = incoming(edit gateway, udp(xia, public(53)))
   _ = outgoing_source(edit gateway, udp(web, xia))
@@ -139,7 +134,7 @@ test "removing a forward stops new clients, and cuts nobody off" {
 }
 
 test "clients still count when their forward is added again with a lower limit" {
-  var gateway = Gateway.new(settings())
+  var gateway = Gateway.new(small_config())
   gateway.add_forward(forward(:udp, 53, web, 2))
   _ = incoming(edit gateway, udp(xia, public(53)))
   _ = incoming(edit gateway, udp(yan, public(53)), 10s)
@@ -154,7 +149,7 @@ test "clients still count when their forward is added again with a lower limit" 
 }
 
 test "a closed client still counts, and reopening it doesn't start another" {
-  var gateway = Gateway.new(settings())
+  var gateway = Gateway.new(small_config())
   gateway.add_forward(forward(:tcp, 80, web, 1))
   _ = incoming(edit gateway, tcp(xia, public(80), syn))
   _ = outgoing_source(edit gateway, tcp(web, xia, rst))
@@ -175,7 +170,7 @@ test "a closed client still counts, and reopening it doesn't start another" {
 }
 
 test "a server that repeats its answer after a reset leaves its client open" (seed: u64) {
-  var gateway = Gateway.new(Config { ..settings(), seed })
+  var gateway = Gateway.new(small_config(seed))
   gateway.add_forward(forward(:tcp, 80, web, 1))
   _ = incoming(edit gateway, tcp(xia, public(80), syn))
   _ = outgoing_source(edit gateway, tcp(web, xia, syn | ack))
@@ -188,7 +183,7 @@ test "a server that repeats its answer after a reset leaves its client open" (se
 
 // Xia has connected and closed, and Yan has only sent a SYN.
 fn after_removal(seed: u64) -> Gateway {
-  var gateway = Gateway.new(Config { ..settings(), seed })
+  var gateway = Gateway.new(small_config(seed))
   gateway.add_forward(forward(:tcp, 80, web, 5))
   _ = incoming(edit gateway, tcp(xia, public(80), syn))
   _ = outgoing_source(edit gateway, tcp(web, xia, syn | ack))
@@ -233,7 +228,7 @@ test "other flags don't get a client's SYN past a removed forward, unless one is
 }
 
 test "a peer can reopen what the server started, even once the forward is removed" (seed: u64) {
-  var gateway = Gateway.new(Config { ..settings(), seed })
+  var gateway = Gateway.new(small_config(seed))
   gateway.add_forward(forward(:tcp, 80, web, 5))
   _ = outgoing_source(edit gateway, tcp(web, xia, syn))
   _ = incoming(edit gateway, tcp(xia, public(80), syn | ack))
@@ -245,7 +240,7 @@ test "a peer can reopen what the server started, even once the forward is remove
 }
 
 test "the client limit comes after every reason but a full table" {
-  var gateway = Gateway.new(settings())
+  var gateway = Gateway.new(small_config())
   gateway.add_forward(forward(:both, 53, web, 1))
   _ = incoming(edit gateway, udp(xia, public(53)))
   expect incoming(edit gateway, tcp(xia, public(53), ack)) fails :no_conversation
@@ -258,7 +253,7 @@ test "a flood of one port leaves room for every other server and host" {
   set_time_limit(120s)
 
   var gateway =
-    Gateway.new(Config { ..settings(), first_port: 2000, last_port: 2000, host_limit: 1 })
+    Gateway.new(Config { ..small_config(host_limit: 1), first_port: 2000, last_port: 2000 })
   for n in 1..=200 {
     gateway.add_forward(forward(:tcp, u16(n), numbered_server(n), 100))
   }

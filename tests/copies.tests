@@ -2,14 +2,10 @@
 import addr { Endpoint }
 import random
 import ../craft { ack, fin, rst, syn, tcp }
-import ../helpers { ann, at, config, forward, incoming, net, outgoing, public }
+import ../helpers {
+  ann, expect_to_end_at, forward, incoming, outgoing, public, small_config, web, xia, yan,
+}
 import ../nat { Config, Gateway, Timeouts }
-
-const web = at("10.0.0.5:8080")
-const xia = at("198.51.100.7:4000")
-const yan = at("198.51.100.8:4000")
-
-fn settings(seed: u64) -> Config { Config { ..config(), inside: net("10.0.0.0/24"), seed } }
 
 type Side = host | peer
 
@@ -54,15 +50,8 @@ fn Link.carry(edit self, segments: [Segment], now: Duration = 0s) {
   }
 }
 
-fn Link.expect_to_end_at(edit self, end: Duration) {
-  @gateway.advance_to(end - 1s)
-  expect @gateway.conversation_count() == 1
-  @gateway.advance_to(end)
-  expect @gateway.conversation_count() == 0
-}
-
 test "a late FIN from an earlier connection doesn't cut off a live one" (seed: u64) {
-  var link = Link { gateway: Gateway.new(settings(seed)), host: ann }
+  var link = Link { gateway: Gateway.new(small_config(seed)), host: ann }
   less = u32(each(0, 300_000))
   var first = Connection { next: [1000 -% less, 9000 -% less] }
   link.carry(first.handshake(:host))
@@ -75,32 +64,32 @@ test "a late FIN from an earlier connection doesn't cut off a live one" (seed: u
   link.carry([second.send(:host, ack, 1), second.send(:peer, ack, 1)], 300s)
   link.carry([second.send(:host, fin | ack), second.send(:peer, ack)], 600s)
   link.carry([second.send(:peer, fin | ack, 1), second.send(:host, ack)], 840s)
-  link.expect_to_end_at(1080s)
+  expect_to_end_at(link.gateway, 1080s)
 }
 
 test "a FIN that's numbered before its SYN is old, even if the gateway never saw its connection" {
-  var link = Link { gateway: Gateway.new(settings(1)), host: ann }
+  var link = Link { gateway: Gateway.new(small_config()), host: ann }
   var connection = Connection { next: [500_000, 700_000] }
   link.carry(connection.handshake(:host))
   behind = u32(each(1, 691_000, 1 << 31))
   link.carry([Segment { from: :peer, flags: fin | ack, sequence: 700_000 -% behind }])
   link.carry([connection.send(:host, fin | ack)])
-  link.expect_to_end_at(124m)
+  expect_to_end_at(link.gateway, 124m)
 }
 
 test "a FIN counts up to 2 GB after its SYN, and past that the connection keeps the longer timeout" {
-  var link = Link { gateway: Gateway.new(settings(1)), host: ann }
+  var link = Link { gateway: Gateway.new(small_config()), host: ann }
   var connection = Connection { next: [1000, 9000] }
   link.carry(connection.handshake(:host))
   (sent, timeout) = each((u32(0x7fff_fffe), 4m), (u32(0x7fff_ffff), 124m))
   connection.next[0] += sent
   link.carry([connection.send(:host, fin | ack), connection.send(:peer, fin | ack)])
-  link.expect_to_end_at(timeout)
+  expect_to_end_at(link.gateway, timeout)
 }
 
 // Ann has connected with 1,000 and 9,000, and closed. This returns that connection's segments too.
 fn after_first_connection(seed: u64) -> (Link, List<Segment>) {
-  var link = Link { gateway: Gateway.new(settings(seed)), host: ann }
+  var link = Link { gateway: Gateway.new(small_config(seed)), host: ann }
   var first = Connection { next: [1000, 9000] }
   segments = first.handshake(:host)
     + [first.send(:host, fin | ack), first.send(:peer, fin | ack), first.send(:host, ack)]
@@ -116,7 +105,7 @@ test "an old FIN counts if both connections start from the same numbers" (seed: 
   has_copy = each(true, false)
   if has_copy { link.carry([peers_fin], 2s) }
   link.carry([second.send(:host, fin | ack)], 3s)
-  link.expect_to_end_at(if has_copy { 243s } else { 7443s })
+  expect_to_end_at(link.gateway, if has_copy { 243s } else { 7443s })
 }
 
 test "an earlier connection's SYN looks new, and cancels its side's FIN" (seed: u64) {
@@ -127,12 +116,12 @@ test "an earlier connection's SYN looks new, and cancels its side's FIN" (seed: 
   has_copy = each(true, false)
   if has_copy { link.carry([hosts_syn], 2s) }
   link.carry([second.send(:peer, fin | ack)], 3s)
-  link.expect_to_end_at(if has_copy { 7443s } else { 243s })
+  expect_to_end_at(link.gateway, if has_copy { 7443s } else { 243s })
 }
 
 // Xia has port 80's only place, and has sent a FIN. This returns her SYN too.
 fn half_closed_client(seed: u64, edit connection: Connection) -> (Link, Segment) {
-  var link = Link { gateway: Gateway.new(settings(seed)), host: web }
+  var link = Link { gateway: Gateway.new(small_config(seed)), host: web }
   link.gateway.add_forward(forward(:tcp, 80, web, 1))
   handshake = connection.handshake(:peer)
   link.carry(handshake + [connection.send(:peer, fin | ack)])
@@ -165,7 +154,7 @@ test "a new connection doesn't inherit the last one's FIN, whatever its numbers"
 }
 
 test "with every number 0, a second SYN is a new connection" (seed: u64) {
-  var link = Link { gateway: Gateway.new(settings(seed)), host: web }
+  var link = Link { gateway: Gateway.new(small_config(seed)), host: web }
   link.gateway.add_forward(forward(:tcp, 80, web, 1))
   var connection = Connection { next: [0, 0] }
   link.carry(without_numbers(connection.handshake(:peer) + [connection.send(:peer, fin | ack)]))
@@ -179,7 +168,7 @@ test "a copy restarts the timer" {
   var (link, opening) = half_closed_client(1, edit connection)
   link.carry([connection.send(:host, fin | ack)])
   link.carry([each(opening, Segment { from: :peer, flags: fin | ack, sequence: 7 })], 100s)
-  link.expect_to_end_at(340s)
+  expect_to_end_at(link.gateway, 340s, frees_port: false)
 }
 
 // The rest of these tests draw their connections. Each compares a conversation with one that has no
@@ -188,7 +177,7 @@ test "a copy restarts the timer" {
 // Either side can connect, and each phase has its own timeout.
 fn forwarded_link() -> Link {
   timeouts = Timeouts { tcp_opening: 1m, tcp_closed: 2m, tcp_open: 3m }
-  var gateway = Gateway.new(Config { ..settings(1), capacity: 1, timeouts })
+  var gateway = Gateway.new(Config { ..small_config(), capacity: 1, timeouts })
   gateway.add_forward(forward(:tcp, 80, web, 1))
   Link { gateway, host: web }
 }

@@ -1,8 +1,8 @@
 import addr { Addr }
 import ../craft { Trouble, checksum, echo_reply, echo_request, icmp_error, ipv4, syn, tcp, udp }
 import ../helpers {
-  ann, at, bob, config, incoming, ip, looped, net, other_server, outgoing, outgoing_source, public,
-  public_address, server,
+  ann, at, bob, config, incoming, ip, looped, other_server, outgoing, outgoing_source, public,
+  public_address, server, small_config, xia,
 }
 import ../nat { Config, Gateway }
 
@@ -74,8 +74,7 @@ test "an error from the inside shows no inside address" {
 }
 
 test "a host can send an error about a neighbor's traffic, but only a host's" (seed: u64) {
-  var gateway = Gateway.new(Config { ..config(), inside: net("10.0.0.0/24"), seed })
-  xia = at("198.51.100.7:4000")
+  var gateway = Gateway.new(small_config(seed))
   as_ann = outgoing_source(edit gateway, udp(ann, xia))
   about_ann = icmp_error(bob.address, xia.address, :port_unreachable, udp(xia, ann))
   expect outgoing(edit gateway, about_ann)
@@ -139,7 +138,6 @@ test "a 'fragmentation needed' error keeps its MTU, behind IP options too" {
 test "an upstream router's error arrives, even from an address in the inside network" (seed: u64) {
   var gateway = Gateway.new(Config { ..config(), seed })
   upstream = ip("10.200.0.1")
-  xia = at("198.51.100.7:4000")
   as_ann = outgoing_source(edit gateway, udp(ann, xia))
   as_bob = public(looped(edit gateway, udp(bob, as_ann), ann.address).load_be16(20))
 

@@ -1,6 +1,7 @@
 import ../craft { ack, echo_reply, echo_request, fin, rst, syn, tcp, udp }
 import ../helpers {
-  ann, at, bob, config, incoming, net, other_server, outgoing, outgoing_source, public, server,
+  ann, bob, config, expect_to_end_at, incoming, other_server, outgoing, outgoing_source, public,
+  server, small_config, xia,
 }
 import ../nat { Config, Gateway, Timeouts }
 
@@ -10,13 +11,6 @@ fn one_port_gateway() -> Gateway {
 }
 
 const seen = public(9)
-
-fn expect_to_end_at(take gateway: Gateway, end: Duration) {
-  gateway.advance_to(end - 1us)
-  expect gateway.conversation_count() == 1 and gateway.free_port_count() == 0
-  gateway.advance_to(end)
-  expect gateway.conversation_count() == 0 and gateway.free_port_count() == 1
-}
 
 test "UDP lasts longer once it has been answered, and each packet restarts the timer" {
   var gateway = one_port_gateway()
@@ -102,8 +96,7 @@ test "an earlier time counts as no time passing" {
 }
 
 test "even a refused packet's time stops expiry until the clock catches up" (seed: u64) {
-  var gateway = Gateway.new(Config { ..config(), inside: net("10.0.0.0/24"), seed, capacity: 1 })
-  xia = at("198.51.100.7:4000")
+  var gateway = Gateway.new(Config { ..small_config(seed), capacity: 1 })
   whole = udp(ann, xia)
   expect outgoing(edit gateway, whole[..whole.size - 1], 1_000_000s) fails :malformed
   expect outgoing_source(edit gateway, whole, 0s) succeeds

@@ -1,17 +1,13 @@
 // Adding and removing forwards, and the ports that they hold.
 import ../craft { echo_request, syn, tcp, udp }
 import ../helpers {
-  ann, at, bob, config, endpoint, forward, incoming, looped, net, outgoing, outgoing_source, public,
-  server,
+  ann, at, bob, config, endpoint, forward, incoming, looped, outgoing, outgoing_source, public,
+  server, small_config, web,
 }
 import ../nat { Config, Gateway, NotForwarded, Protocols }
 
-const web = at("10.0.0.5:8080")
-
-fn settings() -> Config { Config { ..config(), inside: net("10.0.0.0/24") } }
-
 test "a forward can be looked up until it's removed" {
-  var gateway = Gateway.new(settings())
+  var gateway = Gateway.new(small_config())
   port = u16(each(1, 1024, 65_535))
   added = forward(each(Protocols.all), port, web, each(1, Int.max_value()))
   gateway.add_forward(added)
@@ -25,7 +21,7 @@ test "a forward can be looked up until it's removed" {
 }
 
 test "a port that's only held has no forward to find or remove" {
-  var gateway = Gateway.new(settings())
+  var gateway = Gateway.new(small_config())
   seen = outgoing_source(edit gateway, udp(ann, server))
   port = each(0, seen.port)
   expect gateway.forward_at(port) is none
@@ -34,7 +30,7 @@ test "a port that's only held has no forward to find or remove" {
 }
 
 test "a server sends from its forward's port, in just the forward's protocols" {
-  var gateway = Gateway.new(settings())
+  var gateway = Gateway.new(small_config())
   protocols = each(Protocols.all)
   gateway.add_forward(forward(protocols, 53, web))
   expect (outgoing_source(edit gateway, tcp(web, server, syn)) == public(53))
@@ -45,7 +41,7 @@ test "a server sends from its forward's port, in just the forward's protocols" {
 }
 
 test "a neighbor reaches a forward by looping, in just the forward's protocols" {
-  var gateway = Gateway.new(settings())
+  var gateway = Gateway.new(small_config())
   gateway.add_forward(forward(:udp, 53, web))
   as_ann = public(looped(edit gateway, udp(ann, public(53)), web.address).load_be16(20))
   expect looped(edit gateway, udp(web, as_ann), ann.address) == udp(public(53), ann)
@@ -53,7 +49,7 @@ test "a neighbor reaches a forward by looping, in just the forward's protocols" 
 }
 
 test "only an inside host can be a server, which is the first reason" {
-  var gateway = Gateway.new(settings())
+  var gateway = Gateway.new(small_config())
   gateway.add_forward(forward(:tcp, 80, web))
   outsider = at(each("10.0.0.0:80", "10.0.0.255:80", "10.0.1.5:80", "203.0.113.1:80", "[::1]:80"))
   expect gateway.add_forward(forward(:tcp, each(80, 81), outsider)) fails :not_a_host
@@ -62,7 +58,7 @@ test "only an inside host can be a server, which is the first reason" {
 }
 
 test "a server can be added again, or to another port in other protocols" {
-  var gateway = Gateway.new(settings())
+  var gateway = Gateway.new(small_config())
   first = each(Protocols.all)
   second = each(Protocols.all)
   gateway.add_forward(forward(first, 80, web, 1))
@@ -86,7 +82,7 @@ test "a server can be added again, or to another port in other protocols" {
 }
 
 test "a server keeps a removed port, in both protocols, until its last conversation ends" {
-  var gateway = Gateway.new(settings())
+  var gateway = Gateway.new(small_config())
   gateway.add_forward(forward(:both, 53, web))
   _ = outgoing_source(edit gateway, udp(web, server))
   gateway.remove_forward(53)
@@ -99,7 +95,7 @@ test "a server keeps a removed port, in both protocols, until its last conversat
 }
 
 test "a port outside the range is never picked, even once it has been freed" {
-  var gateway = Gateway.new(Config { ..settings(), first_port: 2000, last_port: 2000 })
+  var gateway = Gateway.new(Config { ..small_config(), first_port: 2000, last_port: 2000 })
   port = u16(each(1999, 2001))
   gateway.add_forward(forward(:udp, port, web))
   gateway.remove_forward(port)

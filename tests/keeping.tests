@@ -2,24 +2,17 @@
 import addr { Endpoint }
 import ../craft { ack, echo_reply, echo_request, icmp_error, syn, tcp, udp }
 import ../helpers {
-  ann, at, bob, config, forward, incoming, looped, net, outgoing, outgoing_source, public,
-  public_address,
+  ann, at, bob, forward, incoming, looped, outgoing, outgoing_source, public, public_address,
+  small_config, web, xia, yan,
 }
 import ../nat { Config, Gateway }
 
 const cal = at("10.0.0.3:6000")
-const web = at("10.0.0.5:8080")
-const xia = at("198.51.100.7:4000")
-const yan = at("198.51.100.8:4000")
-
-fn settings(seed: u64) -> Config {
-  Config { ..config(), inside: net("10.0.0.0/24"), seed, keeps_ports: true }
-}
 
 fn on_port(host: Endpoint, port: u16) -> Endpoint { Endpoint { ..host, port } }
 
 test "only the address changes, and a kept port lets no stranger in" (seed: u64) {
-  var gateway = Gateway.new(settings(seed))
+  var gateway = Gateway.new(small_config(seed, keeps_ports: true))
   expect outgoing(edit gateway, udp(ann, xia)) == udp(public(5000), xia)
   expect outgoing(edit gateway, tcp(cal, xia, syn)) == tcp(public(6000), xia, syn)
   expect incoming(edit gateway, udp(xia, public(5000))) == udp(xia, ann)
@@ -30,7 +23,7 @@ test "only the address changes, and a kept port lets no stranger in" (seed: u64)
 }
 
 test "a ping keeps its identifier, unless that's 0" (seed: u64) {
-  var gateway = Gateway.new(settings(seed))
+  var gateway = Gateway.new(small_config(seed, keeps_ports: true))
   asker = on_port(ann, 7000)
   request = echo_request(asker, xia.address)
   sent = outgoing(edit gateway, request)
@@ -47,7 +40,12 @@ test "a ping keeps its identifier, unless that's 0" (seed: u64) {
 }
 
 test "both ends of the range are kept, and the numbers beside it aren't" (seed: u64) {
-  var gateway = Gateway.new(Config { ..settings(seed), first_port: 2000, last_port: 2002 })
+  var gateway = Gateway.new(Config {
+    ..small_config(seed, keeps_ports: true),
+    first_port: 2000,
+    last_port: 2002,
+  })
+
   expect outgoing_source(edit gateway, udp(on_port(ann, 2000), xia)) == public(2000)
   expect outgoing_source(edit gateway, udp(on_port(ann, 2002), xia)) == public(2002)
   expect outgoing_source(edit gateway, udp(on_port(bob, 1999), xia)) == public(2001)
@@ -55,7 +53,7 @@ test "both ends of the range are kept, and the numbers beside it aren't" (seed: 
 }
 
 test "a looped packet keeps its port" (seed: u64) {
-  var gateway = Gateway.new(settings(seed))
+  var gateway = Gateway.new(small_config(seed, keeps_ports: true))
   _ = outgoing_source(edit gateway, udp(ann, xia))
   expect looped(edit gateway, udp(cal, public(5000)), ann.address) == udp(public(6000), ann)
   expect looped(edit gateway, udp(ann, public(6000)), cal.address) == udp(public(5000), cal)
@@ -63,7 +61,7 @@ test "a looped packet keeps its port" (seed: u64) {
 }
 
 test "a forward's server uses the forward's port for as long as it holds it" (seed: u64) {
-  var gateway = Gateway.new(settings(seed))
+  var gateway = Gateway.new(small_config(seed, keeps_ports: true))
   gateway.add_forward(forward(:udp, 53, web, 5))
   expect outgoing_source(edit gateway, udp(web, xia)) == public(53)
   gateway.remove_forward(53)
@@ -72,7 +70,7 @@ test "a forward's server uses the forward's port for as long as it holds it" (se
 }
 
 test "a host that keeps a number stops it being forwarded until it lets it go" (seed: u64) {
-  var gateway = Gateway.new(settings(seed))
+  var gateway = Gateway.new(small_config(seed, keeps_ports: true))
   expect outgoing_source(edit gateway, tcp(on_port(bob, 8080), xia, syn)) == public(8080)
   gateway.advance_to(239s)
   expect gateway.add_forward(forward(:tcp, 8080, web, 5)) fails :port_taken
@@ -82,7 +80,7 @@ test "a host that keeps a number stops it being forwarded until it lets it go" (
 }
 
 test "a packet that's refused for the host limit doesn't take its number" (seed: u64) {
-  var gateway = Gateway.new(Config { ..settings(seed), host_limit: 1 })
+  var gateway = Gateway.new(small_config(seed, keeps_ports: true, host_limit: 1))
   expect outgoing_source(edit gateway, udp(ann, xia)) == public(5000)
 
   second = udp(on_port(ann, 5001), xia)
@@ -96,7 +94,7 @@ test "a packet that's refused for the host limit doesn't take its number" (seed:
 test "every port can be kept at once, and then freed" {
   set_time_limit(120s)
 
-  var gateway = Gateway.new(settings(each(1, 2)))
+  var gateway = Gateway.new(small_config(each(1, 2), keeps_ports: true))
   for port in u16(1024)..=65_535 {
     expect outgoing_source(edit gateway, udp(on_port(ann, port), xia)) == public(port)
   }
@@ -109,7 +107,7 @@ test "every port can be kept at once, and then freed" {
 test "a number that a neighbor holds stays the neighbor's, and the newcomer gets another" (
   seed: u64,
 ) {
-  var gateway = Gateway.new(settings(seed))
+  var gateway = Gateway.new(small_config(seed, keeps_ports: true))
   expect outgoing_source(edit gateway, udp(ann, xia)) == public(5000)
   as_bob = outgoing_source(edit gateway, udp(bob, xia))
   expect as_bob.port >= 1024 and as_bob.port != 5000
@@ -119,7 +117,7 @@ test "a number that a neighbor holds stays the neighbor's, and the newcomer gets
 }
 
 test "a host's number goes to just the first protocol that sends from it" (seed: u64) {
-  var gateway = Gateway.new(settings(seed))
+  var gateway = Gateway.new(small_config(seed, keeps_ports: true))
   expect outgoing_source(edit gateway, udp(ann, xia)) == public(5000)
   expect outgoing_source(edit gateway, tcp(ann, xia, syn)) != public(5000)
   expect outgoing_source(edit gateway, echo_request(ann, xia.address)) != public(5000)
@@ -127,7 +125,7 @@ test "a host's number goes to just the first protocol that sends from it" (seed:
 }
 
 test "a number isn't kept if it's forwarded, or was picked for someone else" (seed: u64) {
-  var gateway = Gateway.new(settings(seed))
+  var gateway = Gateway.new(small_config(seed, keeps_ports: true))
   gateway.add_forward(forward(:tcp, 5000, web))
   as_ann = outgoing_source(edit gateway, udp(ann, xia))
   expect as_ann != public(5000)
@@ -137,7 +135,7 @@ test "a number isn't kept if it's forwarded, or was picked for someone else" (se
 }
 
 test "an endpoint doesn't move to its own number until its conversations have ended" (seed: u64) {
-  var gateway = Gateway.new(settings(seed))
+  var gateway = Gateway.new(small_config(seed, keeps_ports: true))
   _ = outgoing_source(edit gateway, udp(ann, xia))
   as_bob = outgoing_source(edit gateway, udp(bob, xia), 60s)
 
@@ -150,8 +148,8 @@ test "an endpoint doesn't move to its own number until its conversations have en
 test "numbers outside the range get the random ports that they would without the setting" (
   seed: u64,
 ) {
-  var keeping = Gateway.new(settings(seed))
-  var plain = Gateway.new(Config { ..settings(seed), keeps_ports: false })
+  var keeping = Gateway.new(small_config(seed, keeps_ports: true))
+  var plain = Gateway.new(small_config(seed))
   for port in [u16(0), 1, 80, 1023] {
     packet = udp(on_port(ann, port), xia)
     expect outgoing_source(edit keeping, packet) == outgoing_source(edit plain, packet)

@@ -1,19 +1,15 @@
 import ../craft { ack, echo_request, icmp_error, rst, syn, tcp, udp }
 import ../helpers {
-  ann, at, bob, config, endpoint, incoming, looped, net, outgoing, outgoing_source, public,
-  public_address, server,
+  ann, at, bob, config, endpoint, incoming, looped, outgoing, outgoing_source, public,
+  public_address, server, small_config, xia, yan,
 }
-import ../nat { Config, Gateway, HostLimit, Refusal }
+import ../nat { Config, Gateway, Refusal }
 
 const cy = at("10.0.0.4:5000")
 const next_server = at("198.51.100.8:53")
 
-fn limited(host_limit: HostLimit) -> Config {
-  Config { ..config(), inside: net("10.0.0.0/24"), host_limit }
-}
-
 test "a host at its limit keeps its conversations, and can start another once one expires" {
-  var gateway = Gateway.new(limited(2))
+  var gateway = Gateway.new(small_config(host_limit: 2))
   seen = outgoing_source(edit gateway, udp(ann, server))
   _ = outgoing_source(edit gateway, echo_request(ann, server.address))
 
@@ -29,7 +25,7 @@ test "a host at its limit keeps its conversations, and can start another once on
 }
 
 test "a host at its limit still sends and gets errors" {
-  var gateway = Gateway.new(limited(1))
+  var gateway = Gateway.new(small_config(host_limit: 1))
   seen = outgoing_source(edit gateway, udp(ann, server))
   error = icmp_error(server.address, public_address, :port_unreachable, udp(seen, server))
   expect incoming(edit gateway, error)
@@ -41,9 +37,7 @@ test "a host at its limit still sends and gets errors" {
 }
 
 test "a peer alone can keep a host at its limit" (seed: u64) {
-  var gateway = Gateway.new(Config { ..limited(1), seed })
-  xia = at("198.51.100.7:4000")
-  yan = at("198.51.100.8:4000")
+  var gateway = Gateway.new(small_config(seed, host_limit: 1))
   seen = outgoing_source(edit gateway, udp(ann, xia))
   for now in [100s, 390s] {
     expect incoming(edit gateway, udp(xia, seen), now) == udp(xia, ann)
@@ -54,7 +48,7 @@ test "a peer alone can keep a host at its limit" (seed: u64) {
 }
 
 test "a looped conversation counts against its starter alone" {
-  var gateway = Gateway.new(limited(1))
+  var gateway = Gateway.new(small_config(host_limit: 1))
   as_ann = outgoing_source(edit gateway, udp(ann, server))
   as_bob = public(looped(edit gateway, udp(bob, as_ann), ann.address, 10s).load_be16(20))
   expect looped(edit gateway, udp(ann, as_bob), bob.address, 10s) == udp(as_ann, bob)
@@ -67,7 +61,7 @@ test "a looped conversation counts against its starter alone" {
 }
 
 test "a conversation that a host loops back to itself counts once" {
-  var gateway = Gateway.new(limited(3))
+  var gateway = Gateway.new(small_config(host_limit: 3))
   sender = each(ann, at("10.0.0.2:6000"))
   for now in [0s, 5m] {
     as_ann = outgoing_source(edit gateway, udp(ann, server), now)
@@ -79,8 +73,8 @@ test "a conversation that a host loops back to itself counts once" {
 
 test "the limit comes before a full table or a lack of ports, and after every other reason" {
   (settings, shortage) = each(
-    (Config { ..limited(1), capacity: 2 }, Refusal.table_full),
-    (Config { ..limited(1), first_port: 8, last_port: 9 }, Refusal.out_of_ports),
+    (Config { ..small_config(host_limit: 1), capacity: 2 }, Refusal.table_full),
+    (Config { ..small_config(host_limit: 1), first_port: 8, last_port: 9 }, Refusal.out_of_ports),
   )
 
   var gateway = Gateway.new(settings)
@@ -98,7 +92,7 @@ test "the limit comes before a full table or a lack of ports, and after every ot
 }
 
 test "a closed conversation counts until it expires, and reopening it doesn't start another" {
-  var gateway = Gateway.new(limited(1))
+  var gateway = Gateway.new(small_config(host_limit: 1))
   seen = outgoing_source(edit gateway, tcp(ann, server, syn))
   _ = incoming(edit gateway, tcp(server, seen, rst))
   expect outgoing(edit gateway, tcp(ann, next_server, syn), 1s) fails :host_at_limit
@@ -108,7 +102,7 @@ test "a closed conversation counts until it expires, and reopening it doesn't st
 }
 
 test "a looped conversation that its receiver reopens still counts against its starter" {
-  var gateway = Gateway.new(limited(1))
+  var gateway = Gateway.new(small_config(host_limit: 1))
   as_ann = outgoing_source(edit gateway, tcp(ann, server, syn))
   as_bob = public(looped(edit gateway, tcp(bob, as_ann, syn), ann.address).load_be16(20))
   _ = looped(edit gateway, tcp(ann, as_bob, rst), bob.address)
@@ -123,7 +117,7 @@ test "a looped conversation that its receiver reopens still counts against its s
 test "a scanning host leaves room for all of its neighbors" {
   set_time_limit(120s)
 
-  var gateway = Gateway.new(Config { ..limited(1000), inside: net("10.0.0.0/8") })
+  var gateway = Gateway.new(Config { ..config(), host_limit: 1000 })
   for n in 0..70_000 {
     probe = tcp(ann, endpoint(u32(0x2000_0000 + n), 53), syn)
     if n < 1000 {

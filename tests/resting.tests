@@ -1,16 +1,10 @@
 // With kept ports, a port that has been freed rests before another host can keep it.
 import addr { Endpoint }
 import ../craft { syn, tcp, udp }
-import ../helpers { ann, at, bob, config, forward, incoming, looped, net, outgoing_source, public }
-import ../nat { Config, Gateway }
-
-const web = at("10.0.0.5:8080")
-const xia = at("198.51.100.7:4000")
-const yan = at("198.51.100.8:4000")
-
-fn settings(seed: u64) -> Config {
-  Config { ..config(), inside: net("10.0.0.0/24"), seed, keeps_ports: true }
+import ../helpers {
+  ann, at, bob, forward, incoming, looped, outgoing_source, public, small_config, web, xia, yan,
 }
+import ../nat { Config, Gateway }
 
 // Ann holds port 5000 until 120 s.
 fn after_anns_datagram(chosen: Config) -> Gateway {
@@ -20,26 +14,31 @@ fn after_anns_datagram(chosen: Config) -> Gateway {
 }
 
 test "a late answer to one host doesn't reach the next that sends from its number" (seed: u64) {
-  var gateway = after_anns_datagram(settings(seed))
+  var gateway = after_anns_datagram(small_config(seed, keeps_ports: true))
   expect outgoing_source(edit gateway, udp(bob, xia), 120s) != public(5000)
   expect incoming(edit gateway, udp(xia, public(5000)), 121s) fails :no_conversation
 }
 
 test "a port rests for 2 minutes from its expiry, whenever that's noticed" (seed: u64) {
-  var gateway = after_anns_datagram(settings(seed))
+  var gateway = after_anns_datagram(small_config(seed, keeps_ports: true))
   gateway.advance_to(each(0s, 120s, 200s))
   now = each(239s, 240s - 1us, 240s)
   expect (outgoing_source(edit gateway, udp(bob, xia), now) == public(5000)) == (now == 240s)
 }
 
 test "the host that held a port keeps that number at once, in any protocol" (seed: u64) {
-  var gateway = after_anns_datagram(settings(seed))
+  var gateway = after_anns_datagram(small_config(seed, keeps_ports: true))
   expect outgoing_source(edit gateway, each(udp(ann, xia), tcp(ann, xia, syn)), 120s)
     == public(5000)
 }
 
 test "a resting port counts as free, and is given out if no other is" (seed: u64) {
-  var gateway = after_anns_datagram(Config { ..settings(seed), first_port: 5000, last_port: 5001 })
+  var gateway = after_anns_datagram(Config {
+    ..small_config(seed, keeps_ports: true),
+    first_port: 5000,
+    last_port: 5001,
+  })
+
   gateway.advance_to(120s)
   expect gateway.free_port_count() == 2
   expect outgoing_source(edit gateway, udp(bob, xia), 120s) == public(5001)
@@ -47,7 +46,7 @@ test "a resting port counts as free, and is given out if no other is" (seed: u64
 }
 
 test "a port rests from its forward's removal, and can be forwarded meanwhile" (seed: u64) {
-  var gateway = Gateway.new(settings(seed))
+  var gateway = Gateway.new(small_config(seed, keeps_ports: true))
   gateway.add_forward(forward(:udp, 5000, web))
   gateway.advance_to(10s)
   gateway.remove_forward(5000)
@@ -60,7 +59,7 @@ test "a port rests from its forward's removal, and can be forwarded meanwhile" (
 }
 
 test "a port rests from its last holder alone" (seed: u64) {
-  var gateway = after_anns_datagram(settings(seed))
+  var gateway = after_anns_datagram(small_config(seed, keeps_ports: true))
   gateway.advance_to(120s)
   gateway.add_forward(forward(:udp, 5000, bob, 5))
   gateway.remove_forward(5000)
@@ -69,7 +68,7 @@ test "a port rests from its last holder alone" (seed: u64) {
 }
 
 test "a port rests from the last of the conversations that expire in one call" (seed: u64) {
-  var gateway = after_anns_datagram(settings(seed))
+  var gateway = after_anns_datagram(small_config(seed, keeps_ports: true))
   _ = incoming(edit gateway, udp(xia, public(5000)))
 
   // The answered conversation ends at 300 s, and this one before it or after.
@@ -81,7 +80,7 @@ test "a port rests from the last of the conversations that expire in one call" (
 }
 
 test "a looped packet doesn't keep a resting port either" (seed: u64) {
-  var gateway = after_anns_datagram(settings(seed))
+  var gateway = after_anns_datagram(small_config(seed, keeps_ports: true))
   gateway.add_forward(forward(:udp, 53, web))
   expect looped(edit gateway, udp(bob, public(53)), web.address, 120s).load_be16(20) != 5000
 }
@@ -89,7 +88,12 @@ test "a looped packet doesn't keep a resting port either" (seed: u64) {
 test "any other free port may be picked, and so may a resting one for another number" {
   var in_its_place = Set<u16>(), for_another = Set<u16>()
   for seed in u64(0)..20 {
-    gateway = after_anns_datagram(Config { ..settings(seed), first_port: 4999, last_port: 5001 })
+    gateway = after_anns_datagram(Config {
+      ..small_config(seed, keeps_ports: true),
+      first_port: 4999,
+      last_port: 5001,
+    })
+
     var first = copy gateway, second = copy gateway
     in_its_place.add(outgoing_source(edit first, udp(bob, xia), 120s).port)
     for_another.add(outgoing_source(edit second, udp(Endpoint { ..bob, port: 80 }, xia), 120s).port)
@@ -102,7 +106,7 @@ test "any other free port may be picked, and so may a resting one for another nu
 test "every port can rest at once, and nobody is refused for it" {
   set_time_limit(120s)
 
-  var gateway = Gateway.new(settings(1))
+  var gateway = Gateway.new(small_config(1, keeps_ports: true))
   for port in u16(1024)..=65_535 {
     _ = outgoing_source(edit gateway, udp(Endpoint { ..ann, port }, xia))
   }
