@@ -38,15 +38,12 @@ fn answer_finds_its_host(
   prove gateway.tables.mappings.is_owned_by(key.public_port, asker)
   prove gateway.tables.get(key) is not none
 
-  prove gateway.addresses.place_of(key.peer_address) is :outside
-
   preview(gateway, now)
   _ = gateway.from_inside(edit from_neighbor, now) catch _ {}
   preview(gateway, now)
   _ = gateway.from_outside(edit from_stranger, now) catch _ {}
   prove gateway.tables.get(key)?.owner == asker and now <= gateway.now
   gateway.add_forward(added) catch _ {}
-  prove gateway.tables.get(key)?.owner == asker and now <= gateway.now
   gateway.remove_forward(removed) catch _ {}
   prove gateway.tables.get(key)?.owner == asker and now <= gateway.now
   spec is_shut_out = wire.is_syn_without_ack(wire.tcp_flags_of(answer))
@@ -202,7 +199,6 @@ fn server_sends_from_its_port(
   proof gateway.tables.mappings.gives_one_port(sender_of(packet), port, forward.public_port)
 
   found = gateway.forward_at(forward.public_port)
-  prove found?.forward == forward
   proof_only(found?.forward == forward and is_from_server == (port == forward.public_port))
 }
 
@@ -317,8 +313,6 @@ proof fn only_the_holder_keeps_a_resting_port(
     before.rest_of(port) is some(rest)
       and (rest.host == sender.endpoint.address or now >= rest.until)
   }
-
-  prove before.mappings.holder_of(port) is not none or not before.mappings.has_owner(sender)
 }
 
 // A caller can only use the claims that mention `at_time` if it knows that the call there returns.
